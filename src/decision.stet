@@ -1,0 +1,79 @@
+// What the team has entered: its concerns, its options and their values. Everything else is worked
+// out from this.
+
+// A value in its concern's own unit.
+pub type Amount = Decimal(6)
+
+pub type Hundredths = Decimal(2)
+pub type Weight = Hundredths where it >= 0
+
+// The worst and best useful values. `best` is the smaller one when less is better, as with rent.
+pub data Useful { worst: Amount, best: Amount }
+  where worst != best, "the worst and best values must differ"
+
+// A value that's exactly on a limit meets it.
+pub data Limit { at_least: Amount? = none, at_most: Amount? = none }
+
+pub data Concern {
+  name: Text,
+  unit: Text = "",
+  weight: Weight = 10,
+  useful: Useful = Useful { worst: 0, best: 10 },
+  limit: Limit = Limit {},
+}
+
+// `values` has an entry for each concern, which is none if that cell is blank.
+pub data Option { name: Text, values: List<Amount?> }
+
+pub type Decision {
+  pub readonly title: Text = "Untitled decision",
+  pub readonly concerns: List<Concern> = [],
+  pub readonly options: List<Option> = [],
+}
+  claim every option in @options { option.values.size == @concerns.size }
+
+pub fn Decision.new() -> Decision { Decision {} }
+
+pub fn Decision.set_title(edit self, title: Str) { @title = title }
+
+// Adds a last column, with every cell blank.
+pub fn Decision.add_concern(edit self, take concern: Concern) {
+  @concerns.push(concern)
+  for edit option in @options { option.values.push(none) }
+}
+
+pub fn Decision.set_concern(edit self, column: Size, take concern: Concern) {
+  require column < @concerns.size
+
+  @concerns[column] = concern
+}
+
+pub fn Decision.remove_concern(edit self, column: Size) {
+  require column < @concerns.size
+
+  _ = @concerns.remove(column)
+  for edit option in @options { _ = option.values.remove(column) }
+}
+
+// Adds a last row, with every cell blank.
+pub fn Decision.add_option(edit self, name: Str) {
+  @options.push(Option { name, values: List.filled(@concerns.size, none) })
+}
+
+pub fn Decision.rename_option(edit self, row: Size, name: Str) {
+  require row < @options.size
+
+  @options[row].name = name
+}
+
+pub fn Decision.remove_option(edit self, row: Size) {
+  require row < @options.size
+
+  _ = @options.remove(row)
+}
+
+pub fn Decision.set_value(edit self, row: Size, column: Size, value: Amount?) {
+  require row < @options.size and column < @concerns.size
+
+  @options[row].values[column] = value
+}
