@@ -25,6 +25,9 @@ pub data Concern {
 // `values` has an entry for each concern, which is none if that cell is blank.
 pub data Option { name: Text, values: List<Amount?> }
 
+// A blank cell makes a score a range, and these are its two ends.
+pub type End = low | high
+
 pub type Decision {
   pub readonly title: Text = "Untitled decision",
   pub readonly concerns: List<Concern> = [],

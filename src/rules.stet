@@ -1,0 +1,87 @@
+// What a score means, in exact arithmetic, and what follows from that. None of this is built into
+// the program. The modules that do the work claim that they agree with it.
+import ./decision { Amount, Concern, End, Useful }
+
+// The width of the useful range, in an Amount's smallest units.
+pub spec fn span(useful: Useful) -> Int {
+  claim result >= 1
+
+  max(useful.best.units - useful.worst.units, useful.worst.units - useful.best.units)
+}
+
+// How much of the useful range a cell covers, from nothing at the worst value to all of it at the
+// best. A blank cell could hold either.
+pub spec fn progress(useful: Useful, cell: Amount?, end: End) -> Int {
+  claim 0 <= result <= span(useful)
+
+  value = cell else return if end is :low { 0 } else { span(useful) }
+  past_worst = value.units - useful.worst.units
+  min(max(if useful.best > useful.worst { past_worst } else { -past_worst }, 0), span(useful))
+}
+
+// A denominator that suits every concern's progress ÷ span.
+pub spec fn common_span(concerns: [Concern]) -> Int {
+  claim result >= 1
+
+  last = concerns.last() else return 1
+  common_span(concerns[..concerns.size - 1]) * span(last.useful)
+}
+
+// What one unit of a concern's progress is over that denominator. It's the product of the other
+// concerns' spans.
+pub spec fn step(concerns: [Concern], column: Int) -> Int {
+  claim result >= 1
+  claim if 0 <= column < concerns.size {
+    result * span(concerns[column].useful) == common_span(concerns)
+  }
+
+  last = concerns.last() else return 1
+  earlier = concerns[..concerns.size - 1]
+  if column == earlier.size {
+    common_span(earlier)
+  } else {
+    step(earlier, column) * span(last.useful)
+  }
+}
+
+// The points that a cell earns for each hundredth of its concern's weight.
+pub spec fn rate(concerns: [Concern], values: [Amount?], column: Int, end: End) -> Int {
+  claim result >= 0
+
+  if not (0 <= column < min(concerns.size, values.size)) { return 0 }
+  step(concerns, column) * progress(concerns[column].useful, values[column], end)
+}
+
+pub spec fn term(concerns: [Concern], values: [Amount?], column: Int, end: End) -> Int {
+  concern = concerns.get(column) else return 0
+  concern.weight.units * rate(concerns, values, column, end)
+}
+
+// One end of an option's score, out of `full_marks`. No other option has any part in it.
+pub spec fn points(concerns: [Concern], values: [Amount?], end: End) -> Int {
+  range_list(0, concerns.size).sum(column => term(concerns, values, column, end))
+}
+
+pub spec fn full_marks(concerns: [Concern]) -> Int {
+  concerns.sum(concern => concern.weight.units) * common_span(concerns)
+}
+
+// Whether `filled` is `values` with none, some or all of its blanks filled in.
+pub spec fn is_filled_from(filled: [Amount?], values: [Amount?]) -> Bool {
+  filled.size == values.size
+    and every column, value in values { value is none or filled[column] == value }
+}
+
+pub proof fn filling_in_stays_in_range(concerns: [Concern], values: [Amount?], filled: [Amount?]) {
+  require is_filled_from(filled, values)
+
+  claim points(concerns, values, :low) <= points(concerns, filled, :low)
+  claim points(concerns, filled, :low) <= points(concerns, filled, :high)
+  claim points(concerns, filled, :high) <= points(concerns, values, :high)
+}
+
+pub proof fn no_blanks_make_one_score(concerns: [Concern], values: [Amount?]) {
+  require every value in values { value is not none }
+
+  claim points(concerns, values, :low) == points(concerns, values, :high)
+}

@@ -1,0 +1,101 @@
+// Scores. They're fractions with one large denominator, so that nothing is rounded until it's
+// shown, and a tie is really a tie.
+import big { Integer }
+import ./decision { Amount, Concern, End, Useful }
+import ./rules
+
+// The least and the most points that an option could have. They're equal if it has no blanks.
+pub data Score { low: Integer, high: Integer }
+
+// A number of points out of 100, rounded for people to read.
+pub type Percent = Decimal(1)
+
+// What every option is measured against. It's made from the concerns alone.
+pub type Scale {
+  pub readonly concerns: List<Concern>,
+  steps: List<Integer>,
+  pub readonly full_marks: Integer,
+}
+  claim @steps.size == @concerns.size
+  claim every column, step in @steps { step.value() == rules.step(@concerns, column) }
+  claim @full_marks.value() == rules.full_marks(@concerns)
+
+pub fn span(useful: Useful) -> i128 {
+  claim result == rules.span(useful)
+
+  difference = i128(useful.best.units) - useful.worst.units
+  if difference < 0 { -difference } else { difference }
+}
+
+pub fn progress(useful: Useful, cell: Amount?, end: End) -> i128 {
+  claim result == rules.progress(useful, cell, end)
+
+  value = cell else if end is :low { useful.worst } else { useful.best }
+  if useful.worst < useful.best {
+    i128(min(max(value, useful.worst), useful.best).units) - useful.worst.units
+  } else {
+    i128(useful.worst.units) - min(max(value, useful.best), useful.worst).units
+  }
+}
+
+pub fn Scale.new(concerns: [Concern]) -> Scale {
+  claim result.concerns == concerns
+
+  var common = Integer.from_int(1), total_weight = Integer.from_int(0)
+  for column, concern in concerns {
+    invariant common.value() == rules.common_span(concerns[..column])
+    invariant total_weight.value() == concerns[..column].sum(done => done.weight.units)
+
+    common = common.mul(Integer.from_i128(span(concern.useful)))
+    total_weight = total_weight.add_int(concern.weight.units)
+  }
+
+  var steps = List<Integer>()
+  for column, concern in concerns {
+    invariant steps.size == column
+    invariant every done, step in steps { step.value() == rules.step(concerns, done) }
+
+    division = common.div_rem_floor(Integer.from_i128(span(concern.useful)))
+      else panic("a useful range is never empty")
+    steps.push(division.quotient)
+  }
+
+  Scale { concerns, steps, full_marks: total_weight.mul(common) }
+}
+
+// The points that a cell earns for each hundredth of its concern's weight.
+pub fn Scale.rate(self, values: [Amount?], column: Size, end: End) -> Integer {
+  require column < values.size and values.size == @concerns.size
+  claim result.value() == rules.rate(@concerns, values, column, end)
+
+  @steps[column].mul(Integer.from_i128(progress(@concerns[column].useful, values[column], end)))
+}
+
+fn Scale.points(self, values: [Amount?], end: End) -> Integer {
+  require values.size == @concerns.size
+  claim result.value() == rules.points(@concerns, values, end)
+
+  var total = Integer.from_int(0)
+  for column, concern in @concerns {
+    invariant total.value()
+      == range_list(0, column).sum(done => rules.term(@concerns, values, done, end))
+
+    total = total.add(@rate(values, column, end).mul_int(concern.weight.units))
+  }
+
+  total
+}
+
+pub fn Scale.score(self, values: [Amount?]) -> Score {
+  require values.size == @concerns.size
+  claim result.low.value() == rules.points(@concerns, values, :low)
+  claim result.high.value() == rules.points(@concerns, values, :high)
+
+  Score { low: @points(values, :low), high: @points(values, :high) }
+}
+
+// Returns none if no concern has any weight, since there's then nothing to score out of.
+pub fn Scale.percent(self, points: Integer) -> Percent? {
+  tenths = try points.mul_int(1000).div_rounded(@full_marks, :half_up)
+  Percent.units(tenths.to_int() else panic("points never pass full marks"))
+}
