@@ -14,6 +14,10 @@ pub data Useful { worst: Amount, best: Amount }
 // A value that's exactly on a limit meets it.
 pub data Limit { at_least: Amount? = none, at_most: Amount? = none }
 
+pub fn Limit.allows(self, value: Amount) -> Bool {
+  (@at_least else value) <= value <= (@at_most else value)
+}
+
 pub data Concern {
   name: Text,
   unit: Text = "",
@@ -60,6 +64,8 @@ pub fn Decision.remove_concern(edit self, column: Size) {
 
 // Adds a last row, with every cell blank.
 pub fn Decision.add_option(edit self, name: Str) {
+  claim @concerns == old @concerns and @options[..@options.size - 1] == old @options
+
   @options.push(Option { name, values: List.filled(@concerns.size, none) })
 }
 
@@ -71,6 +77,7 @@ pub fn Decision.rename_option(edit self, row: Size, name: Str) {
 
 pub fn Decision.remove_option(edit self, row: Size) {
   require row < @options.size
+  claim @concerns == old @concerns and @options == (old @options).without(row)
 
   _ = @options.remove(row)
 }

@@ -1,6 +1,6 @@
-// What a score means, in exact arithmetic, and what follows from that. None of this is built into
-// the program. The modules that do the work claim that they agree with it.
-import ./decision { Amount, Concern, End, Useful }
+// What a score and a win mean, in exact arithmetic, and what follows from that. None of this is
+// built into the program. The modules that do the work claim that they agree with it.
+import ./decision { Amount, Concern, End, Limit, Option, Useful }
 
 // The width of the useful range, in an Amount's smallest units.
 pub spec fn span(useful: Useful) -> Int {
@@ -66,6 +66,37 @@ pub spec fn full_marks(concerns: [Concern]) -> Int {
   concerns.sum(concern => concern.weight.units) * common_span(concerns)
 }
 
+pub spec fn is_outside(limit: Limit, value: Amount) -> Bool {
+  (limit.at_least is some(least) and value < least)
+    or (limit.at_most is some(most) and value > most)
+}
+
+pub spec fn fails_a_limit(concerns: [Concern], values: [Amount?]) -> Bool {
+  any column in 0..min(concerns.size, values.size) {
+    values[column] is some(value) and is_outside(concerns[column].limit, value)
+  }
+}
+
+pub spec fn has_blank_under_limit(concerns: [Concern], values: [Amount?]) -> Bool {
+  any column in 0..min(concerns.size, values.size) {
+    values[column] is none and concerns[column].limit != Limit {}
+  }
+}
+
+// Whether `values` leave `rival` behind, however the blanks of both are filled in.
+pub spec fn beats(concerns: [Concern], values: [Amount?], rival: [Amount?]) -> Bool {
+  fails_a_limit(concerns, rival) or points(concerns, rival, :high) < points(concerns, values, :low)
+}
+
+pub spec fn wins(concerns: [Concern], options: [Option], row: Int) -> Bool {
+  option = options.get(row) else return false
+  not fails_a_limit(concerns, option.values)
+    and not has_blank_under_limit(concerns, option.values)
+    and every other, rival in options {
+      other == row or beats(concerns, option.values, rival.values)
+    }
+}
+
 // Whether `filled` is `values` with none, some or all of its blanks filled in.
 pub spec fn is_filled_from(filled: [Amount?], values: [Amount?]) -> Bool {
   filled.size == values.size
@@ -84,4 +115,39 @@ pub proof fn no_blanks_make_one_score(concerns: [Concern], values: [Amount?]) {
   require every value in values { value is not none }
 
   claim points(concerns, values, :low) == points(concerns, values, :high)
+}
+
+pub proof fn filling_in_keeps_the_winner(
+  concerns: [Concern],
+  options: [Option],
+  filled: [Option],
+  winner: Int,
+) {
+  require filled.size == options.size
+  require every row, option in options { is_filled_from(filled[row].values, option.values) }
+  require wins(concerns, options, winner)
+
+  claim wins(concerns, filled, winner)
+
+  prove every row, option in options {
+    row == winner or beats(concerns, filled[winner].values, filled[row].values)
+  } by {
+    filling_in_stays_in_range(concerns, option.values, filled[row].values)
+    filling_in_stays_in_range(concerns, options[winner].values, filled[winner].values)
+  }
+}
+
+pub proof fn range_is_in_order(concerns: [Concern], values: [Amount?]) {
+  claim points(concerns, values, :low) <= points(concerns, values, :high)
+
+  filling_in_stays_in_range(concerns, values, values)
+}
+
+pub proof fn only_one_wins(concerns: [Concern], options: [Option], a: Int, b: Int) {
+  require wins(concerns, options, a) and wins(concerns, options, b)
+
+  claim a == b
+
+  range_is_in_order(concerns, options[a].values)
+  range_is_in_order(concerns, options[b].values)
 }

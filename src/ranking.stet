@@ -1,0 +1,180 @@
+// Where each option stands, and which one wins, if any does.
+import big { Integer }
+import ./decision { Amount, Concern, Decision, Limit }
+import ./rules
+import ./score { Scale, Score }
+
+pub type Status =
+  | qualified  // It meets every absolute limit.
+  | unchecked  // It fails none so far, but a cell that has a limit is blank.
+  | ruled_out
+
+pub data Standing { status: Status, score: Score }
+
+pub type Ranking {
+  pub readonly decision: Decision,
+  pub readonly scale: Scale,
+  pub readonly standings: List<Standing>,  // in the order of the decision's options
+}
+  claim @scale.concerns == @decision.concerns and @standings.size == @decision.options.size
+  claim every row, standing in @standings {
+    describes(standing, @decision.concerns, @decision.options[row].values)
+  }
+
+pub spec fn describes(standing: Standing, concerns: [Concern], values: [Amount?]) -> Bool {
+  standing.score.low.value() == rules.points(concerns, values, :low)
+    and standing.score.high.value() == rules.points(concerns, values, :high)
+    and is_status_of(standing.status, concerns, values)
+}
+
+pub spec fn is_status_of(status: Status, concerns: [Concern], values: [Amount?]) -> Bool {
+  if rules.fails_a_limit(concerns, values) { return status is :ruled_out }
+  if rules.has_blank_under_limit(concerns, values) {
+    status is :unchecked
+  } else {
+    status is :qualified
+  }
+}
+
+fn status_of(concerns: [Concern], values: [Amount?]) -> Status {
+  require values.size == concerns.size
+  claim is_status_of(result, concerns, values)
+
+  var has_blank = false
+  for column, concern in concerns {
+    invariant every done in 0..column {
+      not (values[done] is some(value) and rules.is_outside(concerns[done].limit, value))
+    }
+
+    invariant has_blank
+      == any done in 0..column { values[done] is none and concerns[done].limit != Limit {} }
+
+    match values[column] {
+      some(value) => if not concern.limit.allows(value) { return :ruled_out }
+      none => if concern.limit != Limit {} { has_blank = true }
+    }
+  }
+
+  if has_blank { :unchecked } else { :qualified }
+}
+
+pub fn Ranking.new(take decision: Decision) -> Ranking {
+  claim result.decision == decision
+
+  scale = Scale.new(decision.concerns)
+  standings = decision.options.map(option => Standing {
+    status: status_of(decision.concerns, option.values),
+    score: scale.score(option.values),
+  })
+
+  Ranking { decision, scale, standings }
+}
+
+// The qualified option whose lowest possible score is the highest. No other can be the winner.
+fn Ranking.front_runner(self) -> Size? {
+  claim if result is some(row) {
+    row < @standings.size and @standings[row].status is :qualified
+  }
+
+  claim every standing in @standings {
+    if standing.status is :qualified {
+      result is some(row) and standing.score.low.value() <= @standings[row].score.low.value()
+    }
+  }
+
+  var front: Size? = none
+  for row, standing in @standings {
+    if standing.status is not :qualified { continue }
+    if front is some(ahead) and standing.score.low.compare(@standings[ahead].score.low) <= 0 {
+      continue
+    }
+
+    front = row
+  }
+
+  front
+}
+
+// Whether this option could still win or tie against one that's sure of `points`.
+fn Standing.can_reach(self, points: Integer) -> Bool {
+  @status is not :ruled_out and @score.high.compare(points) >= 0
+}
+
+pub fn Ranking.winner(self) -> Size? {
+  claim every row in 0..@standings.size {
+    (result == row) == rules.wins(@decision.concerns, @decision.options, row)
+  }
+
+  claim if result is some(row) { row < @standings.size }
+
+  // The winner has a value within every absolute limit.
+  claim if result is some(row) {
+    every column, concern in @decision.concerns {
+      cell = @decision.options[row].values[column]
+      (if concern.limit.at_least is some(least) { cell is some(value) and value >= least })
+        and (if concern.limit.at_most is some(most) { cell is some(value) and value <= most })
+    }
+  }
+
+  prove every option in @decision.options {
+    rules.points(@decision.concerns, option.values, :low)
+      <= rules.points(@decision.concerns, option.values, :high)
+  } by {
+    rules.range_is_in_order(@decision.concerns, option.values)
+  }
+
+  front = try @front_runner()
+  for row, rival in @standings {
+    if row != front and rival.can_reach(@standings[front].score.low) { return none }
+  }
+
+  front
+}
+
+// Every row, from first place to last. Ranges go by their middles, ties keep their order, and the
+// options that are ruled out come last.
+pub fn Ranking.order(self) -> List<Size> {
+  var rows = List.filled_by(@standings.size, row => Size(row))
+  rows.sort_with((a, b) => @standings[a].is_ahead_of(@standings[b]))
+  rows
+}
+
+fn Standing.is_ahead_of(self, other: Standing) -> Bool {
+  if (@status is :ruled_out) != (other.status is :ruled_out) { return other.status is :ruled_out }
+  @score.low.add(@score.high).compare(other.score.low.add(other.score.high)) > 0
+}
+
+// Each row's place, from 1. Options that tie share a place, and one that's ruled out has none.
+pub fn Ranking.places(self) -> List<Int?> {
+  var places: List<Int?> = List.filled(@standings.size, none), place = 1
+  order = @order()
+  for at, row in order {
+    if at > 0 and @standings[order[at - 1]].is_ahead_of(@standings[row]) { place = at + 1 }
+    if @standings[row].status is not :ruled_out { places[row] = place }
+  }
+
+  places
+}
+
+// The rows that could still come first, or tie for it, from the best placed down.
+pub fn Ranking.leaders(self) -> List<Size> {
+  to_reach = if @front_runner() is some(row) {
+    @standings[row].score.low
+  } else {
+    Integer.from_int(0)
+  }
+
+  @order().filter(row => @standings[row].can_reach(to_reach))
+}
+
+// An option's standing is the same in any two decisions that have the same concerns, whatever other
+// options they have.
+pub proof fn other_options_change_no_score(a: Ranking, row_in_a: Size, b: Ranking, row_in_b: Size) {
+  require a.decision.concerns == b.decision.concerns
+  require row_in_a < a.decision.options.size and row_in_b < b.decision.options.size
+  require a.decision.options[row_in_a] == b.decision.options[row_in_b]
+
+  claim a.standings[row_in_a].score.low.value() == b.standings[row_in_b].score.low.value()
+  claim a.standings[row_in_a].score.high.value() == b.standings[row_in_b].score.high.value()
+  claim a.scale.full_marks.value() == b.scale.full_marks.value()
+}
