@@ -134,6 +134,9 @@ pub fn Ranking.winner(self) -> Size? {
 // Every row, from first place to last. Ranges go by their middles, ties keep their order, and the
 // options that are ruled out come last.
 pub fn Ranking.order(self) -> List<Size> {
+  claim every row in result { row < @standings.size }
+  claim every row in 0..@standings.size { result.has(row) }
+
   var rows = List.filled_by(@standings.size, row => Size(row))
   rows.sort_with((a, b) => @standings[a].is_ahead_of(@standings[b]))
   rows

@@ -1,6 +1,6 @@
 // What a score and a win mean, in exact arithmetic, and what follows from that. None of this is
 // built into the program. The modules that do the work claim that they agree with it.
-import ./decision { Amount, Concern, End, Limit, Option, Useful }
+import ./decision { Amount, Concern, End, Limit, Option, Useful, Weight }
 
 // The width of the useful range, in an Amount's smallest units.
 pub spec fn span(useful: Useful) -> Int {
@@ -97,6 +97,12 @@ pub spec fn wins(concerns: [Concern], options: [Option], row: Int) -> Bool {
     }
 }
 
+// The same concerns, with one of them given another weight.
+pub spec fn reweighted(concerns: [Concern], column: Int, weight: Weight) -> [Concern] {
+  concern = concerns.get(column) else return concerns
+  concerns.with_item_at(column, Concern { ..concern, weight })
+}
+
 // Whether `filled` is `values` with none, some or all of its blanks filled in.
 pub spec fn is_filled_from(filled: [Amount?], values: [Amount?]) -> Bool {
   filled.size == values.size
@@ -150,4 +156,45 @@ pub proof fn only_one_wins(concerns: [Concern], options: [Option], a: Int, b: In
 
   range_is_in_order(concerns, options[a].values)
   range_is_in_order(concerns, options[b].values)
+}
+
+proof fn steps_ignore_weights(a: [Concern], b: [Concern], column: Int) {
+  require a.size == b.size, every at, concern in a { concern.useful == b[at].useful }
+
+  claim common_span(a) == common_span(b) and step(a, column) == step(b, column)
+
+  if a.size > 0 {
+    steps_ignore_weights(a[..a.size - 1], b[..b.size - 1], column)
+  }
+}
+
+// Points follow a straight line as one weight moves, and limits take no notice of it.
+pub proof fn moving_a_weight(
+  concerns: [Concern],
+  column: Int,
+  weight: Weight,
+  values: [Amount?],
+  end: End,
+) {
+  require 0 <= column < concerns.size
+
+  spec moved = reweighted(concerns, column, weight)
+  claim points(moved, values, end)
+    == points(concerns, values, end)
+      + (weight.units - concerns[column].weight.units) * rate(concerns, values, column, end)
+  claim fails_a_limit(moved, values) == fails_a_limit(concerns, values)
+  claim has_blank_under_limit(moved, values) == has_blank_under_limit(concerns, values)
+
+  prove every at in 0..concerns.size {
+    rate(moved, values, at, end) == rate(concerns, values, at, end)
+  } by {
+    steps_ignore_weights(concerns, moved, at)
+  }
+
+  sum_differs_at(
+    range_list(0, concerns.size),
+    column,
+    at => term(moved, values, at, end),
+    at => term(concerns, values, at, end),
+  )
 }

@@ -1,0 +1,163 @@
+// Who would win at each weight that one concern could be given, if the other weights stayed put.
+//
+// An option's lead over a rival follows a straight line as the weight moves. So the weights at
+// which it leads that rival are one stretch, and so are the weights at which it leads them all.
+import big { Integer }
+import ./decision { Hundredths, Weight }
+import ./ranking { Ranking }
+import ./rules
+
+const heaviest: Weight = Hundredths.units(Int.max_value())
+
+// The weights from `from` to `to`, including both.
+pub data Stretch { from: Weight, to: Weight } where from <= to
+
+spec fn covers(stretch: Stretch?, weight: Weight) -> Bool {
+  stretch is some(known) and known.from <= weight <= known.to
+}
+
+pub spec fn wins_at(ranking: Ranking, column: Int, weight: Weight, row: Int) -> Bool {
+  rules.wins(
+    rules.reweighted(ranking.decision.concerns, column, weight),
+    ranking.decision.options,
+    row,
+  )
+}
+
+// Returns the part of the stretch in which a lead is above zero. It's `lead` at the weight `now`,
+// and grows by `slope` with each hundredth of weight.
+fn Stretch.where_ahead(self, now: Weight, lead: Integer, slope: Integer) -> Stretch? {
+  claim every weight: Weight {
+    covers(result, weight)
+      == (covers(self, weight) and lead.value() + (weight.units - now.units) * slope.value() > 0)
+  }
+
+  zero = Integer.from_int(0)
+  at_start = lead.add(slope.mul_int(@from.units - now.units))
+  at_end = lead.add(slope.mul_int(@to.units - now.units))
+  match (at_start.compare(zero) > 0, at_end.compare(zero) > 0) {
+    (true, true) => self
+    (false, false) => none
+    (true, false) => Stretch { ..self, to: @from + distance_ahead(at_start, slope.neg()) }
+    (false, true) => Stretch { ..self, from: @to - distance_ahead(at_end, slope) }
+  }
+}
+
+// How far a lead that shrinks by `loss` with each hundredth can go, and still be above zero.
+fn distance_ahead(lead: Integer, loss: Integer) -> Hundredths {
+  claim result.units * loss.value() < lead.value() <= (result.units + 1) * loss.value()
+    or loss.value() < 0
+
+  division = lead.add_int(-1).div_rem_floor(loss) else panic("a lead that ends isn't level")
+  Hundredths.units(division.quotient.to_int() else panic("the lead ends within its stretch"))
+}
+
+// Returns the part of `stretch` in which the option in `row` beats the one in `rival`.
+fn where_it_beats(
+  ranking: Ranking,
+  column: Size,
+  row: Size,
+  rival: Size,
+  stretch: Stretch,
+) -> Stretch? {
+  require column < ranking.decision.concerns.size
+  require row < ranking.standings.size and rival < ranking.standings.size
+  claim every weight: Weight {
+    covers(result, weight)
+      == (covers(stretch, weight) and beats_at(ranking, column, weight, row, rival))
+  }
+
+  concerns = ranking.decision.concerns
+  options = ranking.decision.options
+  prove every weight: Weight {
+    beats_at(ranking, column, weight, row, rival)
+      == (rival == row
+        or ranking.standings[rival].status is :ruled_out
+        or ranking.standings[row].score.low.value()
+            - ranking.standings[rival].score.high.value()
+            + (weight.units - concerns[column].weight.units) * (
+              rules.rate(concerns, options[row].values, column, :low)
+                - rules.rate(concerns, options[rival].values, column, :high)
+            )
+          > 0)
+  } by {
+    rules.moving_a_weight(concerns, column, weight, options[row].values, :low)
+    rules.moving_a_weight(concerns, column, weight, options[rival].values, :high)
+  }
+
+  if rival == row or ranking.standings[rival].status is :ruled_out { return stretch }
+  lead = ranking.standings[row].score.low.sub(ranking.standings[rival].score.high)
+  own_rate = ranking.scale.rate(options[row].values, column, :low)
+  rival_rate = ranking.scale.rate(options[rival].values, column, :high)
+  stretch.where_ahead(concerns[column].weight, lead, own_rate.sub(rival_rate))
+}
+
+spec fn beats_at(ranking: Ranking, column: Int, weight: Weight, row: Int, rival: Int) -> Bool {
+  options = ranking.decision.options
+  if row == rival or not (0 <= row < options.size and 0 <= rival < options.size) { return true }
+  moved = rules.reweighted(ranking.decision.concerns, column, weight)
+  rules.beats(moved, options[row].values, options[rival].values)
+}
+
+// Returns the weights at which the option in `row` is the winner. `rivals` lists every row. With
+// the strongest first, most options are out after a few.
+fn where_it_wins(ranking: Ranking, column: Size, row: Size, rivals: [Size]) -> Stretch? {
+  proved require column < ranking.decision.concerns.size and row < ranking.standings.size
+  proved require every rival in rivals { rival < ranking.standings.size }
+  proved require every rival in 0..ranking.standings.size { rivals.has(rival) }
+  claim every weight: Weight {
+    covers(result, weight) == wins_at(ranking, column, weight, row)
+  }
+
+  prove every weight: Weight {
+    wins_at(ranking, column, weight, row)
+      == (ranking.standings[row].status is :qualified
+        and every rival in rivals { beats_at(ranking, column, weight, row, rival) })
+  } by {
+    rules.moving_a_weight(
+      ranking.decision.concerns,
+      column,
+      weight,
+      ranking.decision.options[row].values,
+      :low,
+    )
+  }
+
+  if ranking.standings[row].status is not :qualified { return none }
+  var stretch = Stretch { from: 0, to: heaviest }
+  for at, rival in rivals {
+    invariant every weight: Weight {
+      covers(stretch, weight)
+        == every done in rivals[..at] { beats_at(ranking, column, weight, row, done) }
+    }
+
+    stretch = try where_it_beats(ranking, column, row, rival, stretch)
+  }
+
+  stretch
+}
+
+// For each row, the weights of one concern at which that option wins.
+pub data Strip { stretches: List<Stretch?> }
+
+pub fn strip(ranking: Ranking, column: Size) -> Strip {
+  require column < ranking.decision.concerns.size
+  claim result.stretches.size == ranking.standings.size
+  claim every row, stretch in result.stretches {
+    every weight: Weight {
+      covers(stretch, weight) == wins_at(ranking, column, weight, row)
+    }
+  }
+
+  rivals = ranking.order()
+  Strip {
+    stretches: List.filled_by(
+      ranking.standings.size,
+      row => where_it_wins(ranking, column, row, rivals),
+    ),
+  }
+}
+
+pub fn Strip.winner_at(self, weight: Weight) -> Size? {
+  @stretches.find_where(stretch => stretch is some(known) and known.from <= weight <= known.to)
+}
