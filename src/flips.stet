@@ -137,8 +137,20 @@ fn where_it_wins(ranking: Ranking, column: Size, row: Size, rivals: [Size]) -> S
   stretch
 }
 
-// For each row, the weights of one concern at which that option wins.
-pub data Strip { stretches: List<Stretch?> }
+// A weight at which an option that isn't the winner now would be.
+pub data Flip { weight: Weight, row: Size }
+
+// What moving one concern's weight would do.
+pub data Strip {
+  stretches: List<Stretch?>,  // for each row, the weights at which that option wins
+  lower: Flip?,               // the nearest flip below the present weight
+  higher: Flip?,              // and the nearest above it
+}
+
+pub spec fn flips_at(ranking: Ranking, column: Int, weight: Weight, row: Int) -> Bool {
+  wins_at(ranking, column, weight, row)
+    and not rules.wins(ranking.decision.concerns, ranking.decision.options, row)
+}
 
 pub fn strip(ranking: Ranking, column: Size) -> Strip {
   require column < ranking.decision.concerns.size
@@ -149,13 +161,78 @@ pub fn strip(ranking: Ranking, column: Size) -> Strip {
     }
   }
 
-  rivals = ranking.order()
-  Strip {
-    stretches: List.filled_by(
-      ranking.standings.size,
-      row => where_it_wins(ranking, column, row, rivals),
-    ),
+  // The flips are real.
+  spec present = ranking.decision.concerns[column].weight
+  claim if result.lower is some(flip) {
+    flip.weight < present and flips_at(ranking, column, flip.weight, flip.row)
   }
+
+  claim if result.higher is some(flip) {
+    flip.weight > present and flips_at(ranking, column, flip.weight, flip.row)
+  }
+
+  // None is nearer, and none is missed.
+  claim every row in 0..ranking.standings.size {
+    every weight: Weight {
+      if flips_at(ranking, column, weight, row) {
+        (result.lower is some(below) and weight <= below.weight)
+          or (result.higher is some(above) and weight >= above.weight)
+      }
+    }
+  }
+
+  now = ranking.decision.concerns[column].weight
+  rivals = ranking.order()
+  stretches =
+    List.filled_by(ranking.standings.size, row => where_it_wins(ranking, column, row, rivals))
+  prove rules.reweighted(ranking.decision.concerns, column, now) == ranking.decision.concerns
+  Strip { lower: nearest_below(stretches, now), higher: nearest_above(stretches, now), stretches }
+}
+
+fn nearest_below(stretches: [Stretch?], now: Weight) -> Flip? {
+  claim if result is some(flip) {
+    flip.weight < now
+      and stretches.get(flip.row) is some(some(stretch))
+      and stretch.to == flip.weight
+  }
+
+  claim every entry in stretches {
+    if entry is some(stretch) and stretch.to < now {
+      result is some(flip) and stretch.to <= flip.weight
+    }
+  }
+
+  var nearest: Flip? = none
+  for row, entry in stretches {
+    stretch = entry else continue
+    if stretch.to >= now or (nearest is some(flip) and stretch.to <= flip.weight) { continue }
+    nearest = Flip { weight: stretch.to, row }
+  }
+
+  nearest
+}
+
+fn nearest_above(stretches: [Stretch?], now: Weight) -> Flip? {
+  claim if result is some(flip) {
+    flip.weight > now
+      and stretches.get(flip.row) is some(some(stretch))
+      and stretch.from == flip.weight
+  }
+
+  claim every entry in stretches {
+    if entry is some(stretch) and stretch.from > now {
+      result is some(flip) and stretch.from >= flip.weight
+    }
+  }
+
+  var nearest: Flip? = none
+  for row, entry in stretches {
+    stretch = entry else continue
+    if stretch.from <= now or (nearest is some(flip) and stretch.from >= flip.weight) { continue }
+    nearest = Flip { weight: stretch.from, row }
+  }
+
+  nearest
 }
 
 pub fn Strip.winner_at(self, weight: Weight) -> Size? {

@@ -38,3 +38,16 @@ test "a flip that's beyond any weight isn't offered" {
   )
   expect strip(Ranking.new(sample), 0).stretches == [Stretch { from: 0, to: heaviest }, none]
 }
+
+test "the nearest flip on each side is the first weight that gives another winner" {
+  ranking = Ranking.new(offices())
+  expect strip(ranking, 0).lower == Flip { weight: 31.66, row: 2 }
+  expect strip(ranking, 0).higher == Flip { weight: 63.34, row: 1 }
+  expect strip(ranking, 2).lower is none
+}
+
+test "with no winner now, any win is a flip" {
+  tied = decision_of([concern("x", 1, 0, 1), concern("y", 1, 0, 1)], [("a", [1, 0]), ("b", [0, 1])])
+  expect strip(Ranking.new(tied), 0).lower == Flip { weight: 0.99, row: 1 }
+  expect strip(Ranking.new(tied), 0).higher == Flip { weight: 1.01, row: 0 }
+}

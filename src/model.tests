@@ -1,0 +1,112 @@
+// Compares the winner and the flips with a slow model that's written from the spec's words. It
+// knows nothing of ranges or straight lines: it tries the ways to fill in the blanks, and each
+// weight in turn. The tables are tiny, so that ties and values on a limit are common.
+import arrays
+import ./decision { Amount, Concern, Decision, Limit, Useful, Weight }
+import ./flips
+import ./ranking { Ranking }
+import ./samples { decision_of }
+
+type Small = Int where 0 <= it <= 4
+type Row = [Small?; 3]
+type Rows = List<Row> where it.size <= 4
+
+// Weights are in hundredths.
+type Column { weight: Small, worst: Small, best: Small, at_least: Small?, at_most: Small? }
+  where worst != best
+
+// In twelfths, which every width of a useful range divides.
+fn model_score(columns: [Column; 3], weights: [Int; 3], values: [Int]) -> Int {
+  var total = 0
+  for at, column in columns {
+    share = (values[at] - column.worst) * 12 / (column.best - column.worst)
+    total += weights[at] * share.clamp(0, 12)
+  }
+
+  total
+}
+
+fn breaks(column: Column, value: Int) -> Bool {
+  value < (column.at_least else value) or value > (column.at_most else value)
+}
+
+// Each blank is tried below and above every useful range and limit.
+fn fillings(row: Row) -> List<List<Int>> {
+  var all_ways: List<List<Int>> = [[]]
+  for cell in row {
+    choices: List<Int> = if cell is some(value) { [value] } else { [-1, 5] }
+    all_ways = all_ways.flat_map(start => choices.map(choice => start + [choice]))
+  }
+
+  all_ways
+}
+
+fn is_out(columns: [Column; 3], row: Row) -> Bool {
+  [0, 1, 2].any(at => row[at] is some(value) and breaks(columns[at], value))
+}
+
+fn model_winner(columns: [Column; 3], weights: [Int; 3], rows: Rows) -> Size? {
+  for at, row in rows {
+    var is_sure = true
+    for own in fillings(row) {
+      if [0, 1, 2].any(column => breaks(columns[column], own[column])) { is_sure = false }
+      for other, rival in rows {
+        if other == at or is_out(columns, rival) { continue }
+        for theirs in fillings(rival) {
+          if model_score(columns, weights, theirs) >= model_score(columns, weights, own) {
+            is_sure = false
+          }
+        }
+      }
+    }
+
+    if is_sure { return at }
+  }
+
+  none
+}
+
+fn amount(small: Small?) -> Amount? { small.map(number => Amount(number)) }
+
+fn real_decision(columns: [Column; 3], rows: Rows) -> Decision {
+  concerns = columns.map(column => Concern {
+    name: "concern",
+    weight: Weight.units(column.weight),
+    useful: Useful { worst: Amount(column.worst), best: Amount(column.best) },
+    limit: Limit { at_least: amount(column.at_least), at_most: amount(column.at_most) },
+  })
+
+  decision_of(concerns, rows.map(row => ("option", row.map(cell => amount(cell)))))
+}
+
+fn expect_agreement(columns: [Column; 3], rows: Rows) {
+  real = Ranking.new(real_decision(columns, rows))
+  present: [Int; 3] = [columns[0].weight, columns[1].weight, columns[2].weight]
+  winner = model_winner(columns, present, rows)
+  expect real.winner() == winner
+
+  // No lead is over 8 × 12 twelfths, so every flip comes before a weight of 100.
+  strip = flips.strip(real, 0)
+  var lower: flips.Flip? = none, higher: flips.Flip? = none
+  for units in 0..100 {
+    weight = Weight.units(units)
+    there = model_winner(columns, [units, present[1], present[2]], rows)
+    expect strip.winner_at(weight) == there
+    if there is some(row) and there != winner {
+      if units < present[0] { lower = flips.Flip { weight, row } }
+      if units > present[0] and higher is none { higher = flips.Flip { weight, row } }
+    }
+  }
+
+  expect strip.lower == lower and strip.higher == higher
+}
+
+test "the winner and the flips are the model's" (columns: [Column; 3], rows: Rows) {
+  expect_agreement(columns, rows)
+}
+
+// Random limits and blanks leave few tables with a flip, so this has neither.
+test "they are for full tables with no limits too" (columns: [Column; 3], rows: [[Small; 3]; 4]) {
+  unlimited = arrays.map(columns, column => Column { ..column, at_least: none, at_most: none })
+  expect_agreement(unlimited, rows.map(row => [some(row[0]), some(row[1]), some(row[2])]))
+}
