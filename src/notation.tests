@@ -1,0 +1,42 @@
+const more_is_better = Useful { worst: 0, best: 10 }
+const less_is_better = Useful { worst: 10, best: 0 }
+
+expect number(Amount(4200)) == "4,200" and number(Amount.units(-1_500_000)) == "-1.5"
+expect quantity(130, "m²") == "130 m²" and quantity(130, "") == "130"
+expect read_amount(" 4,200.5 ") == 4200.5 and read_amount("-.5") == -0.5
+expect read_weight("12.25") == 12.25 and read_weight("0") == 0
+
+test "a number that could be misread is refused, and never rounded" {
+  typed = each("", "4,5", "0,500", "42,00", "1.000,5", "12 km", "0.0000001", "99999999999999")
+  expect read_amount(typed) fails :bad_amount
+}
+
+test "a weight isn't negative, or finer than a hundredth" {
+  expect read_weight(each("-1", "0.001", "", "heavy")) fails :bad_weight
+}
+
+test "a limit is a ceiling, a floor or both" {
+  expect read_limit("<= 4,800", more_is_better) == Limit { at_most: 4800 }
+  expect read_limit(" >=-5", less_is_better) == Limit { at_least: -5 }
+  expect read_limit("50 to 120", less_is_better) == Limit { at_least: 50, at_most: 120 }
+  expect read_limit(" ", less_is_better) == Limit {}
+}
+
+test "a number by itself limits the bad side" {
+  expect read_limit("7", less_is_better) == Limit { at_most: 7 }
+  expect read_limit("7", more_is_better) == Limit { at_least: 7 }
+}
+
+test "a limit that isn't clear is refused" {
+  expect read_limit(each("< 5", "<=", "to 5", "1 to", "cheap"), less_is_better) fails :bad_limit
+  expect read_limit("9 to 1", less_is_better) fails :backward_limit
+}
+
+test "what's written reads back" (amount: Amount, other: Amount, weight: Weight, useful: Useful) {
+  expect read_amount(number(amount)) == amount and read_weight(number(weight)) == weight
+
+  between = Limit { at_least: min(amount, other), at_most: max(amount, other) }
+  for limit in [Limit {}, Limit { at_least: amount }, Limit { at_most: amount }, between] {
+    expect read_limit(limit_text(limit), useful) == limit
+  }
+}
