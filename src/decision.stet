@@ -14,6 +14,8 @@ pub data Useful { worst: Amount, best: Amount }
 // A value that's exactly on a limit meets it.
 pub data Limit { at_least: Amount? = none, at_most: Amount? = none }
 
+pub fn Limit.is_set(self) -> Bool { @at_least is not none or @at_most is not none }
+
 pub fn Limit.allows(self, value: Amount) -> Bool {
   (@at_least else value) <= value <= (@at_most else value)
 }

@@ -7,7 +7,7 @@ import ./decision { Hundredths, Weight }
 import ./ranking { Ranking }
 import ./rules
 
-const heaviest: Weight = Hundredths.units(Int.max_value())
+pub const heaviest: Weight = Hundredths.units(Int.max_value())
 
 // The weights from `from` to `to`, including both.
 pub data Stretch { from: Weight, to: Weight } where from <= to

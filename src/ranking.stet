@@ -51,7 +51,7 @@ fn status_of(concerns: [Concern], values: [Amount?]) -> Status {
 
     match values[column] {
       some(value) => if not concern.limit.allows(value) { return :ruled_out }
-      none => if concern.limit != Limit {} { has_blank = true }
+      none => if concern.limit.is_set() { has_blank = true }
     }
   }
 

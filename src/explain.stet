@@ -1,0 +1,137 @@
+// The analysis in words.
+import big { Integer }
+import ./analysis { Analysis }
+import ./flips { Flip }
+import ./notation { number, quantity }
+
+// Out of 100, as in "57.5", or "35.0–65.0" if the option has a blank that counts.
+pub fn score(analysis: Analysis, row: Size) -> Text {
+  range = analysis.ranking.standings[row].score
+  low = analysis.ranking.scale.percent(range.low) else return "–"
+  high = analysis.ranking.scale.percent(range.high) else return "–"
+  if range.low == range.high { "{low}" } else { "{low}–{high}" }
+}
+
+// The signed move of a weight that reaches a flip, as in "+13.34".
+pub fn move(analysis: Analysis, column: Size, flip: Flip) -> Text {
+  distance = analysis.move_to(column, flip)
+  if distance > 0 { "+{number(distance)}" } else { number(distance) }
+}
+
+pub fn verdict(analysis: Analysis) -> Text {
+  if analysis.winner is some(row) { return victory(analysis, row) }
+  if analysis.options().is_empty() { return "There are no options yet." }
+  if analysis.leaders.is_empty() { return "No winner: every option fails an absolute limit." }
+
+  if analysis.key_blank() is some((row, column)) {
+    leaders =
+      list(analysis.leaders.map(leader => "{name(analysis, leader)} ({score(analysis, leader)})"))
+    state = if analysis.leaders.size == 1 {
+      "leads, but might fail a limit"
+    } else {
+      "are in the running"
+    }
+
+    blank = "{analysis.concerns()[column].name} for {name(analysis, row)}"
+    return "No winner yet: {leaders} {state}. Fill in {blank}."
+  }
+
+  if analysis.ranking.scale.full_marks.is_zero() { return "No winner: no concern has any weight." }
+  tied = list(analysis.leaders.map(leader => name(analysis, leader)))
+  "No winner: {tied} tie at {score(analysis, analysis.leaders[0])}."
+}
+
+fn victory(analysis: Analysis, winner: Size) -> Text {
+  rival = analysis.runner_up() else {
+    others = if analysis.options().size > 1 { " within the limits" } else { "" }
+    return "{name(analysis, winner)} wins, as the only option{others}."
+  }
+
+  own = analysis.ranking.standings[winner].score
+  theirs = analysis.ranking.standings[rival].score
+  is_exact = own.low == own.high and theirs.low == theirs.high
+  lead = margin(analysis, own.low.sub(theirs.high), is_exact)
+  "{name(analysis, winner)} wins with {score(analysis, winner)}, {lead} ahead of {name(analysis, rival)}."
+}
+
+fn margin(analysis: Analysis, points: Integer, is_exact: Bool) -> Text {
+  lead = analysis.ranking.scale.percent(points) else panic("a lead takes some weight")
+  if is_exact {
+    if lead == 0 { "less than 0.1" } else { "{lead}" }
+  } else {
+    if lead == 0 { "at worst only just" } else { "at worst {lead}" }
+  }
+}
+
+// How close the choice was. It's none if there's no choice to speak of.
+pub fn closest_call(analysis: Analysis) -> Text? {
+  (column, flip) = analysis.closest_flip() else {
+    if analysis.winner is none or analysis.runner_up() is none { return none }
+    return "No change to one weight makes another option the outright winner."
+  }
+
+  concern = analysis.concerns()[column]
+  change = "from {number(concern.weight)} to {number(flip.weight)} ({move(analysis, column, flip)})"
+  "Closest call: {name(analysis, flip.row)} wins if the weight of {concern.name} goes {change}."
+}
+
+// What moving one concern's weight would do.
+pub fn sensitivity(analysis: Analysis, column: Size) -> Text {
+  strip = analysis.strips[column]
+  var sentences = List<Text>()
+  if analysis.winner is some(row) {
+    stretch = strip.stretches[row] else panic("the winner wins at the present weight")
+    sentences.push("{name(analysis, row)} wins at {weights(stretch)}.")
+  }
+
+  for side in [strip.lower, strip.higher] {
+    flip = side else continue
+    at = "{number(flip.weight)} ({move(analysis, column, flip)})"
+    sentences.push("At {at}, {name(analysis, flip.row)} wins.")
+  }
+
+  if sentences.is_empty() { "No weight gives a winner." } else { sentences.join(" ") }
+}
+
+fn weights(stretch: flips.Stretch) -> Text {
+  match (stretch.from == 0, stretch.to == flips.heaviest) {
+    (true, true) => "any weight"
+    (true, false) => "weights up to {number(stretch.to)}"
+    (false, true) => "weights from {number(stretch.from)} up"
+    (false, false) => "weights from {number(stretch.from)} to {number(stretch.to)}"
+  }
+}
+
+// Why an option can't win, if a limit stands in its way.
+pub fn obstacle(analysis: Analysis, row: Size) -> Text? {
+  var failures = List<Text>(), blanks = List<Text>()
+  for column, concern in analysis.concerns() {
+    match analysis.options()[row].values[column] {
+      some(value) => if not concern.limit.allows(value) {
+        limit = notation.limit_text(concern.limit)
+        failures.push("{concern.name} is {quantity(value, concern.unit)} (limit {limit})")
+      }
+      none => if concern.limit.is_set() { blanks.push(concern.name) }
+    }
+  }
+
+  match analysis.ranking.standings[row].status {
+    :qualified => none
+    :unchecked =>
+      "{name(analysis, row)} can't win until it's checked against the limit on {list(blanks)}."
+    :ruled_out => "{name(analysis, row)} is ruled out: {list(failures)}."
+  }
+}
+
+fn name(analysis: Analysis, row: Size) -> Text { analysis.options()[row].name }
+
+const max_listed = 3
+
+fn list(items: [Text]) -> Text {
+  if items.size > max_listed {
+    return "{items[..max_listed - 1].join(", ")} and {items.size - (max_listed - 1)} others"
+  }
+
+  if items.size < 2 { return items.join("") }
+  "{items[..items.size - 1].join(", ")} and {items[items.size - 1]}"
+}

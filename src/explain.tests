@@ -1,0 +1,81 @@
+import ./decision { Amount, Concern, Decision, Limit }
+import ./samples { concern, decision_of, offices }
+
+fn offices_with(row: Size, column: Size, value: Amount?) -> Analysis {
+  var changed = offices()
+  changed.set_value(row, column, value)
+  Analysis.new(changed)
+}
+
+// Options a, b, c and so on, with one concern that's scored from 0 to 100.
+fn verdict_on(values: [Amount?], limit: Limit = Limit {}) -> Text {
+  options = List.filled_by(values.size, row => ("abcde"[row..row + 1], List.filled(1, values[row])))
+  verdict(Analysis.new(decision_of([Concern { ..concern("x", 1, 0, 100), limit }], options)))
+}
+
+expect verdict_on([]) == "There are no options yet."
+expect verdict_on([1]) == "a wins, as the only option."
+expect verdict_on([1, 9], Limit { at_most: 5 }) == "a wins, as the only option within the limits."
+
+expect verdict_on([8, 9], Limit { at_most: 5 })
+  == "No winner: every option fails an absolute limit."
+
+expect verdict_on([50, 50.01]) == "b wins with 50.0, less than 0.1 ahead of a."
+expect verdict_on([50, 1, 50, 50]) == "No winner: a, c and d tie at 50.0."
+expect verdict_on([5, 5, 5, 5, 5]) == "No winner: a, b and 3 others tie at 5.0."
+
+expect verdict_on([none], Limit { at_most: 5 })
+  == "No winner yet: a (0.0–100.0) leads, but might fail a limit. Fill in x for a."
+
+test "a win is explained with its margin and its closest call" {
+  sample = Analysis.new(offices())
+  expect verdict(sample) == "Canal House wins with 57.5, 4.0 ahead of Old Mill."
+  expect closest_call(sample)
+    == "Closest call: Old Mill wins if the weight of Travel time goes from 30 to 21.99 (-8.01)."
+}
+
+test "a margin over a range is the least that it could be" {
+  var changed = offices()
+  changed.set_value(0, 0, 3000)
+  changed.set_value(1, 2, none)
+  expect verdict(Analysis.new(changed))
+    == "Canal House wins with 82.5, at worst 15.0 ahead of Old Mill."
+}
+
+test "overlapping ranges are named, with the blank that matters most" {
+  expect verdict(offices_with(1, 1, none))
+    == "No winner yet: Old Mill (46.0–76.0) and Canal House (57.5) are in the running. "
+      + "Fill in Travel time for Old Mill."
+}
+
+test "with no weight there's no score" {
+  sample = Analysis.new(decision_of([concern("x", 0, 0, 1)], [("a", [1]), ("b", [0])]))
+  expect verdict(sample) == "No winner: no concern has any weight." and score(sample, 0) == "–"
+}
+
+test "an option that's better in every way can't be moved" {
+  sample = Analysis.new(
+    decision_of([concern("x", 1, 0, 1), concern("y", 1, 0, 1)], [("a", [1, 1]), ("b", [0, 0])])
+  )
+  expect closest_call(sample) == "No change to one weight makes another option the outright winner."
+  expect sensitivity(sample, 0) == "a wins at any weight."
+}
+
+test "a weight is explained on both sides" {
+  expect sensitivity(Analysis.new(offices()), 0)
+    == "Canal House wins at weights from 31.67 to 63.33. At 31.66 (-18.34), Station Loft wins. "
+      + "At 63.34 (+13.34), Old Mill wins."
+}
+
+test "a limit that stands in an option's way is named" {
+  sample = offices_with(1, 0, none)
+  expect obstacle(sample, 0) is none
+  expect obstacle(sample, 1) == "Old Mill can't win until it's checked against the limit on Rent."
+  expect obstacle(sample, 3) == "Glass Tower is ruled out: Rent is 5,200 EUR (limit ≤ 4,800)."
+}
+
+test "any decision can be explained" (concerns: [Concern; 2], rows: List<[Amount?; 2]>) {
+  sample = Analysis.new(decision_of(concerns, rows.map(row => ("option", copy row[..]))))
+  expect verdict(sample).starts_with("option wins") == (sample.winner is not none)
+  _ = (closest_call(sample), sensitivity(sample, 0), sensitivity(sample, 1))
+}
