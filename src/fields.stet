@@ -20,6 +20,20 @@ pub type Field =
   | option_name(row: Size)
   | value(row: Size, column: Size)
 
+pub fn Field.row(self) -> Size? {
+  match self {
+    :option_name(row) | :value(row, _) => row
+    :title | :setting(_, _) => none
+  }
+}
+
+pub fn Field.column(self) -> Size? {
+  match self {
+    :setting(column, _) | :value(_, column) => column
+    :title | :option_name(_) => none
+  }
+}
+
 // What the field holds, as it would be typed.
 pub fn text(decision: Decision, field: Field) -> Text {
   match field {
