@@ -12,6 +12,13 @@ pub fn score(analysis: Analysis, row: Size) -> Text {
   if range.low == range.high { "{low}" } else { "{low}–{high}" }
 }
 
+// An option's place, with a star for the winner, and a question mark if it might fail a limit.
+pub fn place(analysis: Analysis, row: Size) -> Text {
+  rank = analysis.places[row] else return "out"
+  if analysis.winner == row { return "★ {rank}" }
+  if analysis.ranking.standings[row].status is :unchecked { "? {rank}" } else { "{rank}" }
+}
+
 // The signed move of a weight that reaches a flip, as in "+13.34".
 pub fn move(analysis: Analysis, column: Size, flip: Flip) -> Text {
   distance = analysis.move_to(column, flip)

@@ -1,0 +1,154 @@
+// Draws the table. The ranking stays at the left and the settings at the top, while the options and
+// the concerns scroll to follow the cursor.
+import unicode
+import extra/tui { Frame, Style }
+import ./analysis { Analysis }
+import ./explain
+import ./fields { Field, Setting }
+import ./notation
+
+const place_width = 4
+const score_width = 11
+const name_start = place_width + 3  // The option's letter comes between.
+const gap = 2
+
+const min_name_width = 8
+const min_cell_width = 11
+const max_cell_width = 24
+
+const settings_height = 6
+const options_top = settings_height + 1
+
+const muted = Style { dim: true }
+const colors: [tui.Color; 5] = [:cyan, :yellow, :magenta, :green, :blue]
+
+// The part of a run of rows or columns that's on the screen.
+data Window { first: Size, end: Size }
+
+fn window(count: Size, room: Size, selected: Size?) -> Window {
+  shown = min(count, room)
+  first = ((selected else 0) - shown / 2).clamp(0, count - shown)
+  Window { first, end: first + shown }
+}
+
+data Layout { name_width: Size, cell_width: Size, rows: Window, columns: Window }
+
+// Returns none if there's no room for even one cell.
+fn layout(analysis: Analysis, selected: Field, width: Size, height: Size) -> Layout? {
+  longest_name = analysis.options().map(option => unicode.display_width(option.name)).max() else 0
+  name_width = max(min(longest_name, width / 5), min_name_width)
+  across = width - divider_at(name_width) - 1
+  down = height - options_top
+  if across < min_cell_width + gap or down < 1 { return none }
+
+  columns = window(analysis.concerns().size, across / (min_cell_width + gap), selected.column())
+  Layout {
+    name_width,
+    cell_width: min(across / max(columns.end - columns.first, 1) - gap, max_cell_width),
+    rows: window(analysis.options().size, down, selected.row()),
+    columns,
+  }
+}
+
+fn divider_at(name_width: Size) -> Int { name_start + name_width + score_width + 1 }
+
+fn Layout.divider(self) -> Int { divider_at(@name_width) }
+
+fn Layout.left_of(self, column: Size) -> Int {
+  @divider() + gap + (column - @columns.first) * (@cell_width + gap)
+}
+
+pub fn draw(edit frame: Frame, analysis: Analysis, selected: Field) {
+  sizes = layout(analysis, selected, frame.columns, frame.rows)
+    else return frame.put(0, 0, "The window is too small for the table.", Style {})
+
+  draw_settings(edit frame, analysis, sizes, selected)
+  draw_headings(edit frame, analysis, sizes)
+  for row in sizes.rows.first..sizes.rows.end {
+    draw_option(edit frame, analysis, sizes, selected, row)
+  }
+}
+
+fn draw_settings(edit frame: Frame, analysis: Analysis, sizes: Layout, selected: Field) {
+  for line, setting in Setting.all {
+    draw_label(edit frame, sizes, line, setting.label)
+    for column in sizes.columns.first..sizes.columns.end {
+      text = fields.setting_text(analysis.concerns()[column], setting)
+      style = Style {
+        bold: setting is :heading | :weight,
+        reverse: selected == :setting(column, setting),
+      }
+
+      draw_cell(edit frame, sizes, column, line, text, style)
+    }
+  }
+}
+
+fn draw_headings(edit frame: Frame, analysis: Analysis, sizes: Layout) {
+  line = settings_height
+  draw_rule(edit frame, sizes, line)
+  frame.put(0, line, "Rank ", Style {})
+  frame.put(name_start - 1, line, " Option ", Style {})
+  frame.put(sizes.divider() - 7, line, " Score ", Style {})
+
+  scrolled = position("options", sizes.rows, analysis.options().size)
+    + position("concerns", sizes.columns, analysis.concerns().size)
+  frame.put(sizes.divider() + gap, line, scrolled, Style {})
+}
+
+fn position(noun: Str, shown: Window, count: Size) -> Text {
+  if shown.end - shown.first == count {
+    ""
+  } else {
+    " {noun} {shown.first + 1}–{shown.end} of {count} "
+  }
+}
+
+fn draw_option(edit frame: Frame, analysis: Analysis, sizes: Layout, selected: Field, row: Size) {
+  line = options_top + row - sizes.rows.first
+  option = analysis.options()[row]
+  style = Style { bold: analysis.winner == row, dim: analysis.places[row] is none }
+  name = unicode.fit(option.name, sizes.name_width)
+  score = right_aligned(explain.score(analysis, row), score_width)
+  frame.put(0, line, right_aligned(explain.place(analysis, row), place_width), style)
+  frame.put(name_start - 2, line, letter(row), option_style(row))
+  frame.put(name_start, line, name, Style { ..style, reverse: selected == :option_name(row) })
+  frame.put(name_start + sizes.name_width, line, score, style)
+  frame.put(sizes.divider(), line, "│", muted)
+
+  for column in sizes.columns.first..sizes.columns.end {
+    (text, color) = match option.values[column] {
+      none => (Text("?"), tui.Color.yellow)
+      some(value) if analysis.concerns()[column].limit.allows(value) =>
+        (notation.number(value), tui.Color.usual)
+      some(value) => ("✗ {notation.number(value)}", :red)
+    }
+
+    draw_cell(edit frame, sizes, column, line, text, Style {
+      color,
+      reverse: selected == :value(row, column),
+    })
+  }
+}
+
+// An option's short name. After Z they start again.
+fn letter(row: Size) -> Text { "{Char(u8('A' + row % 26))}" }
+
+fn option_style(row: Size) -> Style { Style { color: colors[row % colors.size], bold: true } }
+
+fn draw_label(edit frame: Frame, sizes: Layout, line: Int, label: Str) {
+  frame.put(0, line, "{right_aligned(label, sizes.divider() - 1)} │", muted)
+}
+
+fn draw_cell(edit frame: Frame, sizes: Layout, column: Size, line: Int, text: Str, style: Style) {
+  frame.put(sizes.left_of(column), line, right_aligned(text, sizes.cell_width), style)
+}
+
+fn draw_rule(edit frame: Frame, sizes: Layout, line: Int) {
+  frame.put(0, line, "─".repeat(frame.columns), muted)
+  frame.put(sizes.divider(), line, "┼", muted)
+}
+
+fn right_aligned(text: Str, width: Int) -> Text {
+  unicode.pad_start(unicode.truncate(text, width), width)
+}
