@@ -78,8 +78,8 @@ pub fn closest_call(analysis: Analysis) -> Text? {
   }
 
   concern = analysis.concerns()[column]
-  change = "from {number(concern.weight)} to {number(flip.weight)} ({move(analysis, column, flip)})"
-  "Closest call: {name(analysis, flip.row)} wins if the weight of {concern.name} goes {change}."
+  change = "{number(flip.weight)}, not {number(concern.weight)} ({move(analysis, column, flip)})"
+  "Closest call: {name(analysis, flip.row)} wins if {concern.name} weighs {change}."
 }
 
 // What moving one concern's weight would do.

@@ -31,7 +31,7 @@ test "a win is explained with its margin and its closest call" {
   sample = Analysis.new(offices())
   expect verdict(sample) == "Canal House wins with 57.5, 4.0 ahead of Old Mill."
   expect closest_call(sample)
-    == "Closest call: Old Mill wins if the weight of Travel time goes from 30 to 21.99 (-8.01)."
+    == "Closest call: Old Mill wins if Travel time weighs 21.99, not 30 (-8.01)."
 }
 
 test "a margin over a range is the least that it could be" {

@@ -3,8 +3,10 @@
 import unicode
 import extra/tui { Frame, Style }
 import ./analysis { Analysis }
+import ./axis
 import ./explain
 import ./fields { Field, Setting }
+import ./flips { Flip }
 import ./notation
 
 const place_width = 4
@@ -18,6 +20,7 @@ const max_cell_width = 24
 
 const settings_height = 6
 const options_top = settings_height + 1
+const strips_height = 4
 
 const muted = Style { dim: true }
 const colors: [tui.Color; 5] = [:cyan, :yellow, :magenta, :green, :blue]
@@ -38,7 +41,7 @@ fn layout(analysis: Analysis, selected: Field, width: Size, height: Size) -> Lay
   longest_name = analysis.options().map(option => unicode.display_width(option.name)).max() else 0
   name_width = max(min(longest_name, width / 5), min_name_width)
   across = width - divider_at(name_width) - 1
-  down = height - options_top
+  down = height - options_top - strips_height
   if across < min_cell_width + gap or down < 1 { return none }
 
   columns = window(analysis.concerns().size, across / (min_cell_width + gap), selected.column())
@@ -67,13 +70,15 @@ pub fn draw(edit frame: Frame, analysis: Analysis, selected: Field) {
   for row in sizes.rows.first..sizes.rows.end {
     draw_option(edit frame, analysis, sizes, selected, row)
   }
+
+  draw_strips(edit frame, analysis, sizes)
 }
 
 fn draw_settings(edit frame: Frame, analysis: Analysis, sizes: Layout, selected: Field) {
   for line, setting in Setting.all {
     draw_label(edit frame, sizes, line, setting.label)
     for column in sizes.columns.first..sizes.columns.end {
-      text = fields.setting_text(analysis.concerns()[column], setting)
+      text = setting_text(analysis, column, setting)
       style = Style {
         bold: setting is :heading | :weight,
         reverse: selected == :setting(column, setting),
@@ -82,6 +87,15 @@ fn draw_settings(edit frame: Frame, analysis: Analysis, sizes: Layout, selected:
       draw_cell(edit frame, sizes, column, line, text, style)
     }
   }
+}
+
+fn setting_text(analysis: Analysis, column: Size, setting: Setting) -> Text {
+  text = fields.setting_text(analysis.concerns()[column], setting)
+  if setting is :weight and axis.share(analysis.concerns(), column) is some(percent) {
+    return "{text} ({percent}%)"
+  }
+
+  text
 }
 
 fn draw_headings(edit frame: Frame, analysis: Analysis, sizes: Layout) {
@@ -129,6 +143,54 @@ fn draw_option(edit frame: Frame, analysis: Analysis, sizes: Layout, selected: F
       reverse: selected == :value(row, column),
     })
   }
+}
+
+fn draw_strips(edit frame: Frame, analysis: Analysis, sizes: Layout) {
+  top = options_top + sizes.rows.end - sizes.rows.first
+  draw_rule(edit frame, sizes, top)
+  draw_label(edit frame, sizes, top + 1, "Winner by weight")
+  draw_label(edit frame, sizes, top + 2, "Flips if lowered")
+  draw_label(edit frame, sizes, top + 3, "Flips if raised")
+
+  for column in sizes.columns.first..sizes.columns.end {
+    picture = axis.picture(analysis, column, sizes.cell_width)
+    frame.put(sizes.left_of(column) + picture.marker, top, "▼", Style { bold: true })
+    draw_winners(edit frame, sizes.left_of(column), top + 1, picture.winners)
+    draw_flip(edit frame, analysis, sizes, column, top + 2, analysis.strips[column].lower)
+    draw_flip(edit frame, analysis, sizes, column, top + 3, analysis.strips[column].higher)
+  }
+}
+
+// Each option's stretch begins with its letter, so that the strip can be read without color.
+fn draw_winners(edit frame: Frame, left: Int, line: Int, winners: [Size?]) {
+  for cell, winner in winners {
+    if winner is some(row) {
+      continues = cell > 0 and winners[cell - 1] == row
+      frame.put(left + cell, line, if continues { "━" } else { letter(row) }, option_style(row))
+    } else {
+      frame.put(left + cell, line, "·", muted)
+    }
+  }
+}
+
+fn draw_flip(
+  edit frame: Frame,
+  analysis: Analysis,
+  sizes: Layout,
+  column: Size,
+  line: Int,
+  nearest: Flip?,
+) {
+  flip = nearest else return draw_cell(edit frame, sizes, column, line, "never", muted)
+  winner = " → {letter(flip.row)}"
+  room = sizes.cell_width - unicode.display_width(winner)
+  frame.put(
+    sizes.left_of(column),
+    line,
+    right_aligned(explain.move(analysis, column, flip), room),
+    Style {},
+  )
+  frame.put(sizes.left_of(column) + room, line, winner, option_style(flip.row))
 }
 
 // An option's short name. After Z they start again.

@@ -25,6 +25,7 @@ pub fn show(edit app: App) {
   )
   ui.canvas((edit frame) => grid.draw(edit frame, app.analysis.value, app.field))
   outcome(app.analysis.value)
+  if detail(app) is some(text) { paragraph(text, Style {}) }
   table_keys(edit app)
   ui.key_help()
 }
@@ -33,6 +34,17 @@ fn outcome(analysis: Analysis) {
   color: tui.Color = if analysis.winner is none { :yellow } else { :green }
   paragraph(explain.verdict(analysis), Style { color, bold: true })
   if explain.closest_call(analysis) is some(call) { paragraph(call, Style {}) }
+}
+
+// More about where the cursor is: what holds its option back, or else what its weight could do.
+fn detail(app: App) -> Text? {
+  analysis = app.analysis.value
+  if app.field.row() is some(row) and explain.obstacle(analysis, row) is some(obstacle) {
+    return obstacle
+  }
+
+  column = try app.field.column()
+  "{analysis.concerns()[column].name}: {explain.sensitivity(analysis, column)}"
 }
 
 // Long names mustn't push the table off the screen.

@@ -64,3 +64,28 @@ test "it says so if the table doesn't fit" {
   var screen = open(offices(), (80, 8))
   expect screen.press("").contains("too small")
 }
+
+test "a strip beneath each column shows where the winner flips" {
+  var screen = open(offices())
+  text = screen.press("")
+  expect text.contains("Weight │ 50 (50%) 30 (30%) 20 (20%)")
+  expect text.contains("Winner by weight │ C━━━━A━━B━━━━━ B━━A━━C━━━━━━━ A━━━━━━C━━━━━━")
+  expect text.contains("Flips if lowered │ -18.34 → C -8.01 → B never")
+  expect text.contains("Flips if raised │ +13.34 → B +22.01 → C +55.01 → C")
+}
+
+test "a blank shows as a range, and leaves gaps in the strips" {
+  var unsure = offices()
+  unsure.set_value(1, 1, none)
+  var screen = open(unsure)
+  text = screen.press("")
+  expect text.contains("1 B Old Mill 46.0–76.0 │ 3,400 ? 110") and not text.contains("★")
+  expect text.contains("No winner yet") and text.contains("····")
+}
+
+test "there's more about the cursor's column, or about an option that's ruled out" {
+  var screen = open(offices())
+  expect screen.press("l").contains("Travel time: Canal House wins at weights from 22.01 to 51.99.")
+  expect screen.press("jjj")
+    .contains("Glass Tower is ruled out: Rent is 5,200 EUR (limit ≤ 4,800).")
+}
