@@ -1,13 +1,26 @@
 // The program's state, and what each command does to it. It knows nothing about the screen.
 import ./analysis { Analysis }
 import ./cursor { Direction }
-import ./decision { Decision }
+import ./decision { Concern, Decision }
 import ./fields { Field }
+
+// What a line that's being typed is for.
+pub type Question =
+  | edit_field  // the one at the cursor
+  // The same, as one of a run of questions that fills in a new row or column. An empty answer
+  // leaves the field as it is.
+  | fill_in(Direction)
+  | new_option
+  | new_concern
+
+pub data Prompt { question: Question, draft: Text = "" }
 
 pub type App {
   // The state is copied at every key, and this way the table isn't copied with it.
   pub readonly analysis: Frozen<Analysis>,
   pub readonly field: Field,  // where the cursor is
+  pub prompt: Prompt? = none,
+  pub notice: Text = "",  // what came of the last key
 }
 
 pub fn App.new(take decision: Decision) -> App {
@@ -17,6 +30,73 @@ pub fn App.new(take decision: Decision) -> App {
 
 pub fn App.decision(self) -> read Decision { @analysis.value.decision() }
 
+// Every change to the decision goes through here.
+fn App.change_to(edit self, take changed: Decision) {
+  @field = cursor.nearest(changed, @field)
+  @analysis = Frozen.of(Analysis.new(changed))
+}
+
 pub fn App.move(edit self, direction: Direction) {
   @field = cursor.moved(@decision(), @field, direction)
+}
+
+pub fn App.ask(edit self, question: Question, draft: Str = "") {
+  @prompt = Prompt { question, draft }
+}
+
+pub fn App.edit_field(edit self) { @ask(:edit_field, fields.draft(@decision(), @field)) }
+
+pub fn App.clear_field(edit self) {
+  @enter("") catch refusal { @notice = refusal.message }
+}
+
+fn App.enter(edit self, typed: Str) {
+  var changed = copy @decision()
+  fields.enter(edit changed, @field, typed)
+  @change_to(changed)
+}
+
+// Acts on what was typed. After an edit, the cursor moves in the direction `onward`. If the answer
+// is refused, the prompt stays open.
+pub fn App.answer(edit self, onward: Direction) {
+  prompt = @prompt else return
+  @accept(prompt, onward) catch refusal { @notice = refusal.message }
+}
+
+fn App.accept(edit self, prompt: Prompt, onward: Direction) {
+  match prompt.question {
+    :edit_field => {
+      @enter(prompt.draft)
+      @prompt = none
+      @move(onward)
+    }
+    :fill_in(direction) => {
+      if not prompt.draft.is_blank() { @enter(prompt.draft) }
+      @ask_for_next(direction)
+    }
+    :new_option => @add_option(fields.read_name(prompt.draft))
+    :new_concern => @add_concern(fields.read_name(prompt.draft))
+  }
+}
+
+fn App.add_option(edit self, name: Str) {
+  var changed = copy @decision()
+  changed.add_option(name)
+  @field = :option_name(changed.options.size - 1)
+  @change_to(changed)
+  @ask_for_next(:right)
+}
+
+fn App.add_concern(edit self, name: Str) {
+  var changed = copy @decision()
+  changed.add_concern(Concern { name })
+  @field = :setting(changed.concerns.size - 1, :heading)
+  @change_to(changed)
+  @ask_for_next(:down)
+}
+
+fn App.ask_for_next(edit self, direction: Direction) {
+  before = @field
+  @move(direction)
+  @prompt = if @field == before { none } else { Prompt { question: :fill_in(direction) } }
 }

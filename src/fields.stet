@@ -6,12 +6,12 @@ import ./notation { Refusal, number }
 
 // The rows at the top of a concern's column.
 pub table Setting | label: Str | hint: Str {
-  heading         | "Name"     | "what this column is about"
-  unit            | "Unit"     | "such as EUR, min or m²"
-  weight          | "Weight"   | "how much it matters beside the others"
-  worst           | "Worst"    | "this value, or any worse, earns nothing"
-  best            | "Best"     | "this value, or any better, earns the whole weight"
-  limit           | "Limit"    | "such as <= 4,800 or >= 50; an option that fails it can't win"
+  heading         | "Name"     | "What this column is about."
+  unit            | "Unit"     | "What it's measured in, such as EUR, min or m²."
+  weight          | "Weight"   | "How much it matters beside the other concerns."
+  worst           | "Worst"    | "This value earns nothing, nor does any worse. For a cost, it's high."
+  best            | "Best"     | "This value earns the whole weight, and any better earns no more."
+  limit           | "Limit"    | "Such as <= 4,800 or >= 50. An option that fails it can't win."
 }
 
 pub type Field =
@@ -41,6 +41,14 @@ pub fn text(decision: Decision, field: Field) -> Text {
     :setting(column, setting) => setting_text(decision.concerns[column], setting)
     :option_name(row) => decision.options[row].name
     :value(row, column) => decision.options[row].values[column].map(value => number(value)) else ""
+  }
+}
+
+// The same, to be edited. A number has no commas, which a change to its digits would misplace.
+pub fn draft(decision: Decision, field: Field) -> Text {
+  match field {
+    :title | :option_name(_) | :setting(_, :heading | :unit) => text(decision, field)
+    :setting(_, _) | :value(_, _) => text(decision, field).replace(",", "")
   }
 }
 

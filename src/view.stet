@@ -6,6 +6,7 @@ import ./app { App }
 import ./cursor { Direction }
 import ./explain
 import ./grid
+import ./prompt_view
 
 const page_rows = 10
 
@@ -25,8 +26,19 @@ pub fn show(edit app: App) {
   )
   ui.canvas((edit frame) => grid.draw(edit frame, app.analysis.value, app.field))
   outcome(app.analysis.value)
-  if detail(app) is some(text) { paragraph(text, Style {}) }
-  table_keys(edit app)
+
+  // A notice lasts until the next key.
+  ui.intercept_keys(_ => {
+    app.notice.clear()
+    false
+  })
+
+  if not app.notice.is_empty() { paragraph(app.notice, Style { color: :magenta, bold: true }) }
+  if app.prompt is some(prompt) { return prompt_view.show(edit app, prompt.question) }
+  if app.notice.is_empty() { paragraph(detail(app), Style {}) }
+  movement_keys(edit app)
+  editing_keys(edit app)
+  if ui.is_pressed(:char('q'), help: "quit") { ui.quit() }
   ui.key_help()
 }
 
@@ -37,13 +49,18 @@ fn outcome(analysis: Analysis) {
 }
 
 // More about where the cursor is: what holds its option back, or else what its weight could do.
-fn detail(app: App) -> Text? {
+fn detail(app: App) -> Text {
   analysis = app.analysis.value
+  if analysis.concerns().is_empty() {
+    return "Press c to add a concern, such as rent or travel time."
+  }
+
+  if analysis.options().is_empty() { return "Press o to add an option, or c for another concern." }
   if app.field.row() is some(row) and explain.obstacle(analysis, row) is some(obstacle) {
     return obstacle
   }
 
-  column = try app.field.column()
+  column = app.field.column() else return ""
   "{analysis.concerns()[column].name}: {explain.sensitivity(analysis, column)}"
 }
 
@@ -52,7 +69,7 @@ fn paragraph(text: Str, style: Style) {
   ui.column(height: :at_most(2), () => ui.text(text, style: style))
 }
 
-fn table_keys(edit app: App) {
+fn movement_keys(edit app: App) {
   for (arrow, letter, direction) in arrows {
     if ui.is_pressed(arrow) or ui.is_pressed(:char(letter)) { app.move(direction) }
   }
@@ -64,6 +81,16 @@ fn table_keys(edit app: App) {
   if ui.is_pressed(:page_down) {
     for _ in 0..page_rows { app.move(:down) }
   }
+}
 
-  if ui.is_pressed(:char('q'), help: "quit") { ui.quit() }
+fn editing_keys(edit app: App) {
+  if ui.is_pressed(:enter, help: "edit") { app.edit_field() }
+  if ui.is_pressed(:delete) or ui.is_pressed(:backspace) { app.clear_field() }
+  if ui.is_pressed(:char('o'), help: "option") { app.ask(:new_option) }
+  if ui.is_pressed(:char('c'), help: "concern") { app.ask(:new_concern) }
+
+  // As in a spreadsheet, typing a number replaces what's in the cell.
+  for first in "0123456789-.<>".chars {
+    if ui.is_pressed(:char(first)) { app.ask(:edit_field, "{first}") }
+  }
 }

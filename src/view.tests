@@ -89,3 +89,60 @@ test "there's more about the cursor's column, or about an option that's ruled ou
   expect screen.press("jjj")
     .contains("Glass Tower is ruled out: Rent is 5,200 EUR (limit ≤ 4,800).")
 }
+
+test "the ranking changes with an entry" {
+  var screen = open(offices())
+  text = screen.press("j3000\r")
+  expect text.contains("★ 1 B Old Mill 63.5 │ 3,000") and text.contains("2 A Canal House 57.5")
+}
+
+test "Enter goes down after an entry, and Tab goes right" {
+  var screen = open(offices())
+  expect screen.selection("1\r") == "3,400" and screen.selection("2\t") == "45"
+  expect screen.app.decision().options[1].values[0] == 2
+}
+
+test "Enter edits what's there, and Esc leaves it as it was" {
+  var screen = open(offices())
+  expect screen.press("h\r II").contains("Name: Canal House II")
+  _ = screen.press("\x1b")
+  expect screen.app.decision() == offices() and screen.app.prompt is none
+}
+
+test "an entry that's refused stays open to be mended" {
+  var screen = open(offices())
+  text = screen.press("4,5\r")
+  expect text.contains("Type a number like") and text.contains("Canal House, Rent (EUR): 4,5")
+  expect screen.app.decision() == offices()
+  expect not screen.press("00").contains("Type a number like")
+  expect screen.press("\r").contains("4,500")
+}
+
+test "Delete blanks a cell, but not a name" {
+  var screen = open(offices())
+  expect screen.press("l\x1b[3~").contains("A Canal House 35.0–65.0 │ 4,000 ? 130")
+  expect screen.press("hh\x7f").contains("A name can't be blank.")
+}
+
+test "a decision is built from nothing by answering questions" {
+  var screen = open(Decision.new())
+  expect screen.press("").contains("Press c to add a concern")
+  _ = screen.press("\r\x15Which office?\r")
+  _ = screen.press("cRent\rEUR\r50\r5000\r3000\r4800\r")
+  _ = screen.press("cTravel time\rmin\r30\r55\r15\r\r")
+  expect screen.press("").contains("Press o to add an option")
+  _ = screen.press("oCanal House\r4000\r25\roOld Mill\r3400\r45\r")
+  _ = screen.press("oStation Loft\r4600\r10\roGlass Tower\r5200\r15\r")
+  _ = screen.press("cRoom size\rm²\r20\r80\r180\r\r130\r110\r140\r200\r")
+  expect screen.app.decision() == offices() and screen.app.prompt is none
+}
+
+test "a letter that's typed into an entry isn't a command" {
+  var screen = open(offices())
+  expect screen.press("oquay\r").contains("E quay") and not screen.session.has_quit()
+}
+
+test "a number is edited without its commas" {
+  var screen = open(offices())
+  expect screen.press("\r\x7f\r").contains("│ 400 25 130")
+}
