@@ -15,12 +15,17 @@ pub type Question =
 
 pub data Prompt { question: Question, draft: Text = "" }
 
+// A decision as it once was, and where the cursor was then.
+data Version { decision: Frozen<Decision>, field: Field }
+
 pub type App {
   // The state is copied at every key, and this way the table isn't copied with it.
   pub readonly analysis: Frozen<Analysis>,
   pub readonly field: Field,  // where the cursor is
   pub prompt: Prompt? = none,
   pub notice: Text = "",  // what came of the last key
+  past: List<Version> = [],
+  undone: List<Version> = [],
 }
 
 pub fn App.new(take decision: Decision) -> App {
@@ -32,9 +37,34 @@ pub fn App.decision(self) -> read Decision { @analysis.value.decision() }
 
 // Every change to the decision goes through here.
 fn App.change_to(edit self, take changed: Decision) {
-  @field = cursor.nearest(changed, @field)
-  @analysis = Frozen.of(Analysis.new(changed))
+  if changed == @decision() { return }
+  @past.push(@version())
+  @undone.clear()
+  @show(changed, @field)
 }
+
+fn App.show(edit self, take decision: Decision, field: Field) {
+  @field = cursor.nearest(decision, field)
+  @analysis = Frozen.of(Analysis.new(decision))
+}
+
+fn App.version(self) -> Version {
+  Version { decision: Frozen.of(copy @decision()), field: @field }
+}
+
+pub fn App.undo(edit self) {
+  earlier = @past.pop() else return @tell("There's nothing to undo.")
+  @undone.push(@version())
+  @show(earlier.decision.value, earlier.field)
+}
+
+pub fn App.redo(edit self) {
+  later = @undone.pop() else return @tell("There's nothing to redo.")
+  @past.push(@version())
+  @show(later.decision.value, later.field)
+}
+
+pub fn App.tell(edit self, notice: Str) { @notice = notice }
 
 pub fn App.move(edit self, direction: Direction) {
   @field = cursor.moved(@decision(), @field, direction)
@@ -47,7 +77,7 @@ pub fn App.ask(edit self, question: Question, draft: Str = "") {
 pub fn App.edit_field(edit self) { @ask(:edit_field, fields.draft(@decision(), @field)) }
 
 pub fn App.clear_field(edit self) {
-  @enter("") catch refusal { @notice = refusal.message }
+  @enter("") catch refusal { @tell(refusal.message) }
 }
 
 fn App.enter(edit self, typed: Str) {
@@ -60,7 +90,7 @@ fn App.enter(edit self, typed: Str) {
 // is refused, the prompt stays open.
 pub fn App.answer(edit self, onward: Direction) {
   prompt = @prompt else return
-  @accept(prompt, onward) catch refusal { @notice = refusal.message }
+  @accept(prompt, onward) catch refusal { @tell(refusal.message) }
 }
 
 fn App.accept(edit self, prompt: Prompt, onward: Direction) {
@@ -82,16 +112,16 @@ fn App.accept(edit self, prompt: Prompt, onward: Direction) {
 fn App.add_option(edit self, name: Str) {
   var changed = copy @decision()
   changed.add_option(name)
-  @field = :option_name(changed.options.size - 1)
   @change_to(changed)
+  @field = :option_name(@decision().options.size - 1)
   @ask_for_next(:right)
 }
 
 fn App.add_concern(edit self, name: Str) {
   var changed = copy @decision()
   changed.add_concern(Concern { name })
-  @field = :setting(changed.concerns.size - 1, :heading)
   @change_to(changed)
+  @field = :setting(@decision().concerns.size - 1, :heading)
   @ask_for_next(:down)
 }
 
@@ -99,4 +129,22 @@ fn App.ask_for_next(edit self, direction: Direction) {
   before = @field
   @move(direction)
   @prompt = if @field == before { none } else { Prompt { question: :fill_in(direction) } }
+}
+
+// Removes the option whose row the cursor is in, or the concern whose settings it's in.
+pub fn App.remove(edit self) {
+  var changed = copy @decision()
+  match @field {
+    :title => return @tell("Go to an option's row or a concern's settings to remove it.")
+    :setting(column, _) => {
+      @tell("Removed the concern {changed.concerns[column].name}. Press u to undo.")
+      changed.remove_concern(column)
+    }
+    :option_name(row) | :value(row, _) => {
+      @tell("Removed the option {changed.options[row].name}. Press u to undo.")
+      changed.remove_option(row)
+    }
+  }
+
+  @change_to(changed)
 }

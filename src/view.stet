@@ -88,6 +88,9 @@ fn editing_keys(edit app: App) {
   if ui.is_pressed(:delete) or ui.is_pressed(:backspace) { app.clear_field() }
   if ui.is_pressed(:char('o'), help: "option") { app.ask(:new_option) }
   if ui.is_pressed(:char('c'), help: "concern") { app.ask(:new_concern) }
+  if ui.is_pressed(:char('x')) { app.remove() }
+  if ui.is_pressed(:char('u'), help: "undo") { app.undo() }
+  if ui.is_pressed(:char('r')) { app.redo() }
 
   // As in a spreadsheet, typing a number replaces what's in the cell.
   for first in "0123456789-.<>".chars {

@@ -146,3 +146,31 @@ test "a number is edited without its commas" {
   var screen = open(offices())
   expect screen.press("\r\x7f\r").contains("│ 400 25 130")
 }
+
+test "x removes an option, and the other scores stay as they were" {
+  var screen = open(offices())
+  text = screen.press("x")
+  expect text.contains("Removed the option Canal House.")
+  expect text.contains("★ 1 A Old Mill 53.5") and text.contains("2 B Station Loft 52.0")
+}
+
+test "x in a concern's settings removes that concern" {
+  var screen = open(offices())
+  expect screen.press("kx").contains("Name │ Travel time Room size")
+  expect screen.press("xxjxxxx").contains("There are no options yet.")
+}
+
+test "u undoes each change in turn, and r redoes it" {
+  var screen = open(offices())
+  _ = screen.press("1\rxkkx")
+  changed = copy screen.app.decision()
+  expect screen.selection("uuu") == "4,000" and screen.app.decision() == offices()
+  expect screen.press("u").contains("nothing to undo")
+  expect screen.press("rrrr").contains("nothing to redo") and screen.app.decision() == changed
+}
+
+test "a new change leaves nothing to redo, but an entry that changes nothing isn't one" {
+  var screen = open(offices())
+  expect screen.press("xu\r\rr").contains("A Old Mill")
+  expect screen.press("u1\rr").contains("nothing to redo")
+}
