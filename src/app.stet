@@ -1,7 +1,7 @@
 // The program's state, and what each command does to it. It knows nothing about the screen.
 import ./analysis { Analysis }
 import ./cursor { Direction }
-import ./decision { Concern, Decision }
+import ./decision { Concern, Decision, Hundredths }
 import ./fields { Field }
 
 // What a line that's being typed is for.
@@ -24,6 +24,7 @@ pub type App {
   pub readonly field: Field,  // where the cursor is
   pub prompt: Prompt? = none,
   pub notice: Text = "",  // what came of the last key
+  pub is_helping: Bool = false,
   past: List<Version> = [],
   undone: List<Version> = [],
 }
@@ -146,5 +147,23 @@ pub fn App.remove(edit self) {
     }
   }
 
+  @change_to(changed)
+}
+
+// Moves the weight of the cursor's column, but not below 0.
+pub fn App.nudge_weight(edit self, by: Hundredths) {
+  column = @field.column() else return @tell("Go to a concern's column to move its weight.")
+  concern = @decision().concerns[column]
+  weight = concern.weight.checked_add(by) else return @tell("That weight can't go any higher.")
+
+  var changed = copy @decision()
+  changed.set_concern(column, Concern { ..concern, weight: max(weight, 0) })
+  @change_to(changed)
+}
+
+// Rows only move when the user asks, so that they don't jump about during a run of entries.
+pub fn App.sort_by_rank(edit self) {
+  var changed = copy @decision()
+  changed.reorder_options(@analysis.ranking.order())
   @change_to(changed)
 }

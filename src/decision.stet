@@ -84,6 +84,13 @@ pub fn Decision.remove_option(edit self, row: Size) {
   _ = @options.remove(row)
 }
 
+// `order` has each row once.
+pub fn Decision.reorder_options(edit self, order: [Size]) {
+  require order.size == @options.size, every row in order { row < @options.size }
+
+  @options = order.map(row => copy @options[row])
+}
+
 pub fn Decision.set_value(edit self, row: Size, column: Size, value: Amount?) {
   require row < @options.size and column < @concerns.size
 

@@ -17,6 +17,24 @@ const arrows: [(Key, Char, Direction); 4] = [
   (:right, 'l', :right),
 ]
 
+const main_keys = "Enter edit  o add option  c add concern  [ ] weight  ? help  q quit"
+
+const help_text = """
+  Arrows, hjkl  move            o  add an option    s  sort by rank
+  Enter, 0-9    edit a cell     c  add a concern    u  undo
+  Delete        blank a cell    x  remove one       r  redo
+  [ ]           weight -1, +1   q  quit
+
+  A value earns none of its concern's weight at Worst and all of it at
+  Best. Scores are out of 100. A blank (?) makes a score a range.
+  ★ is the winner. ✗ fails a limit, which puts its option out.
+
+  A strip shows who would win as that weight goes from nothing, at the
+  left, to all that matters, at the right. ▼ is where it is now, and
+  dots mean no winner. Beneath it, +5 → B means that option B wins if
+  you add 5 to the weight.
+  """
+
 // This runs again after every key or timer, so the state only changes inside a handler.
 pub fn show(edit app: App) {
   ui.label(
@@ -38,8 +56,10 @@ pub fn show(edit app: App) {
   if app.notice.is_empty() { paragraph(detail(app), Style {}) }
   movement_keys(edit app)
   editing_keys(edit app)
-  if ui.is_pressed(:char('q'), help: "quit") { ui.quit() }
-  ui.key_help()
+  if ui.is_pressed(:char('?')) { app.is_helping = true }
+  if ui.is_pressed(:char('q')) { ui.quit() }
+  ui.label(main_keys, style: Style { dim: true })
+  if app.is_helping { help(edit app) }
 }
 
 fn outcome(analysis: Analysis) {
@@ -84,16 +104,28 @@ fn movement_keys(edit app: App) {
 }
 
 fn editing_keys(edit app: App) {
-  if ui.is_pressed(:enter, help: "edit") { app.edit_field() }
+  if ui.is_pressed(:enter) { app.edit_field() }
   if ui.is_pressed(:delete) or ui.is_pressed(:backspace) { app.clear_field() }
-  if ui.is_pressed(:char('o'), help: "option") { app.ask(:new_option) }
-  if ui.is_pressed(:char('c'), help: "concern") { app.ask(:new_concern) }
+  if ui.is_pressed(:char('o')) { app.ask(:new_option) }
+  if ui.is_pressed(:char('c')) { app.ask(:new_concern) }
   if ui.is_pressed(:char('x')) { app.remove() }
-  if ui.is_pressed(:char('u'), help: "undo") { app.undo() }
+  if ui.is_pressed(:char('u')) { app.undo() }
   if ui.is_pressed(:char('r')) { app.redo() }
+  if ui.is_pressed(:char('s')) { app.sort_by_rank() }
+  if ui.is_pressed(:char('[')) { app.nudge_weight(-1) }
+  if ui.is_pressed(:char(']')) { app.nudge_weight(1) }
 
   // As in a spreadsheet, typing a number replaces what's in the cell.
   for first in "0123456789-.<>".chars {
     if ui.is_pressed(:char(first)) { app.ask(:edit_field, "{first}") }
   }
+}
+
+fn help(edit app: App) {
+  ui.dialog("help", "Help (Esc to close)", width: :fixed(74), () => {
+    ui.text(help_text)
+    if ui.is_pressed(:escape) or ui.is_pressed(:char('?')) or ui.is_pressed(:char('q')) {
+      app.is_helping = false
+    }
+  })
 }

@@ -174,3 +174,46 @@ test "a new change leaves nothing to redo, but an entry that changes nothing isn
   expect screen.press("xu\r\rr").contains("A Old Mill")
   expect screen.press("u1\rr").contains("nothing to redo")
 }
+
+test "[ and ] move the weight of the cursor's column, and the winner flips where the strip said" {
+  var screen = open(offices())
+  expect screen.press("l").contains("-8.01 → B")
+  expect screen.press("[".repeat(7)).contains("★ 1 A Canal House")
+  expect screen.press("[").contains("No winner: Canal House and Old Mill tie")
+  expect screen.press("[").contains("★ 1 B Old Mill")
+  expect screen.press("[".repeat(30) + "]").contains("Weight │ 50 (70%) 1 (1%) 20 (28%)")
+}
+
+test "the largest weight can't be raised" {
+  var screen = open(offices())
+  expect screen.press("kkkk92233720368547758\rk]").contains("can't go any higher")
+}
+
+test "s sorts the rows by rank" {
+  var screen = open(offices())
+  _ = screen.press("jj3000\rs")
+  expect screen.app.decision().options.map(option => option.name)
+    == ["Station Loft", "Canal House", "Old Mill", "Glass Tower"]
+}
+
+test "? shows help, which takes the keys until it's closed" {
+  var screen = open(offices())
+  expect screen.press("?x").contains("A strip shows") and screen.app.decision() == offices()
+  expect not screen.press("\x1b").contains("A strip shows")
+}
+
+const some_keys: List<Text> = [
+  "h", "j", "k", "l", "oa\r", "cb\r", "x", "u", "r", "s", "[", "]", "\r", "\t", "\x1b", "\x7f",
+  "0\r", "10\r", "-3", "<=5\r", "?",
+]
+
+test "any keys keep the cursor on the table, and can all be undone" (choices: List<u8>) {
+  var screen = open(offices())
+  for choice in choices.first_items(60) {
+    _ = screen.press(some_keys[choice % some_keys.size])
+    expect cursor.is_in(screen.app.decision(), screen.app.field)
+  }
+
+  for _ in 0..60 { screen.app.undo() }
+  expect screen.app.decision() == offices()
+}
