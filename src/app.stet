@@ -21,9 +21,11 @@ data Version { decision: Frozen<Decision>, field: Field }
 pub type App {
   // The state is copied at every key, and this way the table isn't copied with it.
   pub readonly analysis: Frozen<Analysis>,
-  pub readonly field: Field,  // where the cursor is
+  pub readonly field: Field,       // where the cursor is
+  pub readonly revision: Int = 0,  // goes up whenever the decision changes
   pub prompt: Prompt? = none,
-  pub notice: Text = "",  // what came of the last key
+  pub notice: Text = "",           // what came of the last key
+  pub save_problem: Text? = none,  // set for as long as the file is behind
   pub is_helping: Bool = false,
   past: List<Version> = [],
   undone: List<Version> = [],
@@ -47,6 +49,7 @@ fn App.change_to(edit self, take changed: Decision) {
 fn App.show(edit self, take decision: Decision, field: Field) {
   @field = cursor.nearest(decision, field)
   @analysis = Frozen.of(Analysis.new(decision))
+  @revision += 1
 }
 
 fn App.version(self) -> Version {

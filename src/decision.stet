@@ -1,5 +1,6 @@
 // What the team has entered: its concerns, its options and their values. Everything else is worked
 // out from this.
+import json { Json }
 
 // A value in its concern's own unit.
 pub type Amount = Decimal(6)
@@ -40,6 +41,8 @@ pub type Decision {
   pub readonly options: List<Option> = [],
 }
   claim every option in @options { option.values.size == @concerns.size }
+
+pub Decision is Json { is_saved = true }
 
 pub fn Decision.new() -> Decision { Decision {} }
 

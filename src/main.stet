@@ -1,44 +1,90 @@
-// howclose
+// howclose FILE
 //
-// Shows a screen on the terminal until the user quits.
+// Shows the decision in FILE on the terminal, and saves each change to it.
 import cli
 import io
 import screen_io { ScreenIo }
 import terminal
 import extra/term_ui as ui
 import ./app { App }
-import ./decision { Decision }
+import ./storage { Storage }
 import ./view
 
-// Ranks options, and shows how far each weight is from changing the winner.
-data Options is cli.Cli {}
+// Ranks options, and shows how far each weight is from changing the winner. The decision is kept in
+// FILE, which is created if it's missing.
+data Options { file: cli.File }
+
+Options is cli.Cli { file as "FILE" }
 
 // How long the program has to finish after a signal such as SIGTERM.
 const time_to_stop = 5s
+const time_between_retries = 2s
 
-// Takes over the terminal, runs the view until it ends, and then puts the terminal back.
-fn run_on_screen(edit app: App) -> ui.Ending {
+type State { app: App, storage: Storage, saved_revision: Int = 0 }
+
+fn State.save(edit self, path: Path) {
+  if @saved_revision == @app.revision { return }
+  @storage.save(path, @app.decision()) catch e {
+    @app.save_problem = if e.reason is :changed {
+      "something else has changed the file. Quit to save your version as a copy."
+    } else {
+      "{e}"
+    }
+
+    return
+  }
+
+  @saved_revision = @app.revision
+  @app.save_problem = none
+}
+
+fn show(edit state: State, path: Path) {
+  view.show(edit state.app)
+  is_retry_due = state.app.save_problem is not none and ui.every("retry", time_between_retries)
+  if ui.has_changed("revision", "{state.app.revision}") or is_retry_due { state.save(path) }
+}
+
+// Takes over the terminal, runs the view until it ends, and then puts the terminal back. Returns
+// the exit code.
+fn run_on_screen(edit state: State, path: Path) -> u8 {
+  // With the mouse left alone, text on the screen can be selected and copied as usual.
+  options = ui.Options { uses_mouse: false, uses_alt: false }
   (ending, received) = terminal.full_screen(time_to_stop, screen => with ScreenIo = screen.io() {
-    ui.run(edit app, (edit draft, edit provider) => with ui.View = edit provider {
-      view.show(edit draft)
+    ui.run(edit state, options, (edit draft, edit provider) => with ui.View = edit provider {
+      show(edit draft, path)
     })
   })
 
   // If a signal stopped the program, it exits by that signal once main has returned.
   if received is some(signal) { Signals.exit_with_signal(signal) }
-  ending
-}
-
-fn main() -> u8 {
-  _ = cli.read<Options>("howclose") catch e { return cli.report(e) }
-  var app = App.new(Decision.new())
-  ending = run_on_screen(edit app) catch e {
-    return io.report(1, "howclose: can't use the terminal: {e}")
-  }
-
-  // Save the user's work however it ended, but act on what they chose only after a quit.
   match ending {
     :quit => 0
     :interrupted => 130  // as a shell reports Ctrl-C
   }
+}
+
+// Puts work that its own file wouldn't take somewhere else, and says where.
+fn rescue(app: App, file: cli.File) -> u8 {
+  name = storage.save_copy(app.decision()) catch e {
+    Console.print(storage.contents(app.decision()))
+    return io.report(1, "howclose: couldn't save {file} or a copy, so it's printed above: {e}")
+  }
+
+  io.report(1, "howclose: couldn't save {file}, so your version is in {name}")
+}
+
+fn main() -> u8 {
+  options = cli.read<Options>("howclose") catch e { return cli.report(e) }
+  path = options.file.path()
+  (opened, decision) = storage.open(path) catch e {
+    return io.report(1, "howclose: can't read a decision from {options.file}: {e}")
+  }
+
+  var state = State { app: App.new(decision), storage: opened }
+  code = run_on_screen(edit state, path) catch e {
+    io.report(1, "howclose: can't use the terminal: {e}")
+  }
+
+  state.save(path)
+  if state.app.save_problem is none { code } else { rescue(state.app, options.file) }
 }

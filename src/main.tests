@@ -1,38 +1,146 @@
-// These tests run the real main on a fake terminal. Time is simulated, so waiting takes no time.
-import sockets { FakeSignals }
-import system { FakeEnv, FakeLog, FakeStdin, FakeStdout }
-import unix { FakeTerminal }
+// These tests run the real main on a simulated machine, where waiting takes no time.
+import json
+import extra/tui
+import server/scenarios {
+  HostProcess, becomes_true, main_host, read_file, run_command, start_command, write_file,
+}
+import ./decision { Decision }
+import ./samples { offices }
 
-with Env = FakeEnv.new(),
-  Log = FakeLog.new(),
-  Signals = FakeSignals.new(),
-  Stdin = FakeStdin { input: [], stays_open: true },
-  Stdout, Console = FakeStdout.new(),
-  Terminal = FakeTerminal.new()
-
-test "q quits, and the terminal is put back" {
-  // If the q were lost, the program would rightly keep running.
-  run_as_written()
-  Stdin.after(1s, "j")
-  Stdin.after(2s, "q")
-  expect main() == 0 and Terminal.mode is :normal
-  expect Stdout.out.contains("Untitled decision")
+fn screen(program: HostProcess) -> Text {
+  var pane = tui.Pane.new(100, 30, 0)
+  _ = pane.push(program.terminal_output().bytes)
+  pane.frame(0).text()
 }
 
-test "Ctrl-C isn't a success" {
-  run_as_written()
-  Stdin.after(1s, "\x03")
-  expect main() == 130
+// Types the keys, and waits for the screen to show the text.
+fn press(program: HostProcess, keys: Str, expected: Str) {
+  program.type_text(keys)
+  expect becomes_true(5s, () => screen(program).contains(expected))
 }
 
-test "the terminal is put back after SIGTERM" {
-  run_as_written()  // If the signal were lost, the program would rightly keep running.
-  Signals.after(1s, :term)
-  _ = main()
-  expect Terminal.mode is :normal and Signals.exit_signal == :term
+fn start() -> HostProcess {
+  program = start_command("office.json", has_terminal: true)
+  press(program, "", "q quit")
+  program
 }
 
-test "it says so if there's no terminal" {
-  Terminal.attached = false
-  expect main() == 1 and Log.lines.any(line => line.contains("can't use the terminal"))
+fn start_on_offices() -> HostProcess {
+  write_file("office.json", storage.contents(offices()))
+  start()
+}
+
+fn quit(program: HostProcess) -> Int? {
+  program.type_text("q")
+  program.wait_for_exit(5s)
+}
+
+fn decision_in(path: Str) -> Decision {
+  json.decode_saved<Decision>(read_file(path) else panic("{path} is missing"))
+}
+
+test "each change is saved at once, and is there the next time" with scenarios {
+  scenarios.run(main, autostart: false, () => {
+    first = start()
+    press(first, "oBarn\r", "Barn wins")
+    first.signal(:kill)
+
+    second = start()
+    press(second, "", "Barn wins")
+    expect quit(second) == 0
+  })
+}
+
+test "a change that's typed just before q is saved" with scenarios {
+  scenarios.run(main, autostart: false, () => {
+    program = start_on_offices()
+    program.type_text("1\r")
+    expect quit(program) == 0 and decision_in("office.json").options[0].values[0] == 1
+  })
+}
+
+test "looking at a decision writes nothing" with scenarios {
+  scenarios.run(main, autostart: false, () => {
+    expect quit(start()) == 0 and read_file("office.json") is none
+  })
+}
+
+test "of two people who edit one file at once, neither loses their work" with scenarios {
+  scenarios.run(main, autostart: false, () => {
+    (first, second) = (start_on_offices(), start())
+    write_file("unsaved-decision-1.json", "from another day")
+    first.type_text("1\r")
+    second.type_text("2\r")
+    expect becomes_true(5s, () => (screen(first) + screen(second)).contains("Not saved"))
+    codes = (quit(first), quit(second))
+
+    in_file = decision_in("office.json").options[0].values[0]
+    in_copy = decision_in("unsaved-decision-2.json").options[0].values[0]
+    expect (codes, in_file, in_copy) == ((0, 1), 1, 2)
+      or (codes, in_file, in_copy) == ((1, 0), 2, 1)
+    expect read_file("unsaved-decision-1.json") == "from another day"
+  })
+}
+
+test "a save that fails is shown, and tried again" with scenarios {
+  scenarios.run(main, autostart: false, () => {
+    program = start_on_offices()
+    main_host().edit_disk(disk => disk.free_bytes = 0)
+    press(program, "1\r", "Not saved")
+
+    main_host().edit_disk(disk => disk.free_bytes = 1 << 20)
+    expect becomes_true(5s, () => not screen(program).contains("Not saved"))
+    expect decision_in("office.json").options[0].values[0] == 1
+  })
+}
+
+test "work that can't be saved anywhere is printed" with scenarios {
+  scenarios.run(main, autostart: false, () => {
+    program = start_on_offices()
+    main_host().edit_disk(disk => disk.free_bytes = 0)
+    press(program, "777\r", "Not saved")
+    expect quit(program) == 1 and program.terminal_output().contains("777.000000")
+    expect decision_in("office.json") == offices()
+  })
+}
+
+test "a file that isn't a decision is left alone" with scenarios {
+  scenarios.run(main, autostart: false, () => {
+    text = each(
+      "shopping list",
+      `{"name": "some package"}`,
+      `{"options": [{"name": "a", "values": [1]}]}`,
+      `{"concerns": [{"name": "x", "weight": -1}]}`,
+      `{"concerns": [{"name": "x", "useful": {"worst": 1, "best": 1}}]}`,
+    )
+    write_file("office.json", text)
+    ran = run_command("office.json")
+    expect ran.exit_code == 1 and ran.stderr.contains("can't read a decision")
+    expect read_file("office.json") == text
+  })
+}
+
+test "Ctrl-C isn't a success" with scenarios {
+  scenarios.run(main, autostart: false, () => {
+    program = start()
+    program.type_text("\x03")
+    expect program.wait_for_exit(5s) == 130
+  })
+}
+
+test "it says so if there's no terminal" with scenarios {
+  scenarios.run(main, autostart: false, () => {
+    ran = run_command("office.json")
+    expect ran.exit_code == 1 and ran.stderr.contains("can't use the terminal")
+  })
+}
+
+test "after SIGTERM the work is saved, and the terminal is put back" with scenarios {
+  scenarios.run(main, autostart: false, () => {
+    program = start()
+    press(program, "oBarn\r", "Barn wins")
+    program.signal(:term)
+    expect program.wait_for_exit(10s) == 143 and program.terminal_output().contains("\x1b[?1049l")
+    expect decision_in("office.json").options[0].name == "Barn"
+  })
 }

@@ -42,6 +42,10 @@ pub fn show(edit app: App) {
     style: Style { bold: true, reverse: app.field is :title },
     width: :fit,
   )
+  if app.save_problem is some(problem) {
+    paragraph("Not saved: {problem}", Style { color: :red, bold: true })
+  }
+
   ui.canvas((edit frame) => grid.draw(edit frame, app.analysis.value, app.field))
   outcome(app.analysis.value)
 

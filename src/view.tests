@@ -14,7 +14,7 @@ fn open(take decision: Decision, size: (Int, Int) = (80, 24)) -> Screen {
 }
 
 fn Screen.frame_after(edit self, keys: Str) -> tui.Frame {
-  @session.send_keys(keys)
+  @session.send_keys(keys, uses_alt: false)
   @session.render((edit provider) => with ui.View = edit provider { show(edit @app) })
 }
 

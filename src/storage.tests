@@ -1,0 +1,54 @@
+import system { FakeDisk }
+import ./samples { offices }
+
+with Fs, Disk, FileInfo, FileControl = FakeDisk.new()
+
+fn retitled(title: Str) -> Decision {
+  var changed = offices()
+  changed.set_title(title)
+  changed
+}
+
+// Saves the sample, and returns what to save its next version with.
+fn saved_offices() -> Storage {
+  var storage = open("a.json").0
+  storage.save("a.json", offices())
+  storage
+}
+
+test "any decision reads back as it was saved" (decision: Decision) {
+  expect json.decode_saved<Decision>(contents(decision)) == decision
+}
+
+test "an empty file is a new decision" {
+  Fs.files["a.json"] = []
+  expect open("a.json").1 == Decision.new()
+}
+
+test "a file that somebody else has changed isn't replaced" {
+  var storage = saved_offices()
+  io.save("a.json", "theirs")
+  for _ in 0..2 {
+    expect storage.save("a.json", retitled("mine")) fails io.Error { reason: :changed, .. }
+  }
+
+  expect io.read_text("a.json") == "theirs"
+}
+
+test "wherever a save fails, the next one works" {
+  var storage = open("a.json").0
+  Fs.failing_changes = [each(0..8)]
+  storage.save("a.json", retitled("first")) catch _ {}
+
+  Fs.failing_changes = []
+  storage.save("a.json", retitled("second"))
+  expect open("a.json").1 == retitled("second")
+}
+
+test "a power cut during a save leaves the old decision or the new one" {
+  var storage = saved_offices()
+  Disk.power_loss_after = each(0..10)
+  storage.save("a.json", retitled("new")) catch _ {}
+  Disk.restart(each(0..10))
+  expect [offices(), retitled("new")].has(open("a.json").1)
+}
