@@ -1,6 +1,8 @@
-// The analysis in words.
+// The analysis in words, for both the screen and the export.
 import big { Integer }
 import ./analysis { Analysis }
+import ./axis
+import ./fields { Setting }
 import ./flips { Flip }
 import ./notation { number, quantity }
 
@@ -17,6 +19,26 @@ pub fn place(analysis: Analysis, row: Size) -> Text {
   rank = analysis.places[row] else return "out"
   if analysis.winner == row { return "★ {rank}" }
   if analysis.ranking.standings[row].status is :unchecked { "? {rank}" } else { "{rank}" }
+}
+
+// A cell of the table, with a cross if it fails its limit.
+pub fn value(analysis: Analysis, row: Size, column: Size) -> Text {
+  amount = analysis.options()[row].values[column] else return "?"
+  if analysis.concerns()[column].limit.allows(amount) {
+    number(amount)
+  } else {
+    "✗ {number(amount)}"
+  }
+}
+
+// One of a concern's settings. A weight comes with its share of the total.
+pub fn setting(analysis: Analysis, column: Size, which: Setting) -> Text {
+  text = fields.setting_text(analysis.concerns()[column], which)
+  if which is :weight and axis.share(analysis.concerns(), column) is some(percent) {
+    return "{text} ({percent}%)"
+  }
+
+  text
 }
 
 // The signed move of a weight that reaches a flip, as in "+13.34".
@@ -97,7 +119,8 @@ pub fn sensitivity(analysis: Analysis, column: Size) -> Text {
     sentences.push("At {at}, {name(analysis, flip.row)} wins.")
   }
 
-  if sentences.is_empty() { "No weight gives a winner." } else { sentences.join(" ") }
+  if sentences.is_empty() { sentences.push("No weight gives a winner.") }
+  "{analysis.concerns()[column].name}: {sentences.join(" ")}"
 }
 
 fn weights(stretch: flips.Stretch) -> Text {
@@ -114,9 +137,9 @@ pub fn obstacle(analysis: Analysis, row: Size) -> Text? {
   var failures = List<Text>(), blanks = List<Text>()
   for column, concern in analysis.concerns() {
     match analysis.options()[row].values[column] {
-      some(value) => if not concern.limit.allows(value) {
+      some(amount) => if not concern.limit.allows(amount) {
         limit = notation.limit_text(concern.limit)
-        failures.push("{concern.name} is {quantity(value, concern.unit)} (limit {limit})")
+        failures.push("{concern.name} is {quantity(amount, concern.unit)} (limit {limit})")
       }
       none => if concern.limit.is_set() { blanks.push(concern.name) }
     }

@@ -58,12 +58,12 @@ test "an option that's better in every way can't be moved" {
     decision_of([concern("x", 1, 0, 1), concern("y", 1, 0, 1)], [("a", [1, 1]), ("b", [0, 0])])
   )
   expect closest_call(sample) == "No change to one weight makes another option the outright winner."
-  expect sensitivity(sample, 0) == "a wins at any weight."
+  expect sensitivity(sample, 0) == "x: a wins at any weight."
 }
 
 test "a weight is explained on both sides" {
   expect sensitivity(Analysis.new(offices()), 0)
-    == "Canal House wins at weights from 31.67 to 63.33. At 31.66 (-18.34), Station Loft wins. "
+    == "Rent: Canal House wins at weights from 31.67 to 63.33. At 31.66 (-18.34), Station Loft wins. "
       + "At 63.34 (+13.34), Old Mill wins."
 }
 

@@ -7,7 +7,6 @@ import ./axis
 import ./explain
 import ./fields { Field, Setting }
 import ./flips { Flip }
-import ./notation
 
 const place_width = 4
 const score_width = 11
@@ -78,7 +77,7 @@ fn draw_settings(edit frame: Frame, analysis: Analysis, sizes: Layout, selected:
   for line, setting in Setting.all {
     draw_label(edit frame, sizes, line, setting.label)
     for column in sizes.columns.first..sizes.columns.end {
-      text = setting_text(analysis, column, setting)
+      text = explain.setting(analysis, column, setting)
       style = Style {
         bold: setting is :heading | :weight,
         reverse: selected == :setting(column, setting),
@@ -87,15 +86,6 @@ fn draw_settings(edit frame: Frame, analysis: Analysis, sizes: Layout, selected:
       draw_cell(edit frame, sizes, column, line, text, style)
     }
   }
-}
-
-fn setting_text(analysis: Analysis, column: Size, setting: Setting) -> Text {
-  text = fields.setting_text(analysis.concerns()[column], setting)
-  if setting is :weight and axis.share(analysis.concerns(), column) is some(percent) {
-    return "{text} ({percent}%)"
-  }
-
-  text
 }
 
 fn draw_headings(edit frame: Frame, analysis: Analysis, sizes: Layout) {
@@ -131,11 +121,10 @@ fn draw_option(edit frame: Frame, analysis: Analysis, sizes: Layout, selected: F
   frame.put(sizes.divider(), line, "│", muted)
 
   for column in sizes.columns.first..sizes.columns.end {
-    (text, color) = match option.values[column] {
-      none => (Text("?"), tui.Color.yellow)
-      some(value) if analysis.concerns()[column].limit.allows(value) =>
-        (notation.number(value), tui.Color.usual)
-      some(value) => ("✗ {notation.number(value)}", :red)
+    text = explain.value(analysis, row, column)
+    color: tui.Color = match option.values[column] {
+      none => :yellow
+      some(value) => if analysis.concerns()[column].limit.allows(value) { :usual } else { :red }
     }
 
     draw_cell(edit frame, sizes, column, line, text, Style {

@@ -85,7 +85,7 @@ fn detail(app: App) -> Text {
   }
 
   column = app.field.column() else return ""
-  "{analysis.concerns()[column].name}: {explain.sensitivity(analysis, column)}"
+  explain.sensitivity(analysis, column)
 }
 
 // Long names mustn't push the table off the screen.

@@ -1,0 +1,58 @@
+import ./decision { Decision }
+import ./samples { concern, decision_of, offices }
+
+test "the report has the verdict, the table by rank, the limits and the flips" {
+  // With no weight on Room size, Canal House and Old Mill tie at 47.5 points in 80.
+  var shuffled = offices()
+  shuffled.reorder_options([3, 1, 0, 2])
+  expect markdown(Analysis.new(shuffled)) == """
+    # Which office?
+
+    **Canal House wins with 57.5, 4.0 ahead of Old Mill.**
+
+    Closest call: Old Mill wins if Travel time weighs 21.99, not 30 (-8.01).
+
+    | Option       | Rank | Score |     Rent | Travel time | Room size |
+    | :----------- | ---: | ----: | -------: | ----------: | --------: |
+    | Canal House  |  ★ 1 |  57.5 |    4,000 |          25 |       130 |
+    | Old Mill     |    2 |  53.5 |    3,400 |          45 |       110 |
+    | Station Loft |    3 |  52.0 |    4,600 |          10 |       140 |
+    | Glass Tower  |  out |  50.0 |  ✗ 5,200 |          15 |       200 |
+    | *Unit*       |      |       |      EUR |         min |        m² |
+    | *Weight*     |      |       | 50 (50%) |    30 (30%) |  20 (20%) |
+    | *Worst*      |      |       |    5,000 |          55 |        80 |
+    | *Best*       |      |       |    3,000 |          15 |       180 |
+    | *Limit*      |      |       |  ≤ 4,800 |             |           |
+
+    ## Limits
+
+    - Glass Tower is ruled out: Rent is 5,200 EUR (limit ≤ 4,800).
+
+    ## How close it was
+
+    - Rent: Canal House wins at weights from 31.67 to 63.33. At 31.66 (-18.34), Station Loft wins. At 63.34 (+13.34), Old Mill wins.
+    - Travel time: Canal House wins at weights from 22.01 to 51.99. At 21.99 (-8.01), Old Mill wins. At 52.01 (+22.01), Station Loft wins.
+    - Room size: Canal House wins at weights from 0.01 to 74.99. At 75.01 (+55.01), Station Loft wins.
+
+    {method}
+
+    """
+}
+
+test "a report with overlapping ranges names no winner" {
+  var unsure = offices()
+  unsure.set_value(1, 1, none)
+  text = markdown(Analysis.new(unsure))
+  expect text.contains("**No winner yet") and text.contains("46.0–76.0") and not text.contains("★")
+}
+
+test "a name can't break the table or add markup" {
+  sample = decision_of([concern("a|b", 1, 0, 1)], [("<b>*x*\n[y](z)", [1])])
+  text = markdown(Analysis.new(sample))
+  expect text.contains(`a\|b |`) and text.contains(`| \<b\>\*x\*�\[y\](z) |`)
+}
+
+test "any decision has a report, with a line of the table for each option" (decision: Decision) {
+  lines = markdown(Analysis.new(decision)).lines().count(line => line.starts_with("|"))
+  expect lines == decision.options.size + 7
+}
