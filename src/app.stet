@@ -12,8 +12,11 @@ pub type Question =
   | fill_in(Direction)
   | new_option
   | new_concern
+  | export_name
 
 pub data Prompt { question: Question, draft: Text = "" }
+
+pub data Export { name: Text, may_replace: Bool = false }
 
 // A decision as it once was, and where the cursor was then.
 data Version { decision: Frozen<Decision>, field: Field }
@@ -27,6 +30,9 @@ pub type App {
   pub notice: Text = "",           // what came of the last key
   pub save_problem: Text? = none,  // set for as long as the file is behind
   pub is_helping: Bool = false,
+  pub export_name: Text = "decision.md",  // the name to offer
+  pub export: Export? = none,             // one that's been asked for, and has yet to be written
+  pub replacing: Text? = none,            // the file that an export is waiting for leave to replace
   past: List<Version> = [],
   undone: List<Version> = [],
 }
@@ -110,6 +116,11 @@ fn App.accept(edit self, prompt: Prompt, onward: Direction) {
     }
     :new_option => @add_option(fields.read_name(prompt.draft))
     :new_concern => @add_concern(fields.read_name(prompt.draft))
+    :export_name => {
+      @export_name = fields.read_name(prompt.draft)
+      @export = Export { name: @export_name }
+      @prompt = none
+    }
   }
 }
 
@@ -169,4 +180,9 @@ pub fn App.sort_by_rank(edit self) {
   var changed = copy @decision()
   changed.reorder_options(@analysis.ranking.order())
   @change_to(changed)
+}
+
+pub fn App.confirm_replacing(edit self) {
+  name = @replacing.take() else return
+  @export = Export { name, may_replace: true }
 }

@@ -7,6 +7,7 @@ import screen_io { ScreenIo }
 import terminal
 import extra/term_ui as ui
 import ./app { App }
+import ./export
 import ./storage { Storage }
 import ./view
 
@@ -40,6 +41,7 @@ fn State.save(edit self, path: Path) {
 
 fn show(edit state: State, path: Path) {
   view.show(edit state.app)
+  export.carry_out(edit state.app, path)
   is_retry_due = state.app.save_problem is not none and ui.every("retry", time_between_retries)
   if ui.has_changed("revision", "{state.app.revision}") or is_retry_due { state.save(path) }
 }
@@ -81,6 +83,7 @@ fn main() -> u8 {
   }
 
   var state = State { app: App.new(decision), storage: opened }
+  state.app.export_name = export.usual_name(options.file.text())
   code = run_on_screen(edit state, path) catch e {
     io.report(1, "howclose: can't use the terminal: {e}")
   }

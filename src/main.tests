@@ -144,3 +144,38 @@ test "after SIGTERM the work is saved, and the terminal is put back" with scenar
     expect decision_in("office.json").options[0].name == "Barn"
   })
 }
+
+test "e exports the table as it's shown" with scenarios {
+  scenarios.run(main, autostart: false, () => {
+    program = start_on_offices()
+    verdict = "Old Mill wins with 63.5, 6.0 ahead of Canal House."
+    press(program, "j3000\r", verdict)
+    press(program, "e\r", "Exported to office.md.")
+    expect read_file("office.md") is some(text) and text.contains(verdict)
+  })
+}
+
+test "an export asks before it replaces a file" with scenarios {
+  scenarios.run(main, autostart: false, () => {
+    write_file("office.md", "minutes")
+    program = start_on_offices()
+    press(program, "e\r", "office.md is already there.")
+    press(program, "\rnl", "Travel time: Canal House")
+    expect read_file("office.md") == "minutes"
+
+    press(program, "e\ry", "Exported to office.md.")
+    expect read_file("office.md") is some(text) and text.starts_with("# Which office?")
+  })
+}
+
+test "an export that can't be made says why" with scenarios {
+  scenarios.run(main, autostart: false, () => {
+    program = start_on_offices()
+    press(program, "e\x15office.json\ry", "")
+    press(program, "e\r", "that's the file that the decision is kept in")
+    press(program, "e\x15../office.md\r", "give a name with no folder")
+    main_host().edit_disk(disk => disk.free_bytes = 0)
+    press(program, "e\x15full.md\r", "Not exported: \"./full.md\"")
+    expect decision_in("office.json") == offices() and read_file("full.md") is none
+  })
+}

@@ -37,6 +37,8 @@ fn wording(app: App, question: Question) -> (Text, Text) {
     :edit_field | :fill_in(_) => field_wording(app.decision(), app.field)
     :new_option => ("New option", "One of the things that you're choosing among.")
     :new_concern => ("New concern", "Something that you judge the options by, such as Rent.")
+    :export_name =>
+      ("Export to", "A Markdown file in the working folder, with the table and an explanation.")
   }
 }
 

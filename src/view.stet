@@ -17,13 +17,13 @@ const arrows: [(Key, Char, Direction); 4] = [
   (:right, 'l', :right),
 ]
 
-const main_keys = "Enter edit  o add option  c add concern  [ ] weight  ? help  q quit"
+const main_keys = "Enter edit  o add option  c add concern  [ ] weight  e export  ? help  q quit"
 
 const help_text = """
   Arrows, hjkl  move            o  add an option    s  sort by rank
   Enter, 0-9    edit a cell     c  add a concern    u  undo
   Delete        blank a cell    x  remove one       r  redo
-  [ ]           weight -1, +1   q  quit
+  [ ]           weight -1, +1   e  export           q  quit
 
   A value earns none of its concern's weight at Worst and all of it at
   Best. Scores are out of 100. A blank (?) makes a score a range.
@@ -60,10 +60,12 @@ pub fn show(edit app: App) {
   if app.notice.is_empty() { paragraph(detail(app), Style {}) }
   movement_keys(edit app)
   editing_keys(edit app)
+  if ui.is_pressed(:char('e')) { app.ask(:export_name, app.export_name) }
   if ui.is_pressed(:char('?')) { app.is_helping = true }
   if ui.is_pressed(:char('q')) { ui.quit() }
   ui.label(main_keys, style: Style { dim: true })
   if app.is_helping { help(edit app) }
+  if app.replacing is some(name) { replace_dialog(edit app, name) }
 }
 
 fn outcome(analysis: Analysis) {
@@ -131,5 +133,14 @@ fn help(edit app: App) {
     if ui.is_pressed(:escape) or ui.is_pressed(:char('?')) or ui.is_pressed(:char('q')) {
       app.is_helping = false
     }
+  })
+}
+
+fn replace_dialog(edit app: App, name: Str) {
+  ui.dialog("replace", "Replace the file?", () => {
+    ui.text("{name} is already there.")
+    if ui.is_pressed(:char('y'), help: "replace it") { app.confirm_replacing() }
+    if ui.is_pressed(:char('n'), help: "keep it") or ui.is_pressed(:escape) { app.replacing = none }
+    ui.key_help()
   })
 }

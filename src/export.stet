@@ -1,0 +1,42 @@
+// Writes the report to a file in the working folder.
+import io
+import ./app { App }
+import ./report
+
+// The name that's offered for the report of a decision that's kept in `file`.
+pub fn usual_name(file: Str) -> Text {
+  (start, after_slash) = file.cut_last('/')
+  "{(after_slash else start).trim_suffix(".json")}.md"
+}
+
+// Carries out the export that the user has just asked for, if there is one.
+pub fn carry_out(edit app: App, decision_path: Path) {
+  request = app.export.take() else return
+  name = request.name
+  if name.has('/') {
+    return app.tell("Not exported: give a name with no folder in it.")
+  }
+
+  write(name, report.markdown(app.analysis.value), request.may_replace, decision_path) catch e {
+    match e {
+      io.Error { reason: :exists, .. } => app.replacing = name
+      io.Error(error) => app.tell("Not exported: {error}")
+      IsTheDecision(_) => app.tell("Not exported: that's the file that the decision is kept in.")
+    }
+
+    return
+  }
+
+  app.tell("Exported to {name}.")
+}
+
+type IsTheDecision {}
+
+fn write(name: Str, text: Str, may_replace: Bool, decision_path: Path) {
+  // Only `io.save` replaces a file.
+  claim if not may_replace { io.save never called }
+
+  path: Path = "./{name}"
+  if io.is_same_file(path, decision_path) { fail IsTheDecision {} }
+  if may_replace { io.save(path, text) } else { io.save_new(path, text) }
+}

@@ -1,0 +1,1 @@
+expect usual_name("office.json") == "office.md" and usual_name("../team/office") == "office.md"
