@@ -14,11 +14,12 @@ pub fn score(analysis: Analysis, row: Size) -> Text {
   if range.low == range.high { "{low}" } else { "{low}–{high}" }
 }
 
-// An option's place, with a star for the winner, and a question mark if it might fail a limit.
+// An option's place, with a star for the winner. Until there is one, each of the leaders has a
+// question mark, so that first place isn't taken for a win.
 pub fn place(analysis: Analysis, row: Size) -> Text {
   rank = analysis.places[row] else return "out"
   if analysis.winner == row { return "★ {rank}" }
-  if analysis.ranking.standings[row].status is :unchecked { "? {rank}" } else { "{rank}" }
+  if analysis.leaders.has(row) { "? {rank}" } else { "{rank}" }
 }
 
 // A cell of the table, with a cross if it fails its limit.

@@ -27,7 +27,8 @@ const help_text = """
 
   A value earns none of its concern's weight at Worst and all of it at
   Best. Scores are out of 100. A blank (?) makes a score a range.
-  ★ is the winner. ✗ fails a limit, which puts its option out.
+  ★ is the winner, and ? by a rank is still in the running. ✗ fails a
+  limit, which puts its option out.
 
   A strip shows who would win as that weight goes from nothing, at the
   left, to all that matters, at the right. ▼ is where it is now, and

@@ -79,7 +79,8 @@ test "a blank shows as a range, and leaves gaps in the strips" {
   unsure.set_value(1, 1, none)
   var screen = open(unsure)
   text = screen.press("")
-  expect text.contains("1 B Old Mill 46.0–76.0 │ 3,400 ? 110") and not text.contains("★")
+  expect text.contains("? 2 A Canal House") and text.contains("\n3 C Station Loft")
+  expect text.contains("? 1 B Old Mill 46.0–76.0 │ 3,400 ? 110") and not text.contains("★")
   expect text.contains("No winner yet") and text.contains("····")
 }
 
