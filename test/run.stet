@@ -1,6 +1,6 @@
 // Types into the built program, PROGRAM, on a terminal of its own, and checks what it draws.
 //
-// Keep this to starting, a key or two and quitting. Test whole screens with a ui.Session.
+// Keep this to starting, a few entries and quitting. Test whole screens with a ui.Session.
 import exec
 import net
 import settings
@@ -29,6 +29,8 @@ fn main() {
   terminal = Exec.stream(child, :input) else panic("it has no terminal")
   var screen = tui.Pane.new(80, 24, 0)
   wait_for(terminal, edit screen, "Untitled decision")
+  terminal.add("cRent\rEUR\r50\r5000\r3000\r4800\roMill\r3400\roBarn\r4000\r".bytes)
+  wait_for(terminal, edit screen, "Mill wins with 80.0, 30.0 ahead of Barn.")
   terminal.add("q".bytes)
 
   // Read to the end, since it can't end while the terminal's buffer is full.
