@@ -114,6 +114,7 @@ fn where_it_wins(ranking: Ranking, column: Size, row: Size, rivals: [Size]) -> S
       == (ranking.standings[row].status is :qualified
         and every rival in rivals { beats_at(ranking, column, weight, row, rival) })
   } by {
+    // No weight changes whether an option is qualified.
     rules.moving_a_weight(
       ranking.decision.concerns,
       column,

@@ -42,13 +42,6 @@ fn status_of(concerns: [Concern], values: [Amount?]) -> Status {
 
   var has_blank = false
   for column, concern in concerns {
-    invariant every done in 0..column {
-      not (values[done] is some(value) and rules.is_outside(concerns[done].limit, value))
-    }
-
-    invariant has_blank
-      == any done in 0..column { values[done] is none and concerns[done].limit != Limit {} }
-
     match values[column] {
       some(value) => if not concern.limit.allows(value) { return :ruled_out }
       none => if concern.limit.is_set() { has_blank = true }
@@ -120,6 +113,7 @@ pub fn Ranking.winner(self) -> Size? {
     rules.points(@decision.concerns, option.values, :low)
       <= rules.points(@decision.concerns, option.values, :high)
   } by {
+    // A winner's low end is above each rival's high end, so it's above that rival's low end too.
     rules.range_is_in_order(@decision.concerns, option.values)
   }
 
