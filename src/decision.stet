@@ -89,7 +89,7 @@ pub fn Decision.remove_option(edit self, row: Size) {
 
 // `order` has each row once.
 pub fn Decision.reorder_options(edit self, order: [Size]) {
-  require order.size == @options.size, every row in order { row < @options.size }
+  require order.size == @options.size
 
   @options = order.map(row => copy @options[row])
 }

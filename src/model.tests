@@ -1,7 +1,6 @@
 // Compares the winner and the flips with a slow model that's written from the spec's words. It
 // knows nothing of ranges or straight lines: it tries the ways to fill in the blanks, and each
 // weight in turn. The tables are tiny, so that ties and values on a limit are common.
-import arrays
 import ./decision { Amount, Concern, Decision, Limit, Useful, Weight }
 import ./flips
 import ./ranking { Ranking }
@@ -107,6 +106,7 @@ test "the winner and the flips are the model's" (columns: [Column; 3], rows: Row
 
 // Random limits and blanks leave few tables with a flip, so this has neither.
 test "they are for full tables with no limits too" (columns: [Column; 3], rows: [[Small; 3]; 4]) {
-  unlimited = arrays.map(columns, column => Column { ..column, at_least: none, at_most: none })
+  var unlimited = columns
+  for edit column in unlimited { column = Column { ..column, at_least: none, at_most: none } }
   expect_agreement(unlimited, rows.map(row => [some(row[0]), some(row[1]), some(row[2])]))
 }
