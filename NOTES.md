@@ -17,3 +17,28 @@
    nearer weight would have done.
 6. The export says what the screen says.
 7. What I entered isn't lost without my being told, and nobody else's file is overwritten unasked.
+
+## Other rules that a user would notice
+- A value has up to 6 decimal places and is within about ±9.2 trillion. A weight has up to 2 and
+  isn't negative. Anything else is refused, never rounded. A comma may only separate thousands.
+- Weights needn't add up to anything. If they're all 0, there are no scores.
+- A flip is the first weight, in hundredths, at which another option wins outright. A tie or an
+  overlap on the way there isn't a flip. While there's no winner, any outright win is one.
+- The closest call is the flip with the smallest move, in the weights' own units.
+- Scores are shown to the nearest tenth, but compared exactly.
+- Ranges are ranked by their middles, and ties share a rank. Until there's a winner, each option
+  that could still come first has a ? by its rank.
+- An option that's ruled out keeps its score, but has no rank and is nobody's rival.
+- A blank ranges from the worst useful value to the best, even if a limit excludes part of that.
+- An option that meets every limit and has no rivals wins, whatever its score.
+- A value that's exactly on a limit meets it. A limit that's typed as a bare number is a ceiling if
+  less is better, and otherwise a floor.
+- A new concern has a weight of 10, and runs from 0 to 10. Worst and Best can't be equal, so giving
+  one the other's value swaps them.
+- Rows stay where they are until they're sorted. Their letters go by row, and start again after Z.
+- A name can't be blank, but two may be the same. Undo goes back as far as the start of the run.
+- A missing or empty FILE is a new decision, and nothing is written until the first change.
+- A save that fails is shown, and tried again every 2 seconds. A file that something else has changed
+  is never replaced. Work that's still unsaved at the end goes to unsaved-decision-N.json in the
+  working folder, or failing that to standard output, and the exit code is 1.
+- An export never replaces FILE. Ctrl-C exits with 130.
