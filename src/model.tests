@@ -1,6 +1,6 @@
-// Compares the winner and the flips with a slow model that's written from the spec's words. It
-// knows nothing of ranges or straight lines: it tries the ways to fill in the blanks, and each
-// weight in turn. The tables are tiny, so that ties and values on a limit are common.
+// Compares the program's answers with a slow model that's written from the words of SPEC.md and
+// NOTES.md. It knows nothing of sorting or straight lines: it tries the ways to fill in the blanks,
+// and each weight in turn. The tables are tiny, so that ties and values on a limit are common.
 import ./decision { Amount, Concern, Decision, Limit, Useful, Weight }
 import ./flips
 import ./ranking { Ranking }
@@ -65,6 +65,51 @@ fn model_winner(columns: [Column; 3], weights: [Int; 3], rows: Rows) -> Size? {
   none
 }
 
+fn weights_of(columns: [Column; 3]) -> [Int; 3] {
+  [columns[0].weight, columns[1].weight, columns[2].weight]
+}
+
+// The least and the most that a row could score.
+fn model_range(columns: [Column; 3], row: Row) -> (Int, Int) {
+  scores = fillings(row).map(values => model_score(columns, weights_of(columns), values)).sorted()
+  (scores[0], scores[scores.size - 1])
+}
+
+fn model_place(columns: [Column; 3], rows: Rows, row: Row) -> Int? {
+  if is_out(columns, row) { return none }
+  (low, high) = model_range(columns, row)
+  1 + rows.count(rival => {
+    (rival_low, rival_high) = model_range(columns, rival)
+    not is_out(columns, rival) and rival_low + rival_high > low + high
+  })
+}
+
+fn is_sure_of_limits(columns: [Column; 3], row: Row) -> Bool {
+  fillings(row).all(values => [0, 1, 2].all(at => not breaks(columns[at], values[at])))
+}
+
+// At its best, with each rival at its worst, and ruled out if it could be.
+fn could_come_first(columns: [Column; 3], rows: Rows, row: Row) -> Bool {
+  not is_out(columns, row) and rows.all(rival => {
+    not is_sure_of_limits(columns, rival)
+      or model_range(columns, rival).0 <= model_range(columns, row).1
+  })
+}
+
+// Every row, by place and then from the top down.
+fn model_order(columns: [Column; 3], rows: Rows) -> List<Size> {
+  var order = List<Size>()
+  for place in 1..=rows.size {
+    for at, row in rows {
+      if model_place(columns, rows, row) == place { order.push(at) }
+    }
+  }
+
+  var out = List.filled_by(rows.size, at => Size(at)).filter(at => is_out(columns, rows[at]))
+  out.sort_by(at => -model_range(columns, rows[at]).0 - model_range(columns, rows[at]).1)
+  order + out
+}
+
 fn amount(small: Small?) -> Amount? { small.map(number => Amount(number)) }
 
 fn real_decision(columns: [Column; 3], rows: Rows) -> Decision {
@@ -80,9 +125,14 @@ fn real_decision(columns: [Column; 3], rows: Rows) -> Decision {
 
 fn expect_agreement(columns: [Column; 3], rows: Rows) {
   real = Ranking.new(real_decision(columns, rows))
-  present: [Int; 3] = [columns[0].weight, columns[1].weight, columns[2].weight]
+  present = weights_of(columns)
   winner = model_winner(columns, present, rows)
   expect real.winner() == winner
+  expect real.places() == rows.map(row => model_place(columns, rows, row))
+
+  order = model_order(columns, rows)
+  expect real.order() == order
+  expect real.leaders() == order.filter(at => could_come_first(columns, rows, rows[at]))
 
   // No lead is over 8 × 12 twelfths, so every flip comes before a weight of 100.
   strip = flips.strip(real, 0)
@@ -100,13 +150,23 @@ fn expect_agreement(columns: [Column; 3], rows: Rows) {
   expect strip.lower == lower and strip.higher == higher
 }
 
-test "the winner and the flips are the model's" (columns: [Column; 3], rows: Rows) {
+test "the answers are the model's" (columns: [Column; 3], rows: Rows) {
   expect_agreement(columns, rows)
+}
+
+fn without_limits(columns: [Column; 3]) -> [Column; 3] {
+  var unlimited = columns
+  for edit column in unlimited { column = Column { ..column, at_least: none, at_most: none } }
+  unlimited
+}
+
+// Random limits rule most options out, which leaves few ranges to rank.
+test "they are for tables with blanks and no limits" (columns: [Column; 3], rows: [Row; 4]) {
+  expect_agreement(without_limits(columns), copy rows[..])
 }
 
 // Random limits and blanks leave few tables with a flip, so this has neither.
 test "they are for full tables with no limits too" (columns: [Column; 3], rows: [[Small; 3]; 4]) {
-  var unlimited = columns
-  for edit column in unlimited { column = Column { ..column, at_least: none, at_most: none } }
-  expect_agreement(unlimited, rows.map(row => [some(row[0]), some(row[1]), some(row[2])]))
+  full: Rows = rows.map(row => [some(row[0]), some(row[1]), some(row[2])])
+  expect_agreement(without_limits(columns), full)
 }

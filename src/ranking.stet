@@ -9,7 +9,8 @@ pub type Status =
   | unchecked  // It fails none so far, but a cell that has a limit is blank.
   | ruled_out
 
-pub data Standing { status: Status, score: Score }
+// `twice_middle` is the sum of the score's two ends, which is what options are ranked by.
+pub data Standing { status: Status, score: Score, twice_middle: Integer }
 
 pub type Ranking {
   pub readonly decision: Decision,
@@ -24,6 +25,7 @@ pub type Ranking {
 pub spec fn describes(standing: Standing, concerns: [Concern], values: [Amount?]) -> Bool {
   standing.score.low.value() == rules.points(concerns, values, :low)
     and standing.score.high.value() == rules.points(concerns, values, :high)
+    and standing.twice_middle.value() == standing.score.low.value() + standing.score.high.value()
     and is_status_of(standing.status, concerns, values)
 }
 
@@ -34,6 +36,32 @@ pub spec fn is_status_of(status: Status, concerns: [Concern], values: [Amount?])
   } else {
     status is :qualified
   }
+}
+
+// Ranges go by their middles, and the options that are ruled out come last.
+pub spec fn ranks_above(a: Standing, b: Standing) -> Bool {
+  match (a.status is :ruled_out, b.status is :ruled_out) {
+    (false, true) => true
+    (true, false) => false
+    else => a.score.low.value() + a.score.high.value() > b.score.low.value() + b.score.high.value()
+  }
+}
+
+pub spec fn row_ranks_above(standings: [Standing], a: Int, b: Int) -> Bool {
+  standings.get(a) is some(first)
+    and standings.get(b) is some(second)
+    and ranks_above(first, second)
+}
+
+// Whether `order` has each row once, and none after a row that it ranks above.
+pub spec fn is_in_rank_order(standings: [Standing], order: [Int]) -> Bool {
+  is_permutation(order, range_list(0, standings.size))
+    and order.sorted((a, b) => row_ranks_above(standings, a, b))
+}
+
+// One more than the number of options that rank above this one.
+pub spec fn place_of(standings: [Standing], row: Int) -> Int {
+  1 + range_list(0, standings.size).count(other => row_ranks_above(standings, other, row))
 }
 
 fn status_of(concerns: [Concern], values: [Amount?]) -> Status {
@@ -55,9 +83,13 @@ pub fn Ranking.new(take decision: Decision) -> Ranking {
   claim result.decision == decision
 
   scale = Scale.new(decision.concerns)
-  standings = decision.options.map(option => Standing {
-    status: status_of(decision.concerns, option.values),
-    score: scale.score(option.values),
+  standings = decision.options.map(option => {
+    range = scale.score(option.values)
+    Standing {
+      status: status_of(decision.concerns, option.values),
+      twice_middle: range.low.add(range.high),
+      score: range,
+    }
   })
 
   Ranking { decision, scale, standings }
@@ -130,6 +162,7 @@ pub fn Ranking.winner(self) -> Size? {
 pub fn Ranking.order(self) -> List<Size> {
   claim every row in result { row < @standings.size }
   claim every row in 0..@standings.size { result.has(row) }
+  claim is_in_rank_order(@standings, result)
 
   var rows = List.filled_by(@standings.size, row => Size(row))
   rows.sort_with((a, b) => @standings[a].is_ahead_of(@standings[b]))
@@ -138,14 +171,34 @@ pub fn Ranking.order(self) -> List<Size> {
 
 fn Standing.is_ahead_of(self, other: Standing) -> Bool {
   if (@status is :ruled_out) != (other.status is :ruled_out) { return other.status is :ruled_out }
-  @score.low.add(@score.high).compare(other.score.low.add(other.score.high)) > 0
+  @twice_middle.compare(other.twice_middle) > 0
 }
 
 // Each row's place, from 1. Options that tie share a place, and one that's ruled out has none.
 pub fn Ranking.places(self) -> List<Int?> {
+  claim result.size == @standings.size
+  claim every row, standing in @standings {
+    if standing.status is :ruled_out {
+      result[row] is none
+    } else {
+      result[row] is some(place) and place == place_of(@standings, row)
+    }
+  }
+
   var places: List<Int?> = List.filled(@standings.size, none), place = 1
   order = @order()
   for at, row in order {
+    invariant places.size == @standings.size
+    invariant if at == 0 { place == 1 } else { place == place_of(@standings, order[at - 1]) }
+    invariant every other, standing in @standings {
+      if order[..at].has(other) and standing.status is not :ruled_out {
+        places[other] is some(given) and given == place_of(@standings, other)
+      } else {
+        places[other] is none
+      }
+    }
+
+    proof place_in_order(@standings, order, at)
     if at > 0 and @standings[order[at - 1]].is_ahead_of(@standings[row]) { place = at + 1 }
     if @standings[row].status is not :ruled_out { places[row] = place }
   }
@@ -153,8 +206,19 @@ pub fn Ranking.places(self) -> List<Int?> {
   places
 }
 
+// An option is in the running unless it's ruled out, or one that's qualified is sure to beat it.
+pub spec fn is_in_the_running(standings: [Standing], row: Int) -> Bool {
+  own = standings.get(row) else return false
+  own.status is not :ruled_out and every other in standings {
+    if other.status is :qualified { other.score.low.value() <= own.score.high.value() }
+  }
+}
+
 // The rows that could still come first, or tie for it, from the best placed down.
 pub fn Ranking.leaders(self) -> List<Size> {
+  claim every row in result { row < @standings.size }
+  claim every row in 0..@standings.size { result.has(row) == is_in_the_running(@standings, row) }
+
   to_reach = if @front_runner() is some(row) {
     @standings[row].score.low
   } else {
@@ -174,4 +238,35 @@ pub proof fn other_options_change_no_score(a: Ranking, row_in_a: Size, b: Rankin
   claim a.standings[row_in_a].score.low.value() == b.standings[row_in_b].score.low.value()
   claim a.standings[row_in_a].score.high.value() == b.standings[row_in_b].score.high.value()
   claim a.scale.full_marks.value() == b.scale.full_marks.value()
+}
+
+// In rank order, a row either ties with the one before it, or has all the earlier rows above it.
+proof fn place_in_order(standings: [Standing], order: [Int], at: Int) {
+  require is_in_rank_order(standings, order) and 0 <= at < order.size
+
+  claim place_of(standings, order[at])
+    == if at == 0 or row_ranks_above(standings, order[at - 1], order[at]) {
+      at + 1
+    } else {
+      place_of(standings, order[at - 1])
+    }
+
+  prove every row in order { 0 <= row < standings.size }
+
+  if at == 0 or row_ranks_above(standings, order[at - 1], order[at]) {
+    prove place_of(standings, order[at])
+      == 1 + order.count(other => row_ranks_above(standings, other, order[at]))
+    prove every other in order[..at] { row_ranks_above(standings, other, order[at]) }
+    prove every other in order[at..] { not row_ranks_above(standings, other, order[at]) }
+    prove order[..at].count(other => row_ranks_above(standings, other, order[at])) == at
+    prove order[at..].count(other => row_ranks_above(standings, other, order[at])) == 0
+    prove order == order[..at] + order[at..]
+    count_join(order[..at], order[at..], other => row_ranks_above(standings, other, order[at]))
+  } else {
+    count_same(
+      range_list(0, standings.size),
+      other => row_ranks_above(standings, other, order[at]),
+      other => row_ranks_above(standings, other, order[at - 1]),
+    )
+  }
 }

@@ -34,6 +34,16 @@ test "there's no winner while the leading ranges overlap" {
   expect ranking.winner() is none and ranking.leaders() == [1, 0]
 }
 
+test "ranges are ranked by their middles, and not by either end" {
+  // a is 0 to 100, b is 45 to 95, c is 60 and d is 75.
+  sample = decision_of(
+    [concern("x", 1, 0, 10), concern("y", 1, 0, 10)],
+    [("a", [none, none]), ("b", [9, none]), ("c", [6, 6]), ("d", [7.5, 7.5])],
+  )
+  expect Ranking.new(sample).order() == [3, 1, 2, 0]
+  expect Ranking.new(sample).places() == [4, 2, 3, 1]
+}
+
 test "a blank that can't change the outcome doesn't hold it up" {
   sample = decision_of(
     [concern("x", 9, 0, 10), concern("y", 1, 0, 10)],
