@@ -177,6 +177,9 @@ pub fn App.nudge_weight(edit self, by: Hundredths) {
 
 // Rows only move when the user asks, so that they don't jump about during a run of entries.
 pub fn App.sort_by_rank(edit self) {
+  claim is_permutation(@decision().options, (old self).decision().options)
+  claim @decision().concerns == (old self).decision().concerns
+
   var changed = copy @decision()
   changed.reorder_options(@analysis.ranking.order())
   @change_to(changed)

@@ -46,22 +46,39 @@ pub Decision is Json { is_saved = true }
 
 pub fn Decision.new() -> Decision { Decision {} }
 
-pub fn Decision.set_title(edit self, title: Str) { @title = title }
+pub fn Decision.set_title(edit self, title: Str) {
+  claim @title == title and @concerns == old @concerns and @options == old @options
+
+  @title = title
+}
 
 // Adds a last column, with every cell blank.
 pub fn Decision.add_concern(edit self, take concern: Concern) {
+  claim @title == old @title and @concerns == old @concerns + [concern]
+  claim @options.size == old @options.size
+  claim every row, was in old @options {
+    @options[row].name == was.name and @options[row].values == was.values + [none]
+  }
+
   @concerns.push(concern)
   for edit option in @options { option.values.push(none) }
 }
 
 pub fn Decision.set_concern(edit self, column: Size, take concern: Concern) {
   require column < @concerns.size
+  claim @concerns == (old @concerns).with_item_at(column, concern)
+  claim @title == old @title and @options == old @options
 
   @concerns[column] = concern
 }
 
 pub fn Decision.remove_concern(edit self, column: Size) {
   require column < @concerns.size
+  claim @title == old @title and @concerns == (old @concerns).without(column)
+  claim @options.size == old @options.size
+  claim every row, was in old @options {
+    @options[row].name == was.name and @options[row].values == was.values.without(column)
+  }
 
   _ = @concerns.remove(column)
   for edit option in @options { _ = option.values.remove(column) }
@@ -70,12 +87,16 @@ pub fn Decision.remove_concern(edit self, column: Size) {
 // Adds a last row, with every cell blank.
 pub fn Decision.add_option(edit self, name: Str) {
   claim @concerns == old @concerns and @options[..@options.size - 1] == old @options
+  claim @title == old @title and @options[@options.size - 1].name == name
+  claim every value in @options[@options.size - 1].values { value is none }
 
   @options.push(Option { name, values: List.filled(@concerns.size, none) })
 }
 
 pub fn Decision.rename_option(edit self, row: Size, name: Str) {
   require row < @options.size
+  claim @options == (old @options).with_item_at(row, Option { ..(old @options)[row], name })
+  claim @title == old @title and @concerns == old @concerns
 
   @options[row].name = name
 }
@@ -83,19 +104,30 @@ pub fn Decision.rename_option(edit self, row: Size, name: Str) {
 pub fn Decision.remove_option(edit self, row: Size) {
   require row < @options.size
   claim @concerns == old @concerns and @options == (old @options).without(row)
+  claim @title == old @title
 
   _ = @options.remove(row)
 }
 
-// `order` has each row once.
 pub fn Decision.reorder_options(edit self, order: [Size]) {
-  require order.size == @options.size
+  proved require is_permutation(order, range_list(0, @options.size))
+  claim @title == old @title and @concerns == old @concerns
+  claim every at, row in order { @options[at] == (old @options)[row] }
+
+  // No option is lost, repeated or parted from its values.
+  claim is_permutation(@options, old @options)
 
   @options = order.map(row => copy @options[row])
 }
 
 pub fn Decision.set_value(edit self, row: Size, column: Size, value: Amount?) {
   require row < @options.size and column < @concerns.size
+  claim @title == old @title and @concerns == old @concerns and @options.size == old @options.size
+  claim every at, was in old @options {
+    @options[at].name == was.name
+      and @options[at].values
+        == if at == row { was.values.with_item_at(column, value) } else { was.values }
+  }
 
   @options[row].values[column] = value
 }

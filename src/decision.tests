@@ -24,3 +24,9 @@ test "an option that's removed leaves the others in order" {
   made.remove_option(1)
   expect made.options.map(option => option.name) == ["Canal House", "Station Loft", "Glass Tower"]
 }
+
+test "options that are reordered take their own values with them" {
+  var made = offices()
+  made.reorder_options([3, 1, 0, 2])
+  expect made.options == [3, 1, 0, 2].map(row => copy offices().options[row])[..]
+}

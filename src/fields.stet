@@ -63,9 +63,61 @@ pub fn setting_text(concern: Concern, setting: Setting) -> Text {
   }
 }
 
-// An entry that's refused changes nothing.
+// Whether two concerns agree in all but one setting. Worst and Best go together, as they may swap.
+pub spec fn differ_only_in_setting(a: Concern, b: Concern, setting: Setting) -> Bool {
+  (setting is :heading or a.name == b.name)
+    and (setting is :unit or a.unit == b.unit)
+    and (setting is :weight or a.weight == b.weight)
+    and (setting is :limit or a.limit == b.limit)
+    and match setting {
+      :worst => a.useful.best == b.useful.best or are_swapped(a.useful, b.useful)
+      :best => a.useful.worst == b.useful.worst or are_swapped(a.useful, b.useful)
+      else => a.useful == b.useful
+    }
+}
+
+pub spec fn are_swapped(a: Useful, b: Useful) -> Bool { a.worst == b.best and a.best == b.worst }
+
+pub spec fn differ_only_in(a: Decision, b: Decision, field: Field) -> Bool {
+  (field is :title or a.title == b.title)
+    and a.concerns.size == b.concerns.size
+    and a.options.size == b.options.size
+    and (every column, concern in a.concerns {
+      if field is :setting(at, setting) and at == column {
+        differ_only_in_setting(concern, b.concerns[column], setting)
+      } else {
+        concern == b.concerns[column]
+      }
+    })
+    and every row, option in a.options {
+      (field == :option_name(row) or option.name == b.options[row].name)
+        and every column, value in option.values {
+          field == :value(row, column) or value == b.options[row].values[column]
+        }
+    }
+}
+
+// An entry changes only its own field, and one that's refused changes nothing.
 pub fn enter(edit decision: Decision, field: Field, typed: Str) {
   claim if fails { decision == old decision }
+  claim differ_only_in(decision, old decision, field)
+
+  // A number goes in as it was read.
+  claim if succeeds and field is :value(row, column) {
+    cell = decision.options[row].values[column]
+    if typed.is_blank() { cell is none } else { cell == notation.read_amount(typed) }
+  }
+
+  claim if succeeds and field is :setting(column, setting) {
+    concern = decision.concerns[column]
+    match setting {
+      :weight => concern.weight == notation.read_weight(typed)
+      :worst => concern.useful.worst == notation.read_amount(typed)
+      :best => concern.useful.best == notation.read_amount(typed)
+      :limit => concern.limit == notation.read_limit(typed, concern.useful)
+      :heading | :unit => true
+    }
+  }
 
   match field {
     :title => decision.set_title(read_name(typed))

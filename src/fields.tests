@@ -42,3 +42,21 @@ test "entering what a field already holds changes nothing" {
   enter(edit changed, field, text(offices(), field))
   expect changed == offices()
 }
+
+fn every_field() -> List<Field> {
+  var found: List<Field> = [:title]
+  for row in 0..4 { found.push(:option_name(row)) }
+  for column in 0..3 {
+    for setting in Setting.all { found.push(:setting(column, setting)) }
+    for row in 0..4 { found.push(:value(row, column)) }
+  }
+
+  found
+}
+
+test "an entry changes its own field, and no other" {
+  field = each(every_field())
+  var changed = offices()
+  enter(edit changed, field, "7")
+  expect every_field().filter(other => text(changed, other) != text(offices(), other)) == [field]
+}
