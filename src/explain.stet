@@ -5,13 +5,47 @@ import ./axis
 import ./fields { Setting }
 import ./flips { Flip }
 import ./notation { number, quantity }
+import ./rules
+import ./score { Percent }
 
 // Out of 100, as in "57.5", or "35.0–65.0" if the option has a blank that counts.
 pub fn score(analysis: Analysis, row: Size) -> Text {
+  require row < analysis.options().size
+
+  spec concerns = analysis.concerns()
+  spec values = analysis.options()[row].values
+  spec least = Percent.units(rules.shown(concerns, values, :low))
+  spec most = Percent.units(rules.shown(concerns, values, :high))
+  claim if rules.full_marks(concerns) == 0 {
+    result == "–"
+  } else if rules.points(concerns, values, :low) == rules.points(concerns, values, :high) {
+    result == "{least}"
+  } else {
+    result == "{least}–{most}"
+  }
+
   range = analysis.ranking.standings[row].score
+  proof range.low.equals_by_value(range.high)
+  proof rules.points_are_within_full_marks(concerns, values, :low)
+  proof rules.points_are_within_full_marks(concerns, values, :high)
   low = analysis.ranking.scale.percent(range.low) else return "–"
   high = analysis.ranking.scale.percent(range.high) else return "–"
   if range.low == range.high { "{low}" } else { "{low}–{high}" }
+}
+
+// An option's score is written the same in any two decisions that have the same concerns, whatever
+// other options they have.
+pub proof fn other_options_change_no_shown_score(
+  a: Analysis,
+  row_in_a: Size,
+  b: Analysis,
+  row_in_b: Size,
+) {
+  require a.concerns() == b.concerns()
+  require row_in_a < a.options().size and row_in_b < b.options().size
+  require a.options()[row_in_a].values == b.options()[row_in_b].values
+
+  claim score(a, row_in_a) == score(b, row_in_b)
 }
 
 // An option's place, with a star for the winner. Until there is one, each of the leaders has a

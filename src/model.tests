@@ -1,9 +1,10 @@
 // Compares the program's answers with a slow model that's written from the words of SPEC.md and
 // NOTES.md. It knows nothing of sorting or straight lines: it tries the ways to fill in the blanks,
 // and each weight in turn. The tables are tiny, so that ties and values on a limit are common.
+import ./analysis { Analysis }
 import ./decision { Amount, Concern, Decision, Limit, Useful, Weight }
+import ./explain
 import ./flips
-import ./ranking { Ranking }
 import ./samples { decision_of }
 
 type Small = Int where 0 <= it <= 4
@@ -75,6 +76,26 @@ fn model_range(columns: [Column; 3], row: Row) -> (Int, Int) {
   (scores[0], scores[scores.size - 1])
 }
 
+// Out of 100, to the nearest tenth. Of two that are as near, it's the higher.
+fn model_percent(columns: [Column; 3], twelfths: Int) -> Text {
+  most = 12 * weights_of(columns).sum()
+  var nearest = 0
+  for tenths in 0..=1000 {
+    if (tenths * most - 1000 * twelfths).abs() <= (nearest * most - 1000 * twelfths).abs() {
+      nearest = tenths
+    }
+  }
+
+  "{nearest / 10}.{nearest % 10}"
+}
+
+fn model_score_text(columns: [Column; 3], row: Row) -> Text {
+  if columns.all(column => column.weight == 0) { return "–" }
+  (low, high) = model_range(columns, row)
+  if low == high { return model_percent(columns, low) }
+  "{model_percent(columns, low)}–{model_percent(columns, high)}"
+}
+
 fn model_place(columns: [Column; 3], rows: Rows, row: Row) -> Int? {
   if is_out(columns, row) { return none }
   (low, high) = model_range(columns, row)
@@ -124,11 +145,15 @@ fn real_decision(columns: [Column; 3], rows: Rows) -> Decision {
 }
 
 fn expect_agreement(columns: [Column; 3], rows: Rows) {
-  real = Ranking.new(real_decision(columns, rows))
+  analyzed = Analysis.new(real_decision(columns, rows))
+  real = analyzed.ranking
   present = weights_of(columns)
   winner = model_winner(columns, present, rows)
   expect real.winner() == winner
   expect real.places() == rows.map(row => model_place(columns, rows, row))
+  for at, row in rows {
+    expect explain.score(analyzed, at) == model_score_text(columns, row)
+  }
 
   order = model_order(columns, rows)
   expect real.order() == order

@@ -66,6 +66,23 @@ pub spec fn full_marks(concerns: [Concern]) -> Int {
   concerns.sum(concern => concern.weight.units) * common_span(concerns)
 }
 
+// A number of points in tenths out of 100. It's the nearest, and a half goes up.
+pub spec fn tenths(earned: Int, out_of: Int) -> Int {
+  claim if out_of > 0 { -out_of < 2 * (result * out_of - 1000 * earned) <= out_of }
+
+  if out_of <= 0 { return 0 }
+  (2000 * earned + out_of).floor_div(2 * out_of)
+}
+
+// One end of an option's score as a user sees it, in tenths out of 100.
+pub spec fn shown(concerns: [Concern], values: [Amount?], end: End) -> Int {
+  claim 0 <= result <= 1000
+
+  proof points_are_within_full_marks(concerns, values, end)
+
+  tenths(points(concerns, values, end), full_marks(concerns))
+}
+
 pub spec fn is_outside(limit: Limit, value: Amount) -> Bool {
   (limit.at_least is some(least) and value < least)
     or (limit.at_most is some(most) and value > most)
@@ -115,6 +132,93 @@ pub proof fn filling_in_stays_in_range(concerns: [Concern], values: [Amount?], f
   claim points(concerns, values, :low) <= points(concerns, filled, :low)
   claim points(concerns, filled, :low) <= points(concerns, filled, :high)
   claim points(concerns, filled, :high) <= points(concerns, values, :high)
+}
+
+pub proof fn filling_in_stays_in_shown_range(
+  concerns: [Concern],
+  values: [Amount?],
+  filled: [Amount?],
+) {
+  require is_filled_from(filled, values)
+
+  claim shown(concerns, values, :low) <= shown(concerns, filled, :low)
+  claim shown(concerns, filled, :low) <= shown(concerns, filled, :high)
+  claim shown(concerns, filled, :high) <= shown(concerns, values, :high)
+
+  filling_in_stays_in_range(concerns, values, filled)
+  rounding_keeps_order(
+    points(concerns, values, :low),
+    points(concerns, filled, :low),
+    full_marks(concerns),
+  )
+  rounding_keeps_order(
+    points(concerns, filled, :low),
+    points(concerns, filled, :high),
+    full_marks(concerns),
+  )
+  rounding_keeps_order(
+    points(concerns, filled, :high),
+    points(concerns, values, :high),
+    full_marks(concerns),
+  )
+}
+
+proof fn rounding_keeps_order(less: Int, more: Int, out_of: Int) {
+  require less <= more
+
+  claim tenths(less, out_of) <= tenths(more, out_of)
+}
+
+pub proof fn points_are_within_full_marks(concerns: [Concern], values: [Amount?], end: End) {
+  claim 0 <= points(concerns, values, end) <= full_marks(concerns)
+
+  first_terms_are_within_their_weight(concerns, values, end, concerns.size)
+}
+
+proof fn first_terms_are_within_their_weight(
+  concerns: [Concern],
+  values: [Amount?],
+  end: End,
+  count: Int,
+) {
+  require 0 <= count <= concerns.size
+
+  claim 0
+    <= range_list(0, count).sum(column => term(concerns, values, column, end))
+    <= concerns[..count].sum(concern => concern.weight.units) * common_span(concerns)
+
+  if count > 0 {
+    first_terms_are_within_their_weight(concerns, values, end, count - 1)
+    prove rate(concerns, values, count - 1, end) <= common_span(concerns)
+    prove term(concerns, values, count - 1, end)
+      <= concerns[count - 1].weight.units * common_span(concerns)
+  }
+}
+
+// Nobody is marked down for a value that's nearer to the best, or past it.
+pub proof fn a_better_value_never_lowers_a_score(
+  concerns: [Concern],
+  values: [Amount?],
+  column: Int,
+  was: Amount,
+  better: Amount,
+  end: End,
+) {
+  require values.size == concerns.size and 0 <= column < values.size and values[column] == was
+
+  spec useful = concerns[column].useful
+
+  require if useful.best > useful.worst { better >= was } else { better <= was }
+
+  spec improved = values.with_item_at(column, better)
+  claim shown(concerns, values, end) <= shown(concerns, improved, end)
+
+  prove points(concerns, values, end) <= points(concerns, improved, end)
+  rounding_keeps_order(
+    points(concerns, values, end),
+    points(concerns, improved, end),
+    full_marks(concerns),
+  )
 }
 
 pub proof fn no_blanks_make_one_score(concerns: [Concern], values: [Amount?]) {

@@ -96,6 +96,11 @@ pub fn Scale.score(self, values: [Amount?]) -> Score {
 
 // Returns none if no concern has any weight, since there's then nothing to score out of.
 pub fn Scale.percent(self, points: Integer) -> Percent? {
+  claim (result is none) == (rules.full_marks(@concerns) == 0)
+  claim if result is some(rounded) and points.value() >= 0 {
+    rounded.units == rules.tenths(points.value(), rules.full_marks(@concerns))
+  }
+
   tenths = try points.mul_int(1000).div_rounded(@full_marks, :half_up)
   Percent.units(tenths.to_int() else panic("points never pass full marks"))
 }

@@ -21,6 +21,12 @@ test "a blank cell could be worth anything from none to all of its weight" {
   expect percents(offices().concerns, [none, none, none]) == (0, 100)
 }
 
+test "a score is rounded to the nearest tenth, and a half goes up" {
+  hundred = [concern("a", 1, 0, 100)]
+  expect percents(hundred, [0.049999]) == (0, 0) and percents(hundred, [0.05]) == (0.1, 0.1)
+  expect percents(hundred, [99.949999]) == (99.9, 99.9) and percents(hundred, [99.95]) == (100, 100)
+}
+
 test "three thirds are exactly one whole" {
   scale = Scale.new([concern("a", 1, 0, 3), concern("b", 1, 0, 6), concern("c", 1, 9, 0)])
   expect scale.score([1, 2, 6]) == scale.score([3, 0, 9])
