@@ -1,5 +1,5 @@
 // All that's worked out from one version of a decision. The screen and the export both read it.
-import ./decision { Concern, Decision, Hundredths, Option }
+import ./decision { Concern, Decision, Hundredths, Limit, Option, Weight }
 import ./flips { Flip, Strip }
 import ./ranking { Ranking }
 
@@ -11,8 +11,17 @@ pub type Analysis {
   pub readonly strips: List<Strip>,  // one for each concern
 }
   claim @winner == @ranking.winner()
+  claim @places == @ranking.places()
+  claim every row in @leaders { row < @ranking.standings.size }
+  claim every row in 0..@ranking.standings.size {
+    @leaders.has(row) == ranking.is_in_the_running(@ranking.standings, row)
+  }
   claim @strips.size == @ranking.decision.concerns.size
   claim every column, strip in @strips { strip == flips.strip(@ranking, column) }
+  claim every column, strip in @strips {
+    flips.has_real_flips(strip, @ranking, column)
+      and flips.has_nearest_flips(strip, @ranking, column)
+  }
 
 pub fn Analysis.new(take decision: Decision) -> Analysis {
   claim result.ranking.decision == decision
@@ -36,20 +45,68 @@ pub fn Analysis.move_to(self, column: Size, flip: Flip) -> Hundredths {
   flip.weight - @concerns()[column].weight
 }
 
+pub spec fn distance(a: Weight, b: Weight) -> Int { max(a.units - b.units, b.units - a.units) }
+
 // The flip that takes the smallest move of any one weight, and its column. Of equal moves, it's the
 // leftmost.
 pub fn Analysis.closest_flip(self) -> (Size, Flip)? {
+  spec concerns = @ranking.decision.concerns
+  claim if result is some((column, flip)) {
+    column < concerns.size and flips.flips_at(@ranking, column, flip.weight, flip.row)
+  }
+
+  // No smaller move of any weight, up or down, gives a new winner.
+  claim every column, concern in concerns {
+    every row in 0..@ranking.standings.size {
+      every weight: Weight {
+        if flips.flips_at(@ranking, column, weight, row) {
+          result is some((chosen, flip))
+            and distance(flip.weight, concerns[chosen].weight) <= distance(weight, concern.weight)
+        }
+      }
+    }
+  }
+
   var candidates = List<(Size, Flip)>()
   for column, strip in @strips {
+    invariant every candidate in candidates {
+      candidate.0 < column
+        and (@strips[candidate.0].lower == candidate.1
+          or @strips[candidate.0].higher == candidate.1)
+    }
+
+    invariant every done in 0..column {
+      (if @strips[done].lower is some(flip) { candidates.has((done, flip)) })
+        and (if @strips[done].higher is some(flip) { candidates.has((done, flip)) })
+    }
+
     if strip.lower is some(flip) { candidates.push((column, flip)) }
     if strip.higher is some(flip) { candidates.push((column, flip)) }
+  }
+
+  prove every candidate in candidates {
+    flips.flips_at(@ranking, candidate.0, candidate.1.weight, candidate.1.row)
   }
 
   candidates.min_by(((column, flip)) => @move_to(column, flip).abs())
 }
 
+pub spec fn Analysis.is_rival(self, row: Int) -> Bool {
+  @ranking.standings.get(row) is some(standing)
+    and standing.status is not :ruled_out
+    and not (@winner is some(winner) and winner == row)
+}
+
 // The option that comes nearest to the winner at its best. Those that are ruled out don't count.
 pub fn Analysis.runner_up(self) -> Size? {
+  claim if result is some(row) { @is_rival(row) }
+  claim every row, standing in @ranking.standings {
+    if @is_rival(row) {
+      result is some(chosen)
+        and standing.score.high.value() <= @ranking.standings[chosen].score.high.value()
+    }
+  }
+
   standings = @ranking.standings
   var nearest: Size? = none
   for row, standing in standings {
@@ -64,14 +121,65 @@ pub fn Analysis.runner_up(self) -> Size? {
   nearest
 }
 
+// Whether this cell is a blank that has a limit or some weight, of an option that's in the running.
+pub spec fn Analysis.is_open_blank(self, row: Int, column: Int) -> Bool {
+  concern = @ranking.decision.concerns.get(column) else return false
+  option = @ranking.decision.options.get(row) else return false
+  ranking.is_in_the_running(@ranking.standings, row)
+    and option.values[column] is none
+    and (concern.weight > 0 or concern.limit != Limit {})
+}
+
+pub spec fn matters_more(a: Concern, b: Concern) -> Bool {
+  match (a.limit != Limit {}, b.limit != Limit {}) {
+    (true, false) => true
+    (false, true) => false
+    else => a.weight > b.weight
+  }
+}
+
 // The (row, column) of the leaders' blank that matters most: one that has a limit, or else the
 // heaviest. A blank with no weight and no limit doesn't matter at all.
 pub fn Analysis.key_blank(self) -> (Size, Size)? {
+  spec concerns = @ranking.decision.concerns
+  claim if result is some((row, column)) { @is_open_blank(row, column) }
+  claim every row in 0..@ranking.standings.size {
+    every column, concern in concerns {
+      if @is_open_blank(row, column) {
+        result is some((_, chosen)) and not matters_more(concern, concerns[chosen])
+      }
+    }
+  }
+
   var blanks = List<(Size, Size)>()
-  for row in @leaders {
+  for at, row in @leaders {
+    invariant every blank in blanks { @is_open_blank(blank.0, blank.1) }
+    invariant every done in @leaders[..at] {
+      every column in 0..concerns.size {
+        if @is_open_blank(done, column) { blanks.has((done, column)) }
+      }
+    }
+
     for column, concern in @concerns() {
+      invariant every blank in blanks { @is_open_blank(blank.0, blank.1) }
+      invariant every done in @leaders[..at] {
+        every other in 0..concerns.size {
+          if @is_open_blank(done, other) { blanks.has((done, other)) }
+        }
+      }
+
+      invariant every done in 0..column {
+        if @is_open_blank(row, done) { blanks.has((row, done)) }
+      }
+
       matters = concern.weight > 0 or concern.limit.is_set()
       if matters and @options()[row].values[column] is none { blanks.push((row, column)) }
+    }
+  }
+
+  prove every row in 0..@ranking.standings.size {
+    every column in 0..concerns.size {
+      if @is_open_blank(row, column) { @leaders.has(row) and blanks.has((row, column)) }
     }
   }
 

@@ -34,6 +34,14 @@ test "a win is explained with its margin and its closest call" {
     == "Closest call: Old Mill wins if Travel time weighs 21.99, not 30 (-8.01)."
 }
 
+test "the closest call may take a higher weight" {
+  // a has 0.6y points and b has x + 0.5y, so y would have to drop by 10, but x only rise by 1.
+  sample =
+    decision_of([concern("x", 1, 0, 10), concern("y", 20, 0, 10)], [("a", [0, 6]), ("b", [10, 5])])
+  expect closest_call(Analysis.new(sample))
+    == "Closest call: b wins if x weighs 2.01, not 1 (+1.01)."
+}
+
 test "a margin over a range is the least that it could be" {
   var changed = offices()
   changed.set_value(0, 0, 3000)
@@ -46,6 +54,18 @@ test "overlapping ranges are named, with the blank that matters most" {
   expect verdict(offices_with(1, 1, none))
     == "No winner yet: Old Mill (46.0–76.0) and Canal House (57.5) are in the running. "
       + "Fill in Travel time for Old Mill."
+}
+
+test "the blank to fill in is one under a limit, or else the heaviest" {
+  light = concern("light", 1, 0, 10)
+  heavy = concern("heavy", 9, 0, 10)
+  options: List<(Str, List<Amount?>)> = [("a", [none, 5]), ("b", [5, none])]
+  expect verdict(Analysis.new(decision_of([light, heavy], options)))
+    .ends_with("Fill in heavy for b.")
+
+  limited = Concern { ..light, limit: Limit { at_least: 1 } }
+  expect verdict(Analysis.new(decision_of([limited, heavy], options)))
+    .ends_with("Fill in light for a.")
 }
 
 test "with no weight there's no score" {

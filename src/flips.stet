@@ -149,8 +149,33 @@ pub data Strip {
 }
 
 pub spec fn flips_at(ranking: Ranking, column: Int, weight: Weight, row: Int) -> Bool {
+  opaque
+
   wins_at(ranking, column, weight, row)
     and not rules.wins(ranking.decision.concerns, ranking.decision.options, row)
+}
+
+// Each flip is on its own side of the present weight, and gives the winner that it names.
+pub spec fn has_real_flips(found: Strip, ranking: Ranking, column: Int) -> Bool {
+  concern = ranking.decision.concerns.get(column) else return false
+  (if found.lower is some(flip) {
+    flip.weight < concern.weight and flips_at(ranking, column, flip.weight, flip.row)
+  })
+    and (if found.higher is some(flip) {
+      flip.weight > concern.weight and flips_at(ranking, column, flip.weight, flip.row)
+    })
+}
+
+// None is nearer, and none is missed.
+pub spec fn has_nearest_flips(found: Strip, ranking: Ranking, column: Int) -> Bool {
+  every row in 0..ranking.standings.size {
+    every weight: Weight {
+      if flips_at(ranking, column, weight, row) {
+        (found.lower is some(below) and weight <= below.weight)
+          or (found.higher is some(above) and weight >= above.weight)
+      }
+    }
+  }
 }
 
 pub fn strip(ranking: Ranking, column: Size) -> Strip {
@@ -162,25 +187,8 @@ pub fn strip(ranking: Ranking, column: Size) -> Strip {
     }
   }
 
-  // The flips are real.
-  spec present = ranking.decision.concerns[column].weight
-  claim if result.lower is some(flip) {
-    flip.weight < present and flips_at(ranking, column, flip.weight, flip.row)
-  }
-
-  claim if result.higher is some(flip) {
-    flip.weight > present and flips_at(ranking, column, flip.weight, flip.row)
-  }
-
-  // None is nearer, and none is missed.
-  claim every row in 0..ranking.standings.size {
-    every weight: Weight {
-      if flips_at(ranking, column, weight, row) {
-        (result.lower is some(below) and weight <= below.weight)
-          or (result.higher is some(above) and weight >= above.weight)
-      }
-    }
-  }
+  claim has_real_flips(result, ranking, column)
+  claim has_nearest_flips(result, ranking, column)
 
   now = ranking.decision.concerns[column].weight
   rivals = ranking.order()

@@ -131,38 +131,127 @@ fn model_order(columns: [Column; 3], rows: Rows) -> List<Size> {
   order + out
 }
 
+// No lead is over 8 × 12 twelfths, so every flip comes before this weight.
+const past_every_flip = 100
+
+// Tries ever larger moves of each weight, and returns the first (column, weight, new winner).
+fn model_closest_call(columns: [Column; 3], rows: Rows) -> (Size, Int, Size)? {
+  winner = model_winner(columns, weights_of(columns), rows)
+  for distance in 1..past_every_flip {
+    for at, column in columns {
+      for weight in [column.weight - distance, column.weight + distance] {
+        if weight < 0 { continue }
+        var moved = weights_of(columns)
+        moved[at] = weight
+        if model_winner(columns, moved, rows) is some(row) and row != winner {
+          return (at, weight, row)
+        }
+      }
+    }
+  }
+
+  none
+}
+
+// Looks among the leaders' blanks for one under a limit, and then for any, from the heaviest down.
+fn model_key_blank(columns: [Column; 3], rows: Rows, leaders: [Size]) -> (Size, Size)? {
+  for wants_limit in [true, false] {
+    for weight in [4, 3, 2, 1, 0] {
+      for row in leaders {
+        for at, column in columns {
+          has_limit = column.at_least is not none or column.at_most is not none
+          is_wanted = has_limit == wants_limit and column.weight == weight
+          if rows[row][at] is none and is_wanted and (has_limit or weight > 0) { return (row, at) }
+        }
+      }
+    }
+  }
+
+  none
+}
+
 fn amount(small: Small?) -> Amount? { small.map(number => Amount(number)) }
 
+const option_names = ["Ash", "Birch", "Cedar", "Elm"]
+const concern_names = ["Rent", "Light", "Noise"]
+
 fn real_decision(columns: [Column; 3], rows: Rows) -> Decision {
-  concerns = columns.map(column => Concern {
-    name: "concern",
-    weight: Weight.units(column.weight),
-    useful: Useful { worst: Amount(column.worst), best: Amount(column.best) },
-    limit: Limit { at_least: amount(column.at_least), at_most: amount(column.at_most) },
+  concerns = List.filled_by(3, at => {
+    column = columns[at]
+    Concern {
+      name: concern_names[at],
+      weight: Weight.units(column.weight),
+      useful: Useful { worst: Amount(column.worst), best: Amount(column.best) },
+      limit: Limit { at_least: amount(column.at_least), at_most: amount(column.at_most) },
+    }
   })
 
-  decision_of(concerns, rows.map(row => ("option", row.map(cell => amount(cell)))))
+  options = List.filled_by(rows.size, at => (option_names[at], rows[at].map(cell => amount(cell))))
+  decision_of(concerns, options)
 }
 
 fn expect_agreement(columns: [Column; 3], rows: Rows) {
-  analyzed = Analysis.new(real_decision(columns, rows))
-  real = analyzed.ranking
-  present = weights_of(columns)
-  winner = model_winner(columns, present, rows)
-  expect real.winner() == winner
-  expect real.places() == rows.map(row => model_place(columns, rows, row))
+  real = Analysis.new(real_decision(columns, rows))
+  expect_same_ranking(real, columns, rows)
+  expect_same_verdict(real, columns, rows)
+  expect_same_strip(real.strips[0], columns, rows)
+  expect_same_closest_call(real, columns, rows)
+}
+
+fn model_leaders(columns: [Column; 3], rows: Rows) -> List<Size> {
+  model_order(columns, rows).filter(at => could_come_first(columns, rows, rows[at]))
+}
+
+fn expect_same_ranking(real: Analysis, columns: [Column; 3], rows: Rows) {
+  winner = model_winner(columns, weights_of(columns), rows)
+  leaders = model_leaders(columns, rows)
+  expect real.winner == winner and real.leaders == leaders
+  expect real.ranking.order() == model_order(columns, rows)
+  expect real.places == rows.map(row => model_place(columns, rows, row))
+
   for at, row in rows {
-    expect explain.score(analyzed, at) == model_score_text(columns, row)
+    expect explain.score(real, at) == model_score_text(columns, row)
+
+    mark = if winner == at { "★ " } else if leaders.has(at) { "? " } else { "" }
+    place = model_place(columns, rows, row).map(rank => "{mark}{rank}") else "out"
+    expect explain.place(real, at) == place
+  }
+}
+
+fn expect_same_verdict(real: Analysis, columns: [Column; 3], rows: Rows) {
+  verdict = explain.verdict(real)
+  winner = model_winner(columns, weights_of(columns), rows) else {
+    expect verdict.starts_with(if rows.is_empty() { "There are no options" } else { "No winner" })
+    if model_key_blank(columns, rows, model_leaders(columns, rows)) is some((row, column)) {
+      expect verdict.ends_with("Fill in {concern_names[column]} for {option_names[row]}.")
+    } else {
+      expect not verdict.contains("Fill in")
+    }
+
+    return
   }
 
-  order = model_order(columns, rows)
-  expect real.order() == order
-  expect real.leaders() == order.filter(at => could_come_first(columns, rows, rows[at]))
+  rivals = List
+    .filled_by(rows.size, at => Size(at))
+    .filter(at => at != winner and not is_out(columns, rows[at]))
+  rival = rivals.min_by(at => -model_range(columns, rows[at]).1) else {
+    expect verdict.starts_with("{option_names[winner]} wins, as the only option")
+    return
+  }
 
-  // No lead is over 8 × 12 twelfths, so every flip comes before a weight of 100.
-  strip = flips.strip(real, 0)
+  (low, high) = model_range(columns, rows[winner])
+  (rival_low, rival_high) = model_range(columns, rows[rival])
+  hedge = if low == high and rival_low == rival_high { "" } else { "at worst " }
+  expect verdict
+    == "{option_names[winner]} wins with {model_score_text(columns, rows[winner])}, "
+      + "{hedge}{model_percent(columns, low - rival_high)} ahead of {option_names[rival]}."
+}
+
+fn expect_same_strip(strip: flips.Strip, columns: [Column; 3], rows: Rows) {
+  present = weights_of(columns)
+  winner = model_winner(columns, present, rows)
   var lower: flips.Flip? = none, higher: flips.Flip? = none
-  for units in 0..100 {
+  for units in 0..past_every_flip {
     weight = Weight.units(units)
     there = model_winner(columns, [units, present[1], present[2]], rows)
     expect strip.winner_at(weight) == there
@@ -173,6 +262,24 @@ fn expect_agreement(columns: [Column; 3], rows: Rows) {
   }
 
   expect strip.lower == lower and strip.higher == higher
+}
+
+// The model's weights are all under 1.
+fn weight_text(hundredths: Int) -> Text {
+  if hundredths == 0 { "0" } else { "0.{hundredths.zero_pad(2).trim_suffix("0")}" }
+}
+
+fn expect_same_closest_call(real: Analysis, columns: [Column; 3], rows: Rows) {
+  (at, weight, row) = model_closest_call(columns, rows) else {
+    expect real.closest_flip() is none
+    return
+  }
+
+  now = columns[at].weight
+  move = if weight > now { "+{weight_text(weight - now)}" } else { "-{weight_text(now - weight)}" }
+  expect explain.closest_call(real)
+    == "Closest call: {option_names[row]} wins if {concern_names[at]} weighs {weight_text(weight)}, "
+      + "not {weight_text(now)} ({move})."
 }
 
 test "the answers are the model's" (columns: [Column; 3], rows: Rows) {
