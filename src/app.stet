@@ -36,6 +36,13 @@ pub type App {
   past: List<Version> = [],
   undone: List<Version> = [],
 }
+  // A save is due whenever the revision has moved, so no command may change the decision without
+  // it.
+  claim every method {
+    @revision > old @revision
+      or (@revision == old @revision
+        and @analysis.value.decision() == (old @analysis).value.decision())
+  }
 
 pub fn App.new(take decision: Decision) -> App {
   field = cursor.nearest(decision, :value(0, 0))
@@ -46,6 +53,13 @@ pub fn App.decision(self) -> read Decision { @analysis.value.decision() }
 
 // Every change to the decision goes through here.
 fn App.change_to(edit self, take changed: Decision) {
+  claim @decision() == changed
+
+  // What it replaces can be had back.
+  claim if changed != (old self).decision() {
+    @past.last() is some(kept) and kept.decision.value == (old self).decision()
+  }
+
   if changed == @decision() { return }
   @past.push(@version())
   @undone.clear()
@@ -63,12 +77,24 @@ fn App.version(self) -> Version {
 }
 
 pub fn App.undo(edit self) {
+  claim if (old @past).last() is some(last) {
+    @decision() == last.decision.value
+      and @undone.last() is some(kept)
+      and kept.decision.value == (old self).decision()
+  }
+
   earlier = @past.pop() else return @tell("There's nothing to undo.")
   @undone.push(@version())
   @show(earlier.decision.value, earlier.field)
 }
 
 pub fn App.redo(edit self) {
+  claim if (old @undone).last() is some(last) {
+    @decision() == last.decision.value
+      and @past.last() is some(kept)
+      and kept.decision.value == (old self).decision()
+  }
+
   later = @undone.pop() else return @tell("There's nothing to redo.")
   @past.push(@version())
   @show(later.decision.value, later.field)

@@ -34,6 +34,7 @@ type IsTheDecision {}
 
 fn write(name: Str, text: Str, may_replace: Bool, decision_path: Path) {
   // Only `io.save` replaces a file.
+  claim never uses files except [files.read, io.save, io.save_new]
   claim if not may_replace { io.save never called }
 
   path: Path = "./{name}"

@@ -21,9 +21,21 @@ Options is cli.Cli { file as "FILE" }
 const time_to_stop = 5s
 const time_between_retries = 2s
 
+// These are the only ways to change a file, and each one says what it may replace.
+claim never uses files except [files.read, Storage.save, storage.save_copy, export.write]
+
 type State { app: App, storage: Storage, saved_revision: Int = 0 }
 
 fn State.save(edit self, path: Path) {
+  // Either this revision is saved, or the user is told that it isn't.
+  claim @saved_revision == @app.revision or @app.save_problem is not none
+  claim @app.revision == old @app.revision and @app.decision() == (old self).app.decision()
+
+  // It only counts as saved once this very decision has been written.
+  claim if @saved_revision != old @saved_revision {
+    Storage.save(path: path, decision: (old self).app.decision()) returned _
+  }
+
   if @saved_revision == @app.revision { return }
   @storage.save(path, @app.decision()) catch e {
     @app.save_problem = if e.reason is :changed {

@@ -1,11 +1,13 @@
 // These tests run the real main on a simulated machine, where waiting takes no time.
 import json
+import tasks
 import extra/tui
 import server/scenarios {
   HostProcess, becomes_true, main_host, read_file, run_command, start_command, write_file,
 }
 import ./decision { Decision }
 import ./samples { offices }
+import ./screens
 
 fn screen(program: HostProcess) -> Text {
   var pane = tui.Pane.new(100, 30, 0)
@@ -48,6 +50,81 @@ test "each change is saved at once, and is there the next time" with scenarios {
     second = start()
     press(second, "", "Barn wins")
     expect quit(second) == 0
+  })
+}
+
+test "an undo and a redo are saved at once too" with scenarios {
+  scenarios.run(main, autostart: false, () => {
+    program = start_on_offices()
+    press(program, "x", "Old Mill wins with")
+    press(program, "u", "Canal House wins with")
+    expect decision_in("office.json") == offices()
+
+    press(program, "r", "Old Mill wins with")
+    expect decision_in("office.json").options == offices().options[1..]
+  })
+}
+
+// Each of these leaves no prompt open, wherever the cursor is.
+table Action  | keys: Str {
+  go_up       | "kkk"
+  go_down     | "jj"
+  go_right    | "l"
+  enter       | "7\r"
+  blank       | "\x7f"
+  add_option  | "oBarn\r\x1b"
+  add_concern | "cLight\r\x1b"
+  remove      | "x"
+  raise       | "]"
+  sort        | "s"
+  undo        | "u"
+  redo        | "r"
+}
+
+type Step = act(Action) | fill_disk | free_disk
+type Steps = List<Step> where it.size <= 12
+
+test "after any keys the file has what's shown, or the screen says that it hasn't" (steps: Steps)
+    with scenarios {
+  scenarios.run(main, autostart: false, () => {
+    program = start_on_offices()
+    var shown = screens.open(offices()), is_full = false
+    for step in steps {
+      match step {
+        :act(action) => {
+          program.type_text(action.keys)
+          _ = shown.press(action.keys)
+        }
+        :fill_disk | :free_disk => {
+          is_full = step is :fill_disk
+          main_host().edit_disk(disk => disk.free_bytes = if is_full { 0 } else { 1 << 20 })
+        }
+      }
+
+      _ = tasks.sleep(time_between_retries + 1s)
+      is_warned = screen(program).contains("Not saved")
+      expect is_full or not is_warned
+      expect is_warned or decision_in("office.json") == shown.app.decision()
+    }
+  })
+}
+
+test "however it ends, work that its file wouldn't take is kept in a copy" with scenarios {
+  scenarios.run(main, autostart: false, () => {
+    program = start_on_offices()
+    write_file("office.json", "theirs")
+    press(program, "777\r", "Not saved")
+    match each(0..4) {
+      0 => program.type_text("q")
+      1 => program.type_text("\x03")
+      2 => program.signal(:term)
+      else => program.signal(:hup)
+    }
+
+    expect program.wait_for_exit(10s) is some(code) and code != 0
+    expect program.terminal_output().contains("your version is in unsaved-decision-1.json")
+    expect decision_in("unsaved-decision-1.json").options[0].values[0] == 777
+    expect read_file("office.json") == "theirs"
   })
 }
 

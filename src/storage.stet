@@ -26,6 +26,14 @@ pub fn open(path: Path) -> (Storage, Decision) {
 pub fn contents(decision: Decision) -> Text { json.pretty(json.encode(decision)) + "\n" }
 
 pub fn Storage.save(edit self, path: Path, decision: Decision) {
+  claim never uses files except [files.read, Snapshot.replace_if_unchanged]
+  claim if succeeds { Snapshot.replace_if_unchanged(path: path) returned _ }
+  claim before Snapshot.replace_if_unchanged(seen, _, written) {
+    written == contents(decision).bytes
+      and (seen.bytes == (old @expected).value.bytes
+        or (old @attempt is some(own) and seen.bytes == own.value.bytes))
+  }
+
   if @attempt is some(attempt) and file_changes.snapshot(path).bytes == attempt.bytes {
     @expected = attempt
   }
@@ -40,6 +48,9 @@ pub fn Storage.save(edit self, path: Path, decision: Decision) {
 
 // Saves a decision under a name that's free in the working folder, and returns that name.
 pub fn save_copy(decision: Decision) -> Text {
+  claim never uses files except [io.save_new]
+  claim if succeeds { io.save_new returned _ }
+
   var number = 0
   loop {
     number += 1

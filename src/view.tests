@@ -1,29 +1,11 @@
-// A Session runs the view with no terminal.
 import ./decision { Concern, Decision }
 import ./samples { offices }
+import ./screens { open }
 
 const up = "\x1b[A"
 const down = "\x1b[B"
 const right = "\x1b[C"
 const left = "\x1b[D"
-
-type Screen { app: App, session: ui.Session }
-
-fn open(take decision: Decision, size: (Int, Int) = (80, 24)) -> Screen {
-  Screen { app: App.new(decision), session: ui.Session.new(size) }
-}
-
-fn Screen.frame_after(edit self, keys: Str) -> tui.Frame {
-  @session.send_keys(keys, uses_alt: false)
-  @session.render((edit provider) => with ui.View = edit provider { show(edit @app) })
-}
-
-// Types the keys, and returns the screen's text with each run of spaces as one.
-fn Screen.press(edit self, keys: Str) -> Text {
-  @frame_after(keys).text().lines().map(line => line.words().list().join(" ")).join("\n")
-}
-
-fn Screen.selection(edit self, keys: Str) -> Text { ui.highlighted_text(@frame_after(keys)).trim() }
 
 test "the screen shows the table, the ranking and the verdict" {
   var screen = open(offices())

@@ -1,0 +1,26 @@
+// Runs the view with no terminal, for several modules' tests.
+import extra/term_ui as ui
+import extra/tui
+import ./app { App }
+import ./decision { Decision }
+import ./view
+
+pub data Screen { app: App, session: ui.Session }
+
+pub fn open(take decision: Decision, size: (Int, Int) = (80, 24)) -> Screen {
+  Screen { app: App.new(decision), session: ui.Session.new(size) }
+}
+
+pub fn Screen.frame_after(edit self, keys: Str) -> tui.Frame {
+  @session.send_keys(keys, uses_alt: false)
+  @session.render((edit provider) => with ui.View = edit provider { view.show(edit @app) })
+}
+
+// Types the keys, and returns the screen's text with each run of spaces as one.
+pub fn Screen.press(edit self, keys: Str) -> Text {
+  @frame_after(keys).text().lines().map(line => line.words().list().join(" ")).join("\n")
+}
+
+pub fn Screen.selection(edit self, keys: Str) -> Text {
+  ui.highlighted_text(@frame_after(keys)).trim()
+}
