@@ -41,4 +41,4 @@
 - A save that fails is shown, and tried again every 2 seconds. A file that something else has changed
   is never replaced. Work that's still unsaved at the end goes to unsaved-decision-N.json in the
   working folder, or failing that to standard output, and the exit code is 1.
-- An export never replaces FILE. Ctrl-C exits with 130.
+- An export never replaces FILE, or takes its name before the first save. Ctrl-C exits with 130.

@@ -33,11 +33,19 @@ pub fn carry_out(edit app: App, decision_path: Path) {
 type IsTheDecision {}
 
 fn write(name: Str, text: Str, may_replace: Bool, decision_path: Path) {
-  // Only `io.save` replaces a file.
-  claim never uses files except [files.read, io.save, io.save_new]
+  // Only `io.save` replaces a file, and only a file that was just made here is removed.
+  claim never uses files except [files.read, io.save, io.save_new, io.remove]
   claim if not may_replace { io.save never called }
+  claim before io.remove(removed, _) { io.save_new(path: removed) returned _ }
 
   path: Path = "./{name}"
   if io.is_same_file(path, decision_path) { fail IsTheDecision {} }
-  if may_replace { io.save(path, text) } else { io.save_new(path, text) }
+  if may_replace { return io.save(path, text) }
+  io.save_new(path, text)
+
+  // A new decision has no file yet, and only paths that lead to one can be compared.
+  if io.is_same_file(path, decision_path) {
+    io.remove(path)
+    fail IsTheDecision {}
+  }
 }

@@ -256,3 +256,12 @@ test "an export that can't be made says why" with scenarios {
     expect decision_in("office.json") == offices() and read_file("full.md") is none
   })
 }
+
+test "an export doesn't take the place of a FILE that has yet to be written" with scenarios {
+  scenarios.run(main, autostart: false, () => {
+    program = start()
+    press(program, "e\x15office.json\r", "that's the file that the decision is kept in")
+    press(program, "oBarn\r", "Barn wins")
+    expect quit(program) == 0 and decision_in("office.json").options[0].name == "Barn"
+  })
+}
