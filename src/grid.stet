@@ -113,7 +113,9 @@ fn draw_option(edit frame: Frame, analysis: Analysis, sizes: Layout, selected: F
   option = analysis.options()[row]
   style = Style { bold: analysis.winner == row, dim: analysis.places[row] is none }
   name = unicode.fit(option.name, sizes.name_width)
-  score = right_aligned(explain.score(analysis, row), score_width)
+
+  // The widest score takes the space before the divider, so that it can't run into a name.
+  score = unicode.pad_start(" {explain.score(analysis, row)}", score_width)
   frame.put(0, line, right_aligned(explain.place(analysis, row), place_width), style)
   frame.put(name_start - 2, line, letter(row), option_style(row))
   frame.put(name_start, line, name, Style { ..style, reverse: selected == :option_name(row) })

@@ -1,5 +1,5 @@
 import ./decision { Concern, Decision }
-import ./samples { offices }
+import ./samples { concern, decision_of, offices }
 import ./screens { open }
 
 const up = "\x1b[A"
@@ -64,6 +64,12 @@ test "a blank shows as a range, and leaves gaps in the strips" {
   expect text.contains("? 2 A Canal House") and text.contains("\n3 C Station Loft")
   expect text.contains("? 1 B Old Mill 46.0–76.0 │ 3,400 ? 110") and not text.contains("★")
   expect text.contains("No winner yet") and text.contains("····")
+}
+
+test "the widest score doesn't run into its option's name" {
+  concerns = [concern("x", 0.01, 0, 1), concern("y", 30, 0, 1)]
+  var screen = open(decision_of(concerns, [("Office 1", [none, 1])]))
+  expect screen.press("").contains("Office 1 100.0–100.0│")
 }
 
 test "there's more about the cursor's column, or about an option that's ruled out" {
