@@ -1,0 +1,210 @@
+// Reads the screen and the export back as a person would, on generated tables, and checks that they
+// say the same, and that what they say comes true. Nothing here asks the analysis for an answer.
+import ./decision { Amount, Concern, Decision, Hundredths, Limit, Useful, Weight }
+import ./fields { Setting }
+import ./report
+import ./samples { decision_of }
+import ./screens { Screen, open }
+
+type Pick = Int where 0 <= it <= 4
+
+type Column { weight: Pick, worst: Pick, best: Pick, limit: Int where 0 <= it <= 7 }
+  where worst != best
+
+type Rows = List<[Pick?; 3]> where 1 <= it.size <= 5
+
+const amounts: [Amount; 5] = [-1.5, 0, 250, 1000, 4200.25]
+const weights: [Weight; 5] = [0, 0.01, 12.5, 30, 1500]
+const limits = [Limit { at_most: 1000 }, Limit { at_least: 0, at_most: 1000 }]
+const option_names = ["Old Mill", "a|b", "*Loft*", "R&D <2>", `C:\_x_`]
+const concern_names = ["Rent in $", "Size [net]", "#3 ~ walk to a station"]
+
+fn table_of(columns: [Column; 3], rows: Rows) -> Decision {
+  concerns = List.filled_by(3, at => Concern {
+    name: concern_names[at],
+    unit: ["EUR", "m²|*", ""][at],
+    weight: weights[columns[at].weight],
+    useful: Useful { worst: amounts[columns[at].worst], best: amounts[columns[at].best] },
+    limit: limits.get(columns[at].limit) else Limit {},
+  })
+
+  var made = decision_of(concerns, List.filled_by(rows.size, at => {
+    (option_names[at], rows[at].map(cell => cell.map(pick => amounts[pick])))
+  }))
+
+  made.set_title("Which *office*?")
+  made
+}
+
+// What the screen or the export says. An option is its name, rank, score and values.
+data Reading {
+  title: Text,
+  outcome: List<Text>,  // the verdict, and any closest call
+  options: List<List<Text>>,
+  settings: List<List<Text>>,
+  obstacles: List<Text>,
+  sensitivities: List<Text>,
+}
+
+// Splits a line at each | that isn't escaped, and takes out the markup.
+fn plain_parts(line: Str) -> List<Text> {
+  var parts: List<Text> = [""], is_escaped = false
+  for char in line.chars {
+    match (is_escaped, char) {
+      (false, '\\' | '*' | '#') => {}
+      (false, '|') => parts.push("")
+      else => parts[parts.size - 1].push_char(char)
+    }
+
+    is_escaped = not is_escaped and char == '\\'
+  }
+
+  parts.map(part => copy part.trim())
+}
+
+fn plain(line: Str) -> Text { plain_parts(line).join("|") }
+
+fn bullets_under(heading: Str, blocks: [Text]) -> List<Text> {
+  at = blocks.find_where(block => block == heading) else return []
+  blocks[at + 1].lines().map(line => plain(line.trim_prefix("- ")))
+}
+
+fn read_export(screen: Screen) -> Reading {
+  blocks = report.markdown(screen.app.analysis.value).split_text("\n\n").map(block => copy block)
+  table_at = blocks.find_where(block => block.starts_with("|")) else panic("there's no table")
+  rows = blocks[table_at].lines().map(line => plain_parts(line.trim_chars("|")))
+  settings_at = rows.size - 5
+  heading: List<Text> = ["Name"] + rows[0][3..]
+  Reading {
+    title: plain(blocks[0]),
+    outcome: blocks[1..table_at].map(block => plain(block)),
+    options: copy rows[2..settings_at],
+    settings: [heading] + rows[settings_at..].map(row => row[..1] + row[3..]),
+    obstacles: bullets_under("## Limits", blocks),
+    sensitivities: bullets_under("## How close it was", blocks),
+  }
+}
+
+// On a screen of this size nothing is scrolled or wrapped, and each cell is 26 characters wide.
+const roomy = (250, 24)
+
+fn text_of(chars: [Char]) -> Text { chars.map(char => "{char}").join("").trim() }
+
+fn cells_of(line: Str) -> List<Text> {
+  chars = (line.cut_text("│").1 else panic("{line} isn't in the table")).pad_end(78).char_list()
+  chars.chunks(26).map(cell => text_of(cell))
+}
+
+fn lines_after(edit screen: Screen, keys: Str) -> List<Text> {
+  screen.frame_after(keys).text().lines().map(line => copy line.trim_end())
+}
+
+fn option_on(line: Str) -> List<Text> {
+  left = line.cut_text("│").0.char_list()
+  (name, score) = text_of(left[7..]).cut_last(' ')
+  start: List<Text> = [name.trim(), text_of(left[..4]), score else ""]
+  start + cells_of(line)
+}
+
+const to_title = "\x1b[5~\x1b[5~"
+
+// The keys that go to a cell. The settings are the first six lines.
+fn keys_to(line: Int, column: Int) -> Text { to_title + "j".repeat(line + 1) + "l".repeat(column) }
+
+fn detail_after(edit screen: Screen, keys: Str) -> Text {
+  lines = lines_after(edit screen, keys)
+  lines[lines.size - 2]
+}
+
+fn read_screen(edit screen: Screen, count: Size) -> Reading {
+  lines = lines_after(edit screen, to_title)
+  var obstacles = List<Text>(), sensitivities = List<Text>()
+  for column in 0..3 {
+    sensitivities.push(detail_after(edit screen, keys_to(0, column)))
+  }
+
+  for row in 0..count {
+    obstacles.push(detail_after(edit screen, keys_to(6 + row, 0) + "h"))
+  }
+
+  Reading {
+    title: lines[0],
+    outcome: lines[12 + count..lines.size - 1].filter(line => not line.is_empty()),
+    options: lines[8..8 + count].map(line => option_on(line)),
+    settings: lines[1..7].map(line => [copy line.cut_text("│").0.trim()] + cells_of(line)),
+    obstacles: obstacles.filter(line => not line.is_empty()),
+    sensitivities,
+  }
+}
+
+// The export goes by rank, and the screen leaves its rows where they are.
+fn in_any_order(reading: Reading) -> Reading {
+  Reading { ..reading, options: reading.options.sorted(), obstacles: reading.obstacles.sorted() }
+}
+
+test "the export says what the screen says" (columns: [Column; 3], rows: Rows) {
+  var screen = open(table_of(columns, rows), roomy)
+  exported = read_export(screen)
+  expect in_any_order(read_screen(edit screen, rows.size)) == in_any_order(exported)
+
+  _ = screen.press("s")
+  expect read_screen(edit screen, rows.size) == exported
+}
+
+test "on a small screen a cell is the export's, or shows that it's cut" (
+  columns: [Column; 3],
+  rows: Rows,
+) {
+  var screen = open(table_of(columns, rows), (60, 20))
+  _ = screen.press("s")
+  exported = read_export(screen)
+  lines = exported.settings.map(row => copy row[1..]) + exported.options.map(row => copy row[3..])
+  for line, cells in lines {
+    for column, cell in cells {
+      shown = screen.selection(if column == 0 { keys_to(line, 0) } else { "l" })
+      expect shown == cell or (shown.strip_suffix("…") is some(start) and cell.starts_with(start))
+    }
+  }
+}
+
+// The name that has the star.
+fn winner_after(edit screen: Screen, keys: Str) -> Text? {
+  line = try lines_after(edit screen, keys).first_where(line => line.trim().starts_with("★"))
+  option_on(line)[0]
+}
+
+fn winner_at(edit screen: Screen, column: Size, weight: Str) -> Text? {
+  winner_after(edit screen, keys_to(Int(Setting.weight), column) + "{weight}\r")
+}
+
+fn hundredths(text: Str) -> Hundredths {
+  Hundredths.read(text.replace(",", "").trim_prefix("+")) else panic("{text} isn't a number")
+}
+
+test "a flip beneath a column is in the export, and comes true" (
+  columns: [Column; 3],
+  rows: [[Pick; 3]; 4],
+) {
+  full: Rows = rows.map(row => [some(row[0]), some(row[1]), some(row[2])])
+  for column in 0..3 {
+    var screen = open(table_of(columns, full), roomy)
+    sentence = read_export(screen).sensitivities[column]
+    winner = winner_after(edit screen, "")
+    moves = lines_after(edit screen, "")[14..16].map(line => cells_of(line)[column])
+    expect sentence.count(" At ") == moves.count(cell => cell != "never")
+
+    for cell in moves {
+      (move, some(letter)) = cell.cut_text(" → ") else continue
+      name = option_names[letter[0] - 'A']
+      (start, some(_)) =
+        sentence.cut_text(" ({move}), {name} wins.") else panic("{cell} isn't in {sentence}")
+      weight = start.cut_last(' ').1 else ""
+      expect hundredths(weight) == weights[columns[column].weight] + hundredths(move)
+      expect name != winner and winner_at(edit screen, column, weight) == name
+
+      nearer = hundredths(weight) + if move.starts_with("+") { -0.01 } else { 0.01 }
+      short_of_it = winner_at(edit screen, column, "{nearer}")
+      expect short_of_it is none or short_of_it == winner
+    }
+  }
+}
