@@ -9,9 +9,10 @@ import ./decision { Decision }
 import ./samples { offices }
 import ./screens
 
+// What the program shows, or last showed before it put the terminal back.
 fn screen(program: HostProcess) -> Text {
   var pane = tui.Pane.new(100, 30, 0)
-  _ = pane.push(program.terminal_output().bytes)
+  _ = pane.push(program.terminal_output().cut_text("\x1b[?1049l").0.bytes)
   pane.frame(0).text()
 }
 
@@ -128,6 +129,33 @@ test "however it ends, work that its file wouldn't take is kept in a copy" with 
   })
 }
 
+test "whatever fails, the file stays whole, and an exit says where the work is" with scenarios {
+  scenarios.run(main, autostart: false, () => {
+    var edited = offices()
+    edited.set_value(0, 0, 777)
+    program = start_on_offices()
+    var code: Int? = none
+    simulate(() => {
+      program.type_text("777\rq")
+      code = program.wait_for_exit(1m)
+    })
+
+    in_file = decision_in("office.json")
+    expect in_file == offices() or in_file == edited
+    output = program.terminal_output()
+    match code {
+      // After SIGTERM the code is 143, whether or not the save worked.
+      some(1 | 143) if output.contains("your version is in unsaved-decision-1.json") =>
+        expect decision_in("unsaved-decision-1.json") == edited
+      some(1 | 143) if output.contains("printed above") => expect output.contains("777.000000")
+      // A panic during the save puts the entry back in its prompt, where the q goes too.
+      none | some(143) if screen(program).contains("Rent (EUR): 777q") => {}
+      some(0 | 143) => expect in_file == edited
+      else => expect code == 137  // It was killed, or the power failed.
+    }
+  })
+}
+
 test "a change that's typed just before q is saved" with scenarios {
   scenarios.run(main, autostart: false, () => {
     program = start_on_offices()
@@ -189,6 +217,9 @@ test "a file that isn't a decision is left alone" with scenarios {
       `{"options": [{"name": "a", "values": [1]}]}`,
       `{"concerns": [{"name": "x", "weight": -1}]}`,
       `{"concerns": [{"name": "x", "useful": {"worst": 1, "best": 1}}]}`,
+      `{"concerns": [{"name": "x", "weight": 0.001}]}`,
+      `{"concerns": [{"name": "x"}], "options": [{"name": "a", "values": [0.0000001]}]}`,
+      `{"concerns": [{"name": "x", "limit": {"at_mots": 5}}]}`,
     )
     write_file("office.json", text)
     ran = run_command("office.json")
