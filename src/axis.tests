@@ -10,6 +10,11 @@ test "the marker's cell shows the present winner, however narrow its stretch" {
   expect picture(Analysis.new(offices()), 0, 2) == Picture { winners: [2, 0], marker: 1 }
 }
 
+test "the marker's cell shows no winner during a tie" {
+  tied = decision_of([concern("x", 1, 0, 1), concern("y", 1, 0, 1)], [("a", [1, 0]), ("b", [0, 1])])
+  expect picture(Analysis.new(tied), 0, 4) == Picture { winners: [1, 1, none, 0], marker: 2 }
+}
+
 test "the marker is on the strip, whatever the weights" (a: decision.Weight, b: decision.Weight) {
   sample = decision_of([concern("x", a, 0, 1), concern("y", b, 0, 1)], [("a", [1, 0])])
   expect picture(Analysis.new(sample), 0, 24).marker < 24

@@ -195,7 +195,24 @@ fn expect_agreement(columns: [Column; 3], rows: Rows) {
   expect_same_ranking(real, columns, rows)
   expect_same_verdict(real, columns, rows)
   expect_same_strip(real.strips[0], columns, rows)
+  expect_same_sensitivity(real, columns, rows)
   expect_same_closest_call(real, columns, rows)
+  for at, row in rows { expect_same_limits(real, columns, at, row) }
+}
+
+fn expect_same_limits(real: Analysis, columns: [Column; 3], at: Size, row: Row) {
+  obstacle = explain.obstacle(real, at) else ""
+  expect obstacle.contains("ruled out") == is_out(columns, row)
+  expect obstacle.is_empty() == is_sure_of_limits(columns, row)
+
+  for column, cell in row {
+    is_broken = cell is some(value) and breaks(columns[column], value)
+    is_unchecked = cell is none and (breaks(columns[column], -1) or breaks(columns[column], 5))
+    text = cell.map(value => if is_broken { "✗ {value}" } else { "{value}" }) else "?"
+    expect explain.value(real, at, column) == text
+    expect obstacle.contains(concern_names[column])
+      == if is_out(columns, row) { is_broken } else { is_unchecked }
+  }
 }
 
 fn model_leaders(columns: [Column; 3], rows: Rows) -> List<Size> {
@@ -269,9 +286,36 @@ fn weight_text(hundredths: Int) -> Text {
   if hundredths == 0 { "0" } else { "0.{hundredths.zero_pad(2).trim_suffix("0")}" }
 }
 
+// Checks the weights at which the winner is said to stay the winner.
+fn expect_same_sensitivity(real: Analysis, columns: [Column; 3], rows: Rows) {
+  present = weights_of(columns)
+  winner = model_winner(columns, present, rows) else return
+  kept = List
+    .filled_by(past_every_flip, units => Int(units))
+    .filter(units => model_winner(columns, [units, present[1], present[2]], rows) == winner)
+  (from, to) = (kept[0], kept[kept.size - 1])
+  weights = match (from == 0, to == past_every_flip - 1) {
+    (true, true) => "any weight"
+    (true, false) => "weights up to {weight_text(to)}"
+    (false, true) => "weights from {weight_text(from)} up"
+    (false, false) => "weights from {weight_text(from)} to {weight_text(to)}"
+  }
+
+  sentences = explain.sensitivity(real, 0) + " "
+  expect sentences.starts_with("Rent: {option_names[winner]} wins at {weights}. ")
+}
+
 fn expect_same_closest_call(real: Analysis, columns: [Column; 3], rows: Rows) {
   (at, weight, row) = model_closest_call(columns, rows) else {
-    expect real.closest_flip() is none
+    is_contested = model_winner(columns, weights_of(columns), rows) is not none
+      and rows.count(row => not is_out(columns, row)) > 1
+    expect (explain.closest_call(real) else "")
+      == if is_contested {
+        "No change to one weight makes another option the outright winner."
+      } else {
+        ""
+      }
+
     return
   }
 
