@@ -117,6 +117,8 @@ pub fn App.clear_field(edit self) {
 }
 
 fn App.enter(edit self, typed: Str) {
+  claim fields.differ_only_in(@decision(), (old self).decision(), old @field)
+
   var changed = copy @decision()
   fields.enter(edit changed, @field, typed)
   @change_to(changed)
@@ -151,6 +153,9 @@ fn App.accept(edit self, prompt: Prompt, onward: Direction) {
 }
 
 fn App.add_option(edit self, name: Str) {
+  spec was = (old self).decision()
+  claim @decision().concerns == was.concerns and was.options.is_prefix_of(@decision().options)
+
   var changed = copy @decision()
   changed.add_option(name)
   @change_to(changed)
@@ -174,6 +179,14 @@ fn App.ask_for_next(edit self, direction: Direction) {
 
 // Removes the option whose row the cursor is in, or the concern whose settings it's in.
 pub fn App.remove(edit self) {
+  spec was = (old self).decision()
+  claim match old @field {
+    :title => @decision() == was
+    :setting(column, _) => @decision().concerns == was.concerns.without(column)
+    :option_name(row) | :value(row, _) =>
+      @decision().concerns == was.concerns and @decision().options == was.options.without(row)
+  }
+
   var changed = copy @decision()
   match @field {
     :title => return @tell("Go to an option's row or a concern's settings to remove it.")
@@ -192,6 +205,10 @@ pub fn App.remove(edit self) {
 
 // Moves the weight of the cursor's column, but not below 0.
 pub fn App.nudge_weight(edit self, by: Hundredths) {
+  claim if (old @field).column() is some(column) {
+    fields.differ_only_in(@decision(), (old self).decision(), :setting(column, :weight))
+  }
+
   column = @field.column() else return @tell("Go to a concern's column to move its weight.")
   concern = @decision().concerns[column]
   weight = concern.weight.checked_add(by) else return @tell("That weight can't go any higher.")

@@ -199,6 +199,17 @@ test "a save that fails is shown, and tried again" with scenarios {
   })
 }
 
+test "a save that failed is tried once more at the end" with scenarios {
+  scenarios.run(main, autostart: false, () => {
+    program = start_on_offices()
+    main_host().edit_disk(disk => disk.free_bytes = 0)
+    press(program, "1\r", "Not saved")
+
+    main_host().edit_disk(disk => disk.free_bytes = 1 << 20)
+    expect quit(program) == 0 and decision_in("office.json").options[0].values[0] == 1
+  })
+}
+
 test "work that can't be saved anywhere is printed" with scenarios {
   scenarios.run(main, autostart: false, () => {
     program = start_on_offices()
@@ -273,6 +284,17 @@ test "an export asks before it replaces a file" with scenarios {
 
     press(program, "e\ry", "Exported to office.md.")
     expect read_file("office.md") is some(text) and text.starts_with("# Which office?")
+  })
+}
+
+test "only y lets an export replace a file" with scenarios {
+  scenarios.run(main, autostart: false, () => {
+    write_file("office.md", "minutes")
+    program = start_on_offices()
+    press(program, "e\r", "office.md is already there.")
+    program.type_text(each("\x1b", "\r", " ", "\t", "e", "q", "\x03"))
+    _ = tasks.sleep(1s)
+    expect read_file("office.md") == "minutes"
   })
 }
 

@@ -149,6 +149,13 @@ test "x in a concern's settings removes that concern" {
   expect screen.press("xxjxxxx").contains("There are no options yet.")
 }
 
+test "x removes the row or the column that the cursor is in" {
+  var screen = open(offices())
+  expect screen.press("jlxkkx").contains("Name │ Rent Room size")
+  expect screen.app.decision().options.map(option => option.name)
+    == ["Canal House", "Station Loft", "Glass Tower"]
+}
+
 test "u undoes each change in turn, and r redoes it" {
   var screen = open(offices())
   _ = screen.press("1\rxkkx")
