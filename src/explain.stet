@@ -51,6 +51,11 @@ pub proof fn other_options_change_no_shown_score(
 // An option's place, with a star for the winner. Until there is one, each of the leaders has a
 // question mark, so that first place isn't taken for a win.
 pub fn place(analysis: Analysis, row: Size) -> Text {
+  require row < analysis.options().size
+  claim result.starts_with("★") == rules.wins(analysis.concerns(), analysis.options(), row)
+  claim (result == "out")
+    == rules.fails_a_limit(analysis.concerns(), analysis.options()[row].values)
+
   rank = analysis.places[row] else return "out"
   if analysis.winner == row { return "★ {rank}" }
   if analysis.leaders.has(row) { "? {rank}" } else { "{rank}" }
