@@ -84,10 +84,6 @@ pub fn Analysis.closest_flip(self) -> (Size, Flip)? {
     if strip.higher is some(flip) { candidates.push((column, flip)) }
   }
 
-  prove every candidate in candidates {
-    flips.flips_at(@ranking, candidate.0, candidate.1.weight, candidate.1.row)
-  }
-
   candidates.min_by(((column, flip)) => @move_to(column, flip).abs())
 }
 
@@ -153,23 +149,12 @@ pub fn Analysis.key_blank(self) -> (Size, Size)? {
 
   var blanks = List<(Size, Size)>()
   for at, row in @leaders {
-    invariant every blank in blanks { @is_open_blank(blank.0, blank.1) }
-    invariant every done in @leaders[..at] {
-      every column in 0..concerns.size {
-        if @is_open_blank(done, column) { blanks.has((done, column)) }
-      }
-    }
-
     for column, concern in @concerns() {
       invariant every blank in blanks { @is_open_blank(blank.0, blank.1) }
       invariant every done in @leaders[..at] {
         every other in 0..concerns.size {
           if @is_open_blank(done, other) { blanks.has((done, other)) }
         }
-      }
-
-      invariant every done in 0..column {
-        if @is_open_blank(row, done) { blanks.has((row, done)) }
       }
 
       matters = concern.weight > 0 or concern.limit.is_set()

@@ -188,7 +188,6 @@ pub fn Ranking.places(self) -> List<Int?> {
   var places: List<Int?> = List.filled(@standings.size, none), place = 1
   order = @order()
   for at, row in order {
-    invariant places.size == @standings.size
     invariant if at == 0 { place == 1 } else { place == place_of(@standings, order[at - 1]) }
     invariant every other, standing in @standings {
       if order[..at].has(other) and standing.status is not :ruled_out {
@@ -254,19 +253,8 @@ proof fn place_in_order(standings: [Standing], order: [Int], at: Int) {
   prove every row in order { 0 <= row < standings.size }
 
   if at == 0 or row_ranks_above(standings, order[at - 1], order[at]) {
-    prove place_of(standings, order[at])
-      == 1 + order.count(other => row_ranks_above(standings, other, order[at]))
+    // The rows before this one all rank above it, and none from here on does.
     prove every other in order[..at] { row_ranks_above(standings, other, order[at]) }
-    prove every other in order[at..] { not row_ranks_above(standings, other, order[at]) }
-    prove order[..at].count(other => row_ranks_above(standings, other, order[at])) == at
     prove order[at..].count(other => row_ranks_above(standings, other, order[at])) == 0
-    prove order == order[..at] + order[at..]
-    count_join(order[..at], order[at..], other => row_ranks_above(standings, other, order[at]))
-  } else {
-    count_same(
-      range_list(0, standings.size),
-      other => row_ranks_above(standings, other, order[at]),
-      other => row_ranks_above(standings, other, order[at - 1]),
-    )
   }
 }

@@ -146,27 +146,6 @@ pub proof fn filling_in_stays_in_shown_range(
   claim shown(concerns, filled, :high) <= shown(concerns, values, :high)
 
   filling_in_stays_in_range(concerns, values, filled)
-  rounding_keeps_order(
-    points(concerns, values, :low),
-    points(concerns, filled, :low),
-    full_marks(concerns),
-  )
-  rounding_keeps_order(
-    points(concerns, filled, :low),
-    points(concerns, filled, :high),
-    full_marks(concerns),
-  )
-  rounding_keeps_order(
-    points(concerns, filled, :high),
-    points(concerns, values, :high),
-    full_marks(concerns),
-  )
-}
-
-proof fn rounding_keeps_order(less: Int, more: Int, out_of: Int) {
-  require less <= more
-
-  claim tenths(less, out_of) <= tenths(more, out_of)
 }
 
 pub proof fn points_are_within_full_marks(concerns: [Concern], values: [Amount?], end: End) {
@@ -189,7 +168,6 @@ proof fn first_terms_are_within_their_weight(
 
   if count > 0 {
     first_terms_are_within_their_weight(concerns, values, end, count - 1)
-    prove rate(concerns, values, count - 1, end) <= common_span(concerns)
     prove term(concerns, values, count - 1, end)
       <= concerns[count - 1].weight.units * common_span(concerns)
   }
@@ -214,11 +192,6 @@ pub proof fn a_better_value_never_lowers_a_score(
   claim shown(concerns, values, end) <= shown(concerns, improved, end)
 
   prove points(concerns, values, end) <= points(concerns, improved, end)
-  rounding_keeps_order(
-    points(concerns, values, end),
-    points(concerns, improved, end),
-    full_marks(concerns),
-  )
 }
 
 pub proof fn no_blanks_make_one_score(concerns: [Concern], values: [Amount?]) {
