@@ -24,8 +24,10 @@
 - Weights needn't add up to anything. If they're all 0, there are no scores.
 - A flip is the first weight, in hundredths, at which another option wins outright. A tie or an
   overlap on the way there isn't a flip. While there's no winner, any outright win is one.
-- The closest call is the flip with the smallest move, in the weights' own units.
-- Scores are shown to the nearest tenth, but compared exactly.
+- The closest call is the flip with the smallest move, in the weights' own units. Of equal moves,
+  it's the leftmost concern's, and down before up.
+- Scores are shown to the nearest tenth, with a half going up, but compared exactly.
+- The export lists the options by rank, and has in full any text that the screen cuts short with ….
 - Ranges are ranked by their middles, and ties share a rank. Until there's a winner, each option
   that could still come first has a ? by its rank.
 - An option that's ruled out keeps its score, but has no rank and is nobody's rival.
@@ -40,5 +42,7 @@
 - A missing or empty FILE is a new decision, and nothing is written until the first change.
 - A save that fails is shown, and tried again every 2 seconds. A file that something else has changed
   is never replaced. Work that's still unsaved at the end goes to unsaved-decision-N.json in the
-  working folder, or failing that to standard output, and the exit code is 1.
-- An export never replaces FILE, or takes its name before the first save. Ctrl-C exits with 130.
+  working folder, or failing that to standard output, and the exit code is 1 unless a signal ended
+  the run.
+- An export never replaces FILE, or takes its name before the first save.
+- Ctrl-C exits with 130.

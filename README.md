@@ -57,22 +57,59 @@ Type a limit as `<= 4800`, `>= 50` or `50 to 120`.
 
 These hold for every table, in exact arithmetic. src/rules.stet defines a score and a win.
 
-- An option is the winner exactly when it has a value within every absolute limit, and its lowest
-  possible score is above the highest possible score of every other option that fails none.
-- An option's score depends only on the concerns and its own cells. Adding or removing an option
+**Scores**
+- The text of a score is its exact value rounded to the nearest tenth, from 0 to 100. A better
+  value never lowers it.
+- That text depends only on the concerns and the option's own cells. Adding or removing an option
   leaves those as they were for every other.
-- However the blanks are filled in, each score stays inside its range, and a winner stays the winner.
+- However the blanks are filled in, each score stays inside its range, both exactly and as rounded.
+
+**The winner and the ranks**
+- An option is the winner exactly when it has a value within every absolute limit, and its lowest
+  possible score is above the highest possible score of every other option that fails none. Filling
+  in blanks never takes that away.
+- A rank has a ★ exactly when its option is the winner, and reads "out" exactly when it fails a limit.
+- An option's place is one more than the number whose ranges have a higher middle, not counting any
+  that are ruled out. The leaders are those that aren't ruled out, and that no option which meets
+  every limit is sure to beat.
+- The runner-up is the rival with the highest possible score. The blank that's chosen for "Fill in"
+  is a leader's: the heaviest under a limit, or if there's none, the heaviest.
+
+**Flips**
 - At the weight that's found for a flip, the option that it names wins. No nearer weight on that
   side gives a new winner, and if no flip is found on a side, there is none.
+- The flip that's chosen as the closest call is real, and no smaller move of any one weight, up or
+  down, gives a new winner. If none is chosen, there is none.
+
+**Changes and files**
+- An entry changes only its own field, though Worst and Best may swap. Sorting keeps every option
+  once, with its own values. Removing takes the cursor's option or concern, and no other.
+- Every command that changes the decision, undo and redo included, makes a save due. A try at that
+  save either writes that very decision, or sets the "Not saved" warning.
+- Only three functions write files. The save uses a call that refuses a file which has changed, the
+  copy of unsaved work never replaces a file, and an export replaces one only if it's told that it may.
+
+The proofs stop at those values, and at the text of a score and the marks of a rank. They cover
+calls that return. `stet prove` lists three functions as assumed to return, which are calls that the
+program makes itself.
 
 ## What's only tested
 
-- Everything between those results and your eyes: rounding scores, the order of the ranks, picking
-  the closest call, the strips' cells, the wording, the screen and the export.
-- The keys, reading what you type, and undo.
-- Saving, including a full disk, a power cut and two people editing one file at once, and that an
-  export asks before it replaces a file.
+- The sentences, the other numbers as they're written, the order of options that tie, the strips'
+  cells, and where each thing is drawn. A slow model checks the scores, the ranks, the verdict, the
+  flips and the closest call, mostly as they're worded, on tiny generated tables.
+- That the export says what the screen says. Both are read back as text and compared, on generated
+  tables of up to 5 options by 3 concerns. The flips that are shown are typed in, too.
+- The keys, reading what you type, and that undo goes back through every change.
+- That a save is tried after each change and again at the end, that its warning is drawn, and that
+  unsaved work goes to a copy however you quit. This includes a full or failing disk, a kill, a power
+  cut and two people editing one file at once. Another program's write to FILE can still be lost if
+  it lands in the instant between a save's check and its write.
+- That only `y` lets an export replace a file, and that it never takes FILE's place.
 
-The winner and the flips are also compared with a slow model, and the built program is run on 1,000
-options by 30 concerns. A file is checked as it's read, and one that isn't a decision is left alone.
-Indexes and conversions that aren't proved safe are checked at run time.
+The built program is also run on 1,000 options by 30 concerns.
+
+## What's checked as it runs
+
+A file is checked as it's read, and one that isn't a decision is left alone. Indexes and conversions
+that aren't proved safe are checked too.
