@@ -69,6 +69,7 @@ These hold for every table, in exact arithmetic. src/rules.stet defines a score 
   possible score is above the highest possible score of every other option that fails none. Filling
   in blanks never takes that away.
 - A rank has a ★ exactly when its option is the winner, and reads "out" exactly when it fails a limit.
+  A value has a ✗ put before it exactly when it's outside its limit.
 - An option's place is one more than the number whose ranges have a higher middle, not counting any
   that are ruled out. The leaders are those that aren't ruled out, and that no option which meets
   every limit is sure to beat.
@@ -89,9 +90,9 @@ These hold for every table, in exact arithmetic. src/rules.stet defines a score 
 - Only three functions write files. The save uses a call that refuses a file which has changed, the
   copy of unsaved work never replaces a file, and an export replaces one only if it's told that it may.
 
-The proofs stop at those values, and at the text of a score and the marks of a rank. They cover
-calls that return. `stet prove` lists three functions as assumed to return, which are calls that the
-program makes itself.
+The proofs stop at those values, and at the text of a score and the marks on ranks and values.
+They cover calls that return. `stet prove` lists a few functions as assumed to return, which are
+calls that the program makes itself.
 
 ## What's only tested
 

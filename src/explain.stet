@@ -63,6 +63,12 @@ pub fn place(analysis: Analysis, row: Size) -> Text {
 
 // A cell of the table, with a cross if it fails its limit.
 pub fn value(analysis: Analysis, row: Size, column: Size) -> Text {
+  require row < analysis.options().size and column < analysis.concerns().size
+  claim if analysis.options()[row].values[column] is some(entered) {
+    is_failure = rules.is_outside(analysis.concerns()[column].limit, entered)
+    result == if is_failure { "✗ {number(entered)}" } else { number(entered) }
+  }
+
   amount = analysis.options()[row].values[column] else return "?"
   if analysis.concerns()[column].limit.allows(amount) {
     number(amount)
