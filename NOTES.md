@@ -30,6 +30,7 @@
 - The export lists the options by rank, and has in full any text that the screen cuts short with ….
 - Ranges are ranked by their middles, and ties share a rank. Until there's a winner, each option
   that could still come first has a ? by its rank.
+- The verdict measures a win against the rival that could score most. Of equals, it's the top row.
 - An option that's ruled out keeps its score, but has no rank and is nobody's rival.
 - A blank ranges from the worst useful value to the best, even if a limit excludes part of that.
 - An option that meets every limit and has no rivals wins, whatever its score.

@@ -142,13 +142,30 @@ fn in_any_order(reading: Reading) -> Reading {
   Reading { ..reading, options: reading.options.sorted(), obstacles: reading.obstacles.sorted() }
 }
 
-test "the export says what the screen says" (columns: [Column; 3], rows: Rows) {
+fn expect_same_reading(columns: [Column; 3], rows: Rows) {
   var screen = open(table_of(columns, rows), roomy)
   exported = read_export(screen)
   expect in_any_order(read_screen(edit screen, rows.size)) == in_any_order(exported)
 
   _ = screen.press("s")
-  expect read_screen(edit screen, rows.size) == exported
+  sorted = read_export(screen)
+  expect read_screen(edit screen, rows.size) == sorted
+
+  // Sorting may change which of two equally near rivals the verdict names, but nothing else.
+  expect Reading { ..sorted, outcome: exported.outcome } == exported
+  expect sorted.outcome[1..] == exported.outcome[1..]
+}
+
+test "the export says what the screen says" (columns: [Column; 3], rows: Rows) {
+  expect_same_reading(columns, rows)
+}
+
+test "it does when two rivals are equally near the winner" {
+  column = Column { weight: 0, worst: 0, best: 1, limit: 0 }
+  expect_same_reading(
+    [column, Column { weight: 2, worst: 1, best: 0, limit: 0 }, Column { ..column, weight: 1 }],
+    [[none, 1, none], [none, 1, 1], [0, 0, 0]],
+  )
 }
 
 test "on a small screen a cell is the export's, or shows that it's cut" (
