@@ -85,6 +85,11 @@ test "the ranking changes with an entry" {
   expect text.contains("★ 1 B Old Mill 63.5 │ 3,000") and text.contains("2 A Canal House 57.5")
 }
 
+test "a limit that's typed as it's shown keeps its sign" {
+  var screen = open(offices())
+  expect screen.press("k≥ 3500\r").contains("Limit │ ≥ 3,500")
+}
+
 test "Enter goes down after an entry, and Tab goes right" {
   var screen = open(offices())
   expect screen.selection("1\r") == "3,400" and screen.selection("2\t") == "45"
