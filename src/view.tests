@@ -1,3 +1,4 @@
+import unicode
 import ./decision { Concern, Decision }
 import ./samples { concern, decision_of, offices }
 import ./screens { open }
@@ -88,6 +89,30 @@ test "the ranking changes with an entry" {
 test "a limit that's typed as it's shown keeps its sign" {
   var screen = open(offices())
   expect screen.press("k≥ 3500\r").contains("Limit │ ≥ 3,500")
+}
+
+// Types in front of a number, on a value and on a limit, with and without pressing Enter first.
+fn expect_nothing_dropped(first: Char) {
+  for way_there in ["", "k"] {
+    var direct = open(offices()), opened = open(offices())
+    expect direct.press("{way_there}{first}5\r") == opened.press("{way_there}\r\x15{first}5\r")
+    expect direct.app.decision() == opened.app.decision()
+  }
+}
+
+// Letters and three signs are kept for commands, and a space means nothing.
+fn could_be_part_of_a_number(char: Char) -> Bool {
+  not (unicode.is_letter(char) or char is '[' | ']' | '?' | ' ' or char.is_unsafe_to_print())
+}
+
+test "typing straight onto a cell is the same as typing into its empty entry" (first: Char) {
+  if could_be_part_of_a_number(first) { expect_nothing_dropped(first) }
+}
+
+test "it is for each sign on a keyboard" {
+  for first in `!"#$%&'()*+,-./0123456789:;<=>@\^_{|}~£€±–−≤≥½`.chars {
+    expect_nothing_dropped(first)
+  }
 }
 
 test "Enter goes down after an entry, and Tab goes right" {
