@@ -41,7 +41,7 @@ Name a file that doesn't exist to start a new decision. Each change is saved as 
 | Key | What it does |
 |-|-|
 | Arrows, `h` `j` `k` `l`, Page Up, Page Down | Move |
-| Enter, or start typing a number | Edit. Enter then goes down, Tab goes right and Esc cancels |
+| Enter, or start typing a number or a sign | Edit. Enter then goes down, Tab goes right and Esc cancels |
 | Delete, Backspace | Blank a cell, a unit or a limit |
 | `c`, `o` | Add a concern or an option, and be asked for each of its entries |
 | `x` | Remove the option in this row or, from a concern's settings, that concern |
@@ -51,7 +51,7 @@ Name a file that doesn't exist to start a new decision. Each change is saved as 
 | `e` | Export the table and an explanation as Markdown, in the working folder |
 | `?`, `q` | Help, quit |
 
-Type a limit as `<= 4800`, `>= 50` or `50 to 120`.
+Type a limit as `<= 4800`, `>= 50` or `50 to 120`. `≤` and `≥` work too.
 
 ## What's proved
 

@@ -1,4 +1,5 @@
 // What the screen shows, and what each key does.
+import unicode
 import extra/term_ui as ui
 import extra/tui { Key, Style }
 import ./analysis { Analysis }
@@ -64,6 +65,7 @@ pub fn show(edit app: App) {
   if ui.is_pressed(:char('e')) { app.ask(:export_name, app.export_name) }
   if ui.is_pressed(:char('?')) { app.is_helping = true }
   if ui.is_pressed(:char('q')) { ui.quit() }
+  number_keys(edit app)
   ui.label(main_keys, style: Style { dim: true })
   if app.is_helping { help(edit app) }
   if app.replacing is some(name) { replace_dialog(edit app, name) }
@@ -121,11 +123,18 @@ fn editing_keys(edit app: App) {
   if ui.is_pressed(:char('s')) { app.sort_by_rank() }
   if ui.is_pressed(:char('[')) { app.nudge_weight(-1) }
   if ui.is_pressed(:char(']')) { app.nudge_weight(1) }
+}
 
-  // As in a spreadsheet, typing a number replaces what's in the cell.
-  for first in "0123456789-.<>".chars {
-    if ui.is_pressed(:char(first)) { app.ask(:edit_field, "{first}") }
-  }
+// As in a spreadsheet, typing a number replaces what's in the cell. Any sign begins one, even a
+// sign that will be refused, since the digits alone would be taken for another number. Call this
+// after the commands, so that they keep their keys.
+fn number_keys(edit app: App) {
+  ui.on_event(event => {
+    :key(:char(first), :plain) = event else return false
+    if unicode.is_letter(first) or first == ' ' { return false }
+    app.ask(:edit_field, "{first}")
+    true
+  })
 }
 
 fn help(edit app: App) {

@@ -224,7 +224,8 @@ test "s sorts the rows by rank" {
 
 test "? shows help, which takes the keys until it's closed" {
   var screen = open(offices())
-  expect screen.press("?x").contains("A strip shows") and screen.app.decision() == offices()
+  expect screen.press("?x5").contains("A strip shows") and screen.app.decision() == offices()
+  expect screen.app.prompt is none
   expect not screen.press("\x1b").contains("A strip shows")
 }
 
