@@ -15,6 +15,11 @@ test "the marker's cell shows no winner during a tie" {
   expect picture(Analysis.new(tied), 0, 4) == Picture { winners: [1, 1, none, 0], marker: 2 }
 }
 
+test "the only concern's strip shows its winner all the way along" {
+  sample = decision_of([concern("x", 50, 0, 1)], [("a", [1]), ("b", [0])])
+  expect picture(Analysis.new(sample), 0, 6) == Picture { winners: [0, 0, 0, 0, 0, 0], marker: 5 }
+}
+
 test "the marker is on the strip, whatever the weights" (a: decision.Weight, b: decision.Weight) {
   sample = decision_of([concern("x", a, 0, 1), concern("y", b, 0, 1)], [("a", [1, 0])])
   expect picture(Analysis.new(sample), 0, 24).marker < 24
