@@ -19,7 +19,9 @@ pub fn picture(analysis: Analysis, column: Size, width: Size) -> Picture {
   marker = Size(weight * width / (weight + others))
   winners = List.filled_by(width, cell => {
     if cell == marker { return analysis.winner }
-    units = others * (2 * cell + 1) / (2 * (width - cell) - 1)
+
+    // Every cell's middle has some share of the total, so its weight mustn't round down to none.
+    units = max(others * (2 * cell + 1) / (2 * (width - cell) - 1), 1)
     analysis.strips[column].winner_at(Hundredths.units(Int(min(units, flips.heaviest.units))))
   })
 
