@@ -57,6 +57,19 @@ test "a strip beneath each column shows where the winner flips" {
   expect text.contains("Flips if raised │ +13.34 → B +22.01 → C +55.01 → C")
 }
 
+test "a flip to the 27th option doesn't name the first" {
+  var many = decision_of([concern("x", 10, 0, 10), concern("y", 9, 0, 10)], [("First", [10, 0])])
+  for _ in 0..26 { many.add_option("Other") }
+  for row in 1..=26 {
+    many.set_value(row, 0, 0)
+    many.set_value(row, 1, if row == 26 { 10 } else { 0 })
+  }
+
+  var screen = open(many)
+  text = screen.press("")
+  expect text.contains("A First") and text.contains("-1.01 → ") and not text.contains("→ A ")
+}
+
 test "a blank shows as a range, and leaves gaps in the strips" {
   var unsure = offices()
   unsure.set_value(1, 1, none)
