@@ -1,0 +1,43 @@
+// Reads tables that are too large for the samples, as they're drawn.
+import ./decision { Decision }
+import ./samples { concern, decision_of }
+import ./screens { open }
+
+type Count = Int where 2 <= it <= 300
+
+// The options are named o0, o1 and so on. `winner` wins now, and `rival` once x weighs under 9.
+fn contest(count: Count, winner: Size, rival: Size) -> Decision {
+  var made = decision_of([concern("x", 10, 0, 1), concern("y", 9, 0, 1)], [])
+  for row in 0..count {
+    made.add_option("o{row}")
+    made.set_value(row, 0, if row == winner { 1 } else { 0 })
+    made.set_value(row, 1, if row == rival { 1 } else { 0 })
+  }
+
+  made
+}
+
+// The words at the left of the divider, on the line of each option.
+fn option_lines(text: Str, count: Size) -> List<List<Text>> {
+  text.lines()[8..8 + count].map(line => line.cut_text("│").0.words().map(word => copy word))
+}
+
+fn words_beside(label: Str, text: Str) -> List<Text> {
+  line = text.lines().first_where(line => line.starts_with(label)) else panic("there's no {label}")
+  (line.cut_text("│").1 else "").words().map(word => copy word)
+}
+
+test "each option has a letter of its own, which is what the flips and strips call it" (
+  count: Count,
+  pick: u16,
+) {
+  (winner, rival) = (Int(pick) % (count - 1), count - 1)
+  var screen = open(contest(count, winner, rival), (80, count + 24))
+  text = screen.press("")
+  letters = option_lines(text, count).map(words => words[words.size - 3])
+  expect Set.of(letters).size == count
+
+  expect words_beside("Flips if lowered", text) == ["-1.01", "→", letters[rival], "never"]
+  expect words_beside("Winner by weight", text).map(strip => strip.replace("━", ""))
+    == [letters[rival] + letters[winner], letters[winner] + letters[rival]]
+}
