@@ -38,7 +38,8 @@
   less is better, and otherwise a floor.
 - A new concern has a weight of 10, and runs from 0 to 10. Worst and Best can't be equal, so giving
   one the other's value swaps them.
-- Rows stay where they are until they're sorted. Their letters go by row, and start again after Z.
+- Rows stay where they are until they're sorted. Their letters go by row, and after Z come A2, B2
+  and so on.
 - A name can't be blank, but two may be the same. Undo goes back as far as the start of the run.
 - A missing or empty FILE is a new decision, and nothing is written until the first change.
 - A save that fails is shown, and tried again every 2 seconds. A file that something else has changed

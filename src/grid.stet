@@ -10,11 +10,10 @@ import ./flips { Flip }
 
 const place_width = 4
 const score_width = 11
-const name_start = place_width + 3  // The option's letter comes between.
 const gap = 2
 
 const min_name_width = 8
-const min_cell_width = 11
+const min_move_width = 7
 const max_cell_width = 24
 
 const settings_height = 6
@@ -33,18 +32,22 @@ fn window(count: Size, room: Size, selected: Size?) -> Window {
   Window { first, end: first + shown }
 }
 
-data Layout { name_width: Size, cell_width: Size, rows: Window, columns: Window }
+data Layout { name_start: Int, name_width: Size, cell_width: Size, rows: Window, columns: Window }
 
 // Returns none if there's no room for even one cell.
 fn layout(analysis: Analysis, selected: Field, width: Size, height: Size) -> Layout? {
   longest_name = analysis.options().map(option => unicode.display_width(option.name)).max() else 0
   name_width = max(min(longest_name, width / 5), min_name_width)
-  across = width - divider_at(name_width) - 1
+  last_row = max(analysis.options().size - 1, 0)
+  name_start = place_width + letter(last_row).size + 2
+  min_cell_width = min_move_width + unicode.display_width(arrow_to(last_row))
+  across = width - divider_at(name_start + name_width) - 1
   down = height - options_top - strips_height
   if across < min_cell_width + gap or down < 1 { return none }
 
   columns = window(analysis.concerns().size, across / (min_cell_width + gap), selected.column())
   Layout {
+    name_start,
     name_width,
     cell_width: min(across / max(columns.end - columns.first, 1) - gap, max_cell_width),
     rows: window(analysis.options().size, down, selected.row()),
@@ -52,9 +55,9 @@ fn layout(analysis: Analysis, selected: Field, width: Size, height: Size) -> Lay
   }
 }
 
-fn divider_at(name_width: Size) -> Int { name_start + name_width + score_width + 1 }
+fn divider_at(name_end: Int) -> Int { name_end + score_width + 1 }
 
-fn Layout.divider(self) -> Int { divider_at(@name_width) }
+fn Layout.divider(self) -> Int { divider_at(@name_start + @name_width) }
 
 fn Layout.left_of(self, column: Size) -> Int {
   @divider() + gap + (column - @columns.first) * (@cell_width + gap)
@@ -92,7 +95,7 @@ fn draw_headings(edit frame: Frame, analysis: Analysis, sizes: Layout) {
   line = settings_height
   draw_rule(edit frame, sizes, line)
   frame.put(0, line, "Rank ", Style {})
-  frame.put(name_start - 1, line, " Option ", Style {})
+  frame.put(sizes.name_start - 1, line, " Option ", Style {})
   frame.put(sizes.divider() - 7, line, " Score ", Style {})
 
   scrolled = position("options", sizes.rows, analysis.options().size)
@@ -117,9 +120,9 @@ fn draw_option(edit frame: Frame, analysis: Analysis, sizes: Layout, selected: F
   // The widest score takes the space before the divider, so that it can't run into a name.
   score = unicode.pad_start(" {explain.score(analysis, row)}", score_width)
   frame.put(0, line, right_aligned(explain.place(analysis, row), place_width), style)
-  frame.put(name_start - 2, line, letter(row), option_style(row))
-  frame.put(name_start, line, name, Style { ..style, reverse: selected == :option_name(row) })
-  frame.put(name_start + sizes.name_width, line, score, style)
+  frame.put(place_width + 1, line, letter(row), option_style(row))
+  frame.put(sizes.name_start, line, name, Style { ..style, reverse: selected == :option_name(row) })
+  frame.put(sizes.name_start + sizes.name_width, line, score, style)
   frame.put(sizes.divider(), line, "│", muted)
 
   for column in sizes.columns.first..sizes.columns.end {
@@ -154,13 +157,16 @@ fn draw_strips(edit frame: Frame, analysis: Analysis, sizes: Layout) {
 
 // Each option's stretch begins with its letter, so that the strip can be read without color.
 fn draw_winners(edit frame: Frame, left: Int, line: Int, winners: [Size?]) {
-  for cell, winner in winners {
-    if winner is some(row) {
-      continues = cell > 0 and winners[cell - 1] == row
-      frame.put(left + cell, line, if continues { "━" } else { letter(row) }, option_style(row))
+  var start = left
+  for stretch in winners.chunks_by(winner => winner) {
+    if stretch[0] is some(row) {
+      frame.put(start, line, "━".repeat(stretch.size), option_style(row))
+      frame.put(start, line, unicode.truncate(letter(row), stretch.size), option_style(row))
     } else {
-      frame.put(left + cell, line, "·", muted)
+      frame.put(start, line, "·".repeat(stretch.size), muted)
     }
+
+    start += stretch.size
   }
 }
 
@@ -173,7 +179,7 @@ fn draw_flip(
   nearest: Flip?,
 ) {
   flip = nearest else return draw_cell(edit frame, sizes, column, line, "never", muted)
-  winner = " → {letter(flip.row)}"
+  winner = arrow_to(flip.row)
   room = sizes.cell_width - unicode.display_width(winner)
   frame.put(
     sizes.left_of(column),
@@ -184,8 +190,13 @@ fn draw_flip(
   frame.put(sizes.left_of(column) + room, line, winner, option_style(flip.row))
 }
 
-// An option's short name. After Z they start again.
-fn letter(row: Size) -> Text { "{Char(u8('A' + row % 26))}" }
+// An option's short name. After Z come A2, B2 and so on, since on a strip AB would be A and then B.
+fn letter(row: Size) -> Text {
+  initial = Char(u8('A' + row % 26))
+  if row < 26 { "{initial}" } else { "{initial}{row / 26 + 1}" }
+}
+
+fn arrow_to(row: Size) -> Text { " → {letter(row)}" }
 
 fn option_style(row: Size) -> Style { Style { color: colors[row % colors.size], bold: true } }
 

@@ -6,12 +6,13 @@ import ./screens { open }
 type Count = Int where 2 <= it <= 300
 
 // The options are named o0, o1 and so on. `winner` wins now, and `rival` once x weighs under 9.
+// They tie at no weight, so the strips have no dots.
 fn contest(count: Count, winner: Size, rival: Size) -> Decision {
   var made = decision_of([concern("x", 10, 0, 1), concern("y", 9, 0, 1)], [])
   for row in 0..count {
     made.add_option("o{row}")
     made.set_value(row, 0, if row == winner { 1 } else { 0 })
-    made.set_value(row, 1, if row == rival { 1 } else { 0 })
+    made.set_value(row, 1, if row == rival { 0.999999 } else { 0 })
   }
 
   made
@@ -40,4 +41,10 @@ test "each option has a letter of its own, which is what the flips and strips ca
   expect words_beside("Flips if lowered", text) == ["-1.01", "→", letters[rival], "never"]
   expect words_beside("Winner by weight", text).map(strip => strip.replace("━", ""))
     == [letters[rival] + letters[winner], letters[winner] + letters[rival]]
+}
+
+test "a letter that's wider than its stretch is cut, and isn't taken for another" {
+  var frame = Frame.new((7, 1))
+  draw_winners(edit frame, 0, 0, [26, 1, 27, 27, none, 260, 260])
+  expect frame.text().trim() == "…BB2·A…"
 }
