@@ -48,3 +48,19 @@ test "a letter that's wider than its stretch is cut, and isn't taken for another
   draw_winners(edit frame, 0, 0, [26, 1, 27, 27, none, 260, 260])
   expect frame.text().trim() == "…BB2·A…"
 }
+
+// Every option but the last ties for first place. The last has only blanks, so it could join them.
+fn long_shot(count: Count) -> Decision {
+  var made = decision_of([concern("x", 10, 0, 1)], [])
+  for row in 0..count {
+    made.add_option("o{row}")
+    if row < count - 1 { made.set_value(row, 0, 1) }
+  }
+
+  made
+}
+
+test "a leader in 100th place has its whole rank" {
+  var screen = open(long_shot(100))
+  expect screen.press("j".repeat(99)).contains("? 100 V4 o99")
+}
