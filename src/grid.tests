@@ -64,3 +64,11 @@ test "a leader in 100th place has its whole rank" {
   var screen = open(long_shot(100))
   expect screen.press("j".repeat(99)).contains("? 100 V4 o99")
 }
+
+test "every rank and score is whole, however many options there are" (count: Count) {
+  var screen = open(long_shot(count), (80, count + 24))
+  for row, words in option_lines(screen.press(""), count) {
+    (rank, score) = if row < count - 1 { (1, "100.0") } else { (Int(count), "0.0–100.0") }
+    expect words[..2] == ["?", "{rank}"] and words[3..] == ["o{row}", score]
+  }
+}
