@@ -8,7 +8,7 @@ import ./explain
 import ./fields { Field, Setting }
 import ./flips { Flip }
 
-const place_width = 4
+const min_place_width = 4
 const score_width = 11
 const gap = 2
 
@@ -32,13 +32,21 @@ fn window(count: Size, room: Size, selected: Size?) -> Window {
   Window { first, end: first + shown }
 }
 
-data Layout { name_start: Int, name_width: Size, cell_width: Size, rows: Window, columns: Window }
+data Layout {
+  place_width: Size,
+  name_start: Int,  // The option's letter comes between.
+  name_width: Size,
+  cell_width: Size,
+  rows: Window,
+  columns: Window,
+}
 
 // Returns none if there's no room for even one cell.
 fn layout(analysis: Analysis, selected: Field, width: Size, height: Size) -> Layout? {
   longest_name = analysis.options().map(option => unicode.display_width(option.name)).max() else 0
   name_width = max(min(longest_name, width / 5), min_name_width)
   last_row = max(analysis.options().size - 1, 0)
+  place_width = max("? {analysis.options().size}".size, min_place_width)
   name_start = place_width + letter(last_row).size + 2
   min_cell_width = min_move_width + unicode.display_width(arrow_to(last_row))
   across = width - divider_at(name_start + name_width) - 1
@@ -47,6 +55,7 @@ fn layout(analysis: Analysis, selected: Field, width: Size, height: Size) -> Lay
 
   columns = window(analysis.concerns().size, across / (min_cell_width + gap), selected.column())
   Layout {
+    place_width,
     name_start,
     name_width,
     cell_width: min(across / max(columns.end - columns.first, 1) - gap, max_cell_width),
@@ -119,8 +128,8 @@ fn draw_option(edit frame: Frame, analysis: Analysis, sizes: Layout, selected: F
 
   // The widest score takes the space before the divider, so that it can't run into a name.
   score = unicode.pad_start(" {explain.score(analysis, row)}", score_width)
-  frame.put(0, line, right_aligned(explain.place(analysis, row), place_width), style)
-  frame.put(place_width + 1, line, letter(row), option_style(row))
+  frame.put(0, line, right_aligned(explain.place(analysis, row), sizes.place_width), style)
+  frame.put(sizes.place_width + 1, line, letter(row), option_style(row))
   frame.put(sizes.name_start, line, name, Style { ..style, reverse: selected == :option_name(row) })
   frame.put(sizes.name_start + sizes.name_width, line, score, style)
   frame.put(sizes.divider(), line, "│", muted)
