@@ -1,6 +1,6 @@
 // Reads tables that are too large for the samples, as they're drawn.
 import ./decision { Decision }
-import ./samples { concern, decision_of }
+import ./samples { concern, decision_of, offices }
 import ./screens { open }
 
 type Count = Int where 2 <= it <= 300
@@ -71,4 +71,9 @@ test "every rank and score is whole, however many options there are" (count: Cou
     (rank, score) = if row < count - 1 { (1, "100.0") } else { (Int(count), "0.0–100.0") }
     expect words[..2] == ["?", "{rank}"] and words[3..] == ["o{row}", score]
   }
+}
+
+test "a narrow window says that it hides concerns as well as options" {
+  var screen = open(offices(), (50, 20))
+  expect screen.press("").contains("concerns 1–1 of 3")
 }
