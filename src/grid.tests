@@ -77,3 +77,33 @@ test "a narrow window says that it hides concerns as well as options" {
   var screen = open(offices(), (50, 20))
   expect screen.press("").contains("concerns 1–1 of 3")
 }
+
+type ConcernCount = Int where 1 <= it <= 40
+type Width = Int where 50 <= it <= 120
+
+// What has to be said about a run of rows or columns, which are named by a prefix and a number.
+fn expect_position(text: Str, noun: Str, shown: [Text], count: Int) {
+  numbers = shown.map(name => name[1..].to_int() else panic("{name} isn't a name"))
+  if numbers.size == count {
+    expect not text.contains("{noun} 1–")
+  } else {
+    expect text.contains("{noun} {numbers[0] + 1}–{numbers[numbers.size - 1] + 1} of {count} ")
+  }
+}
+
+test "whatever is scrolled out of sight is counted in full" (
+  options: Count,
+  concerns: ConcernCount,
+  width: Width,
+  is_at_end: Bool,
+) {
+  var made = decision_of(List.filled_by(concerns, at => concern("c{at}", 1, 0, 1)), [])
+  for row in 0..options { made.add_option("o{row}") }
+  var screen = open(made, (width, 24))
+  text = screen.press(if is_at_end { "\x1b[6~".repeat(30) + "l".repeat(concerns) } else { "" })
+
+  rows = text.lines().filter(line => line.starts_with("? 1") and line.contains("│"))
+  expect_position(text, "options", rows.map(line => copy line.words().list()[3]), options)
+  headings = (text.lines()[1].cut_text("│").1 else "").words().map(word => copy word)
+  expect_position(text, "concerns", headings, concerns)
+}
