@@ -68,6 +68,8 @@ fn divider_at(name_end: Int) -> Int { name_end + score_width + 1 }
 
 fn Layout.divider(self) -> Int { divider_at(@name_start + @name_width) }
 
+fn Layout.strips_top(self) -> Int { options_top + @rows.end - @rows.first }
+
 fn Layout.left_of(self, column: Size) -> Int {
   @divider() + gap + (column - @columns.first) * (@cell_width + gap)
 }
@@ -77,12 +79,13 @@ pub fn draw(edit frame: Frame, analysis: Analysis, selected: Field) {
     else return frame.put(0, 0, "The window is too small for the table.", Style {})
 
   draw_settings(edit frame, analysis, sizes, selected)
-  draw_headings(edit frame, analysis, sizes)
+  draw_headings(edit frame, sizes)
   for row in sizes.rows.first..sizes.rows.end {
     draw_option(edit frame, analysis, sizes, selected, row)
   }
 
   draw_strips(edit frame, analysis, sizes)
+  draw_positions(edit frame, analysis, sizes)
 }
 
 fn draw_settings(edit frame: Frame, analysis: Analysis, sizes: Layout, selected: Field) {
@@ -100,24 +103,29 @@ fn draw_settings(edit frame: Frame, analysis: Analysis, sizes: Layout, selected:
   }
 }
 
-fn draw_headings(edit frame: Frame, analysis: Analysis, sizes: Layout) {
+fn draw_headings(edit frame: Frame, sizes: Layout) {
   line = settings_height
   draw_rule(edit frame, sizes, line)
   frame.put(0, line, "Rank ", Style {})
   frame.put(sizes.name_start - 1, line, " Option ", Style {})
   frame.put(sizes.divider() - 7, line, " Score ", Style {})
-
-  scrolled = position("options", sizes.rows, analysis.options().size)
-    + position("concerns", sizes.columns, analysis.concerns().size)
-  frame.put(sizes.divider() + gap, line, scrolled, Style {})
 }
 
-fn position(noun: Str, shown: Window, count: Size) -> Text {
-  if shown.end - shown.first == count {
-    ""
-  } else {
-    " {noun} {shown.first + 1}–{shown.end} of {count} "
+// Says what's scrolled out of sight. The left of the table has room for that in any window.
+fn draw_positions(edit frame: Frame, analysis: Analysis, sizes: Layout) {
+  if position("concerns", sizes.columns, analysis.concerns().size) is some(text) {
+    room = sizes.divider() - " {Setting.heading.label} ".size
+    frame.put(0, 0, unicode.truncate(text, room), Style {})
   }
+
+  if position("options", sizes.rows, analysis.options().size) is some(text) {
+    frame.put(0, sizes.strips_top(), "{text} ", Style {})
+  }
+}
+
+fn position(noun: Str, shown: Window, count: Size) -> Text? {
+  if shown.end - shown.first == count { return none }
+  "{noun} {shown.first + 1}–{shown.end} of {count}"
 }
 
 fn draw_option(edit frame: Frame, analysis: Analysis, sizes: Layout, selected: Field, row: Size) {
@@ -149,7 +157,7 @@ fn draw_option(edit frame: Frame, analysis: Analysis, sizes: Layout, selected: F
 }
 
 fn draw_strips(edit frame: Frame, analysis: Analysis, sizes: Layout) {
-  top = options_top + sizes.rows.end - sizes.rows.first
+  top = sizes.strips_top()
   draw_rule(edit frame, sizes, top)
   draw_label(edit frame, sizes, top + 1, "Winner by weight")
   draw_label(edit frame, sizes, top + 2, "Flips if lowered")

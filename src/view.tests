@@ -34,7 +34,8 @@ test "a large table scrolls to follow the cursor" {
   var screen = open(large)
   expect screen.press("").contains("concerns 1–3 of 8")
   expect screen.selection("j".repeat(40) + "l".repeat(9)) == "777"
-  expect screen.press("").contains("–34 of 34 concerns 6–8 of 8")
+  text = screen.press("")
+  expect text.contains("–34 of 34 ") and text.contains("concerns 6–8 of 8")
 }
 
 test "it can be drawn at any size" {
