@@ -151,6 +151,17 @@ test "an entry that's refused stays open to be mended" {
   expect screen.press("\r").contains("4,500")
 }
 
+fn with_long_names(concern_name: Str, unit: Str, option_name: Str) -> Decision {
+  decision_of([Concern { name: concern_name, unit }], [(option_name, [1])])
+}
+
+test "long names leave room to see what's typed" {
+  sample =
+    with_long_names("Monthly rent and service", "EUR per square metre", "Riverside Business Park")
+  var screen = open(sample, (66, 24))
+  expect screen.press("1234").contains("1234")
+}
+
 test "Delete blanks a cell, but not a name" {
   var screen = open(offices())
   expect screen.press("l\x1b[3~").contains("A Canal House 35.0–65.0 │ 4,000 ? 130")
