@@ -162,6 +162,21 @@ test "long names leave room to see what's typed" {
   expect screen.press("1234").contains("1234")
 }
 
+type NameLength = Int where 1 <= it <= 30
+type Width = Int where 20 <= it <= 100
+
+test "12 digits can be seen as they're typed into any field" (
+  lengths: [NameLength; 3],
+  width: Width,
+) {
+  sample = with_long_names("c".repeat(lengths[0]), "u".repeat(lengths[1]), "名".repeat(lengths[2]))
+  var screen = open(sample, (width, 24))
+  for way_there in ["", "h", "k", "k", "k", "k", "k", "k", "k"] {
+    expect screen.press("{way_there}123456789012").contains(": 123456789012")
+    _ = screen.press("\x1b")
+  }
+}
+
 test "Delete blanks a cell, but not a name" {
   var screen = open(offices())
   expect screen.press("l\x1b[3~").contains("A Canal House 35.0–65.0 │ 4,000 ? 130")
