@@ -8,17 +8,19 @@ import ./fields { Field }
 import ./notation { number }
 
 const max_name_width = 20
+const min_entry_width = 13  // 12 digits and the cursor
 
 pub fn show(edit app: App, question: Question) {
   (label, hint) = wording(app, question)
   kept = if question is :fill_in(_) { fields.text(app.decision(), app.field) } else { "" }
   if app.notice.is_empty() { ui.label(hint, style: Style { dim: true }) }
 
-  ui.row(gap: 1, () => {
-    ui.label("{label}:", style: Style { color: :cyan, bold: true })
+  ui.with_size(height: :fixed(1), (columns, _) => ui.row(gap: 1, () => {
+    fitted = unicode.truncate(label, columns - ": ".size - min_entry_width)
+    ui.label("{fitted}:", style: Style { color: :cyan, bold: true })
     edit prompt = app.prompt else return
     if ui.text_input("entry", edit prompt.draft, placeholder: kept) { app.answer(:down) }
-  })
+  }))
 
   if ui.is_pressed(:tab) { app.answer(:right) }
   if ui.is_pressed(:escape) { app.prompt = none }
@@ -58,5 +60,5 @@ fn field_wording(decision: Decision, field: Field) -> (Text, Text) {
   }
 }
 
-// Leaves room on the line for typing.
+// Keeps one long name from crowding the others out of a label.
 fn short(name: Str) -> Text { unicode.truncate(name, max_name_width) }
