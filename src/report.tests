@@ -52,6 +52,12 @@ test "a name can't break the table or add markup" {
   expect text.contains(`a\|b |`) and text.contains(`| \<b\>\*x\*�\[y\](z) |`)
 }
 
+test "a name that looks like a bullet keeps its sign" {
+  sample = decision_of([concern("+ points", 1, 0, 1), concern("- points", 1, 1, 0)], [])
+  text = markdown(Analysis.new(sample))
+  expect text.contains(`- \+ points: `) and text.contains(`- \- points: `)
+}
+
 test "any decision has a report, with a line of the table for each option" (decision: Decision) {
   lines = markdown(Analysis.new(decision)).lines().count(line => line.starts_with("|"))
   expect lines == decision.options.size + 7
