@@ -1,4 +1,4 @@
-import ./decision { Decision }
+import ./decision { Concern, Decision, Limit }
 import ./samples { concern, decision_of, offices }
 
 test "the report has the verdict, the table by rank, the limits and the flips" {
@@ -56,6 +56,28 @@ test "a name that looks like a bullet keeps its sign" {
   sample = decision_of([concern("+ points", 1, 0, 1), concern("- points", 1, 1, 0)], [])
   text = markdown(Analysis.new(sample))
   expect text.contains(`- \+ points: `) and text.contains(`- \- points: `)
+}
+
+// Whether CommonMark would begin something other than a paragraph here: code, a heading, a quote, a
+// fence, HTML, a link's definition or a list.
+fn begins_a_block(line: Str) -> Bool {
+  digits = line.bytes.find_where(byte => not byte.is_digit()) else line.size
+  markers: List<Str> = if digits == 0 { ["- ", "+ ", "* "] } else { [". ", ") "] }
+  [" ", "#", ">", "```", "~~~", "<", "["].any(start => line.starts_with(start))
+    or markers.any(marker => line[digits..].starts_with(marker))
+}
+
+const pieces = [" ", "-", "+", "*", "1", "20", ".", ")", "#", ">", "~~~", "[", "a"]
+
+test "no name changes what kind of line it begins" {
+  name = each(pieces[..]) + each(pieces[..]) + each("", " ", " a")
+  limited = Concern { ..concern(name, 1, 0, 1), limit: Limit { at_most: 1 } }
+  lines = markdown(Analysis.new(decision_of([limited], [(name, [1]), (name, [2])]))).lines()
+  items = lines.filter_map(line => line.strip_prefix("- "))
+  expect items.size == 2 and not lines.any(line => line.starts_with("** "))
+  for item in items {
+    expect not begins_a_block(item) and item.replace("\\", "").starts_with(name.trim())
+  }
 }
 
 test "any decision has a report, with a line of the table for each option" (decision: Decision) {
