@@ -79,13 +79,23 @@ fn table_text(rows: [List<Text>]) -> Text {
 fn table_line(cells: [Text]) -> Text { "| {cells.join(" | ")} |" }
 
 fn bullets(sentences: [Text]) -> Text {
-  sentences.map(sentence => "- {escaped(sentence)}").join("\n")
+  sentences.map(sentence => "- {without_list_marker(escaped(sentence))}").join("\n")
 }
+
+// Escapes a first word such as + or 2., which would begin a list inside the bullet.
+fn without_list_marker(take text: Text) -> Text {
+  word = text.cut(' ').0
+  sign_at = word.skip(0, digits)
+  is_marker = if sign_at == 0 { word is "-" | "+" } else { word[sign_at..] is "." | ")" }
+  if is_marker { "{text[..sign_at]}\\{text[sign_at..]}" } else { text }
+}
+
+const digits = ascii_set("0123456789")
 
 // Keeps a name from ending its cell or its line, or being read as markup.
 fn escaped(text: Str) -> Text {
   var safe = ""
-  for char in printf.replace_control_chars(text).chars {
+  for char in printf.replace_control_chars(unicode.trim(text)).chars {
     if char is '\\' | '|' | '*' | '_' | '`' | '[' | ']' | '<' | '>' | '&' | '#' | '~' | '$' {
       safe.push('\\')
     }
