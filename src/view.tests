@@ -87,6 +87,11 @@ test "the widest score doesn't run into its option's name" {
   expect screen.press("").contains("Office 1 100.0–100.0│")
 }
 
+test "a line break in a name from a file doesn't hide the verdict" {
+  var screen = open(decision_of([concern("x", 1, 0, 1)], [("Mill\n1 Quay\nLeeds", [1])]))
+  expect screen.press("").contains("Mill�1 Quay�Leeds wins, as the only option.")
+}
+
 test "there's more about the cursor's column, or about an option that's ruled out" {
   var screen = open(offices())
   expect screen.press("l").contains("Travel time: Canal House wins at weights from 22.01 to 51.99.")
