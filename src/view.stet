@@ -1,4 +1,5 @@
 // What the screen shows, and what each key does.
+import printf
 import unicode
 import extra/term_ui as ui
 import extra/tui { Key, Style }
@@ -93,9 +94,9 @@ fn detail(app: App) -> Text {
   explain.sensitivity(analysis, column)
 }
 
-// Long names mustn't push the table off the screen.
+// Long names mustn't push the table off the screen, and a name in a file may have line breaks.
 fn paragraph(text: Str, style: Style) {
-  ui.column(height: :at_most(2), () => ui.text(text, style: style))
+  ui.column(height: :at_most(2), () => ui.text(printf.replace_control_chars(text), style: style))
 }
 
 fn movement_keys(edit app: App) {
