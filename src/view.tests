@@ -92,6 +92,20 @@ test "a line break in a name from a file doesn't hide the verdict" {
   expect screen.press("").contains("Mill�1 Quay�Leeds wins, as the only option.")
 }
 
+fn all_named(name: Str) -> Decision {
+  var made = decision_of([Concern { name, unit: name }], [(name, [1]), (name, [0])])
+  made.set_title(name)
+  made
+}
+
+test "a control character in any name is drawn as the export writes it" {
+  var odd = open(all_named("a{each("\n", "\t", "\x1b", "\u{202e}")}b"))
+  var plain = open(all_named("a�b"))
+  for keys in ["", "5", "\x1bx"] {
+    expect odd.frame_after(keys).text() == plain.frame_after(keys).text()
+  }
+}
+
 test "there's more about the cursor's column, or about an option that's ruled out" {
   var screen = open(offices())
   expect screen.press("l").contains("Travel time: Canal House wins at weights from 22.01 to 51.99.")
