@@ -1,5 +1,6 @@
 // Draws the table. The ranking stays at the left and the settings at the top, while the options and
 // the concerns scroll to follow the cursor.
+import printf
 import unicode
 import extra/tui { Frame, Style }
 import ./analysis { Analysis }
@@ -43,7 +44,10 @@ data Layout {
 
 // Returns none if there's no room for even one cell.
 fn layout(analysis: Analysis, selected: Field, width: Size, height: Size) -> Layout? {
-  longest_name = analysis.options().map(option => unicode.display_width(option.name)).max() else 0
+  longest_name = analysis.options()
+      .map(option => unicode.display_width(printf.replace_control_chars(option.name)))
+      .max()
+    else 0
   name_width = max(min(longest_name, width / 5), min_name_width)
   last_row = max(analysis.options().size - 1, 0)
   place_width = max("? {analysis.options().size}".size, min_place_width)
@@ -92,7 +96,7 @@ fn draw_settings(edit frame: Frame, analysis: Analysis, sizes: Layout, selected:
   for line, setting in Setting.all {
     draw_label(edit frame, sizes, line, setting.label)
     for column in sizes.columns.first..sizes.columns.end {
-      text = explain.setting(analysis, column, setting)
+      text = printf.replace_control_chars(explain.setting(analysis, column, setting))
       style = Style {
         bold: setting is :heading | :weight,
         reverse: selected == :setting(column, setting),
@@ -132,7 +136,7 @@ fn draw_option(edit frame: Frame, analysis: Analysis, sizes: Layout, selected: F
   line = options_top + row - sizes.rows.first
   option = analysis.options()[row]
   style = Style { bold: analysis.winner == row, dim: analysis.places[row] is none }
-  name = unicode.fit(option.name, sizes.name_width)
+  name = unicode.fit(printf.replace_control_chars(option.name), sizes.name_width)
 
   // The widest score takes the space before the divider, so that it can't run into a name.
   score = unicode.pad_start(" {explain.score(analysis, row)}", score_width)

@@ -1,4 +1,5 @@
 // The line at the bottom of the screen on which an entry is typed.
+import printf
 import unicode
 import extra/term_ui as ui
 import extra/tui { Style }
@@ -61,4 +62,6 @@ fn field_wording(decision: Decision, field: Field) -> (Text, Text) {
 }
 
 // Keeps one long name from crowding the others out of a label.
-fn short(name: Str) -> Text { unicode.truncate(name, max_name_width) }
+fn short(name: Str) -> Text {
+  unicode.truncate(printf.replace_control_chars(name), max_name_width)
+}

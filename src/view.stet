@@ -41,7 +41,7 @@ const help_text = """
 // This runs again after every key or timer, so the state only changes inside a handler.
 pub fn show(edit app: App) {
   ui.label(
-    app.decision().title,
+    printf.replace_control_chars(app.decision().title),
     style: Style { bold: true, reverse: app.field is :title },
     width: :fit,
   )
