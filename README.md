@@ -69,7 +69,8 @@ These hold for every table, in exact arithmetic. src/rules.stet defines a score 
   possible score is above the highest possible score of every other option that fails none. Filling
   in blanks never takes that away.
 - A rank has a ★ exactly when its option is the winner, and reads "out" exactly when it fails a limit.
-  A value has a ✗ put before it exactly when it's outside its limit.
+  It has a ? exactly when its option is a leader that hasn't won. A value has a ✗ put before it
+  exactly when it's outside its limit.
 - An option's place is one more than the number whose ranges have a higher middle, not counting any
   that are ruled out. The leaders are those that aren't ruled out, and that no option which meets
   every limit is sure to beat.
@@ -83,12 +84,16 @@ These hold for every table, in exact arithmetic. src/rules.stet defines a score 
   down, gives a new winner. If none is chosen, there is none.
 
 **Changes and files**
-- An entry changes only its own field, though Worst and Best may swap. Sorting keeps every option
-  once, with its own values. Removing takes the cursor's option or concern, and no other.
+- An entry changes only its own field, though Worst and Best may swap. Sorting puts the options
+  in rank order, each once and with its own values. Removing takes the cursor's option, or its
+  concern and that column's values, and nothing else. A nudge moves a weight by just its step, but
+  not below 0, unless the weight would be too large.
 - Every command that changes the decision, undo and redo included, makes a save due. A try at that
   save either writes that very decision, or sets the "Not saved" warning.
-- Only three functions write files. The save uses a call that refuses a file which has changed, the
-  copy of unsaved work never replaces a file, and an export replaces one only if it's told that it may.
+- Only three functions write files. The save uses a call that refuses the file unless it holds what
+  this run read from it or tried to write to it. The copy of unsaved work holds that work, and never
+  replaces a file. An export replaces one only if it's told that it may, and has found that it
+  isn't FILE.
 
 The proofs stop at those values, and at the text of a score and the marks on ranks and values.
 They cover calls that return. `stet prove` lists a few functions as assumed to return, which are
@@ -101,12 +106,14 @@ calls that the program makes itself.
   flips and the closest call, mostly as they're worded, on tiny generated tables.
 - That the export says what the screen says. Both are read back as text and compared, on generated
   tables of up to 5 options by 3 concerns. The flips that are shown are typed in, too.
+- That a decision reads back from the JSON that's written for it.
 - The keys, reading what you type, and that undo goes back through every change.
 - That a save is tried after each change and again at the end, that its warning is drawn, and that
   unsaved work goes to a copy however you quit. This includes a full or failing disk, a kill, a power
   cut and two people editing one file at once. Another program's write to FILE can still be lost if
   it lands in the instant between a save's check and its write.
-- That only `y` lets an export replace a file, and that it never takes FILE's place.
+- That only `y` lets an export replace a file, and that it never takes the name of a FILE that has
+  yet to be written.
 
 The built program is also run on 1,000 options by 30 concerns.
 

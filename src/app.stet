@@ -180,9 +180,15 @@ fn App.ask_for_next(edit self, direction: Direction) {
 // Removes the option whose row the cursor is in, or the concern whose settings it's in.
 pub fn App.remove(edit self) {
   spec was = (old self).decision()
+  claim @decision().title == was.title
   claim match old @field {
     :title => @decision() == was
     :setting(column, _) => @decision().concerns == was.concerns.without(column)
+      and @decision().options.size == was.options.size
+      and every row, option in was.options {
+        @decision().options[row].name == option.name
+          and @decision().options[row].values == option.values.without(column)
+      }
     :option_name(row) | :value(row, _) =>
       @decision().concerns == was.concerns and @decision().options == was.options.without(row)
   }
@@ -209,6 +215,11 @@ pub fn App.nudge_weight(edit self, by: Hundredths) {
     fields.differ_only_in(@decision(), (old self).decision(), :setting(column, :weight))
   }
 
+  claim if (old @field).column() is some(column) {
+    wanted = (old self).decision().concerns[column].weight.units + by.units
+    wanted > Int.max_value() or @decision().concerns[column].weight.units == max(wanted, 0)
+  }
+
   column = @field.column() else return @tell("Go to a concern's column to move its weight.")
   concern = @decision().concerns[column]
   weight = concern.weight.checked_add(by) else return @tell("That weight can't go any higher.")
@@ -222,6 +233,9 @@ pub fn App.nudge_weight(edit self, by: Hundredths) {
 pub fn App.sort_by_rank(edit self) {
   claim is_permutation(@decision().options, (old self).decision().options)
   claim @decision().concerns == (old self).decision().concerns
+  claim every at, row in (old @analysis).value.ranking.order() {
+    @decision().options[at] == (old self).decision().options[row]
+  }
 
   var changed = copy @decision()
   changed.reorder_options(@analysis.ranking.order())

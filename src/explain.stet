@@ -5,6 +5,7 @@ import ./axis
 import ./fields { Setting }
 import ./flips { Flip }
 import ./notation { number, quantity }
+import ./ranking
 import ./rules
 import ./score { Percent }
 
@@ -55,6 +56,9 @@ pub fn place(analysis: Analysis, row: Size) -> Text {
   claim result.starts_with("★") == rules.wins(analysis.concerns(), analysis.options(), row)
   claim (result == "out")
     == rules.fails_a_limit(analysis.concerns(), analysis.options()[row].values)
+  claim result.starts_with("?")
+    == (ranking.is_in_the_running(analysis.ranking.standings, row)
+      and not rules.wins(analysis.concerns(), analysis.options(), row))
 
   rank = analysis.places[row] else return "out"
   if analysis.winner == row { return "★ {rank}" }

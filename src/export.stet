@@ -38,6 +38,9 @@ fn write(name: Str, text: Str, may_replace: Bool, decision_path: Path) {
   claim if not may_replace { io.save never called }
   claim before io.remove(removed, _) { io.save_new(path: removed) returned _ }
 
+  // Even with leave to replace a file, it first makes sure that it isn't the decision's.
+  claim before io.save(replaced, _, _) { io.is_same_file(replaced, decision_path) returned false }
+
   path: Path = "./{name}"
   if io.is_same_file(path, decision_path) { fail IsTheDecision {} }
   if may_replace { return io.save(path, text) }

@@ -34,6 +34,15 @@ pub fn Storage.save(edit self, path: Path, decision: Decision) {
         or (old @attempt is some(own) and seen.bytes == own.value.bytes))
   }
 
+  // Nor does the next save take anything else for this run's own.
+  claim @expected.value.bytes == (old @expected).value.bytes
+    or (old @attempt is some(own) and @expected.value.bytes == own.value.bytes)
+    or (@expected.value.bytes is some(bytes) and bytes == contents(decision).bytes)
+  claim if @attempt is some(kept) {
+    (old @attempt is some(own) and kept.value.bytes == own.value.bytes)
+      or (kept.value.bytes is some(bytes) and bytes == contents(decision).bytes)
+  }
+
   if @attempt is some(attempt) and file_changes.snapshot(path).bytes == attempt.bytes {
     @expected = attempt
   }
@@ -50,6 +59,7 @@ pub fn Storage.save(edit self, path: Path, decision: Decision) {
 pub fn save_copy(decision: Decision) -> Text {
   claim never uses files except [io.save_new]
   claim if succeeds { io.save_new returned _ }
+  claim before io.save_new(_, written, _) { written == contents(decision).bytes }
 
   var number = 0
   loop {
