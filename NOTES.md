@@ -6,6 +6,17 @@
 - **Do ranges that only touch overlap?** Here they do, so an exact tie has no winner.
 - **When one weight moves, what do the others do?** Here they keep their values, so their shares of
   the total change in proportion.
+- **May two options have the same name?** Here they may, so a verdict can read "Office wins with
+  57.5, 4.0 ahead of Office", and the export has no letters to tell them apart. The alternative is
+  to refuse the second name.
+- **What if Worst is given Best's value, or the reverse?** They can't be equal, so here they swap,
+  which turns a scale around in one entry. But that changes a field that wasn't typed in, with no
+  notice: Worst 5 and then Best 5 makes a new concern run from 10 to 5. The alternative is to refuse.
+- **Which of two equally near rivals should the verdict name?** Here it's the top row, so sorting can
+  change the sentence, though both versions are true. The alternative is to name both.
+- **Should FILE be allowed to be a link out of the working folder,** as to a shared drive? Here the
+  limits in package.stet refuse it, and the file has to be named by its own path. The alternative is
+  to widen them, which would also let a planted link be followed.
 
 ## Rules that must always hold
 1. An option that fails an absolute limit never wins, whatever the weights are.
@@ -30,17 +41,18 @@
 - The export lists the options by rank, and has in full any text that the screen cuts short with ….
 - Ranges are ranked by their middles, and ties share a rank. Until there's a winner, each option
   that could still come first has a ? by its rank.
-- The verdict measures a win against the rival that could score most. Of equals, it's the top row.
+- The verdict measures a win against the rival that could score most.
 - An option that's ruled out keeps its score, but has no rank and is nobody's rival.
 - A blank ranges from the worst useful value to the best, even if a limit excludes part of that.
 - An option that meets every limit and has no rivals wins, whatever its score.
 - A value that's exactly on a limit meets it. A limit that's typed as a bare number is a ceiling if
   less is better, and otherwise a floor.
-- A new concern has a weight of 10, and runs from 0 to 10. Worst and Best can't be equal, so giving
-  one the other's value swaps them.
+- A new concern has a weight of 10, and runs from 0 to 10.
 - Rows stay where they are until they're sorted. Their letters go by row, and after Z come A2, B2
   and so on.
-- A name can't be blank, but two may be the same. Undo goes back as far as the start of the run.
+- Any key but a letter, a space or a command begins an entry. A paste is only taken into an open one.
+- A name that's typed can't be blank. Control characters in a file's names are shown as �.
+- Undo goes back as far as the start of the run.
 - A missing or empty FILE is a new decision, and nothing is written until the first change.
 - A save that fails is shown, and tried again every 2 seconds. A file that something else has changed
   is never replaced. Work that's still unsaved at the end goes to unsaved-decision-N.json in the

@@ -103,7 +103,9 @@ calls that the program makes itself.
 
 - The sentences, the other numbers as they're written, the order of options that tie, the strips'
   cells, and where each thing is drawn. A slow model checks the scores, the ranks, the verdict, the
-  flips and the closest call, mostly as they're worded, on tiny generated tables.
+  flips and the closest call, mostly as they're worded, on tiny generated tables. The strips' cells
+  are compared with tables that have those weights, and the letters, the ranks and the notes on
+  scrolling are read from screens of up to 300 options.
 - That the export says what the screen says. Both are read back as text and compared, on generated
   tables of up to 5 options by 3 concerns. The flips that are shown are typed in, too.
 - That a decision reads back from the JSON that's written for it.
@@ -115,7 +117,9 @@ calls that the program makes itself.
 - That only `y` lets an export replace a file, and that it never takes the name of a FILE that has
   yet to be written.
 
-The built program is also run on 1,000 options by 30 concerns.
+The built program is also run on 1,000 options by 30 concerns, with random values. A change takes
+about a tenth of a second there. If nearly every option would win at some weight, the time grows
+with the square of their number, to about 10 seconds at that size.
 
 ## What's checked as it runs
 
