@@ -38,3 +38,12 @@ pub fn offices() -> Decision {
   made.set_title("Which office?")
   made
 }
+
+// Ash has 67 points, and Birch from 46 to 66. Birch could catch up with a little more weight on
+// Light, but only wins outright with a great deal more on Size.
+pub fn narrow_win() -> Decision {
+  decision_of(
+    [concern("Price", 50, 0, 100), concern("Size", 30, 0, 100), concern("Light", 20, 0, 100)],
+    [("Ash", [90, 40, 50]), ("Birch", [50, 70, none])],
+  )
+}

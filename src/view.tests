@@ -1,6 +1,6 @@
 import unicode
 import ./decision { Concern, Decision }
-import ./samples { concern, decision_of, offices }
+import ./samples { concern, decision_of, narrow_win, offices }
 import ./screens { open }
 
 const up = "\x1b[A"
@@ -56,6 +56,15 @@ test "a strip beneath each column shows where the winner flips" {
   expect text.contains("Winner by weight │ C━━━━A━━B━━━━━ B━━A━━C━━━━━━━ A━━━━━━C━━━━━━")
   expect text.contains("Flips if lowered │ -18.34 → C -8.01 → B never")
   expect text.contains("Flips if raised │ +13.34 → B +22.01 → C +55.01 → C")
+}
+
+test "a side on which the win is lost, with no flip, has a question mark" {
+  var screen = open(narrow_win())
+  text = screen.press("")
+  expect text.contains("Flips if lowered │ -2.5 → ? never never\n")
+  expect text.contains("Flips if raised │ never +70.01 → B +2 → ?\n")
+  expect text.contains("Price: Ash wins at weights from 47.51 up. At 47.5 (-2.5), nobody wins.")
+  expect screen.press("ll]]").contains("No winner yet")
 }
 
 test "a flip to the 27th option doesn't name the first" {
