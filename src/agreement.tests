@@ -2,6 +2,7 @@
 // say the same, and that what they say comes true. Nothing here asks the analysis for an answer.
 import ./decision { Amount, Concern, Decision, Hundredths, Limit, Useful, Weight }
 import ./fields { Setting }
+import ./notation { number }
 import ./report
 import ./samples { decision_of }
 import ./screens { Screen, open }
@@ -224,4 +225,48 @@ test "a flip beneath a column is in the export, and comes true" (
       expect short_of_it is none or short_of_it == winner
     }
   }
+}
+
+// Types in the weights that a side of a strip speaks of. An option that wins at two weights wins at
+// all between, so the farthest weight stands for the rest.
+fn expect_sides_come_true(columns: [Column; 3], rows: Rows) {
+  for column in 0..3 {
+    var screen = open(table_of(columns, rows), roomy)
+    winner = winner_after(edit screen, "") else return
+    sentence = read_export(screen).sensitivities[column]
+    sides = lines_after(edit screen, "")[10 + rows.size..12 + rows.size]
+      .map(line => cells_of(line)[column])
+
+    for side, farthest in ["0", "92233720368547758.07"] {
+      expect (sides[side] == "never") == (winner_at(edit screen, column, farthest) == winner)
+
+      move = sides[side].strip_suffix(" → ?") else continue
+      weight = weights[columns[column].weight] + hundredths(move)
+      expect sentence.contains(" At {number(weight)} ({move}), nobody wins.")
+      expect winner_at(edit screen, column, "{weight}") is none
+      expect winner_at(edit screen, column, farthest) is none
+
+      nearer = weight + if side == 0 { 0.01 } else { -0.01 }
+      expect winner_at(edit screen, column, "{nearer}") == winner
+    }
+  }
+}
+
+test "a side reads never just if the win lasts, and a loss on it comes true" (
+  columns: [Column; 3],
+  rows: Rows,
+) {
+  expect_sides_come_true(columns, rows)
+}
+
+// Most generated tables have no winner, or no rival. In these, one blank keeps the race close.
+fn with_one_blank(rows: [[Pick; 3]; 2]) -> Rows {
+  [
+    [some(rows[0][0]), some(rows[0][1]), some(rows[0][2])],
+    [some(rows[1][0]), some(rows[1][1]), none],
+  ]
+}
+
+test "it does against a rival that has a blank" (columns: [Column; 3], rows: [[Pick; 3]; 2]) {
+  expect_sides_come_true(columns, with_one_blank(rows))
 }

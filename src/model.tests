@@ -286,10 +286,39 @@ fn weight_text(hundredths: Int) -> Text {
   if hundredths == 0 { "0" } else { "0.{hundredths.zero_pad(2).trim_suffix("0")}" }
 }
 
-// Checks the weights at which the winner is said to stay the winner.
+fn move_text(now: Int, weight: Int) -> Text {
+  if weight > now { "+{weight_text(weight - now)}" } else { "-{weight_text(now - weight)}" }
+}
+
+// Moves the first weight a hundredth at a time, and says where it first gives a new winner. Failing
+// that, it says where the present winner first isn't one.
+fn model_side(columns: [Column; 3], rows: Rows, step: Int) -> Text {
+  present = weights_of(columns)
+  winner = model_winner(columns, present, rows)
+  var loss = ""
+  for distance in 1..past_every_flip {
+    units = present[0] + step * distance
+    if units < 0 { break }
+    there = model_winner(columns, [units, present[1], present[2]], rows)
+    if there == winner { continue }
+    at = " At {weight_text(units)} ({move_text(present[0], units)})"
+    if there is some(row) { return "{at}, {option_names[row]} wins." }
+    if loss.is_empty() { loss = "{at}, nobody wins." }
+  }
+
+  loss
+}
+
+// Checks the weights at which the winner is said to stay the winner, and what's said of each side.
 fn expect_same_sensitivity(real: Analysis, columns: [Column; 3], rows: Rows) {
   present = weights_of(columns)
-  winner = model_winner(columns, present, rows) else return
+  sides = model_side(columns, rows, -1) + model_side(columns, rows, 1)
+  winner = model_winner(columns, present, rows) else {
+    expect explain.sensitivity(real, 0)
+      == if sides.is_empty() { "Rent: No weight gives a winner." } else { "Rent:{sides}" }
+    return
+  }
+
   kept = List
     .filled_by(past_every_flip, units => Int(units))
     .filter(units => model_winner(columns, [units, present[1], present[2]], rows) == winner)
@@ -301,8 +330,7 @@ fn expect_same_sensitivity(real: Analysis, columns: [Column; 3], rows: Rows) {
     (false, false) => "weights from {weight_text(from)} to {weight_text(to)}"
   }
 
-  sentences = explain.sensitivity(real, 0) + " "
-  expect sentences.starts_with("Rent: {option_names[winner]} wins at {weights}. ")
+  expect explain.sensitivity(real, 0) == "Rent: {option_names[winner]} wins at {weights}.{sides}"
 }
 
 fn expect_same_closest_call(real: Analysis, columns: [Column; 3], rows: Rows) {
@@ -320,10 +348,9 @@ fn expect_same_closest_call(real: Analysis, columns: [Column; 3], rows: Rows) {
   }
 
   now = columns[at].weight
-  move = if weight > now { "+{weight_text(weight - now)}" } else { "-{weight_text(now - weight)}" }
   expect explain.closest_call(real)
     == "Closest call: {option_names[row]} wins if {concern_names[at]} weighs {weight_text(weight)}, "
-      + "not {weight_text(now)} ({move})."
+      + "not {weight_text(now)} ({move_text(now, weight)})."
 }
 
 test "the answers are the model's" (columns: [Column; 3], rows: Rows) {
