@@ -28,6 +28,7 @@
    nearer weight would have done.
 6. The export says what the screen says.
 7. What I entered isn't lost without my being told, and nobody else's file is overwritten unasked.
+8. If there's a winner and I'm told "never", it still wins however far I move that weight that way.
 
 ## Other rules that a user would notice
 - A value has up to 6 decimal places and is within about ±9.2 trillion. A weight has up to 2 and
@@ -35,6 +36,8 @@
 - Weights needn't add up to anything. If they're all 0, there are no scores.
 - A flip is the first weight, in hundredths, at which another option wins outright. A tie or an
   overlap on the way there isn't a flip. While there's no winner, any outright win is one.
+- A win is lost at the nearest weight, in hundredths, at which the winner is no longer the winner. A
+  tie or an overlap counts, and so does a weight of 0. A side that has a flip shows only the flip.
 - The closest call is the flip with the smallest move, in the weights' own units. Of equal moves,
   it's the leftmost concern's, and down before up.
 - Scores are shown to the nearest tenth, with a half going up, but compared exactly.

@@ -18,7 +18,7 @@ Rank ─ Option ────────── Score ┼────────
  out D Glass Tower        50.0 │        ✗ 5,200              15             200
 ───────────────────────────────┼────────▼────────────▼─────────────▼────────────
               Winner by weight │ C━━━━A━━B━━━━━  B━━A━━C━━━━━━━  A━━━━━━C━━━━━━
-              Flips if lowered │     -18.34 → C       -8.01 → B           never
+              Flips if lowered │     -18.34 → C       -8.01 → B         -20 → ?
                Flips if raised │     +13.34 → B      +22.01 → C      +55.01 → C
 
 Canal House wins with 57.5, 4.0 ahead of Old Mill.
@@ -29,6 +29,10 @@ A value earns none of its concern's weight at Worst, all of it at Best, and a pr
 between. A blank cell makes the score a range. Each strip runs from no weight, at the left, to all
 that matters, at the right. Its letters say who would win there, dots mean that nobody would, and ▼
 is where the weight is now.
+
+Beneath a strip, `+13.34 → B` is a flip: add that much to the weight, and B wins. `-20 → ?` means
+that the win is lost there, to a tie or an overlap, and that nobody else wins by going further. If
+there's a winner, `never` means that it still wins however far the weight goes that way.
 
 ## Running it
 
@@ -82,6 +86,9 @@ These hold for every table, in exact arithmetic. src/rules.stet defines a score 
   side gives a new winner, and if no flip is found on a side, there is none.
 - The flip that's chosen as the closest call is real, and no smaller move of any one weight, up or
   down, gives a new winner. If none is chosen, there is none.
+- If there's a winner, and nothing is found for a side of a weight, which reads "never", it wins at
+  every weight on that side. What's found for "→ ?" is the nearest weight on its side at which the
+  win is lost. Nobody wins there, and that side has no flip.
 
 **Changes and files**
 - An entry changes only its own field, though Worst and Best may swap. Sorting puts the options
@@ -103,11 +110,12 @@ calls that the program makes itself.
 
 - The sentences, the other numbers as they're written, the order of options that tie, the strips'
   cells, and where each thing is drawn. A slow model checks the scores, the ranks, the verdict, the
-  flips and the closest call, mostly as they're worded, on tiny generated tables. The strips' cells
-  are compared with tables that have those weights, and the letters, the ranks and the notes on
-  scrolling are read from screens of up to 300 options.
+  flips, the lost wins and the closest call, mostly as they're worded, on tiny generated tables. The
+  strips' cells are compared with tables that have those weights, and the letters, the ranks and the
+  notes on scrolling are read from screens of up to 300 options.
 - That the export says what the screen says. Both are read back as text and compared, on generated
-  tables of up to 5 options by 3 concerns. The flips that are shown are typed in, too.
+  tables of up to 5 options by 3 concerns. The flips and lost wins that are shown are typed in, too,
+  as is the farthest weight on a side that reads "never".
 - That a decision reads back from the JSON that's written for it.
 - The keys, reading what you type, and that undo goes back through every change.
 - That a save is tried after each change and again at the end, that its warning is drawn, and that

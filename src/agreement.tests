@@ -213,6 +213,7 @@ test "a flip beneath a column is in the export, and comes true" (
 
     for cell in moves {
       (move, some(letter)) = cell.cut_text(" → ") else continue
+      if letter == "?" { continue }  // `expect_sides_come_true` tries these.
       name = option_names[letter[0] - 'A']
       (start, some(_)) =
         sentence.cut_text(" ({move}), {name} wins.") else panic("{cell} isn't in {sentence}")

@@ -2,6 +2,7 @@
 import ./decision { Concern, Decision, Hundredths, Limit, Option, Weight }
 import ./flips { Flip, Strip }
 import ./ranking { Ranking }
+import ./rules
 
 pub type Analysis {
   pub readonly ranking: Ranking,
@@ -19,7 +20,8 @@ pub type Analysis {
   claim @strips.size == @ranking.decision.concerns.size
   claim every column, strip in @strips { strip == flips.strip(@ranking, column) }
   claim every column, strip in @strips {
-    flips.has_real_flips(strip, @ranking, column)
+    flips.has_exact_stretches(strip, @ranking, column)
+      and flips.has_real_flips(strip, @ranking, column)
       and flips.has_nearest_flips(strip, @ranking, column)
   }
 
@@ -40,9 +42,9 @@ pub fn Analysis.decision(self) -> read Decision { @ranking.decision }
 pub fn Analysis.concerns(self) -> [Concern] { @ranking.decision.concerns }
 pub fn Analysis.options(self) -> [Option] { @ranking.decision.options }
 
-// How far a concern's weight has to move to reach a flip. It's negative for a move down.
-pub fn Analysis.move_to(self, column: Size, flip: Flip) -> Hundredths {
-  flip.weight - @concerns()[column].weight
+// How far a concern's weight has to move to reach `weight`. It's negative for a move down.
+pub fn Analysis.move_to(self, column: Size, weight: Weight) -> Hundredths {
+  weight - @concerns()[column].weight
 }
 
 pub spec fn distance(a: Weight, b: Weight) -> Int { max(a.units - b.units, b.units - a.units) }
@@ -84,7 +86,93 @@ pub fn Analysis.closest_flip(self) -> (Size, Flip)? {
     if strip.higher is some(flip) { candidates.push((column, flip)) }
   }
 
-  candidates.min_by(((column, flip)) => @move_to(column, flip).abs())
+  candidates.min_by(((column, flip)) => @move_to(column, flip.weight).abs())
+}
+
+// The weights below a concern's present one, or those above it.
+pub type Side = lower | higher
+
+pub spec fn is_on(side: Side, weight: Weight, now: Weight) -> Bool {
+  if side is :lower { weight < now } else { weight > now }
+}
+
+// Whether there's a winner that would no longer be one, if this concern had this weight.
+pub spec fn Analysis.is_lost_at(self, column: Int, weight: Weight) -> Bool {
+  @winner is some(row) and not flips.wins_at(@ranking, column, weight, row)
+}
+
+// The nearest weight on one side at which the winner stops winning.
+fn Analysis.loss(self, column: Size, side: Side) -> Weight? {
+  require column < @concerns().size
+
+  spec now = @concerns()[column].weight
+  claim if result is some(lost) { is_on(side, lost, now) and @is_lost_at(column, lost) }
+  claim every weight: Weight {
+    if is_on(side, weight, now) and @is_lost_at(column, weight) {
+      result is some(lost) and distance(lost, now) <= distance(weight, now)
+    }
+  }
+
+  row = try @winner
+  stretch = @strips[column].stretches[row] else panic("the winner wins at the present weight")
+
+  // The present weight is in that stretch.
+  prove rules.reweighted(@ranking.decision.concerns, column, now) == @ranking.decision.concerns
+  prove flips.wins_at(@ranking, column, now, row)
+  match side {
+    :lower => if stretch.from > 0 { stretch.from - 0.01 } else { none }
+    :higher => if stretch.to < flips.heaviest { stretch.to + 0.01 } else { none }
+  }
+}
+
+// A weight at which the outcome would be different, and the row that would win there, if any.
+pub data Upset { weight: Weight, winner: Size? }
+
+// What's reported for one side of a weight: its flip, or failing that, where the win is lost. None
+// reads "never".
+pub fn Analysis.upset(self, column: Size, side: Side) -> Upset? {
+  require column < @concerns().size
+
+  spec now = @concerns()[column].weight
+
+  // After "never", the winner wins however far the weight goes.
+  claim if result is none and @winner is some(row) {
+    every weight: Weight {
+      if is_on(side, weight, now) { flips.wins_at(@ranking, column, weight, row) }
+    }
+  }
+
+  claim if result is some(found) {
+    is_on(side, found.weight, now) and match found.winner {
+      some(row) => flips.flips_at(@ranking, column, found.weight, row)
+      none => @is_lost_at(column, found.weight) and every row in 0..@ranking.standings.size {
+        not flips.wins_at(@ranking, column, found.weight, row)
+      }
+    }
+  }
+
+  // A side that has a flip shows the nearest, and one that shows a loss shows the nearest of those.
+  claim every weight: Weight {
+    every row in 0..@ranking.standings.size {
+      if is_on(side, weight, now) and flips.flips_at(@ranking, column, weight, row) {
+        result is some(found)
+          and found.winner is not none
+          and distance(found.weight, now) <= distance(weight, now)
+      }
+    }
+  }
+
+  claim if result is some(found) and found.winner is none {
+    every weight: Weight {
+      if is_on(side, weight, now) and @is_lost_at(column, weight) {
+        distance(found.weight, now) <= distance(weight, now)
+      }
+    }
+  }
+
+  nearest = if side is :lower { @strips[column].lower } else { @strips[column].higher }
+  if nearest is some(flip) { return Upset { weight: flip.weight, winner: flip.row } }
+  Upset { weight: try @loss(column, side), winner: none }
 }
 
 pub spec fn Analysis.is_rival(self, row: Int) -> Bool {

@@ -1,9 +1,10 @@
 // The analysis in words, for both the screen and the export.
 import big { Integer }
-import ./analysis { Analysis }
+import ./analysis { Analysis, Side }
 import ./axis
+import ./decision { Weight }
 import ./fields { Setting }
-import ./flips { Flip }
+import ./flips
 import ./notation { number, quantity }
 import ./ranking
 import ./rules
@@ -91,9 +92,9 @@ pub fn setting(analysis: Analysis, column: Size, which: Setting) -> Text {
   text
 }
 
-// The signed move of a weight that reaches a flip, as in "+13.34".
-pub fn move(analysis: Analysis, column: Size, flip: Flip) -> Text {
-  distance = analysis.move_to(column, flip)
+// The signed move that takes a concern to `weight`, as in "+13.34".
+pub fn move(analysis: Analysis, column: Size, weight: Weight) -> Text {
+  distance = analysis.move_to(column, weight)
   if distance > 0 { "+{number(distance)}" } else { number(distance) }
 }
 
@@ -150,23 +151,25 @@ pub fn closest_call(analysis: Analysis) -> Text? {
   }
 
   concern = analysis.concerns()[column]
-  change = "{number(flip.weight)}, not {number(concern.weight)} ({move(analysis, column, flip)})"
+  change =
+    "{number(flip.weight)}, not {number(concern.weight)} ({move(analysis, column, flip.weight)})"
   "Closest call: {name(analysis, flip.row)} wins if {concern.name} weighs {change}."
 }
 
 // What moving one concern's weight would do.
 pub fn sensitivity(analysis: Analysis, column: Size) -> Text {
-  strip = analysis.strips[column]
   var sentences = List<Text>()
   if analysis.winner is some(row) {
-    stretch = strip.stretches[row] else panic("the winner wins at the present weight")
+    stretch =
+      analysis.strips[column].stretches[row] else panic("the winner wins at the present weight")
     sentences.push("{name(analysis, row)} wins at {weights(stretch)}.")
   }
 
-  for side in [strip.lower, strip.higher] {
-    flip = side else continue
-    at = "{number(flip.weight)} ({move(analysis, column, flip)})"
-    sentences.push("At {at}, {name(analysis, flip.row)} wins.")
+  for side in Side.all {
+    upset = analysis.upset(column, side) else continue
+    at = "{number(upset.weight)} ({move(analysis, column, upset.weight)})"
+    winner = upset.winner.map(row => name(analysis, row)) else "nobody"
+    sentences.push("At {at}, {winner} wins.")
   }
 
   if sentences.is_empty() { sentences.push("No weight gives a winner.") }

@@ -87,6 +87,12 @@ test "a weight is explained on both sides" {
       + "At 63.34 (+13.34), Old Mill wins."
 }
 
+test "a side with no flip says where the win is lost, even at a weight of 0" {
+  expect sensitivity(Analysis.new(offices()), 2)
+    == "Room size: Canal House wins at weights from 0.01 to 74.99. At 0 (-20), nobody wins. "
+      + "At 75.01 (+55.01), Station Loft wins."
+}
+
 test "a limit that stands in an option's way is named" {
   sample = offices_with(1, 0, none)
   expect obstacle(sample, 0) is none

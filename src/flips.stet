@@ -155,6 +155,15 @@ pub spec fn flips_at(ranking: Ranking, column: Int, weight: Weight, row: Int) ->
     and not rules.wins(ranking.decision.concerns, ranking.decision.options, row)
 }
 
+// Each option's stretch has just the weights at which it wins.
+pub spec fn has_exact_stretches(found: Strip, ranking: Ranking, column: Int) -> Bool {
+  found.stretches.size == ranking.standings.size and every row, stretch in found.stretches {
+    every weight: Weight {
+      covers(stretch, weight) == wins_at(ranking, column, weight, row)
+    }
+  }
+}
+
 // Each flip is on its own side of the present weight, and gives the winner that it names.
 pub spec fn has_real_flips(found: Strip, ranking: Ranking, column: Int) -> Bool {
   concern = ranking.decision.concerns.get(column) else return false
@@ -180,13 +189,7 @@ pub spec fn has_nearest_flips(found: Strip, ranking: Ranking, column: Int) -> Bo
 
 pub fn strip(ranking: Ranking, column: Size) -> Strip {
   require column < ranking.decision.concerns.size
-  claim result.stretches.size == ranking.standings.size
-  claim every row, stretch in result.stretches {
-    every weight: Weight {
-      covers(stretch, weight) == wins_at(ranking, column, weight, row)
-    }
-  }
-
+  claim has_exact_stretches(result, ranking, column)
   claim has_real_flips(result, ranking, column)
   claim has_nearest_flips(result, ranking, column)
 

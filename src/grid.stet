@@ -3,11 +3,10 @@
 import printf
 import unicode
 import extra/tui { Frame, Style }
-import ./analysis { Analysis }
+import ./analysis { Analysis, Side }
 import ./axis
 import ./explain
 import ./fields { Field, Setting }
-import ./flips { Flip }
 
 const min_place_width = 4
 const score_width = 11
@@ -171,8 +170,8 @@ fn draw_strips(edit frame: Frame, analysis: Analysis, sizes: Layout) {
     picture = axis.picture(analysis, column, sizes.cell_width)
     frame.put(sizes.left_of(column) + picture.marker, top, "▼", Style { bold: true })
     draw_winners(edit frame, sizes.left_of(column), top + 1, picture.winners)
-    draw_flip(edit frame, analysis, sizes, column, top + 2, analysis.strips[column].lower)
-    draw_flip(edit frame, analysis, sizes, column, top + 3, analysis.strips[column].higher)
+    draw_side(edit frame, analysis, sizes, column, top + 2, :lower)
+    draw_side(edit frame, analysis, sizes, column, top + 3, :higher)
   }
 }
 
@@ -191,24 +190,26 @@ fn draw_winners(edit frame: Frame, left: Int, line: Int, winners: [Size?]) {
   }
 }
 
-fn draw_flip(
+fn draw_side(
   edit frame: Frame,
   analysis: Analysis,
   sizes: Layout,
   column: Size,
   line: Int,
-  nearest: Flip?,
+  side: Side,
 ) {
-  flip = nearest else return draw_cell(edit frame, sizes, column, line, "never", muted)
-  winner = arrow_to(flip.row)
+  upset = analysis.upset(column, side)
+    else return draw_cell(edit frame, sizes, column, line, "never", muted)
+  winner = upset.winner.map(row => arrow_to(row)) else " → ?"
+  style = upset.winner.map(row => option_style(row)) else Style { bold: true }
   room = sizes.cell_width - unicode.display_width(winner)
   frame.put(
     sizes.left_of(column),
     line,
-    right_aligned(explain.move(analysis, column, flip), room),
+    right_aligned(explain.move(analysis, column, upset.weight), room),
     Style {},
   )
-  frame.put(sizes.left_of(column) + room, line, winner, option_style(flip.row))
+  frame.put(sizes.left_of(column) + room, line, winner, style)
 }
 
 // An option's short name. After Z come A2, B2 and so on, since on a strip AB would be A and then B.

@@ -32,7 +32,7 @@ test "the report has the verdict, the table by rank, the limits and the flips" {
 
     - Rent: Canal House wins at weights from 31.67 to 63.33. At 31.66 (-18.34), Station Loft wins. At 63.34 (+13.34), Old Mill wins.
     - Travel time: Canal House wins at weights from 22.01 to 51.99. At 21.99 (-8.01), Old Mill wins. At 52.01 (+22.01), Station Loft wins.
-    - Room size: Canal House wins at weights from 0.01 to 74.99. At 75.01 (+55.01), Station Loft wins.
+    - Room size: Canal House wins at weights from 0.01 to 74.99. At 0 (-20), nobody wins. At 75.01 (+55.01), Station Loft wins.
 
     {method}
 

@@ -35,7 +35,8 @@ const help_text = """
   A strip shows who would win as that weight goes from nothing, at the
   left, to all that matters, at the right. ▼ is where it is now, and
   dots mean no winner. Beneath it, +5 → B means that option B wins if
-  you add 5 to the weight.
+  you add 5 to the weight. +5 → ? means that the win is lost there, to
+  a tie or an overlap, and that nobody else wins by going further.
   """
 
 // This runs again after every key or timer, so the state only changes inside a handler.

@@ -54,7 +54,7 @@ test "a strip beneath each column shows where the winner flips" {
   text = screen.press("")
   expect text.contains("Weight │ 50 (50%) 30 (30%) 20 (20%)")
   expect text.contains("Winner by weight │ C━━━━A━━B━━━━━ B━━A━━C━━━━━━━ A━━━━━━C━━━━━━")
-  expect text.contains("Flips if lowered │ -18.34 → C -8.01 → B never")
+  expect text.contains("Flips if lowered │ -18.34 → C -8.01 → B -20 → ?")
   expect text.contains("Flips if raised │ +13.34 → B +22.01 → C +55.01 → C")
 }
 
@@ -65,6 +65,13 @@ test "a side on which the win is lost, with no flip, has a question mark" {
   expect text.contains("Flips if raised │ never +70.01 → B +2 → ?\n")
   expect text.contains("Price: Ash wins at weights from 47.51 up. At 47.5 (-2.5), nobody wins.")
   expect screen.press("ll]]").contains("No winner yet")
+}
+
+test "the help explains that question mark, and fits the usual window" {
+  var screen = open(offices())
+  text = screen.press("?")
+  expect text.contains("Arrows, hjkl") and text.contains("+5 → ? means that the win is lost")
+  expect text.contains("by going further.")
 }
 
 test "a flip to the 27th option doesn't name the first" {
