@@ -1,5 +1,5 @@
 import ./decision { Concern, Decision, Limit }
-import ./samples { concern, decision_of, offices }
+import ./samples { concern, decision_of, narrow_win, offices }
 
 test "the report has the verdict, the table by rank, the limits and the flips" {
   // With no weight on Room size, Canal House and Old Mill tie at 47.5 points in 80.
@@ -37,6 +37,18 @@ test "the report has the verdict, the table by rank, the limits and the flips" {
     {method}
 
     """
+}
+
+test "a report of a narrow win says where it's lost" {
+  text = markdown(Analysis.new(narrow_win()))
+  expect text.contains("""
+    **Ash wins with 67.0, at worst 1.0 ahead of Birch.**
+
+    Ash stops winning if Light weighs 22, not 20 (+2).
+
+    Closest call: Birch wins if Size weighs 100.01, not 30 (+70.01).
+    """)
+  expect text.contains("- Price: Ash wins at weights from 47.51 up. At 47.5 (-2.5), nobody wins.\n")
 }
 
 test "a report with overlapping ranges names no winner" {

@@ -67,7 +67,50 @@ test "a side on which the win is lost, with no flip, has a question mark" {
   expect screen.press("ll]]").contains("No winner yet")
 }
 
-test "the help explains that question mark, and fits the usual window" {
+test "a win that's lost long before the closest call says so, right after the verdict" {
+  var screen = open(narrow_win())
+  expect screen.press("").contains("""
+    Ash wins with 67.0, at worst 1.0 ahead of Birch.
+    Ash stops winning if Light weighs 22, not 20 (+2).
+    Closest call: Birch wins if Size weighs 100.01, not 30 (+70.01).
+    """)
+}
+
+const price_and_size = [concern("Price", 50, 0, 100), concern("Size", 49, 0, 100)]
+
+test "so does one that's lost to rivals that tie with each other" {
+  var screen =
+    open(decision_of(price_and_size, [("Ash", [90, 10]), ("Birch", [10, 90]), ("Cedar", [10, 90])]))
+  text = screen.press("")
+  expect text.contains("""
+    ahead of Birch.
+    Ash stops winning if Price weighs 49, not 50 (-1).
+    No change to one weight makes another option the outright winner.
+    """)
+  expect text.contains("Flips if lowered │ -1 → ? never\nFlips if raised │ never +1 → ?\n")
+
+  tied = screen.press("kkkk49\r")
+  expect tied.contains("No winner") and not tied.contains("stops winning")
+  expect tied.contains("Flips if lowered │ never -0.01 → A\nFlips if raised │ +0.01 → A never\n")
+}
+
+test "so does one that's only lost at a weight of 0, but not one that's never lost" {
+  var screen = open(decision_of(price_and_size, [("Ash", [90, 90]), ("Birch", [10, 10])]))
+  safe = screen.press("")
+  expect safe.count("never") == 4 and not safe.contains("stops winning")
+
+  text = screen.press("jl90\r")
+  expect text.contains("Flips if lowered │ -50 → ? never\n")
+  expect text.contains("Ash stops winning if Price weighs 0, not 50 (-50).")
+}
+
+test "a loss that's just a hundredth short of the closest call isn't news" {
+  var screen = open(offices())
+  text = screen.press("")
+  expect text.contains("21.99, not 30 (-8.01)") and not text.contains("stops winning")
+}
+
+test "the help explains the question mark beneath a strip, and fits the usual window" {
   var screen = open(offices())
   text = screen.press("?")
   expect text.contains("Arrows, hjkl") and text.contains("+5 → ? means that the win is lost")
