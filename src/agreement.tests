@@ -40,7 +40,7 @@ fn table_of(columns: [Column; 3], rows: Rows) -> Decision {
 // What the screen or the export says. An option is its name, rank, score and values.
 data Reading {
   title: Text,
-  outcome: List<Text>,  // the verdict, and any closest call
+  outcome: List<Text>,  // the verdict, and any lost win and closest call
   options: List<List<Text>>,
   settings: List<List<Text>>,
   obstacles: List<Text>,
@@ -260,6 +260,44 @@ test "a side reads never just if the win lasts, and a loss on it comes true" (
   expect_sides_come_true(columns, rows)
 }
 
+// The (column, move) of a sentence that ends as in "if Size weighs 22, not 20 (+2)."
+fn move_in(sentence: Str) -> (Size, Hundredths) {
+  column = concern_names.find_where(name => sentence.contains(" if {name} weighs "))
+    else panic("{sentence} names no concern")
+  (column, hundredths((sentence.cut_last('(').1 else "").trim_suffix(").")))
+}
+
+// The summary's first move is how safe a reader takes the win to be. So every weight is moved both
+// ways, to just short of that.
+fn expect_win_as_safe_as_told(columns: [Column; 3], rows: Rows) {
+  var screen = open(table_of(columns, rows), roomy)
+  winner = winner_after(edit screen, "") else return
+  told = read_export(screen).outcome.first_where(sentence => sentence.contains(" weighs "))
+  var safe_move = Hundredths(1_000_000_000)
+  if told is some(sentence) {
+    (column, move) = move_in(sentence)
+    is_loss = sentence.starts_with("{winner} stops winning if ")
+    weight = number(weights[columns[column].weight] + move)
+    expect sentence.contains(" weighs {weight}, not ")
+    expect winner_at(edit screen, column, weight) != winner
+
+    // A tie may come a hundredth before the closest call.
+    safe_move = move.abs() - if is_loss { 0.01 } else { 0.02 }
+  }
+
+  if safe_move <= 0 { return }
+  for column in 0..3 {
+    var fresh = open(table_of(columns, rows), roomy)
+    now = weights[columns[column].weight]
+    expect winner_at(edit fresh, column, "{max(now - safe_move, 0)}") == winner
+    expect winner_at(edit fresh, column, "{now + safe_move}") == winner
+  }
+}
+
+test "a win is as safe as the summary makes it look" (columns: [Column; 3], rows: Rows) {
+  expect_win_as_safe_as_told(columns, rows)
+}
+
 // Most generated tables have no winner, or no rival. In these, one blank keeps the race close.
 fn with_one_blank(rows: [[Pick; 3]; 2]) -> Rows {
   [
@@ -268,6 +306,10 @@ fn with_one_blank(rows: [[Pick; 3]; 2]) -> Rows {
   ]
 }
 
-test "it does against a rival that has a blank" (columns: [Column; 3], rows: [[Pick; 3]; 2]) {
+test "the sides and the summary hold against a rival that has a blank" (
+  columns: [Column; 3],
+  rows: [[Pick; 3]; 2],
+) {
   expect_sides_come_true(columns, with_one_blank(rows))
+  expect_win_as_safe_as_told(columns, with_one_blank(rows))
 }

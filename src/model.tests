@@ -5,6 +5,7 @@ import ./analysis { Analysis }
 import ./decision { Amount, Concern, Decision, Limit, Useful, Weight }
 import ./explain
 import ./flips
+import ./report
 import ./samples { decision_of }
 
 type Small = Int where 0 <= it <= 4
@@ -153,6 +154,22 @@ fn model_closest_call(columns: [Column; 3], rows: Rows) -> (Size, Int, Size)? {
   none
 }
 
+// The same, for the first (column, weight) at which the winner isn't the winner.
+fn model_first_loss(columns: [Column; 3], rows: Rows, winner: Size) -> (Size, Int)? {
+  for distance in 1..past_every_flip {
+    for at, column in columns {
+      for weight in [column.weight - distance, column.weight + distance] {
+        if weight < 0 { continue }
+        var moved = weights_of(columns)
+        moved[at] = weight
+        if model_winner(columns, moved, rows) != winner { return (at, weight) }
+      }
+    }
+  }
+
+  none
+}
+
 // Looks among the leaders' blanks for one under a limit, and then for any, from the heaviest down.
 fn model_key_blank(columns: [Column; 3], rows: Rows, leaders: [Size]) -> (Size, Size)? {
   for wants_limit in [true, false] {
@@ -197,6 +214,7 @@ fn expect_agreement(columns: [Column; 3], rows: Rows) {
   expect_same_strip(real.strips[0], columns, rows)
   expect_same_sensitivity(real, columns, rows)
   expect_same_closest_call(real, columns, rows)
+  expect_same_loss(real, columns, rows)
   for at, row in rows { expect_same_limits(real, columns, at, row) }
 }
 
@@ -351,6 +369,27 @@ fn expect_same_closest_call(real: Analysis, columns: [Column; 3], rows: Rows) {
   expect explain.closest_call(real)
     == "Closest call: {option_names[row]} wins if {concern_names[at]} weighs {weight_text(weight)}, "
       + "not {weight_text(now)} ({move_text(now, weight)})."
+}
+
+fn model_loss_text(columns: [Column; 3], rows: Rows) -> Text? {
+  winner = try model_winner(columns, weights_of(columns), rows)
+  (at, weight) = try model_first_loss(columns, rows, winner)
+  now = columns[at].weight
+  if model_closest_call(columns, rows) is some((flip_at, flip_weight, _)) {
+    if (flip_weight - columns[flip_at].weight).abs() - (weight - now).abs() <= 1 { return none }
+  }
+
+  "{option_names[winner]} stops winning if {concern_names[at]} weighs {weight_text(weight)}, "
+    + "not {weight_text(now)} ({move_text(now, weight)})."
+}
+
+fn expect_same_loss(real: Analysis, columns: [Column; 3], rows: Rows) {
+  text = report.markdown(real)
+  if model_loss_text(columns, rows) is some(loss) {
+    expect text.contains("**\n\n{loss}\n\n")  // The verdict is in bold.
+  } else {
+    expect not text.contains("stops winning")
+  }
 }
 
 test "the answers are the model's" (columns: [Column; 3], rows: Rows) {
