@@ -29,6 +29,8 @@
 6. The export says what the screen says.
 7. What I entered isn't lost without my being told, and nobody else's file is overwritten unasked.
 8. If there's a winner and I'm told "never", it still wins however far I move that weight that way.
+9. If I'm told that an option stops winning at some weight, it does when I type that weight, and no
+   smaller move of any one weight would have done it.
 
 ## Other rules that a user would notice
 - A value has up to 6 decimal places and is within about ±9.2 trillion. A weight has up to 2 and
@@ -39,7 +41,7 @@
 - A win is lost at the nearest weight, in hundredths, at which the winner is no longer the winner. A
   tie or an overlap counts, and so does a weight of 0. A side that has a flip shows only the flip.
 - The closest call is the flip with the smallest move, in the weights' own units. Of equal moves,
-  it's the leftmost concern's, and down before up.
+  it's the leftmost concern's, and down before up. The move for "stops winning" is chosen likewise.
 - Scores are shown to the nearest tenth, with a half going up, but compared exactly.
 - The export lists the options by rank, and has in full any text that the screen cuts short with ….
 - Ranges are ranked by their middles, and ties share a rank. Until there's a winner, each option

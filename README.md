@@ -34,6 +34,10 @@ Beneath a strip, `+13.34 → B` is a flip: add that much to the weight, and B wi
 that the win is lost there, to a tie or an overlap, and that nobody else wins by going further. If
 there's a winner, `never` means that it still wins however far the weight goes that way.
 
+A tie or an overlap can end a win long before any flip. If there's no closest call, or it overshoots
+by more than 0.01, a line after the verdict gives the smallest move that loses the win, as in "Ash
+stops winning if Light weighs 22, not 20 (+2)."
+
 ## Running it
 
     stet build
@@ -89,6 +93,9 @@ These hold for every table, in exact arithmetic. src/rules.stet defines a score 
 - If there's a winner, and nothing is found for a side of a weight, which reads "never", it wins at
   every weight on that side. What's found for "→ ?" is the nearest weight on its side at which the
   win is lost. Nobody wins there, and that side has no flip.
+- At the weight that's chosen for "stops winning", the winner no longer wins, and no smaller move of
+  any one weight loses the win. If none is chosen, then no move loses it, or none that's more than
+  0.01 smaller than the closest call's.
 
 **Changes and files**
 - An entry changes only its own field, though Worst and Best may swap. Sorting puts the options
@@ -108,8 +115,9 @@ calls that the program makes itself.
 
 ## What's only tested
 
-- The sentences, the other numbers as they're written, the order of options that tie, the strips'
-  cells, and where each thing is drawn. A slow model checks the scores, the ranks, the verdict, the
+- The sentences, the other numbers as they're written, the order of options that tie, the choice
+  among equal moves, the strips' cells, and where each thing is drawn.
+  A slow model checks the scores, the ranks, the verdict, the
   flips, the lost wins and the closest call, mostly as they're worded, on tiny generated tables. The
   strips' cells are compared with tables that have those weights, and the letters, the ranks and the
   notes on scrolling are read from screens of up to 300 options.

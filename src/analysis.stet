@@ -125,6 +125,77 @@ fn Analysis.loss(self, column: Size, side: Side) -> Weight? {
   }
 }
 
+// The smallest move of any one weight that loses the win, as a column and its new weight. Of equal
+// moves, it's the leftmost, and down before up.
+fn Analysis.closest_loss(self) -> (Size, Weight)? {
+  spec concerns = @ranking.decision.concerns
+  claim if result is some((column, lost)) { column < concerns.size and @is_lost_at(column, lost) }
+  claim every column, concern in concerns {
+    every weight: Weight {
+      if weight != concern.weight and @is_lost_at(column, weight) {
+        result is some((chosen, lost))
+          and distance(lost, concerns[chosen].weight) <= distance(weight, concern.weight)
+      }
+    }
+  }
+
+  var candidates = List<(Size, Weight)>()
+  for column in 0..@concerns().size {
+    invariant every candidate in candidates {
+      candidate.0 < column and @is_lost_at(candidate.0, candidate.1)
+    }
+
+    invariant every done in 0..column {
+      every weight: Weight {
+        if weight != concerns[done].weight and @is_lost_at(done, weight) {
+          any candidate in candidates {
+            candidate.0 == done
+              and distance(candidate.1, concerns[done].weight)
+                <= distance(weight, concerns[done].weight)
+          }
+        }
+      }
+    }
+
+    if @loss(column, :lower) is some(lost) { candidates.push((column, lost)) }
+    if @loss(column, :higher) is some(lost) { candidates.push((column, lost)) }
+  }
+
+  candidates.min_by(((column, lost)) => @move_to(column, lost).abs())
+}
+
+// The closest loss, unless the closest call says as much. A tie just before a flip is to be
+// expected.
+pub fn Analysis.early_loss(self) -> (Size, Weight)? {
+  spec concerns = @ranking.decision.concerns
+  claim if result is some((column, lost)) { column < concerns.size and @is_lost_at(column, lost) }
+
+  // No win is lost by a smaller move than this one. If there's none, no win is lost by a move
+  // that's more than a hundredth short of the closest call.
+  claim every column, concern in concerns {
+    every weight: Weight {
+      if weight != concern.weight and @is_lost_at(column, weight) {
+        if result is some((chosen, lost)) {
+          distance(lost, concerns[chosen].weight) <= distance(weight, concern.weight)
+        } else {
+          @closest_flip() is some((chosen, flip))
+            and distance(flip.weight, concerns[chosen].weight)
+              <= distance(weight, concern.weight) + 1
+        }
+      }
+    }
+  }
+
+  (column, lost) = try @closest_loss()
+  if @closest_flip() is some((flip_column, flip)) {
+    if @move_to(flip_column, flip.weight).abs() - @move_to(column, lost).abs() <= 0.01 {
+      return none
+    }
+  }
+
+  (column, lost)
+}
+
 // A weight at which the outcome would be different, and the row that would win there, if any.
 pub data Upset { weight: Weight, winner: Size? }
 

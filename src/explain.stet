@@ -143,6 +143,13 @@ fn margin(analysis: Analysis, points: Integer, is_exact: Bool) -> Text {
   }
 }
 
+// Where the winner stops winning, if the closest call would make the win look safer than it is.
+pub fn early_loss(analysis: Analysis) -> Text? {
+  winner = try analysis.winner
+  (column, weight) = try analysis.early_loss()
+  "{name(analysis, winner)} stops winning if {change(analysis, column, weight)}."
+}
+
 // How close the choice was. It's none if there's no choice to speak of.
 pub fn closest_call(analysis: Analysis) -> Text? {
   (column, flip) = analysis.closest_flip() else {
@@ -150,10 +157,14 @@ pub fn closest_call(analysis: Analysis) -> Text? {
     return "No change to one weight makes another option the outright winner."
   }
 
+  "Closest call: {name(analysis, flip.row)} wins if {change(analysis, column, flip.weight)}."
+}
+
+// As in "Light weighs 22, not 20 (+2)".
+fn change(analysis: Analysis, column: Size, weight: Weight) -> Text {
   concern = analysis.concerns()[column]
-  change =
-    "{number(flip.weight)}, not {number(concern.weight)} ({move(analysis, column, flip.weight)})"
-  "Closest call: {name(analysis, flip.row)} wins if {concern.name} weighs {change}."
+  distance = move(analysis, column, weight)
+  "{concern.name} weighs {number(weight)}, not {number(concern.weight)} ({distance})"
 }
 
 // What moving one concern's weight would do.

@@ -42,6 +42,26 @@ test "the closest call may take a higher weight" {
     == "Closest call: b wins if x weighs 2.01, not 1 (+1.01)."
 }
 
+test "a loss that's two hundredths short of the closest call is reported" {
+  sample = Analysis.new(
+    decision_of(
+      [concern("x", 10, 0, 1), concern("y", 9, 0, 1), concern("z", 0.01, 0, 1)],
+      [("a", [1, 0, 0]), ("b", [0, 1, none])],
+    )
+  )
+  expect early_loss(sample) == "a stops winning if x weighs 9.01, not 10 (-0.99)."
+  expect closest_call(sample) == "Closest call: b wins if x weighs 8.99, not 10 (-1.01)."
+}
+
+test "of two equal moves that lose the win, it's the one down" {
+  // b and c catch up when x weighs 12, and d and e when it weighs 8.
+  sample = decision_of(
+    [concern("x", 10, 0, 10), concern("y", 20, 0, 10)],
+    [("a", [5, 5]), ("b", [10, 2]), ("c", [10, 2]), ("d", [0, 7]), ("e", [0, 7])],
+  )
+  expect early_loss(Analysis.new(sample)) == "a stops winning if x weighs 8, not 10 (-2)."
+}
+
 test "a margin over a range is the least that it could be" {
   var changed = offices()
   changed.set_value(0, 0, 3000)
@@ -103,5 +123,5 @@ test "a limit that stands in an option's way is named" {
 test "any decision can be explained" (concerns: [Concern; 2], rows: List<[Amount?; 2]>) {
   sample = Analysis.new(decision_of(concerns, rows.map(row => ("option", copy row[..]))))
   expect verdict(sample).starts_with("option wins") == (sample.winner is not none)
-  _ = (closest_call(sample), sensitivity(sample, 0), sensitivity(sample, 1))
+  _ = (early_loss(sample), closest_call(sample), sensitivity(sample, 0), sensitivity(sample, 1))
 }

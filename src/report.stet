@@ -15,6 +15,7 @@ pub fn markdown(analysis: Analysis) -> Text {
     "# {escaped(analysis.decision().title)}",
     "**{escaped(explain.verdict(analysis))}**",
   ]
+  if explain.early_loss(analysis) is some(loss) { blocks.push(escaped(loss)) }
   if explain.closest_call(analysis) is some(call) { blocks.push(escaped(call)) }
   blocks.push(table_text(table_rows(analysis, order)))
 

@@ -76,6 +76,7 @@ pub fn show(edit app: App) {
 fn outcome(analysis: Analysis) {
   color: tui.Color = if analysis.winner is none { :yellow } else { :green }
   paragraph(explain.verdict(analysis), Style { color, bold: true })
+  if explain.early_loss(analysis) is some(loss) { paragraph(loss, Style {}) }
   if explain.closest_call(analysis) is some(call) { paragraph(call, Style {}) }
 }
 
