@@ -5,8 +5,8 @@ import extra/tui
 import server/scenarios {
   HostProcess, becomes_true, main_host, read_file, run_command, start_command, write_file,
 }
-import ./decision { Decision }
-import ./samples { offices }
+import ./decision { Concern, Decision }
+import ./samples { decision_of, offices }
 import ./screens
 
 // What the program shows, or last showed before it put the terminal back.
@@ -167,6 +167,28 @@ test "a change that's typed just before q is saved" with scenarios {
 test "looking at a decision writes nothing" with scenarios {
   scenarios.run(main, autostart: false, () => {
     expect quit(start()) == 0 and read_file("office.json") is none
+  })
+}
+
+test "a file that has twins opens with a notice, and keeps its names" with scenarios {
+  scenarios.run(main, autostart: false, () => {
+    var twins = decision_of(
+      [Concern { name: "Rent" }, Concern { name: "Rent" }],
+      [("Ash", [1, 2]), ("Birch", [3, 4]), ("Birch", [5, 6]), ("Ash", [7, 8])],
+    )
+    compact = json.encode(twins)  // A save would indent it.
+    write_file("office.json", compact)
+    first = start()
+    press(first, "", "More than one option is called Birch.")
+    expect read_file("office.json") == compact
+
+    press(first, "9\r", "Rent: ")
+    twins.set_value(0, 0, 9)
+    expect decision_in("office.json") == twins
+    press(first, "jh\r\x15Cedar\r\r\x15Elm\r", "Elm wins")
+    expect quit(first) == 0
+
+    press(start(), "", "More than one concern is called Rent.")
   })
 }
 

@@ -279,6 +279,25 @@ test "a letter that's typed into an entry isn't a command" {
   expect screen.press("oquay\r").contains("E quay") and not screen.session.has_quit()
 }
 
+test "a name that another option or concern has is refused, and its entry stays open" {
+  (keys, refusal) = each(
+    ("o Canal House \r", "There's already an option called Canal House.\nNew option: Canal House"),
+    ("jh\r\x15Canal House\r", "There's already an option called Canal House.\nName: Canal House"),
+    ("cRent\r", "There's already a concern called Rent.\nNew concern: Rent"),
+    ("llkkkkkk\r\x15Rent\r", "There's already a concern called Rent.\nRoom size, name: Rent"),
+  )
+  var screen = open(offices())
+  expect screen.press(keys).contains(refusal)
+  expect screen.app.decision() == offices() and screen.app.revision == 0
+}
+
+test "its own name, another spelling and a concern's name are all taken for an option" {
+  var screen = open(offices())
+  expect not screen.press("jh\r\x15Old Mill\r").contains("already") and screen.app.prompt is none
+  _ = screen.press("ocanal house\r\r\r\roRent\r\r\r\r")
+  expect screen.app.decision().options[4..].map(option => option.name) == ["canal house", "Rent"]
+}
+
 test "a number is edited without its commas" {
   var screen = open(offices())
   expect screen.press("\r\x7f\r").contains("│ 400 25 130")
