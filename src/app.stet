@@ -127,6 +127,8 @@ fn App.enter(edit self, typed: Str) {
 // Acts on what was typed. After an edit, the cursor moves in the direction `onward`. If the answer
 // is refused, the prompt stays open.
 pub fn App.answer(edit self, onward: Direction) {
+  claim fields.has_no_new_twins(@decision(), (old self).decision())
+
   prompt = @prompt else return
   @accept(prompt, onward) catch refusal { @tell(refusal.message) }
 }

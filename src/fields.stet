@@ -97,6 +97,26 @@ pub spec fn differ_only_in(a: Decision, b: Decision, field: Field) -> Bool {
     }
 }
 
+pub spec fn are_twins(a: Str, b: Str) -> Bool { unicode.trim(a) == unicode.trim(b) }
+
+// Whether any two options that are twins `now` already were, and likewise any two concerns.
+pub spec fn has_no_new_twins(now: Decision, was: Decision) -> Bool {
+  (every a, first in now.options {
+    every b, second in now.options {
+      if a < b and are_twins(first.name, second.name) {
+        b < was.options.size and are_twins(was.options[a].name, was.options[b].name)
+      }
+    }
+  })
+    and every a, first in now.concerns {
+      every b, second in now.concerns {
+        if a < b and are_twins(first.name, second.name) {
+          b < was.concerns.size and are_twins(was.concerns[a].name, was.concerns[b].name)
+        }
+      }
+    }
+}
+
 // An entry changes only its own field, and one that's refused changes nothing.
 pub fn enter(edit decision: Decision, field: Field, typed: Str) {
   claim if fails { decision == old decision }
