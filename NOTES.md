@@ -6,9 +6,6 @@
 - **Do ranges that only touch overlap?** Here they do, so an exact tie has no winner.
 - **When one weight moves, what do the others do?** Here they keep their values, so their shares of
   the total change in proportion.
-- **May two options have the same name?** Here they may, so a verdict can read "Office wins with
-  57.5, 4.0 ahead of Office", and the export has no letters to tell them apart. The alternative is
-  to refuse the second name.
 - **What if Worst is given Best's value, or the reverse?** They can't be equal, so here they swap,
   which turns a scale around in one entry. But that changes a field that wasn't typed in, with no
   notice: Worst 5 and then Best 5 makes a new concern run from 10 to 5. The alternative is to refuse.
@@ -31,6 +28,7 @@
 8. If there's a winner and I'm told "never", it still wins however far I move that weight that way.
 9. If I'm told that an option stops winning at some weight, it does when I type that weight, and no
    smaller move of any one weight would have done it.
+10. No name that I type makes twins of two options, or of two concerns.
 
 ## Other rules that a user would notice
 - A value has up to 6 decimal places and is within about ±9.2 trillion. A weight has up to 2 and
@@ -56,7 +54,12 @@
 - Rows stay where they are until they're sorted. Their letters go by row, and after Z come A2, B2
   and so on.
 - Any key but a letter, a space or a command begins an entry. A paste is only taken into an open one.
-- A name that's typed can't be blank. Control characters in a file's names are shown as �.
+- A name that's typed can't be blank, even if the file's was. Control characters in a file's names
+  are shown as �.
+- Names are compared exactly, but for white space at their ends. One that's refused leaves its entry
+  open. An option may share a name with a concern.
+- Entering something's own name again is never refused as a twin. Its tabs and other control
+  characters are replaced as in any entry, unless that would make it another's name.
 - Undo goes back as far as the start of the run.
 - A missing or empty FILE is a new decision, and nothing is written until the first change.
 - A save that fails is shown, and tried again every 2 seconds. A file that something else has changed

@@ -27,7 +27,7 @@ pub type App {
   pub readonly field: Field,       // where the cursor is
   pub readonly revision: Int = 0,  // goes up whenever the decision changes
   pub prompt: Prompt? = none,
-  pub notice: Text = "",           // what came of the last key
+  pub notice: Text = "",           // what came of the last key, or of opening the file
   pub save_problem: Text? = none,  // set for as long as the file is behind
   pub is_helping: Bool = false,
   pub export_name: Text = "decision.md",  // the name to offer
@@ -46,7 +46,8 @@ pub type App {
 
 pub fn App.new(take decision: Decision) -> App {
   field = cursor.nearest(decision, :value(0, 0))
-  App { analysis: Frozen.of(Analysis.new(decision)), field }
+  notice = fields.twins_notice(decision) else ""
+  App { analysis: Frozen.of(Analysis.new(decision)), field, notice }
 }
 
 pub fn App.decision(self) -> read Decision { @analysis.value.decision() }
@@ -113,7 +114,7 @@ pub fn App.ask(edit self, question: Question, draft: Str = "") {
 pub fn App.edit_field(edit self) { @ask(:edit_field, fields.draft(@decision(), @field)) }
 
 pub fn App.clear_field(edit self) {
-  @enter("") catch refusal { @tell(refusal.message) }
+  @enter("") catch refusal { @tell(refusal.message()) }
 }
 
 fn App.enter(edit self, typed: Str) {
@@ -130,7 +131,7 @@ pub fn App.answer(edit self, onward: Direction) {
   claim fields.has_no_new_twins(@decision(), (old self).decision())
 
   prompt = @prompt else return
-  @accept(prompt, onward) catch refusal { @tell(refusal.message) }
+  @accept(prompt, onward) catch refusal { @tell(refusal.message()) }
 }
 
 fn App.accept(edit self, prompt: Prompt, onward: Direction) {
@@ -144,8 +145,8 @@ fn App.accept(edit self, prompt: Prompt, onward: Direction) {
       if not prompt.draft.is_blank() { @enter(prompt.draft) }
       @ask_for_next(direction)
     }
-    :new_option => @add_option(fields.read_name(prompt.draft))
-    :new_concern => @add_concern(fields.read_name(prompt.draft))
+    :new_option => @add_option(fields.read_option_name(@decision(), none, prompt.draft))
+    :new_concern => @add_concern(fields.read_concern_name(@decision(), none, prompt.draft))
     :export_name => {
       @export_name = fields.read_name(prompt.draft)
       @export = Export { name: @export_name }

@@ -121,6 +121,7 @@ pub spec fn has_no_new_twins(now: Decision, was: Decision) -> Bool {
 pub fn enter(edit decision: Decision, field: Field, typed: Str) {
   claim if fails { decision == old decision }
   claim differ_only_in(decision, old decision, field)
+  claim has_no_new_twins(decision, old decision)
 
   // A number goes in as it was read.
   claim if succeeds and field is :value(row, column) {
@@ -142,9 +143,9 @@ pub fn enter(edit decision: Decision, field: Field, typed: Str) {
   match field {
     :title => decision.set_title(read_name(typed))
     :setting(column, setting) => {
-      decision.set_concern(column, with_setting(decision.concerns[column], setting, typed))
+      decision.set_concern(column, with_setting(decision, column, setting, typed))
     }
-    :option_name(row) => decision.rename_option(row, read_name(typed))
+    :option_name(row) => decision.rename_option(row, read_option_name(decision, row, typed))
     :value(row, column) => {
       decision.set_value(
         row,
@@ -155,9 +156,10 @@ pub fn enter(edit decision: Decision, field: Field, typed: Str) {
   }
 }
 
-fn with_setting(take concern: Concern, setting: Setting, typed: Str) -> Concern {
+fn with_setting(decision: Decision, column: Size, setting: Setting, typed: Str) -> Concern {
+  concern = decision.concerns[column]
   match setting {
-    :heading => Concern { ..concern, name: read_name(typed) }
+    :heading => Concern { ..concern, name: read_concern_name(decision, column, typed) }
     :unit => Concern { ..concern, unit: tidy(typed) }
     :weight => Concern { ..concern, weight: notation.read_weight(typed) }
     :worst => Concern { ..concern, useful: with_worst(concern.useful, notation.read_amount(typed)) }
@@ -180,6 +182,61 @@ pub fn read_name(typed: Str) -> Text {
   name = tidy(typed)
   if name.is_empty() { fail Refusal.blank_name }
   name
+}
+
+// `row` is none for a new option.
+pub fn read_option_name(decision: Decision, row: Size?, typed: Str) -> Text {
+  read_free_name(option_names(decision), row, typed) else fail Refusal.twin_option(tidy(typed))
+}
+
+// `column` is none for a new concern.
+pub fn read_concern_name(decision: Decision, column: Size?, typed: Str) -> Text {
+  read_free_name(concern_names(decision), column, typed) else fail Refusal.twin_concern(tidy(typed))
+}
+
+// Returns none if the name is one of `names`, and isn't the one at `own`, which it's to replace.
+fn read_free_name(names: [Text], own: Size?, typed: Str) -> Text? {
+  require if own is some(at) { at < names.size }
+  claim if succeeds and result is some(name) {
+    (own is some(at) and are_twins(names[at], name))
+      or every other in names { not are_twins(other, name) }
+  }
+
+  name = read_name(typed)
+  if not names.any(other => is_same_name(other, name)) { return name }
+  own_name = names[try own]
+  if is_same_name(own_name, name) { return name }
+
+  // A name from a file may have control characters, and tidying those would make it another's.
+  if is_same_name(own_name, typed) { own_name } else { none }
+}
+
+fn is_same_name(a: Str, b: Str) -> Bool { unicode.trim(a) == unicode.trim(b) }
+
+fn option_names(decision: Decision) -> List<Text> { decision.options.map(option => option.name) }
+
+fn concern_names(decision: Decision) -> List<Text> {
+  decision.concerns.map(concern => concern.name)
+}
+
+// Twins can't be typed, but a file may have them.
+pub fn twins_notice(decision: Decision) -> Text? {
+  if first_repeat(option_names(decision)) is some(name) {
+    return "More than one option is called {name}."
+  }
+
+  first_repeat(concern_names(decision)).map(name => "More than one concern is called {name}.")
+}
+
+fn first_repeat(names: [Text]) -> Text? {
+  var seen = Set<Text>()
+  for name in names {
+    trimmed = unicode.trim(name)
+    if seen.has(trimmed) { return trimmed }
+    seen.add(trimmed)
+  }
+
+  none
 }
 
 // A paste from a spreadsheet may bring tabs with it.

@@ -1,12 +1,25 @@
 // Numbers and limits as people read and type them. Whatever is written here can be typed back in.
 import ./decision { Amount, Hundredths, Limit, Useful, Weight }
 
-pub table Refusal | message: Str {
-  bad_amount      | "Type a number like 4,200 or -1.5, with up to 12 digits and 6 decimal places."
-  bad_weight      | "A weight is a number from 0 up, with up to 2 decimal places."
-  bad_limit       | "Type a limit like <= 4,800 or >= 50, or 50 to 120."
-  backward_limit  | "No value could meet that limit. Put the smaller number first."
-  blank_name      | "A name can't be blank."
+pub type Refusal =
+  | bad_amount
+  | bad_weight
+  | bad_limit
+  | backward_limit
+  | blank_name
+  | twin_option(name: Text)
+  | twin_concern(name: Text)
+
+pub fn Refusal.message(self) -> Text {
+  match self {
+    :bad_amount => "Type a number like 4,200 or -1.5, with up to 12 digits and 6 decimal places."
+    :bad_weight => "A weight is a number from 0 up, with up to 2 decimal places."
+    :bad_limit => "Type a limit like <= 4,800 or >= 50, or 50 to 120."
+    :backward_limit => "No value could meet that limit. Put the smaller number first."
+    :blank_name => "A name can't be blank."
+    :twin_option(name) => "There's already an option called {name}."
+    :twin_concern(name) => "There's already a concern called {name}."
+  }
 }
 
 pub fn number<D: Decimal>(value: D) -> Text { value.text().without_trailing_zeros().with_commas() }
