@@ -298,6 +298,24 @@ test "its own name, another spelling and a concern's name are all taken for an o
   expect screen.app.decision().options[4..].map(option => option.name) == ["canal house", "Rent"]
 }
 
+test "a swap among a new concern's questions is told, until the next key" {
+  var screen = open(offices())
+  expect screen.press("cLight\r\r\r5\r5\r").contains(
+    "Worst and Best can't be equal, so they swapped: Worst is 10, Best is 5.\nLight, limit:"
+  )
+  expect not screen.press("1").contains("swapped")
+}
+
+test "so is one from an edit, which one undo takes back" {
+  var screen = open(offices())
+  expect screen.press("kkk3000\r")
+    .contains("Worst and Best can't be equal, so they swapped: Worst is 3,000, Best is 5,000.")
+  expect not screen.press("u").contains("swapped") and screen.app.decision() == offices()
+
+  text = screen.press("6000\r")
+  expect text.contains("Worst │ 6,000") and not text.contains("swapped")
+}
+
 test "a number is edited without its commas" {
   var screen = open(offices())
   expect screen.press("\r\x7f\r").contains("│ 400 25 130")
