@@ -130,6 +130,13 @@ fn App.enter(edit self, typed: Str) {
 pub fn App.answer(edit self, onward: Direction) {
   claim fields.has_no_new_twins(@decision(), (old self).decision())
 
+  // No scale is turned around without a word.
+  claim every column, was in (old self).decision().concerns {
+    if fields.are_swapped(@decision().concerns[column].useful, was.useful) {
+      @notice.starts_with("Worst and Best")
+    }
+  }
+
   prompt = @prompt else return
   @accept(prompt, onward) catch refusal { @tell(refusal.message()) }
 }

@@ -1,5 +1,7 @@
 import unicode
 import ./decision { Concern, Decision }
+import ./fields { Field, Setting }
+import ./notation { number }
 import ./samples { concern, decision_of, narrow_win, offices }
 import ./screens { open }
 
@@ -314,6 +316,32 @@ test "so is one from an edit, which one undo takes back" {
 
   text = screen.press("6000\r")
   expect text.contains("Worst │ 6,000") and not text.contains("swapped")
+}
+
+type Digit = Int where 0 <= it <= 3
+type Entries = List<(Digit, Bool)> where it.size <= 12
+
+// Each entry goes to the next field down, through a new concern's questions and then by editing.
+test "there's a notice just when an entry changes a field that wasn't typed in" (entries: Entries) {
+  var screen = open(Decision.new())
+  _ = screen.press("cLight\r")
+  for (digit, ends_with_tab) in entries {
+    if screen.app.prompt is none and screen.app.field is :setting(_, :limit) {
+      _ = screen.press("kk")
+    }
+
+    (field, before) = (screen.app.field, copy screen.app.decision())
+    text = screen.press("{digit * 5}{if ends_with_tab { "\t" } else { "\r" }}")
+    after = screen.app.decision()
+    others = Setting.all.map(setting => Field.setting(0, setting)).filter(other => other != field)
+    if others.all(other => fields.text(after, other) == fields.text(before, other)) {
+      expect screen.app.notice == ""
+    } else {
+      was = before.concerns[0].useful
+      ends = "Worst is {number(was.best)}, Best is {number(was.worst)}"
+      expect text.contains("Worst and Best can't be equal, so they swapped: {ends}.\n")
+    }
+  }
 }
 
 test "a number is edited without its commas" {
