@@ -6,9 +6,6 @@
 - **Do ranges that only touch overlap?** Here they do, so an exact tie has no winner.
 - **When one weight moves, what do the others do?** Here they keep their values, so their shares of
   the total change in proportion.
-- **What if Worst is given Best's value, or the reverse?** They can't be equal, so here they swap,
-  which turns a scale around in one entry. But that changes a field that wasn't typed in, with no
-  notice: Worst 5 and then Best 5 makes a new concern run from 10 to 5. The alternative is to refuse.
 - **Which of two equally near rivals should the verdict name?** Here it's the top row, so sorting can
   change the sentence, though both versions are true. The alternative is to name both.
 - **Should FILE be allowed to be a link out of the working folder,** as to a shared drive? Here the
@@ -51,6 +48,8 @@
 - A value that's exactly on a limit meets it. A limit that's typed as a bare number is a ceiling if
   less is better, and otherwise a floor.
 - A new concern has a weight of 10, and runs from 0 to 10.
+- An entry that gives Worst the value of Best, or the reverse, swaps them. A notice says so until the
+  next key, among a new concern's questions too, and one undo puts both back.
 - Rows stay where they are until they're sorted. Their letters go by row, and after Z come A2, B2
   and so on.
 - Any key but a letter, a space or a command begins an entry. A paste is only taken into an open one.

@@ -61,6 +61,8 @@ Name a file that doesn't exist to start a new decision. Each change is saved as 
 
 Type a limit as `<= 4800`, `>= 50` or `50 to 120`. `≤` and `≥` work too.
 
+To reverse a scale, give Worst the value of Best, or Best that of Worst. They swap, and you're told.
+
 You can't give an option another option's name, or a concern another concern's. That only covers
 names that you type. A file that already has such twins opens, saves and exports with its names
 unchanged, so its explanation can't tell them apart until you rename one. It opens with a notice of
@@ -103,10 +105,10 @@ These hold for every table, in exact arithmetic. src/rules.stet defines a score 
   0.01 smaller than the closest call's.
 
 **Changes and files**
-- An entry changes only its own field, though Worst and Best may swap. Sorting puts the options
-  in rank order, each once and with its own values. Removing takes the cursor's option, or its
-  concern and that column's values, and nothing else. A nudge moves a weight by just its step, but
-  not below 0, unless the weight would be too large.
+- An entry changes only its own field, though Worst and Best may swap, which always sets a notice.
+- Sorting puts the options in rank order, each once and with its own values. Removing takes the
+  cursor's option, or its concern and that column's values, and nothing else. A nudge moves a weight
+  by just its step, but not below 0, unless the weight would be too large.
 - No answer that you type makes twins of two options, or of two concerns, that weren't twins before.
 - Every command that changes the decision, undo and redo included, makes a save due. A try at that
   save either writes that very decision, or sets the "Not saved" warning.
@@ -131,6 +133,7 @@ calls that the program makes itself.
   tables of up to 5 options by 3 concerns. The flips and lost wins that are shown are typed in, too,
   as is the farthest weight on a side that reads "never".
 - That a name is refused only if it would make twins, and the notice for a file that has some.
+- The words of the notice of a swap, and that it's drawn until the next key.
 - That a decision reads back from the JSON that's written for it.
 - The keys, reading what you type, and that undo goes back through every change.
 - That a save is tried after each change and again at the end, that its warning is drawn, and that

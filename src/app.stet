@@ -122,6 +122,11 @@ fn App.enter(edit self, typed: Str) {
 
   var changed = copy @decision()
   fields.enter(edit changed, @field, typed)
+  if @field.column() is some(column) {
+    (was, now) = (@decision().concerns[column].useful, changed.concerns[column].useful)
+    if fields.swap_notice(was, now) is some(notice) { @tell(notice) }
+  }
+
   @change_to(changed)
 }
 

@@ -178,6 +178,14 @@ fn with_best(useful: Useful, best: Amount) -> Useful {
   Useful { worst: if best == useful.worst { useful.best } else { useful.worst }, best }
 }
 
+// What to say if an entry has swapped them, since only one of the two was typed in.
+pub fn swap_notice(was: Useful, now: Useful) -> Text? {
+  claim (result is not none) == are_swapped(now, was)
+
+  if now.worst != was.best or now.best != was.worst { return none }
+  "Worst and Best can't be equal, so they swapped: Worst is {number(now.worst)}, Best is {number(now.best)}."
+}
+
 pub fn read_name(typed: Str) -> Text {
   name = tidy(typed)
   if name.is_empty() { fail Refusal.blank_name }
