@@ -1,16 +1,7 @@
 # Notes
 
 ## Open questions about the spec
-- **Can an option win while its cell under an absolute limit is blank?** It might fail that limit,
-  so here it can't. It still counts as a rival of the others until the cell is filled in.
-- **Do ranges that only touch overlap?** Here they do, so an exact tie has no winner.
-- **When one weight moves, what do the others do?** Here they keep their values, so their shares of
-  the total change in proportion.
-- **Which of two equally near rivals should the verdict name?** Here it's the top row, so sorting can
-  change the sentence, though both versions are true. The alternative is to name both.
-- **Should FILE be allowed to be a link out of the working folder,** as to a shared drive? Here the
-  limits in package.stet refuse it, and the file has to be named by its own path. The alternative is
-  to widen them, which would also let a planted link be followed.
+None.
 
 ## Rules that must always hold
 1. An option that fails an absolute limit never wins, whatever the weights are.
@@ -31,6 +22,10 @@
 - A value has up to 6 decimal places and is within about ±9.2 trillion. A weight has up to 2 and
   isn't negative. Anything else is refused, never rounded. A comma may only separate thousands.
 - Weights needn't add up to anything. If they're all 0, there are no scores.
+- When one weight moves, the others keep their values, so their shares change in proportion.
+- Ranges that only touch overlap, so an exact tie has no winner.
+- An option can't win while its cell under an absolute limit is blank. It still counts as a rival of
+  the others.
 - A flip is the first weight, in hundredths, at which another option wins outright. A tie or an
   overlap on the way there isn't a flip. While there's no winner, any outright win is one.
 - A win is lost at the nearest weight, in hundredths, at which the winner is no longer the winner. A
@@ -41,7 +36,8 @@
 - The export lists the options by rank, and has in full any text that the screen cuts short with ….
 - Ranges are ranked by their middles, and ties share a rank. Until there's a winner, each option
   that could still come first has a ? by its rank.
-- The verdict measures a win against the rival that could score most.
+- The verdict measures a win against the rival that could score most. Of two that are equally near,
+  it names the top row, so sorting can change the sentence.
 - An option that's ruled out keeps its score, but has no rank and is nobody's rival.
 - A blank ranges from the worst useful value to the best, even if a limit excludes part of that.
 - An option that meets every limit and has no rivals wins, whatever its score.

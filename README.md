@@ -44,7 +44,8 @@ stops winning if Light weighs 22, not 20 (+2)."
     cp examples/office.json tmp/office.json
     tmp/main tmp/office.json
 
-Name a file that doesn't exist to start a new decision. Each change is saved as you make it.
+Name a file that doesn't exist to start a new decision. Each change is saved as you make it. A link
+that leads out of the working folder is refused, so name such a file by its own path.
 
 | Key | What it does |
 |-|-|
@@ -124,14 +125,15 @@ calls that the program makes itself.
 ## What's only tested
 
 - The sentences, the other numbers as they're written, the order of options that tie, the choice
-  among equal moves, the strips' cells, and where each thing is drawn.
-  A slow model checks the scores, the ranks, the verdict, the
-  flips, the lost wins and the closest call, mostly as they're worded, on tiny generated tables. The
-  strips' cells are compared with tables that have those weights, and the letters, the ranks and the
-  notes on scrolling are read from screens of up to 300 options.
+  among equal moves, the strips' cells, and where each thing is drawn. A slow model checks the
+  scores, the ranks, the verdict, the flips, the lost wins and the closest call, mostly as they're
+  worded, on tiny generated tables. The strips' cells are compared with tables that have those
+  weights, and the letters, the ranks and the notes on scrolling are read from screens of up to 300
+  options.
 - That the export says what the screen says. Both are read back as text and compared, on generated
   tables of up to 5 options by 3 concerns. The flips and lost wins that are shown are typed in, too,
   as is the farthest weight on a side that reads "never".
+- That "stops winning" is left out when the closest call says as much.
 - That a name is refused only if it would make twins, and the notice for a file that has some.
 - The words of the notice of a swap, and that it's drawn until the next key.
 - That a decision reads back from the JSON that's written for it.
