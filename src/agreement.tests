@@ -169,10 +169,7 @@ test "it does when two rivals are equally near the winner" {
   )
 }
 
-test "on a small screen a cell is the export's, or shows that it's cut" (
-  columns: [Column; 3],
-  rows: Rows,
-) {
+fn expect_cells_on_small_screen(columns: [Column; 3], rows: Rows) {
   var screen = open(table_of(columns, rows), (60, 20))
   _ = screen.press("s")
   exported = read_export(screen)
@@ -183,6 +180,21 @@ test "on a small screen a cell is the export's, or shows that it's cut" (
       expect shown == cell or (shown.strip_suffix("…") is some(start) and cell.starts_with(start))
     }
   }
+}
+
+test "on a small screen a cell is the export's, or shows that it's cut" (
+  columns: [Column; 3],
+  rows: Rows,
+) {
+  expect_cells_on_small_screen(columns, rows)
+}
+
+test "it is when a lost win adds to the sentences" {
+  column = Column { weight: 0, worst: 0, best: 1, limit: 0 }
+  expect_cells_on_small_screen(
+    [Column { ..column, weight: 1 }, Column { weight: 2, worst: 1, best: 0, limit: 0 }, column],
+    [[none, 1, none], [0, 0, 0]],
+  )
 }
 
 // The name that has the star.

@@ -1,6 +1,6 @@
 // Reads tables that are too large for the samples, as they're drawn.
 import ./decision { Decision }
-import ./samples { concern, decision_of, offices }
+import ./samples { concern, decision_of, narrow_win, offices }
 import ./screens { open }
 
 type Count = Int where 2 <= it <= 300
@@ -76,6 +76,17 @@ test "every rank and score is whole, however many options there are" (count: Cou
 test "a narrow window says that it hides concerns as well as options" {
   var screen = open(offices(), (50, 20))
   expect screen.press("").contains("concerns 1–1 of 3")
+}
+
+test "20 lines have room for the table, however long the sentences are" {
+  var wordy = narrow_win()
+  wordy.rename_option(0, "Ash".repeat(10))
+  var screen = open(wordy, (each(50, 60, 80), 20))
+  for keys in ["", "l", "5"] {
+    text = screen.press(keys)
+    expect text.contains("★ 1 A Ash") and text.contains("stops winning")
+    expect text.contains("Flips if raised") != text.contains("no room for strips")
+  }
 }
 
 type ConcernCount = Int where 1 <= it <= 40
