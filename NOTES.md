@@ -46,6 +46,8 @@ None.
 - A new concern has a weight of 10, and runs from 0 to 10.
 - An entry that gives Worst the value of Best, or the reverse, swaps them. A notice says so until the
   next key, among a new concern's questions too, and one undo puts both back.
+- If a window is too short for the sentences, the strips and one option, the strips are left out,
+  with a note.
 - Rows stay where they are until they're sorted. Their letters go by row, and after Z come A2, B2
   and so on.
 - Any key but a letter, a space or a command begins an entry. A paste is only taken into an open one.

@@ -39,6 +39,7 @@ data Layout {
   cell_width: Size,
   rows: Window,
   columns: Window,
+  has_strips: Bool,
 }
 
 // Returns none if there's no room for even one cell.
@@ -53,7 +54,10 @@ fn layout(analysis: Analysis, selected: Field, width: Size, height: Size) -> Lay
   name_start = place_width + letter(last_row).size + 2
   min_cell_width = min_move_width + unicode.display_width(arrow_to(last_row))
   across = width - divider_at(name_start + name_width) - 1
-  down = height - options_top - strips_height
+
+  // The strips give way before the last option does. The rule above them stays, for its notes.
+  has_strips = height > options_top + strips_height
+  down = height - options_top - if has_strips { strips_height } else { 1 }
   if across < min_cell_width + gap or down < 1 { return none }
 
   columns = window(analysis.concerns().size, across / (min_cell_width + gap), selected.column())
@@ -64,6 +68,7 @@ fn layout(analysis: Analysis, selected: Field, width: Size, height: Size) -> Lay
     cell_width: min(across / max(columns.end - columns.first, 1) - gap, max_cell_width),
     rows: window(analysis.options().size, down, selected.row()),
     columns,
+    has_strips,
   }
 }
 
@@ -162,6 +167,10 @@ fn draw_option(edit frame: Frame, analysis: Analysis, sizes: Layout, selected: F
 fn draw_strips(edit frame: Frame, analysis: Analysis, sizes: Layout) {
   top = sizes.strips_top()
   draw_rule(edit frame, sizes, top)
+  if not sizes.has_strips {
+    return frame.put(sizes.divider() + 1, top, " no room for strips ", Style {})
+  }
+
   draw_label(edit frame, sizes, top + 1, "Winner by weight")
   draw_label(edit frame, sizes, top + 2, "Flips if lowered")
   draw_label(edit frame, sizes, top + 3, "Flips if raised")
