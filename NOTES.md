@@ -1,14 +1,18 @@
 # Notes
 
 ## Open questions about the spec
-None.
+- A short window leaves out the sentences about values before the strips. Should it also leave them
+  out before it scrolls the options? For now the options scroll first, down to one row, as they do
+  for the other sentences.
 
 ## Rules that must always hold
-1. An option that fails an absolute limit never wins, whatever the weights are.
+1. An option that fails an absolute limit never wins, whatever the weights are. Nor does one whose
+   estimate might fail one.
 2. Adding or removing an option never changes another option's score.
-3. However I fill in the blanks, an option's score lands inside the range that I was shown.
-4. No winner is declared while the leading ranges overlap, so filling in a blank never takes a win
-   away.
+3. However I fill in the blanks or narrow the estimates, an option's score lands inside the range
+   that I was shown.
+4. No winner is declared while the leading ranges overlap, so filling in a blank or narrowing an
+   estimate never takes a win away.
 5. If I'm told that another option wins at some weight, it does when I type that weight, and no
    nearer weight would have done.
 6. The export says what the screen says.
@@ -17,37 +21,58 @@ None.
 9. If I'm told that an option stops winning at some weight, it does when I type that weight, and no
    smaller move of any one weight would have done it.
 10. No name that I type makes twins of two options, or of two concerns.
+11. If I'm told that an option wins at a value, or stops winning at one, it does when I type that
+    value. No smaller change, in steps, loses the win than the closest value's.
 
 ## Other rules that a user would notice
 - A value has up to 6 decimal places and is within about ±9.2 trillion. A weight has up to 2 and
   isn't negative. Anything else is refused, never rounded. A comma may only separate thousands.
+- An estimate with equal ends is a plain value, and a backward one is refused. A hyphen is only a
+  minus sign, so `35-50` is refused too. A weight, a Worst and a Best can't be estimates.
 - Weights needn't add up to anything. If they're all 0, there are no scores.
 - When one weight moves, the others keep their values, so their shares change in proportion.
 - Ranges that only touch overlap, so an exact tie has no winner.
-- An option can't win while its cell under an absolute limit is blank. It still counts as a rival of
-  the others.
+- An estimate that's wholly within a limit meets it, and one that's wholly outside fails it. Any
+  other leaves the limit open, as a blank does. An option can't win while it leaves a limit open, but
+  it still counts as a rival of the others.
+- The verdict asks me to fill in or narrow down one of the leaders' blanks and estimates. Those that
+  leave a limit open come first, then the one that spans most of the score, then the top row, then
+  the leftmost. One that spans nothing and leaves no limit open doesn't count.
 - A flip is the first weight, in hundredths, at which another option wins outright. A tie or an
   overlap on the way there isn't a flip. While there's no winner, any outright win is one.
 - A win is lost at the nearest weight, in hundredths, at which the winner is no longer the winner. A
   tie or an overlap counts, and so does a weight of 0. A side that has a flip shows only the flip.
 - The closest call is the flip with the smallest move, in the weights' own units. Of equal moves,
   it's the leftmost concern's, and down before up. The move for "stops winning" is chosen likewise.
+- A cell's sentence gives each unbroken stretch of plain values that has a winner, lowest first, with
+  all else unchanged. Limits count. It follows any sentence about its option's limits, and the
+  weight's sentence is only on the concern's settings.
+- Values are tried in multiples of the concern's step. That's the largest power of ten that's at most
+  a thousandth of the distance from Worst to Best, and of which Worst, Best and the limit's ends are
+  all multiples. It's never under 0.000001, and entries aren't rounded to it.
+- The closest value is the smallest change to one cell, to a multiple of the step, that loses the
+  win. A tie, an overlap or a limit counts, so even an only option may have one. A change is measured
+  as a share of the distance from Worst to Best, and from an estimate's nearer end. Of equal shares,
+  it's the top row's, then the leftmost, then down before up.
 - Scores are shown to the nearest tenth, with a half going up, but compared exactly.
 - The export lists the options by rank, and has in full any text that the screen cuts short with ….
+  It has the cells' sentences by rank and then by column, but for those that say "at any value" or
+  "No value".
 - Ranges are ranked by their middles, and ties share a rank. Until there's a winner, each option
   that could still come first has a ? by its rank.
 - The verdict measures a win against the rival that could score most. Of two that are equally near,
   it names the top row, so sorting can change the sentence.
 - An option that's ruled out keeps its score, but has no rank and is nobody's rival.
-- A blank ranges from the worst useful value to the best, even if a limit excludes part of that.
+- A blank ranges from the worst useful value to the best, and an estimate from its worse end to its
+  better, even if a limit excludes part of that.
 - An option that meets every limit and has no rivals wins, whatever its score.
 - A value that's exactly on a limit meets it. A limit that's typed as a bare number is a ceiling if
   less is better, and otherwise a floor.
 - A new concern has a weight of 10, and runs from 0 to 10.
 - An entry that gives Worst the value of Best, or the reverse, swaps them. A notice says so until the
   next key, among a new concern's questions too, and one undo puts both back.
-- If a window is too short for the sentences, the strips and one option, the strips are left out,
-  with a note.
+- If a window is too short for the sentences, the strips and one option, it leaves out the closest
+  value, then the cell's sentence, and then the strips, with a note.
 - Rows stay where they are until they're sorted. Their letters go by row, and after Z come A2, B2
   and so on.
 - Any key but a letter, a space or a command begins an entry. A paste is only taken into an open one.
@@ -58,6 +83,7 @@ None.
 - Entering something's own name again is never refused as a twin. Its tabs and other control
   characters are replaced as in any entry, unless that would make it another's name.
 - Undo goes back as far as the start of the run.
+- A plain value is saved as a number, and an estimate as its `least` and `most`.
 - A missing or empty FILE is a new decision, and nothing is written until the first change.
 - A save that fails is shown, and tried again every 2 seconds. A file that something else has changed
   is never replaced. Work that's still unsaved at the end goes to unsaved-decision-N.json in the
