@@ -5,6 +5,33 @@ import json { Json }
 // A value in its concern's own unit.
 pub type Amount = Decimal(6)
 
+// What a cell holds: an estimate, or a plain value if its ends are equal.
+pub data Value { least: Amount, most: Amount } where least <= most, "the smaller number comes first"
+
+pub fn Value.plain(amount: Amount) -> Value { Value { least: amount, most: amount } }
+
+pub fn Value.is_plain(self) -> Bool { @least == @most }
+
+// A plain value is saved as a bare number.
+pub type SavedValue = plain(Amount) | estimate(Ends)
+pub data Ends { least: Amount, most: Amount }
+pub SavedValue is Json { tag = :untagged }
+
+pub Value is StandIn {
+  rejection = "must have the smaller number first"
+
+  fn stand_in(self) -> SavedValue {
+    if @is_plain() { :plain(@least) } else { :estimate(Ends { least: @least, most: @most }) }
+  }
+
+  fn from_stand_in(take saved: SavedValue) -> Value? {
+    match saved {
+      :plain(amount) => Value.plain(amount)
+      :estimate(Ends { least, most }) => if least <= most { Value { least, most } } else { none }
+    }
+  }
+}
+
 pub type Hundredths = Decimal(2)
 pub type Weight = Hundredths where it >= 0
 
@@ -21,6 +48,17 @@ pub fn Limit.allows(self, value: Amount) -> Bool {
   (@at_least else value) <= value <= (@at_most else value)
 }
 
+pub type Check = met | open | failed
+
+pub fn Limit.check(self, cell: Value?) -> Check {
+  value = cell else return if @is_set() { :open } else { :met }
+  if @allows(value.least) and @allows(value.most) { return :met }
+
+  // If any of an estimate is allowed, the lowest of it that's high enough is.
+  lowest = max(value.least, @at_least else value.least)
+  if lowest <= value.most and @allows(lowest) { :open } else { :failed }
+}
+
 pub data Concern {
   name: Text,
   unit: Text = "",
@@ -30,9 +68,9 @@ pub data Concern {
 }
 
 // `values` has an entry for each concern, which is none if that cell is blank.
-pub data Option { name: Text, values: List<Amount?> }
+pub data Option { name: Text, values: List<Value?> }
 
-// A blank cell makes a score a range, and these are its two ends.
+// A blank or an estimate makes a score a range, and these are its two ends.
 pub type End = low | high
 
 pub type Decision {
@@ -42,7 +80,30 @@ pub type Decision {
 }
   claim every option in @options { option.values.size == @concerns.size }
 
-pub Decision is Json { is_saved = true }
+pub Decision is Json {
+  is_saved = true
+  version = 2
+
+  fn upgrade(take old: DecisionV1) -> Decision {
+    options = old.options.map(option => Option {
+      name: option.name,
+      values: option.values.map(cell => cell.map(amount => Value.plain(amount))),
+    })
+
+    Decision { title: old.title, concerns: old.concerns, options }
+  }
+}
+
+// A decision as it was saved before there were estimates.
+type DecisionV1 {
+  title: Text = "Untitled decision",
+  concerns: List<Concern> = [],
+  options: List<OptionV1> = [],
+}
+  claim every option in @options { option.values.size == @concerns.size }
+
+data OptionV1 { name: Text, values: List<Amount?> }
+pub DecisionV1 is Json
 
 pub fn Decision.new() -> Decision { Decision {} }
 
@@ -120,7 +181,7 @@ pub fn Decision.reorder_options(edit self, order: [Size]) {
   @options = order.map(row => copy @options[row])
 }
 
-pub fn Decision.set_value(edit self, row: Size, column: Size, value: Amount?) {
+pub fn Decision.set_value(edit self, row: Size, column: Size, value: Value?) {
   require row < @options.size and column < @concerns.size
   claim @title == old @title and @concerns == old @concerns and @options.size == old @options.size
   claim every at, was in old @options {

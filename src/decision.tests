@@ -1,4 +1,4 @@
-import ./samples { offices }
+import ./samples { offices, plain }
 
 test "a new option is blank under every concern" {
   var made = offices()
@@ -16,7 +16,7 @@ test "a concern that's removed takes its own values with it" {
   var made = offices()
   made.remove_concern(1)
   expect made.concerns.map(concern => concern.name) == ["Rent", "Room size"]
-  expect made.options[0] == Option { name: "Canal House", values: [4000, 130] }
+  expect made.options[0] == Option { name: "Canal House", values: [plain(4000), plain(130)] }
 }
 
 test "an option that's removed leaves the others in order" {

@@ -5,12 +5,12 @@ import ./axis
 import ./decision { Weight }
 import ./fields { Setting }
 import ./flips
-import ./notation { number, quantity }
+import ./notation { number, quantity, value_text }
 import ./ranking
 import ./rules
 import ./score { Percent }
 
-// Out of 100, as in "57.5", or "35.0–65.0" if the option has a blank that counts.
+// Out of 100, as in "57.5", or "35.0–65.0" if the option has a blank or an estimate that counts.
 pub fn score(analysis: Analysis, row: Size) -> Text {
   require row < analysis.options().size
 
@@ -66,19 +66,25 @@ pub fn place(analysis: Analysis, row: Size) -> Text {
   if analysis.leaders.has(row) { "? {rank}" } else { "{rank}" }
 }
 
-// A cell of the table, with a cross if it fails its limit.
+// A cell of the table, with a cross if it fails its limit, or a question mark if it might.
 pub fn value(analysis: Analysis, row: Size, column: Size) -> Text {
   require row < analysis.options().size and column < analysis.concerns().size
   claim if analysis.options()[row].values[column] is some(entered) {
-    is_failure = rules.is_outside(analysis.concerns()[column].limit, entered)
-    result == if is_failure { "✗ {number(entered)}" } else { number(entered) }
+    result
+      == if rules.is_wholly_outside(analysis.concerns()[column].limit, entered) {
+        "✗ {value_text(entered)}"
+      } else if rules.might_be_outside(analysis.concerns()[column].limit, entered) {
+        "? {value_text(entered)}"
+      } else {
+        value_text(entered)
+      }
   }
 
-  amount = analysis.options()[row].values[column] else return "?"
-  if analysis.concerns()[column].limit.allows(amount) {
-    number(amount)
-  } else {
-    "✗ {number(amount)}"
+  known = analysis.options()[row].values[column] else return "?"
+  match analysis.concerns()[column].limit.check(known) {
+    :met => value_text(known)
+    :open => "? {value_text(known)}"
+    :failed => "✗ {value_text(known)}"
   }
 }
 
@@ -198,21 +204,21 @@ fn weights(stretch: flips.Stretch) -> Text {
 
 // Why an option can't win, if a limit stands in its way.
 pub fn obstacle(analysis: Analysis, row: Size) -> Text? {
-  var failures = List<Text>(), blanks = List<Text>()
+  var failures = List<Text>(), open = List<Text>()
   for column, concern in analysis.concerns() {
-    match analysis.options()[row].values[column] {
-      some(amount) => if not concern.limit.allows(amount) {
-        limit = notation.limit_text(concern.limit)
-        failures.push("{concern.name} is {quantity(amount, concern.unit)} (limit {limit})")
-      }
-      none => if concern.limit.is_set() { blanks.push(concern.name) }
+    cell = analysis.options()[row].values[column]
+    check = concern.limit.check(cell)
+    if check is :open { open.push(concern.name) }
+    if check is :failed and cell is some(known) {
+      limit = notation.limit_text(concern.limit)
+      failures.push("{concern.name} is {quantity(known, concern.unit)} (limit {limit})")
     }
   }
 
   match analysis.ranking.standings[row].status {
     :qualified => none
     :unchecked =>
-      "{name(analysis, row)} can't win until it's checked against the limit on {list(blanks)}."
+      "{name(analysis, row)} can't win until it's checked against the limit on {list(open)}."
     :ruled_out => "{name(analysis, row)} is ruled out: {list(failures)}."
   }
 }

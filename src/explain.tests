@@ -1,11 +1,5 @@
 import ./decision { Amount, Concern, Decision, Limit }
-import ./samples { concern, decision_of, offices }
-
-fn offices_with(row: Size, column: Size, value: Amount?) -> Analysis {
-  var changed = offices()
-  changed.set_value(row, column, value)
-  Analysis.new(changed)
-}
+import ./samples { concern, decision_of, estimate, near_miss, offices, offices_with, plain }
 
 // Options a, b, c and so on, with one concern that's scored from 0 to 100.
 fn verdict_on(values: [Amount?], limit: Limit = Limit {}) -> Text {
@@ -64,14 +58,14 @@ test "of two equal moves that lose the win, it's the one down" {
 
 test "a margin over a range is the least that it could be" {
   var changed = offices()
-  changed.set_value(0, 0, 3000)
+  changed.set_value(0, 0, plain(3000))
   changed.set_value(1, 2, none)
   expect verdict(Analysis.new(changed))
     == "Canal House wins with 82.5, at worst 15.0 ahead of Old Mill."
 }
 
 test "overlapping ranges are named, with the blank that matters most" {
-  expect verdict(offices_with(1, 1, none))
+  expect verdict(Analysis.new(offices_with(1, 1, none)))
     == "No winner yet: Old Mill (46.0–76.0) and Canal House (57.5) are in the running. "
       + "Fill in Travel time for Old Mill."
 }
@@ -114,10 +108,45 @@ test "a side with no flip says where the win is lost, even at a weight of 0" {
 }
 
 test "a limit that stands in an option's way is named" {
-  sample = offices_with(1, 0, none)
+  sample = Analysis.new(offices_with(1, 0, none))
   expect obstacle(sample, 0) is none
   expect obstacle(sample, 1) == "Old Mill can't win until it's checked against the limit on Rent."
   expect obstacle(sample, 3) == "Glass Tower is ruled out: Rent is 5,200 EUR (limit ≤ 4,800)."
+}
+
+test "an estimate is marked if it fails its limit, or might" {
+  (rent, cell, sentence) = each(
+    (estimate(3900, 4000), "3,900–4,000", ""),
+    (
+      estimate(3900, 4100),
+      "? 3,900–4,100",
+      "Cedar can't win until it's checked against the limit on Rent.",
+    ),
+    (
+      estimate(4001, 4100),
+      "✗ 4,001–4,100",
+      "Cedar is ruled out: Rent is 4,001–4,100 (limit ≤ 4,000).",
+    ),
+  )
+  var changed = near_miss()
+  changed.set_value(2, 0, rent)
+  sample = Analysis.new(changed)
+  expect value(sample, 2, 0) == cell and (obstacle(sample, 2) else "") == sentence
+}
+
+test "an estimate with both ends outside a limit may still meet it" {
+  size = Concern { ..concern("Size", 10, 80, 180), limit: Limit { at_least: 100, at_most: 150 } }
+  var made = decision_of([size], [("Ash", [120]), ("Birch", [none])])
+  made.set_value(1, 0, estimate(90, 160))
+  sample = Analysis.new(made)
+  expect value(sample, 1, 0) == "? 90–160" and score(sample, 1) == "10.0–80.0"
+  expect place(sample, 1) == "? 1"
+}
+
+test "an estimate's score runs from its worse end to its better" {
+  expect score(Analysis.new(offices_with(1, 1, estimate(42, 50))), 1) == "49.8–55.8"
+  expect score(Analysis.new(offices_with(1, 2, estimate(100, 200))), 1) == "51.5–67.5"
+  expect score(Analysis.new(offices_with(2, 1, estimate(5, 15))), 2) == "52.0"
 }
 
 test "any decision can be explained" (concerns: [Concern; 2], rows: List<[Amount?; 2]>) {

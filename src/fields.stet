@@ -1,8 +1,8 @@
 // The parts of a decision that can be typed into, and what typing into each one does.
 import printf
 import unicode
-import ./decision { Amount, Concern, Decision, Useful }
-import ./notation { Refusal, number }
+import ./decision { Amount, Concern, Decision, Useful, Value }
+import ./notation { Refusal, number, value_text }
 
 // The rows at the top of a concern's column.
 pub table Setting | label: Str | hint: Str {
@@ -40,7 +40,8 @@ pub fn text(decision: Decision, field: Field) -> Text {
     :title => decision.title
     :setting(column, setting) => setting_text(decision.concerns[column], setting)
     :option_name(row) => decision.options[row].name
-    :value(row, column) => decision.options[row].values[column].map(value => number(value)) else ""
+    :value(row, column) =>
+      decision.options[row].values[column].map(value => value_text(value)) else ""
   }
 }
 
@@ -126,7 +127,7 @@ pub fn enter(edit decision: Decision, field: Field, typed: Str) {
   // A number goes in as it was read.
   claim if succeeds and field is :value(row, column) {
     cell = decision.options[row].values[column]
-    if typed.is_blank() { cell is none } else { cell == notation.read_amount(typed) }
+    if typed.is_blank() { cell is none } else { cell == Value.plain(notation.read_amount(typed)) }
   }
 
   claim if succeeds and field is :setting(column, setting) {
@@ -150,7 +151,7 @@ pub fn enter(edit decision: Decision, field: Field, typed: Str) {
       decision.set_value(
         row,
         column,
-        if typed.is_blank() { none } else { notation.read_amount(typed) },
+        if typed.is_blank() { none } else { Value.plain(notation.read_amount(typed)) },
       )
     }
   }

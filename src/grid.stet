@@ -152,9 +152,10 @@ fn draw_option(edit frame: Frame, analysis: Analysis, sizes: Layout, selected: F
 
   for column in sizes.columns.first..sizes.columns.end {
     text = explain.value(analysis, row, column)
-    color: tui.Color = match option.values[column] {
-      none => :yellow
-      some(value) => if analysis.concerns()[column].limit.allows(value) { :usual } else { :red }
+    color: tui.Color = match analysis.concerns()[column].limit.check(option.values[column]) {
+      :met => if option.values[column] is none { :yellow } else { :usual }
+      :open => :yellow
+      :failed => :red
     }
 
     draw_cell(edit frame, sizes, column, line, text, Style {

@@ -1,6 +1,6 @@
 // Reads tables that are too large for the samples, as they're drawn.
 import ./decision { Decision }
-import ./samples { concern, decision_of, narrow_win, offices }
+import ./samples { concern, decision_of, narrow_win, offices, plain }
 import ./screens { open }
 
 type Count = Int where 2 <= it <= 300
@@ -11,8 +11,8 @@ fn contest(count: Count, winner: Size, rival: Size) -> Decision {
   var made = decision_of([concern("x", 10, 0, 1), concern("y", 9, 0, 1)], [])
   for row in 0..count {
     made.add_option("o{row}")
-    made.set_value(row, 0, if row == winner { 1 } else { 0 })
-    made.set_value(row, 1, if row == rival { 0.999999 } else { 0 })
+    made.set_value(row, 0, plain(if row == winner { 1 } else { 0 }))
+    made.set_value(row, 1, plain(if row == rival { 0.999999 } else { 0 }))
   }
 
   made
@@ -54,7 +54,7 @@ fn long_shot(count: Count) -> Decision {
   var made = decision_of([concern("x", 10, 0, 1)], [])
   for row in 0..count {
     made.add_option("o{row}")
-    if row < count - 1 { made.set_value(row, 0, 1) }
+    if row < count - 1 { made.set_value(row, 0, plain(1)) }
   }
 
   made

@@ -6,7 +6,7 @@ import server/scenarios {
   HostProcess, becomes_true, main_host, read_file, run_command, start_command, write_file,
 }
 import ./decision { Concern, Decision }
-import ./samples { decision_of, offices }
+import ./samples { decision_of, offices, plain }
 import ./screens
 
 // What the program shows, or last showed before it put the terminal back.
@@ -124,7 +124,7 @@ test "however it ends, work that its file wouldn't take is kept in a copy" with 
 
     expect program.wait_for_exit(10s) is some(code) and code != 0
     expect program.terminal_output().contains("your version is in unsaved-decision-1.json")
-    expect decision_in("unsaved-decision-1.json").options[0].values[0] == 777
+    expect decision_in("unsaved-decision-1.json").options[0].values[0] == plain(777)
     expect read_file("office.json") == "theirs"
   })
 }
@@ -132,7 +132,7 @@ test "however it ends, work that its file wouldn't take is kept in a copy" with 
 test "whatever fails, the file stays whole, and an exit says where the work is" with scenarios {
   scenarios.run(main, autostart: false, () => {
     var edited = offices()
-    edited.set_value(0, 0, 777)
+    edited.set_value(0, 0, plain(777))
     program = start_on_offices()
     var code: Int? = none
     simulate(() => {
@@ -160,7 +160,7 @@ test "a change that's typed just before q is saved" with scenarios {
   scenarios.run(main, autostart: false, () => {
     program = start_on_offices()
     program.type_text("1\r")
-    expect quit(program) == 0 and decision_in("office.json").options[0].values[0] == 1
+    expect quit(program) == 0 and decision_in("office.json").options[0].values[0] == plain(1)
   })
 }
 
@@ -183,7 +183,7 @@ test "a file that has twins opens with a notice, and keeps its names" with scena
     expect read_file("office.json") == compact
 
     press(first, "9\r", "Rent: ")
-    twins.set_value(0, 0, 9)
+    twins.set_value(0, 0, plain(9))
     expect decision_in("office.json") == twins
     press(first, "jh\r\x15Cedar\r\r\x15Elm\r", "Elm wins")
     expect quit(first) == 0
@@ -203,8 +203,8 @@ test "of two people who edit one file at once, neither loses their work" with sc
 
     in_file = decision_in("office.json").options[0].values[0]
     in_copy = decision_in("unsaved-decision-2.json").options[0].values[0]
-    expect (codes, in_file, in_copy) == ((0, 1), 1, 2)
-      or (codes, in_file, in_copy) == ((1, 0), 2, 1)
+    expect (codes, in_file, in_copy) == ((0, 1), plain(1), plain(2))
+      or (codes, in_file, in_copy) == ((1, 0), plain(2), plain(1))
     expect read_file("unsaved-decision-1.json") == "from another day"
   })
 }
@@ -217,7 +217,7 @@ test "a save that fails is shown, and tried again" with scenarios {
 
     main_host().edit_disk(disk => disk.free_bytes = 1 << 20)
     expect becomes_true(5s, () => not screen(program).contains("Not saved"))
-    expect decision_in("office.json").options[0].values[0] == 1
+    expect decision_in("office.json").options[0].values[0] == plain(1)
   })
 }
 
@@ -228,7 +228,7 @@ test "a save that failed is tried once more at the end" with scenarios {
     press(program, "1\r", "Not saved")
 
     main_host().edit_disk(disk => disk.free_bytes = 1 << 20)
-    expect quit(program) == 0 and decision_in("office.json").options[0].values[0] == 1
+    expect quit(program) == 0 and decision_in("office.json").options[0].values[0] == plain(1)
   })
 }
 

@@ -1,5 +1,5 @@
 // Numbers and limits as people read and type them. Whatever is written here can be typed back in.
-import ./decision { Amount, Hundredths, Limit, Useful, Weight }
+import ./decision { Amount, Hundredths, Limit, Useful, Value, Weight }
 
 pub type Refusal =
   | bad_amount
@@ -24,9 +24,13 @@ pub fn Refusal.message(self) -> Text {
 
 pub fn number<D: Decimal>(value: D) -> Text { value.text().without_trailing_zeros().with_commas() }
 
-// A number with its unit, if it has one.
-pub fn quantity(value: Amount, unit: Str) -> Text {
-  if unit.is_empty() { number(value) } else { "{number(value)} {unit}" }
+pub fn value_text(value: Value) -> Text {
+  if value.is_plain() { number(value.least) } else { "{number(value.least)}–{number(value.most)}" }
+}
+
+// A value with its unit, if it has one.
+pub fn quantity(value: Value, unit: Str) -> Text {
+  if unit.is_empty() { value_text(value) } else { "{value_text(value)} {unit}" }
 }
 
 // Commas have to be between thousands, so that 4,5 meant as 4.5 isn't taken for 45.

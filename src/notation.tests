@@ -2,7 +2,7 @@ const more_is_better = Useful { worst: 0, best: 10 }
 const less_is_better = Useful { worst: 10, best: 0 }
 
 expect number(Amount(4200)) == "4,200" and number(Amount.units(-1_500_000)) == "-1.5"
-expect quantity(130, "m²") == "130 m²" and quantity(130, "") == "130"
+expect quantity(Value.plain(130), "m²") == "130 m²" and quantity(Value.plain(130), "") == "130"
 expect read_amount(" 4,200.5 ") == 4200.5 and read_amount("-.5") == -0.5
 expect read_weight("12.25") == 12.25 and read_weight("0") == 0
 

@@ -1,12 +1,12 @@
 // Where each option stands, and which one wins, if any does.
 import big { Integer }
-import ./decision { Amount, Concern, Decision, Limit }
+import ./decision { Concern, Decision, Value }
 import ./rules
 import ./score { Scale, Score }
 
 pub type Status =
   | qualified  // It meets every absolute limit.
-  | unchecked  // It fails none so far, but a cell that has a limit is blank.
+  | unchecked  // It fails none so far, but a blank or an estimate leaves one open.
   | ruled_out
 
 // `twice_middle` is the sum of the score's two ends, which is what options are ranked by.
@@ -22,16 +22,16 @@ pub type Ranking {
     describes(standing, @decision.concerns, @decision.options[row].values)
   }
 
-pub spec fn describes(standing: Standing, concerns: [Concern], values: [Amount?]) -> Bool {
+pub spec fn describes(standing: Standing, concerns: [Concern], values: [Value?]) -> Bool {
   standing.score.low.value() == rules.points(concerns, values, :low)
     and standing.score.high.value() == rules.points(concerns, values, :high)
     and standing.twice_middle.value() == standing.score.low.value() + standing.score.high.value()
     and is_status_of(standing.status, concerns, values)
 }
 
-pub spec fn is_status_of(status: Status, concerns: [Concern], values: [Amount?]) -> Bool {
+pub spec fn is_status_of(status: Status, concerns: [Concern], values: [Value?]) -> Bool {
   if rules.fails_a_limit(concerns, values) { return status is :ruled_out }
-  if rules.has_blank_under_limit(concerns, values) {
+  if rules.might_fail_a_limit(concerns, values) {
     status is :unchecked
   } else {
     status is :qualified
@@ -64,19 +64,20 @@ pub spec fn place_of(standings: [Standing], row: Int) -> Int {
   1 + range_list(0, standings.size).count(other => row_ranks_above(standings, other, row))
 }
 
-fn status_of(concerns: [Concern], values: [Amount?]) -> Status {
+fn status_of(concerns: [Concern], values: [Value?]) -> Status {
   require values.size == concerns.size
   claim is_status_of(result, concerns, values)
 
-  var has_blank = false
+  var is_open = false
   for column, concern in concerns {
-    match values[column] {
-      some(value) => if not concern.limit.allows(value) { return :ruled_out }
-      none => if concern.limit.is_set() { has_blank = true }
+    match concern.limit.check(values[column]) {
+      :met => {}
+      :open => is_open = true
+      :failed => return :ruled_out
     }
   }
 
-  if has_blank { :unchecked } else { :qualified }
+  if is_open { :unchecked } else { :qualified }
 }
 
 pub fn Ranking.new(take decision: Decision) -> Ranking {
@@ -132,12 +133,12 @@ pub fn Ranking.winner(self) -> Size? {
 
   claim if result is some(row) { row < @standings.size }
 
-  // The winner has a value within every absolute limit.
+  // The winner has a value, or the whole of an estimate, within every absolute limit.
   claim if result is some(row) {
     every column, concern in @decision.concerns {
       cell = @decision.options[row].values[column]
-      (if concern.limit.at_least is some(least) { cell is some(value) and value >= least })
-        and (if concern.limit.at_most is some(most) { cell is some(value) and value <= most })
+      (if concern.limit.at_least is some(least) { cell is some(value) and value.least >= least })
+        and (if concern.limit.at_most is some(most) { cell is some(value) and value.most <= most })
     }
   }
 

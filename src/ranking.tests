@@ -1,10 +1,5 @@
-import ./samples { concern, decision_of, offices }
-
-fn offices_with(row: Size, column: Size, value: Amount?) -> Ranking {
-  var changed = offices()
-  changed.set_value(row, column, value)
-  Ranking.new(changed)
-}
+import ./decision { Limit }
+import ./samples { concern, decision_of, estimate, near_miss, offices, offices_with, plain }
 
 test "the highest score wins" {
   ranking = Ranking.new(offices())
@@ -16,10 +11,10 @@ test "an option that fails a limit doesn't win, even with the highest score" {
   // At this rent, Glass Tower scores about 55 and Old Mill 53.5.
   var changed = offices()
   changed.remove_option(0)
-  changed.set_value(2, 0, 4800.000001)
+  changed.set_value(2, 0, plain(4800.000001))
   expect Ranking.new(changed).winner() == 0 and Ranking.new(changed).order() == [0, 1, 2]
 
-  changed.set_value(2, 0, 4800)
+  changed.set_value(2, 0, plain(4800))
   expect Ranking.new(changed).winner() == 2
 }
 
@@ -30,7 +25,7 @@ test "a lower limit rules out what's below it" {
 }
 
 test "there's no winner while the leading ranges overlap" {
-  ranking = offices_with(1, 1, none)  // Old Mill is now 46 to 76.
+  ranking = Ranking.new(offices_with(1, 1, none))  // Old Mill is now 46 to 76.
   expect ranking.winner() is none and ranking.leaders() == [1, 0]
 }
 
@@ -74,9 +69,22 @@ test "an outlier that comes and goes changes no other score" {
   before = Ranking.new(offices()).standings
   var changed = offices()
   changed.add_option("Palace")
-  for column in 0..3 { changed.set_value(4, column, 1_000_000) }
+  for column in 0..3 { changed.set_value(4, column, plain(1_000_000)) }
   expect Ranking.new(changed).standings[..4] == before
 
   changed.remove_option(0)
   expect Ranking.new(changed).standings[..3] == before[1..]
+}
+
+test "an estimate meets a limit, fails it or leaves it open" {
+  (rent, status, winner) = each<(Value, Status, Size?)>(
+    (estimate(3900, 4000), :qualified, 2),
+    (estimate(3900, 4100), :unchecked, none),
+    (estimate(4000, 4100), :unchecked, none),
+    (estimate(4001, 4100), :ruled_out, 0),
+  )
+  var changed = near_miss()
+  changed.set_value(2, 0, rent)
+  ranking = Ranking.new(changed)
+  expect ranking.standings[2].status == status and ranking.winner() == winner
 }

@@ -1,6 +1,6 @@
 // What a score and a win mean, in exact arithmetic, and what follows from that. None of this is
 // built into the program. The modules that do the work claim that they agree with it.
-import ./decision { Amount, Concern, End, Limit, Option, Useful, Weight }
+import ./decision { Amount, Concern, End, Limit, Option, Useful, Value, Weight }
 
 // The width of the useful range, in an Amount's smallest units.
 pub spec fn span(useful: Useful) -> Int {
@@ -10,12 +10,17 @@ pub spec fn span(useful: Useful) -> Int {
 }
 
 // How much of the useful range a cell covers, from nothing at the worst value to all of it at the
-// best. A blank cell could hold either.
-pub spec fn progress(useful: Useful, cell: Amount?, end: End) -> Int {
+// best. A blank cell could hold either, and an estimate either of its ends.
+pub spec fn progress(useful: Useful, cell: Value?, end: End) -> Int {
   claim 0 <= result <= span(useful)
 
   value = cell else return if end is :low { 0 } else { span(useful) }
-  past_worst = value.units - useful.worst.units
+  (a, b) = (covered(useful, value.least), covered(useful, value.most))
+  if end is :low { min(a, b) } else { max(a, b) }
+}
+
+pub spec fn covered(useful: Useful, amount: Amount) -> Int {
+  past_worst = amount.units - useful.worst.units
   min(max(if useful.best > useful.worst { past_worst } else { -past_worst }, 0), span(useful))
 }
 
@@ -45,20 +50,20 @@ pub spec fn step(concerns: [Concern], column: Int) -> Int {
 }
 
 // The points that a cell earns for each hundredth of its concern's weight.
-pub spec fn rate(concerns: [Concern], values: [Amount?], column: Int, end: End) -> Int {
+pub spec fn rate(concerns: [Concern], values: [Value?], column: Int, end: End) -> Int {
   claim result >= 0
 
   if not (0 <= column < min(concerns.size, values.size)) { return 0 }
   step(concerns, column) * progress(concerns[column].useful, values[column], end)
 }
 
-pub spec fn term(concerns: [Concern], values: [Amount?], column: Int, end: End) -> Int {
+pub spec fn term(concerns: [Concern], values: [Value?], column: Int, end: End) -> Int {
   concern = concerns.get(column) else return 0
   concern.weight.units * rate(concerns, values, column, end)
 }
 
 // One end of an option's score, out of `full_marks`. No other option has any part in it.
-pub spec fn points(concerns: [Concern], values: [Amount?], end: End) -> Int {
+pub spec fn points(concerns: [Concern], values: [Value?], end: End) -> Int {
   range_list(0, concerns.size).sum(column => term(concerns, values, column, end))
 }
 
@@ -75,7 +80,7 @@ pub spec fn tenths(earned: Int, out_of: Int) -> Int {
 }
 
 // One end of an option's score as a user sees it, in tenths out of 100.
-pub spec fn shown(concerns: [Concern], values: [Amount?], end: End) -> Int {
+pub spec fn shown(concerns: [Concern], values: [Value?], end: End) -> Int {
   claim 0 <= result <= 1000
 
   proof points_are_within_full_marks(concerns, values, end)
@@ -88,27 +93,44 @@ pub spec fn is_outside(limit: Limit, value: Amount) -> Bool {
     or (limit.at_most is some(most) and value > most)
 }
 
-pub spec fn fails_a_limit(concerns: [Concern], values: [Amount?]) -> Bool {
+// Only a file can have a limit whose ends are backward, and nothing is within it.
+pub spec fn is_wholly_outside(limit: Limit, cell: Value?) -> Bool {
+  value = cell else return false
+  (limit.at_least is some(least) and value.most < least)
+    or (limit.at_most is some(most) and value.least > most)
+    or (limit.at_least is some(least) and limit.at_most is some(most) and least > most)
+}
+
+pub spec fn might_be_outside(limit: Limit, cell: Value?) -> Bool {
+  value = cell else return limit != Limit {}
+  is_outside(limit, value.least) or is_outside(limit, value.most)
+}
+
+pub spec fn leaves_open(limit: Limit, cell: Value?) -> Bool {
+  might_be_outside(limit, cell) and not is_wholly_outside(limit, cell)
+}
+
+pub spec fn fails_a_limit(concerns: [Concern], values: [Value?]) -> Bool {
   any column in 0..min(concerns.size, values.size) {
-    values[column] is some(value) and is_outside(concerns[column].limit, value)
+    is_wholly_outside(concerns[column].limit, values[column])
   }
 }
 
-pub spec fn has_blank_under_limit(concerns: [Concern], values: [Amount?]) -> Bool {
+pub spec fn might_fail_a_limit(concerns: [Concern], values: [Value?]) -> Bool {
   any column in 0..min(concerns.size, values.size) {
-    values[column] is none and concerns[column].limit != Limit {}
+    might_be_outside(concerns[column].limit, values[column])
   }
 }
 
-// Whether `values` leave `rival` behind, however the blanks of both are filled in.
-pub spec fn beats(concerns: [Concern], values: [Amount?], rival: [Amount?]) -> Bool {
+// Whether `values` leave `rival` behind, however the blanks and estimates of both turn out.
+pub spec fn beats(concerns: [Concern], values: [Value?], rival: [Value?]) -> Bool {
   fails_a_limit(concerns, rival) or points(concerns, rival, :high) < points(concerns, values, :low)
 }
 
 pub spec fn wins(concerns: [Concern], options: [Option], row: Int) -> Bool {
   option = options.get(row) else return false
   not fails_a_limit(concerns, option.values)
-    and not has_blank_under_limit(concerns, option.values)
+    and not might_fail_a_limit(concerns, option.values)
     and every other, rival in options {
       other == row or beats(concerns, option.values, rival.values)
     }
@@ -120,13 +142,16 @@ pub spec fn reweighted(concerns: [Concern], column: Int, weight: Weight) -> [Con
   concerns.with_item_at(column, Concern { ..concern, weight })
 }
 
-// Whether `filled` is `values` with none, some or all of its blanks filled in.
-pub spec fn is_filled_from(filled: [Amount?], values: [Amount?]) -> Bool {
-  filled.size == values.size
-    and every column, value in values { value is none or filled[column] == value }
+// Whether `filled` is `values` with any of its blanks filled in, and any of its estimates narrowed.
+pub spec fn is_filled_from(filled: [Value?], values: [Value?]) -> Bool {
+  filled.size == values.size and every column, cell in values {
+    if cell is some(was) {
+      filled[column] is some(now) and was.least <= now.least and now.most <= was.most
+    }
+  }
 }
 
-pub proof fn filling_in_stays_in_range(concerns: [Concern], values: [Amount?], filled: [Amount?]) {
+pub proof fn filling_in_stays_in_range(concerns: [Concern], values: [Value?], filled: [Value?]) {
   require is_filled_from(filled, values)
 
   claim points(concerns, values, :low) <= points(concerns, filled, :low)
@@ -136,8 +161,8 @@ pub proof fn filling_in_stays_in_range(concerns: [Concern], values: [Amount?], f
 
 pub proof fn filling_in_stays_in_shown_range(
   concerns: [Concern],
-  values: [Amount?],
-  filled: [Amount?],
+  values: [Value?],
+  filled: [Value?],
 ) {
   require is_filled_from(filled, values)
 
@@ -148,7 +173,7 @@ pub proof fn filling_in_stays_in_shown_range(
   filling_in_stays_in_range(concerns, values, filled)
 }
 
-pub proof fn points_are_within_full_marks(concerns: [Concern], values: [Amount?], end: End) {
+pub proof fn points_are_within_full_marks(concerns: [Concern], values: [Value?], end: End) {
   claim 0 <= points(concerns, values, end) <= full_marks(concerns)
 
   first_terms_are_within_their_weight(concerns, values, end, concerns.size)
@@ -156,7 +181,7 @@ pub proof fn points_are_within_full_marks(concerns: [Concern], values: [Amount?]
 
 proof fn first_terms_are_within_their_weight(
   concerns: [Concern],
-  values: [Amount?],
+  values: [Value?],
   end: End,
   count: Int,
 ) {
@@ -176,17 +201,21 @@ proof fn first_terms_are_within_their_weight(
 // Nobody is marked down for a value that's nearer to the best, or past it.
 pub proof fn a_better_value_never_lowers_a_score(
   concerns: [Concern],
-  values: [Amount?],
+  values: [Value?],
   column: Int,
-  was: Amount,
-  better: Amount,
+  was: Value,
+  better: Value,
   end: End,
 ) {
   require values.size == concerns.size and 0 <= column < values.size and values[column] == was
 
   spec useful = concerns[column].useful
 
-  require if useful.best > useful.worst { better >= was } else { better <= was }
+  require if useful.best > useful.worst {
+    better.least >= was.least and better.most >= was.most
+  } else {
+    better.least <= was.least and better.most <= was.most
+  }
 
   spec improved = values.with_item_at(column, better)
   claim shown(concerns, values, end) <= shown(concerns, improved, end)
@@ -194,8 +223,8 @@ pub proof fn a_better_value_never_lowers_a_score(
   prove points(concerns, values, end) <= points(concerns, improved, end)
 }
 
-pub proof fn no_blanks_make_one_score(concerns: [Concern], values: [Amount?]) {
-  require every value in values { value is not none }
+pub proof fn plain_values_make_one_score(concerns: [Concern], values: [Value?]) {
+  require every cell in values { cell is some(value) and value.least == value.most }
 
   claim points(concerns, values, :low) == points(concerns, values, :high)
 }
@@ -220,7 +249,7 @@ pub proof fn filling_in_keeps_the_winner(
   }
 }
 
-pub proof fn range_is_in_order(concerns: [Concern], values: [Amount?]) {
+pub proof fn range_is_in_order(concerns: [Concern], values: [Value?]) {
   claim points(concerns, values, :low) <= points(concerns, values, :high)
 
   filling_in_stays_in_range(concerns, values, values)
@@ -250,7 +279,7 @@ pub proof fn moving_a_weight(
   concerns: [Concern],
   column: Int,
   weight: Weight,
-  values: [Amount?],
+  values: [Value?],
   end: End,
 ) {
   require 0 <= column < concerns.size
@@ -260,7 +289,7 @@ pub proof fn moving_a_weight(
     == points(concerns, values, end)
       + (weight.units - concerns[column].weight.units) * rate(concerns, values, column, end)
   claim fails_a_limit(moved, values) == fails_a_limit(concerns, values)
-  claim has_blank_under_limit(moved, values) == has_blank_under_limit(concerns, values)
+  claim might_fail_a_limit(moved, values) == might_fail_a_limit(concerns, values)
 
   prove every at in 0..concerns.size {
     rate(moved, values, at, end) == rate(concerns, values, at, end)

@@ -1,8 +1,16 @@
 // Decisions that several modules' tests share.
-import ./decision { Amount, Concern, Decision, Limit, Useful, Weight }
+import ./decision { Amount, Concern, Decision, Limit, Useful, Value, Weight }
 
 pub fn concern(name: Str, weight: Weight, worst: Amount, best: Amount) -> Concern {
   Concern { name, weight, useful: Useful { worst, best } }
+}
+
+pub fn plain(amount: Amount?) -> Value? { amount.map(known => Value.plain(known)) }
+
+pub fn estimate(least: Amount, most: Amount) -> Value {
+  require least <= most
+
+  Value { least, most }
 }
 
 pub fn decision_of(concerns: [Concern], options: [(Str, List<Amount?>)]) -> Decision {
@@ -10,7 +18,7 @@ pub fn decision_of(concerns: [Concern], options: [(Str, List<Amount?>)]) -> Deci
   for each_concern in concerns { made.add_concern(each_concern) }
   for row, (name, values) in options {
     made.add_option(name)
-    for column, value in values { made.set_value(row, column, value) }
+    for column, value in values { made.set_value(row, column, plain(value)) }
   }
 
   made
@@ -37,6 +45,21 @@ pub fn offices() -> Decision {
   ])
   made.set_title("Which office?")
   made
+}
+
+pub fn offices_with(row: Size, column: Size, value: Value?) -> Decision {
+  var changed = offices()
+  changed.set_value(row, column, value)
+  changed
+}
+
+// Ash has 55 points and Birch 37.5. Cedar would win by far, but its rent is 10 over the limit.
+pub fn near_miss() -> Decision {
+  rent = Concern { ..concern("Rent", 50, 5000, 3000), limit: Limit { at_most: 4000 } }
+  decision_of(
+    [rent, concern("Size", 50, 80, 180)],
+    [("Ash", [3800, 130]), ("Birch", [3900, 100]), ("Cedar", [4010, 170])],
+  )
 }
 
 // Ash has 67 points, and Birch from 46 to 66. Birch could catch up with a little more weight on

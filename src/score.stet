@@ -1,10 +1,10 @@
 // Scores. They're fractions with one large denominator, so that nothing is rounded until it's
 // shown, and a tie is really a tie.
 import big { Integer }
-import ./decision { Amount, Concern, End, Useful }
+import ./decision { Concern, End, Useful, Value }
 import ./rules
 
-// The least and the most points that an option could have. They're equal if it has no blanks.
+// The least and the most points that an option could have. Plain values make them equal.
 pub data Score { low: Integer, high: Integer }
 
 // A number of points out of 100, rounded for people to read.
@@ -27,10 +27,16 @@ pub fn span(useful: Useful) -> i128 {
   if difference < 0 { -difference } else { difference }
 }
 
-pub fn progress(useful: Useful, cell: Amount?, end: End) -> i128 {
+pub fn progress(useful: Useful, cell: Value?, end: End) -> i128 {
   claim result == rules.progress(useful, cell, end)
 
-  value = cell else if end is :low { useful.worst } else { useful.best }
+  (worse, better) = match cell {
+    none => (useful.worst, useful.best)
+    some(known) if useful.worst < useful.best => (known.least, known.most)
+    some(known) => (known.most, known.least)
+  }
+
+  value = if end is :low { worse } else { better }
   if useful.worst < useful.best {
     i128(min(max(value, useful.worst), useful.best).units) - useful.worst.units
   } else {
@@ -64,14 +70,14 @@ pub fn Scale.new(concerns: [Concern]) -> Scale {
 }
 
 // The points that a cell earns for each hundredth of its concern's weight.
-pub fn Scale.rate(self, values: [Amount?], column: Size, end: End) -> Integer {
+pub fn Scale.rate(self, values: [Value?], column: Size, end: End) -> Integer {
   require column < values.size and values.size == @concerns.size
   claim result.value() == rules.rate(@concerns, values, column, end)
 
   @steps[column].mul(Integer.from_i128(progress(@concerns[column].useful, values[column], end)))
 }
 
-fn Scale.points(self, values: [Amount?], end: End) -> Integer {
+fn Scale.points(self, values: [Value?], end: End) -> Integer {
   require values.size == @concerns.size
   claim result.value() == rules.points(@concerns, values, end)
 
@@ -86,7 +92,7 @@ fn Scale.points(self, values: [Amount?], end: End) -> Integer {
   total
 }
 
-pub fn Scale.score(self, values: [Amount?]) -> Score {
+pub fn Scale.score(self, values: [Value?]) -> Score {
   require values.size == @concerns.size
   claim result.low.value() == rules.points(@concerns, values, :low)
   claim result.high.value() == rules.points(@concerns, values, :high)

@@ -1,8 +1,9 @@
-import ./samples { concern, offices }
+import ./decision { Amount }
+import ./samples { concern, offices, plain }
 
 fn percents(concerns: [Concern], values: [Amount?]) -> (Percent?, Percent?) {
   scale = Scale.new(concerns)
-  score = scale.score(values)
+  score = scale.score(values.map(value => plain(value)))
   (scale.percent(score.low), scale.percent(score.high))
 }
 
@@ -29,7 +30,7 @@ test "a score is rounded to the nearest tenth, and a half goes up" {
 
 test "three thirds are exactly one whole" {
   scale = Scale.new([concern("a", 1, 0, 3), concern("b", 1, 0, 6), concern("c", 1, 9, 0)])
-  expect scale.score([1, 2, 6]) == scale.score([3, 0, 9])
+  expect scale.score([plain(1), plain(2), plain(6)]) == scale.score([plain(3), plain(0), plain(9)])
 }
 
 test "there's no percentage while nothing has any weight" {

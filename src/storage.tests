@@ -1,5 +1,5 @@
 import system { FakeDisk }
-import ./samples { offices }
+import ./samples { concern, decision_of, estimate, offices }
 
 with Fs, Disk, FileInfo, FileControl = FakeDisk.new()
 
@@ -18,6 +18,34 @@ fn saved_offices() -> Storage {
 
 test "any decision reads back as it was saved" (decision: Decision) {
   expect json.decode_saved<Decision>(contents(decision)) == decision
+}
+
+// `start` is what comes before the title.
+fn file_with(start: Str, values: Str) -> Text {
+  text = "\{{start}"
+    + `"title":"Untitled decision","concerns":[{"name":"x","unit":"","weight":1.00,`
+    + `"useful":{"worst":0.000000,"best":1.000000},"limit":{}}],`
+    + `"options":[{"name":"a","values":[`
+    + values
+    + "]}]}"
+  json.pretty(text) + "\n"
+}
+
+const version = `"stet_version":2,`
+
+test "a file from before estimates opens, and its values are written as they were" {
+  (saved, value) = each<(Str, decision.Amount?)>(("4.500000", 4.5), ("null", none))
+  opened = json.decode_saved<Decision>(file_with("", saved))
+  expect opened == decision_of([concern("x", 1, 0, 1)], [("a", [value])])
+  expect contents(opened) == file_with(version, saved)
+  expect json.decode_saved<Decision>(file_with("", "1,2")) fails json.Error { .. }
+}
+
+test "an estimate is saved as its two ends, which can't be backward" {
+  text = file_with(version, `{"least":35.000000,"most":50.000000}`)
+  opened = json.decode_saved<Decision>(text)
+  expect opened.options[0].values == [estimate(35, 50)] and contents(opened) == text
+  expect json.decode_saved<Decision>(text.replace("35.", "51.")) fails json.Error { .. }
 }
 
 test "an empty file is a new decision" {

@@ -2,7 +2,7 @@ import unicode
 import ./decision { Concern, Decision }
 import ./fields { Field, Setting }
 import ./notation { number }
-import ./samples { concern, decision_of, narrow_win, offices }
+import ./samples { concern, decision_of, narrow_win, offices, plain }
 import ./screens { open }
 
 const up = "\x1b[A"
@@ -31,7 +31,7 @@ test "a large table scrolls to follow the cursor" {
   var large = offices()
   for extra in 0..30 { large.add_option("Extra {extra}") }
   for extra in 0..5 { large.add_concern(Concern { name: "More {extra}" }) }
-  large.set_value(33, 7, 777)
+  large.set_value(33, 7, plain(777))
 
   var screen = open(large)
   expect screen.press("").contains("concerns 1–3 of 8")
@@ -123,8 +123,8 @@ test "a flip to the 27th option doesn't name the first" {
   var many = decision_of([concern("x", 10, 0, 10), concern("y", 9, 0, 10)], [("First", [10, 0])])
   for _ in 0..26 { many.add_option("Other") }
   for row in 1..=26 {
-    many.set_value(row, 0, 0)
-    many.set_value(row, 1, if row == 26 { 10 } else { 0 })
+    many.set_value(row, 0, plain(0))
+    many.set_value(row, 1, plain(if row == 26 { 10 } else { 0 }))
   }
 
   var screen = open(many)
@@ -212,7 +212,7 @@ test "it is for each sign on a keyboard" {
 test "Enter goes down after an entry, and Tab goes right" {
   var screen = open(offices())
   expect screen.selection("1\r") == "3,400" and screen.selection("2\t") == "45"
-  expect screen.app.decision().options[1].values[0] == 2
+  expect screen.app.decision().options[1].values[0] == plain(2)
 }
 
 test "Enter edits what's there, and Esc leaves it as it was" {
