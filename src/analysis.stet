@@ -1,5 +1,6 @@
 // All that's worked out from one version of a decision. The screen and the export both read it.
-import ./decision { Concern, Decision, Hundredths, Limit, Option, Weight }
+import big { Integer }
+import ./decision { Concern, Decision, Hundredths, Option, Weight }
 import ./flips { Flip, Strip }
 import ./ranking { Ranking }
 import ./rules
@@ -276,58 +277,78 @@ pub fn Analysis.runner_up(self) -> Size? {
   nearest
 }
 
-// Whether this cell is a blank that has a limit or some weight, of an option that's in the running.
-pub spec fn Analysis.is_open_blank(self, row: Int, column: Int) -> Bool {
+// How many points lie between a cell's two ends.
+pub spec fn Analysis.spread(self, row: Int, column: Int) -> Int {
+  concerns = @ranking.decision.concerns
+  option = @ranking.decision.options.get(row) else return 0
+  rules.term(concerns, option.values, column, :high)
+    - rules.term(concerns, option.values, column, :low)
+}
+
+pub spec fn Analysis.leaves_limit_open(self, row: Int, column: Int) -> Bool {
   concern = @ranking.decision.concerns.get(column) else return false
   option = @ranking.decision.options.get(row) else return false
+  rules.leaves_open(concern.limit, option.values[column])
+}
+
+// Whether this cell is a blank or an estimate that counts, of an option that's in the running.
+pub spec fn Analysis.is_in_doubt(self, row: Int, column: Int) -> Bool {
   ranking.is_in_the_running(@ranking.standings, row)
-    and option.values[column] is none
-    and (concern.weight > 0 or concern.limit != Limit {})
+    and (@leaves_limit_open(row, column) or @spread(row, column) > 0)
 }
 
-pub spec fn matters_more(a: Concern, b: Concern) -> Bool {
-  match (a.limit != Limit {}, b.limit != Limit {}) {
-    (true, false) => true
-    (false, true) => false
-    else => a.weight > b.weight
+// What a cell leaves unsettled.
+data Doubt { row: Size, column: Size, is_limit_open: Bool, spread: Integer }
+
+fn Analysis.doubt(self, row: Size, column: Size) -> Doubt {
+  require row < @options().size and column < @concerns().size
+  claim result.row == row and result.column == column
+  claim result.is_limit_open == @leaves_limit_open(row, column)
+  claim result.spread.value() == @spread(row, column)
+
+  (concern, values) = (@concerns()[column], @options()[row].values)
+  rate = @ranking.scale.rate(values, column, :high).sub(@ranking.scale.rate(values, column, :low))
+  Doubt {
+    row,
+    column,
+    is_limit_open: concern.limit.check(values[column]) is :open,
+    spread: rate.mul_int(concern.weight.units),
   }
 }
 
-// The (row, column) of the leaders' blank that matters most: one that has a limit, or else the
-// heaviest. A blank with no weight and no limit doesn't matter at all.
-pub fn Analysis.key_blank(self) -> (Size, Size)? {
-  spec concerns = @ranking.decision.concerns
-  claim if result is some((row, column)) { @is_open_blank(row, column) }
+fn Doubt.matters_more_than(self, other: Doubt) -> Bool {
+  if @is_limit_open != other.is_limit_open { return @is_limit_open }
+  order = @spread.compare(other.spread)
+  order > 0 or (order == 0 and (@row, @column) < (other.row, other.column))
+}
+
+// The (row, column) of the leaders' blank or estimate that matters most. Those that leave a limit
+// open come first, then the one that spans most of the score, the top row and the leftmost.
+pub fn Analysis.key_doubt(self) -> (Size, Size)? {
+  claim if result is some((row, column)) { @is_in_doubt(row, column) }
   claim every row in 0..@ranking.standings.size {
-    every column, concern in concerns {
-      if @is_open_blank(row, column) {
-        result is some((_, chosen)) and not matters_more(concern, concerns[chosen])
+    every column in 0..@ranking.decision.concerns.size {
+      if @is_in_doubt(row, column) {
+        result is some((key_row, key_column))
+          and if @leaves_limit_open(row, column) == @leaves_limit_open(key_row, key_column) {
+            @spread(row, column) <= @spread(key_row, key_column)
+          } else {
+            @leaves_limit_open(key_row, key_column)
+          }
       }
     }
   }
 
-  var blanks = List<(Size, Size)>()
-  for at, row in @leaders {
-    for column, concern in @concerns() {
-      invariant every blank in blanks { @is_open_blank(blank.0, blank.1) }
-      invariant every done in @leaders[..at] {
-        every other in 0..concerns.size {
-          if @is_open_blank(done, other) { blanks.has((done, other)) }
-        }
-      }
-
-      matters = concern.weight > 0 or concern.limit.is_set()
-      if matters and @options()[row].values[column] is none { blanks.push((row, column)) }
+  var key: Doubt? = none
+  for row in @leaders {
+    for column, cell in @options()[row].values {
+      if cell is some(value) and value.is_plain() { continue }
+      doubt = @doubt(row, column)
+      if not doubt.is_limit_open and doubt.spread.sign() <= 0 { continue }
+      if key is some(other) and not doubt.matters_more_than(other) { continue }
+      key = doubt
     }
   }
 
-  prove every row in 0..@ranking.standings.size {
-    every column in 0..concerns.size {
-      if @is_open_blank(row, column) { @leaders.has(row) and blanks.has((row, column)) }
-    }
-  }
-
-  blanks.min_by(
-    ((_, column)) => (not @concerns()[column].limit.is_set(), -@concerns()[column].weight)
-  )
+  key.map(found => (found.row, found.column))
 }

@@ -109,7 +109,7 @@ pub fn verdict(analysis: Analysis) -> Text {
   if analysis.options().is_empty() { return "There are no options yet." }
   if analysis.leaders.is_empty() { return "No winner: every option fails an absolute limit." }
 
-  if analysis.key_blank() is some((row, column)) {
+  if analysis.key_doubt() is some((row, column)) {
     leaders =
       list(analysis.leaders.map(leader => "{name(analysis, leader)} ({score(analysis, leader)})"))
     state = if analysis.leaders.size == 1 {
@@ -118,8 +118,8 @@ pub fn verdict(analysis: Analysis) -> Text {
       "are in the running"
     }
 
-    blank = "{analysis.concerns()[column].name} for {name(analysis, row)}"
-    return "No winner yet: {leaders} {state}. Fill in {blank}."
+    task = if analysis.options()[row].values[column] is none { "Fill in" } else { "Narrow down" }
+    return "No winner yet: {leaders} {state}. {task} {cell_name(analysis, row, column)}."
   }
 
   if analysis.ranking.scale.full_marks.is_zero() { return "No winner: no concern has any weight." }
@@ -224,6 +224,10 @@ pub fn obstacle(analysis: Analysis, row: Size) -> Text? {
 }
 
 fn name(analysis: Analysis, row: Size) -> Text { analysis.options()[row].name }
+
+fn cell_name(analysis: Analysis, row: Size, column: Size) -> Text {
+  "{analysis.concerns()[column].name} for {name(analysis, row)}"
+}
 
 const max_listed = 3
 

@@ -82,6 +82,33 @@ test "the blank to fill in is one under a limit, or else the heaviest" {
     .ends_with("Fill in light for a.")
 }
 
+test "an estimate is to be narrowed down, unless a blank spans more" {
+  var unsure = offices_with(1, 1, estimate(35, 50))
+  expect verdict(Analysis.new(unsure))
+    == "No winner yet: Canal House (57.5) and Old Mill (49.8–61.0) are in the running. "
+      + "Narrow down Travel time for Old Mill."
+
+  unsure.set_value(1, 2, none)
+  expect verdict(Analysis.new(unsure)).ends_with(" Fill in Room size for Old Mill.")
+
+  unsure.set_value(1, 1, estimate(20, 50))
+  expect verdict(Analysis.new(unsure)).ends_with(" Narrow down Travel time for Old Mill.")
+}
+
+test "of two that span as much, it's the top row's, even if the other leads" {
+  options: List<(Str, List<Amount?>)> = [("a", [1, none]), ("b", [none, 9])]
+  sample = decision_of([concern("x", 1, 0, 10), concern("y", 1, 0, 10)], options)
+  expect verdict(Analysis.new(sample)).ends_with(" Fill in y for a.")
+}
+
+test "an estimate that spans nothing only counts if it leaves a limit open" {
+  (most, ending) = each((300, " a and b tie at 100.0."), (250, " Narrow down x for b."))
+  limited = Concern { ..concern("x", 1, 0, 100), limit: Limit { at_most: Amount(most) } }
+  var tied = decision_of([limited], [("a", [100]), ("b", [100])])
+  tied.set_value(1, 0, estimate(200, 300))
+  expect verdict(Analysis.new(tied)).ends_with(ending)
+}
+
 test "with no weight there's no score" {
   sample = Analysis.new(decision_of([concern("x", 0, 0, 1)], [("a", [1]), ("b", [0])]))
   expect verdict(sample) == "No winner: no concern has any weight." and score(sample, 0) == "–"

@@ -1,15 +1,17 @@
 // Compares the program's answers with a slow model that's written from the words of SPEC.md and
-// NOTES.md. It knows nothing of sorting or straight lines: it tries the ways to fill in the blanks,
-// and each weight in turn. The tables are tiny, so that ties and values on a limit are common.
+// NOTES.md. It knows nothing of sorting or straight lines: it tries the ways that the blanks and
+// estimates could turn out, and each weight in turn. The tables are tiny, so that ties and values
+// on a limit are common.
 import ./analysis { Analysis }
-import ./decision { Amount, Concern, Decision, Limit, Useful, Weight }
+import ./decision { Amount, Concern, Decision, Limit, Useful, Value, Weight }
 import ./explain
 import ./flips
 import ./report
 import ./samples { decision_of }
 
 type Small = Int where 0 <= it <= 4
-type Row = [Small?; 3]
+type Cell = blank | plain(Small) | between(Small, Small)  // The ends may be in either order.
+type Row = [Cell; 3]
 type Rows = List<Row> where it.size <= 4
 
 // Weights are in hundredths.
@@ -31,11 +33,32 @@ fn breaks(column: Column, value: Int) -> Bool {
   value < (column.at_least else value) or value > (column.at_most else value)
 }
 
-// Each blank is tried below and above every useful range and limit.
+// The whole numbers that a cell could be. A blank's go below and above every useful range and
+// limit.
+fn possible(cell: Cell) -> List<Int> {
+  (least, most): (Int, Int) = match cell {
+    :blank => (-1, 5)
+    :plain(value) => (value, value)
+    :between(a, b) => (min(a, b), max(a, b))
+  }
+
+  List.filled_by(most - least + 1, at => least + at)
+}
+
+fn is_broken(column: Column, cell: Cell) -> Bool {
+  cell is not :blank and possible(cell).all(value => breaks(column, value))
+}
+
+fn is_open(column: Column, cell: Cell) -> Bool {
+  not is_broken(column, cell) and possible(cell).any(value => breaks(column, value))
+}
+
+// Each cell is tried at both of its ends.
 fn fillings(row: Row) -> List<List<Int>> {
   var all_ways: List<List<Int>> = [[]]
   for cell in row {
-    choices: List<Int> = if cell is some(value) { [value] } else { [-1, 5] }
+    values = possible(cell)
+    choices = if values.size == 1 { values } else { [values[0], values[values.size - 1]] }
     all_ways = all_ways.flat_map(start => choices.map(choice => start + [choice]))
   }
 
@@ -43,7 +66,7 @@ fn fillings(row: Row) -> List<List<Int>> {
 }
 
 fn is_out(columns: [Column; 3], row: Row) -> Bool {
-  [0, 1, 2].any(at => row[at] is some(value) and breaks(columns[at], value))
+  [0, 1, 2].any(at => is_broken(columns[at], row[at]))
 }
 
 fn model_winner(columns: [Column; 3], weights: [Int; 3], rows: Rows) -> Size? {
@@ -170,15 +193,26 @@ fn model_first_loss(columns: [Column; 3], rows: Rows, winner: Size) -> (Size, In
   none
 }
 
-// Looks among the leaders' blanks for one under a limit, and then for any, from the heaviest down.
-fn model_key_blank(columns: [Column; 3], rows: Rows, leaders: [Size]) -> (Size, Size)? {
-  for wants_limit in [true, false] {
-    for weight in [4, 3, 2, 1, 0] {
-      for row in leaders {
-        for at, column in columns {
-          has_limit = column.at_least is not none or column.at_most is not none
-          is_wanted = has_limit == wants_limit and column.weight == weight
-          if rows[row][at] is none and is_wanted and (has_limit or weight > 0) { return (row, at) }
+// How far the score moves over all that one cell could be.
+fn model_spread(columns: [Column; 3], at: Size, cell: Cell) -> Int {
+  var row: Row = [:plain(0); 3]
+  row[at] = cell
+  (low, high) = model_range(columns, row)
+  high - low
+}
+
+// Looks among the leaders' cells for one that leaves a limit open, and then for any, from the
+// widest spread down.
+fn model_key_doubt(columns: [Column; 3], rows: Rows, leaders: [Size]) -> (Size, Size)? {
+  for wants_open in [true, false] {
+    for spread in reverse 0..=4 * 12 {
+      if spread == 0 and not wants_open { continue }
+      for row in leaders.sorted() {
+        for at, cell in rows[row] {
+          if is_open(columns[at], cell) == wants_open
+              and model_spread(columns, at, cell) == spread {
+            return (row, at)
+          }
         }
       }
     }
@@ -203,8 +237,17 @@ fn real_decision(columns: [Column; 3], rows: Rows) -> Decision {
     }
   })
 
-  options = List.filled_by(rows.size, at => (option_names[at], rows[at].map(cell => amount(cell))))
-  decision_of(concerns, options)
+  options = List.filled_by(rows.size, at => (option_names[at], List<Amount?>()))
+  var made = decision_of(concerns, options)
+  for at, row in rows {
+    for column, cell in row {
+      if cell is :blank { continue }
+      values = possible(cell).map(value => Amount(value))
+      made.set_value(at, column, Value { least: values[0], most: values[values.size - 1] })
+    }
+  }
+
+  made
 }
 
 fn expect_agreement(columns: [Column; 3], rows: Rows) {
@@ -218,18 +261,23 @@ fn expect_agreement(columns: [Column; 3], rows: Rows) {
   for at, row in rows { expect_same_limits(real, columns, at, row) }
 }
 
+fn cell_text(cell: Cell) -> Text {
+  values = possible(cell)
+  if values.size == 1 { "{values[0]}" } else { "{values[0]}–{values[values.size - 1]}" }
+}
+
 fn expect_same_limits(real: Analysis, columns: [Column; 3], at: Size, row: Row) {
   obstacle = explain.obstacle(real, at) else ""
   expect obstacle.contains("ruled out") == is_out(columns, row)
   expect obstacle.is_empty() == is_sure_of_limits(columns, row)
 
   for column, cell in row {
-    is_broken = cell is some(value) and breaks(columns[column], value)
-    is_unchecked = cell is none and (breaks(columns[column], -1) or breaks(columns[column], 5))
-    text = cell.map(value => if is_broken { "✗ {value}" } else { "{value}" }) else "?"
+    (is_failed, is_unchecked) = (is_broken(columns[column], cell), is_open(columns[column], cell))
+    mark = if is_failed { "✗ " } else if is_unchecked { "? " } else { "" }
+    text = if cell is :blank { "?" } else { "{mark}{cell_text(cell)}" }
     expect explain.value(real, at, column) == text
     expect obstacle.contains(concern_names[column])
-      == if is_out(columns, row) { is_broken } else { is_unchecked }
+      == if is_out(columns, row) { is_failed } else { is_unchecked }
   }
 }
 
@@ -257,10 +305,11 @@ fn expect_same_verdict(real: Analysis, columns: [Column; 3], rows: Rows) {
   verdict = explain.verdict(real)
   winner = model_winner(columns, weights_of(columns), rows) else {
     expect verdict.starts_with(if rows.is_empty() { "There are no options" } else { "No winner" })
-    if model_key_blank(columns, rows, model_leaders(columns, rows)) is some((row, column)) {
-      expect verdict.ends_with("Fill in {concern_names[column]} for {option_names[row]}.")
+    if model_key_doubt(columns, rows, model_leaders(columns, rows)) is some((row, column)) {
+      task = if rows[row][column] is :blank { "Fill in" } else { "Narrow down" }
+      expect verdict.ends_with("{task} {concern_names[column]} for {option_names[row]}.")
     } else {
-      expect not verdict.contains("Fill in")
+      expect not verdict.contains("Fill in") and not verdict.contains("Narrow down")
     }
 
     return
@@ -403,12 +452,15 @@ fn without_limits(columns: [Column; 3]) -> [Column; 3] {
 }
 
 // Random limits rule most options out, which leaves few ranges to rank.
-test "they are for tables with blanks and no limits" (columns: [Column; 3], rows: [Row; 4]) {
+test "they are for tables with blanks, estimates and no limits" (
+  columns: [Column; 3],
+  rows: [Row; 4],
+) {
   expect_agreement(without_limits(columns), copy rows[..])
 }
 
 // Random limits and blanks leave few tables with a flip, so this has neither.
 test "they are for full tables with no limits too" (columns: [Column; 3], rows: [[Small; 3]; 4]) {
-  full: Rows = rows.map(row => [some(row[0]), some(row[1]), some(row[2])])
+  full: Rows = rows.map(row => [:plain(row[0]), :plain(row[1]), :plain(row[2])])
   expect_agreement(without_limits(columns), full)
 }
