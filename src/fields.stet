@@ -1,7 +1,7 @@
 // The parts of a decision that can be typed into, and what typing into each one does.
 import printf
 import unicode
-import ./decision { Amount, Concern, Decision, Useful, Value }
+import ./decision { Amount, Concern, Decision, Useful }
 import ./notation { Refusal, number, value_text }
 
 // The rows at the top of a concern's column.
@@ -127,7 +127,7 @@ pub fn enter(edit decision: Decision, field: Field, typed: Str) {
   // A number goes in as it was read.
   claim if succeeds and field is :value(row, column) {
     cell = decision.options[row].values[column]
-    if typed.is_blank() { cell is none } else { cell == Value.plain(notation.read_amount(typed)) }
+    if typed.is_blank() { cell is none } else { cell == notation.read_value(typed) }
   }
 
   claim if succeeds and field is :setting(column, setting) {
@@ -151,7 +151,7 @@ pub fn enter(edit decision: Decision, field: Field, typed: Str) {
       decision.set_value(
         row,
         column,
-        if typed.is_blank() { none } else { Value.plain(notation.read_amount(typed)) },
+        if typed.is_blank() { none } else { notation.read_value(typed) },
       )
     }
   }

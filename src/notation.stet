@@ -3,6 +3,8 @@ import ./decision { Amount, Hundredths, Limit, Useful, Value, Weight }
 
 pub type Refusal =
   | bad_amount
+  | bad_estimate
+  | backward_estimate
   | bad_weight
   | bad_limit
   | backward_limit
@@ -13,6 +15,8 @@ pub type Refusal =
 pub fn Refusal.message(self) -> Text {
   match self {
     :bad_amount => "Type a number like 4,200 or -1.5, with up to 12 digits and 6 decimal places."
+    :bad_estimate => "Type a number like 4,200 or -1.5 at each end of an estimate, as in 35 to 50."
+    :backward_estimate => "Put the smaller number first."
     :bad_weight => "A weight is a number from 0 up, with up to 2 decimal places."
     :bad_limit => "Type a limit like <= 4,800 or >= 50, or 50 to 120."
     :backward_limit => "No value could meet that limit. Put the smaller number first."
@@ -45,6 +49,16 @@ fn read_number<D: Decimal>(typed: Str) -> D? {
 const signs = ascii_set("+-")
 
 pub fn read_amount(typed: Str) -> Amount { read_number<Amount>(typed) else fail Refusal.bad_amount }
+
+// A number, or an estimate such as 35 to 50 or 35–50. A hyphen is only ever a minus sign.
+pub fn read_value(typed: Str) -> Value {
+  text = typed.replace("–", "to")
+  (first, some(second)) = text.cut_text("to") else return Value.plain(read_amount(typed))
+  least = read_number<Amount>(first) else fail Refusal.bad_estimate
+  most = read_number<Amount>(second) else fail Refusal.bad_estimate
+  if least > most { fail Refusal.backward_estimate }
+  Value { least, most }
+}
 
 pub fn read_weight(typed: Str) -> Weight {
   weight = read_number<Hundredths>(typed) else fail Refusal.bad_weight

@@ -11,6 +11,24 @@ test "a number that could be misread is refused, and never rounded" {
   expect read_amount(typed) fails :bad_amount
 }
 
+test "an estimate is two numbers, with to or a dash between them" {
+  expect read_value(each("35 to 50", "35–50", " 35 – 50 ", "35to50"))
+    == Value { least: 35, most: 50 }
+  expect read_value("3,900–4,000.5") == Value { least: 3900, most: 4000.5 }
+  expect value_text(read_value("-5 to -2")) == "-5–-2"
+    and value_text(read_value("45 to 45")) == "45"
+}
+
+test "one that's backward or isn't clear is refused" {
+  expect read_value(each("50 to 35", "-2–-5")) fails :backward_estimate
+  expect read_value(
+    each("35 to", "to 50", "–5", "1 to 2 to 3", "1–2 to 3", "4,5 to 6")
+  ) fails :bad_estimate
+  expect read_value("35-50") fails :bad_amount
+}
+
+test "any value reads back" (value: Value) { expect read_value(value_text(value)) == value }
+
 test "a weight isn't negative, or finer than a hundredth" {
   expect read_weight(each("-1", "0.001", "", "heavy")) fails :bad_weight
 }

@@ -56,7 +56,7 @@ fn field_wording(decision: Decision, field: Field) -> (Text, Text) {
       range = "{number(concern.useful.worst)} (worst) to {number(concern.useful.best)} (best)"
       unit = if concern.unit.is_empty() { "" } else { " ({short(concern.unit)})" }
       label = "{short(decision.options[row].name)}, {short(concern.name)}{unit}"
-      (label, "Scored from {range}. Leave it blank if you don't know.")
+      (label, "Scored from {range}. Estimate as 35 to 50, or leave blank.")
     }
   }
 }

@@ -2,7 +2,7 @@ import unicode
 import ./decision { Concern, Decision }
 import ./fields { Field, Setting }
 import ./notation { number }
-import ./samples { concern, decision_of, narrow_win, offices, plain }
+import ./samples { concern, decision_of, estimate, narrow_win, near_miss, offices, plain }
 import ./screens { open }
 
 const up = "\x1b[A"
@@ -229,6 +229,55 @@ test "an entry that's refused stays open to be mended" {
   expect screen.app.decision() == offices()
   expect not screen.press("00").contains("Type a number like")
   expect screen.press("\r").contains("4,500")
+}
+
+test "an estimate that's typed across a limit leaves the choice open" {
+  var screen = open(near_miss(), (120, 24))
+  text = screen.press("jj3900 to 4100\r")
+  expect text.contains("Cedar 67.5–72.5 │ ? 3,900–4,100 170")
+  expect text.contains(
+    "No winner yet: Cedar (67.5–72.5) and Ash (55.0) are in the running. Narrow down Rent for Cedar."
+  )
+  expect text.contains("Cedar can't win until it's checked against the limit on Rent.")
+  expect screen.press("3,900–4,000\r")
+    .contains("Cedar wins with 70.0–72.5, at worst 15.0 ahead of Ash.")
+
+  out = screen.press("4001 to 4100\r")
+  expect out.contains("│ ✗ 4,001–4,100 170") and out.contains("Ash wins with 55.0")
+  expect out.contains("Cedar is ruled out: Rent is 4,001–4,100 (limit ≤ 4,000).")
+}
+
+test "an estimate that's refused stays open, and changes nothing" {
+  (typed, refusal) = each(
+    ("50 to 35", "\nPut the smaller number first.\n"),
+    ("35 to", "at each end of an estimate"),
+    ("1 to 2 to 3", "at each end of an estimate"),
+  )
+  var screen = open(offices())
+  text = screen.press("jjl{typed}\r")
+  expect text.contains(refusal) and text.contains("Travel time (min): {typed}")
+  expect screen.app.revision == 0
+}
+
+test "an estimate can be opened and accepted as it is, and undone" {
+  var screen = open(offices())
+  expect screen.press("jjl5 to 15\r").contains("Station Loft 52.0 │ 4,600 5–15 140")
+  expect screen.selection("k45 to 45\rk") == "45"
+  expect screen.selection("-5 to -2\rk") == "-5–-2"
+  expect screen.selection("\r\rk") == "-5–-2" and screen.selection("u") == "45"
+}
+
+test "an estimate is taken among a new option's questions, whose hint tells of it" {
+  var screen = open(offices())
+  expect screen.press("oBarn\r").contains("(best). Estimate as 35 to 50, or leave blank.\n")
+  _ = screen.press("3000 to 3500\r")
+  expect screen.app.decision().options[4].values[0] == estimate(3000, 3500)
+}
+
+test "an estimate is refused as a weight, a Worst or a Best" {
+  var screen = open(offices())
+  _ = screen.press("{each("kk", "kkk", "kkkk")}{each("35 to 50", "35–50")}\r")
+  expect screen.app.decision() == offices() and screen.app.prompt is not none
 }
 
 fn with_long_names(concern_name: Str, unit: Str, option_name: Str) -> Decision {
