@@ -1,6 +1,10 @@
 # Notes
 
 ## Open questions about the spec
+- In what order should "No winner yet" name the leaders? It has always gone by rank, but the ticket
+  on estimates quotes "Ash (55.0) and Cedar (67.5–72.5)", where Cedar ranks first and its estimate
+  might fail a limit. To keep both, they go by rank, but an option with such an estimate comes after
+  the rest. One with a blank under a limit keeps its place. Rank alone would be simpler.
 - A short window leaves out the sentences about values before the strips. Should it also leave them
   out before it scrolls the options? For now the options scroll first, down to one row, as they do
   for the other sentences.

@@ -95,6 +95,17 @@ test "an estimate is to be narrowed down, unless a blank spans more" {
   expect verdict(Analysis.new(unsure)).ends_with(" Narrow down Travel time for Old Mill.")
 }
 
+test "the leaders are named by rank, but one whose estimate might fail a limit comes last" {
+  var unsure = near_miss()
+  unsure.set_value(2, 0, none)
+  expect verdict(Analysis.new(unsure)).contains(": Cedar (45.0–95.0) and Ash (55.0) are")
+
+  unsure.set_value(2, 0, estimate(3900, 4100))
+  unsure.set_value(1, 1, estimate(100, 180))
+  expect verdict(Analysis.new(unsure))
+    .contains(": Birch (37.5–77.5), Ash (55.0) and Cedar (67.5–72.5) are")
+}
+
 test "of two that span as much, it's the top row's, even if the other leads" {
   options: List<(Str, List<Amount?>)> = [("a", [1, none]), ("b", [none, 9])]
   sample = decision_of([concern("x", 1, 0, 10), concern("y", 1, 0, 10)], options)

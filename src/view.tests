@@ -236,7 +236,7 @@ test "an estimate that's typed across a limit leaves the choice open" {
   text = screen.press("jj3900 to 4100\r")
   expect text.contains("Cedar 67.5–72.5 │ ? 3,900–4,100 170")
   expect text.contains(
-    "No winner yet: Cedar (67.5–72.5) and Ash (55.0) are in the running. Narrow down Rent for Cedar."
+    "No winner yet: Ash (55.0) and Cedar (67.5–72.5) are in the running. Narrow down Rent for Cedar."
   )
   expect text.contains("Cedar can't win until it's checked against the limit on Rent.")
   expect screen.press("3,900–4,000\r")
