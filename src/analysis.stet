@@ -263,18 +263,7 @@ pub fn Analysis.runner_up(self) -> Size? {
     }
   }
 
-  standings = @ranking.standings
-  var nearest: Size? = none
-  for row, standing in standings {
-    if row == @winner or standing.status is :ruled_out { continue }
-    if nearest is some(other) and standing.score.high.compare(standings[other].score.high) <= 0 {
-      continue
-    }
-
-    nearest = row
-  }
-
-  nearest
+  ranking.strongest(@ranking.standings, @winner)
 }
 
 // How many points lie between a cell's two ends.

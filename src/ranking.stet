@@ -16,11 +16,64 @@ pub type Ranking {
   pub readonly decision: Decision,
   pub readonly scale: Scale,
   pub readonly standings: List<Standing>,  // in the order of the decision's options
+  podium: Podium,
 }
+  claim is_podium(@podium, @standings)
   claim @scale.concerns == @decision.concerns and @standings.size == @decision.options.size
   claim every row, standing in @standings {
     describes(standing, @decision.concerns, @decision.options[row].values)
   }
+
+// The three rows that could score most, of those that aren't ruled out. They're kept so that any
+// option's two strongest rivals are known without a search.
+data Podium { first: Size?, second: Size?, third: Size? }
+
+spec fn is_podium(podium: Podium, standings: [Standing]) -> Bool {
+  opaque
+
+  is_strongest(podium.first, standings, none, none)
+    and is_strongest(podium.second, standings, podium.first, none)
+    and is_strongest(podium.third, standings, podium.first, podium.second)
+}
+
+pub spec fn is_rival(standings: [Standing], row: Int, but: Size?, also_but: Size?) -> Bool {
+  standings.get(row) is some(standing)
+    and standing.status is not :ruled_out
+    and not (but is some(left_out) and left_out == row)
+    and not (also_but is some(left_out) and left_out == row)
+}
+
+pub spec fn is_strongest(
+  chosen: Size?,
+  standings: [Standing],
+  but: Size?,
+  also_but: Size?,
+) -> Bool {
+  (if chosen is some(row) { is_rival(standings, row, but, also_but) })
+    and every row, standing in standings {
+      if is_rival(standings, row, but, also_but) {
+        chosen is some(best) and standing.score.high.value() <= standings[best].score.high.value()
+      }
+    }
+}
+
+// The row that could score most, but for two rows and any that are ruled out. Of equals, it's the
+// top.
+pub fn strongest(standings: [Standing], but: Size? = none, also_but: Size? = none) -> Size? {
+  claim is_strongest(result, standings, but, also_but)
+
+  var best: Size? = none
+  for row, standing in standings {
+    if row == but or row == also_but or standing.status is :ruled_out { continue }
+    if best is some(other) and standing.score.high.compare(standings[other].score.high) <= 0 {
+      continue
+    }
+
+    best = row
+  }
+
+  best
+}
 
 pub spec fn describes(standing: Standing, concerns: [Concern], values: [Value?]) -> Bool {
   standing.score.low.value() == rules.points(concerns, values, :low)
@@ -93,7 +146,63 @@ pub fn Ranking.new(take decision: Decision) -> Ranking {
     }
   })
 
-  Ranking { decision, scale, standings }
+  first = strongest(standings)
+  second = strongest(standings, first)
+  podium = Podium { first, second, third: strongest(standings, first, second) }
+  Ranking { decision, scale, standings, podium }
+}
+
+// What an option's status would be without one of the concerns.
+pub fn Ranking.status_besides(self, row: Size, column: Size) -> Status {
+  require row < @standings.size and column < @decision.concerns.size
+
+  spec cells = @decision.options[row].values
+  claim (result is :ruled_out) == any other, concern in @decision.concerns {
+    other != column and rules.is_wholly_outside(concern.limit, cells[other])
+  }
+
+  claim (result is :qualified) == every other, concern in @decision.concerns {
+    other == column or not rules.might_be_outside(concern.limit, cells[other])
+  }
+
+  (concerns, values) = (@decision.concerns, @decision.options[row].values)
+  if concerns[column].limit.check(values[column]) is :met { return @standings[row].status }
+  before = status_of(concerns[..column], values[..column])
+  after = status_of(concerns[column + 1..], values[column + 1..])
+  if before is :qualified or after is :ruled_out { after } else { before }
+}
+
+// The two other options that could score most.
+pub fn Ranking.strongest_rivals(self, row: Size) -> (Size?, Size?) {
+  claim is_strongest(result.0, @standings, row, none)
+  claim is_strongest(result.1, @standings, row, result.0)
+
+  if row == @podium.first { return (@podium.second, @podium.third) }
+  (@podium.first, if row == @podium.second { @podium.third } else { @podium.second })
+}
+
+// Whether `other` would win if the option in `row` weren't there.
+pub spec fn Ranking.wins_without(self, row: Int, other: Int) -> Bool {
+  own = @standings.get(other) else return false
+  other != row and own.status is :qualified and every at, rival in @standings {
+    at == row
+      or at == other
+      or rival.status is :ruled_out
+      or rival.score.high.value() < own.score.low.value()
+  }
+}
+
+pub fn Ranking.winner_without(self, row: Size) -> Size? {
+  claim if result is some(other) { other < @standings.size }
+  claim every other in 0..@standings.size { (result == other) == @wins_without(row, other) }
+
+  (some(front), next) = @strongest_rivals(row) else return none
+  if @standings[front].status is not :qualified { return none }
+  if next is some(rival) and @standings[rival].can_reach(@standings[front].score.low) {
+    return none
+  }
+
+  front
 }
 
 // The qualified option whose lowest possible score is the highest. No other can be the winner.

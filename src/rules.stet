@@ -142,6 +142,17 @@ pub spec fn reweighted(concerns: [Concern], column: Int, weight: Weight) -> [Con
   concerns.with_item_at(column, Concern { ..concern, weight })
 }
 
+// The same values, with one of them made this plain value.
+pub spec fn with_plain(values: [Value?], column: Int, amount: Amount) -> [Value?] {
+  if not (0 <= column < values.size) { return values }
+  values.with_item_at(column, Value { least: amount, most: amount })
+}
+
+pub spec fn revalued(options: [Option], row: Int, column: Int, amount: Amount) -> [Option] {
+  option = options.get(row) else return options
+  options.with_item_at(row, Option { ..option, values: with_plain(option.values, column, amount) })
+}
+
 // Whether `filled` is `values` with any of its blanks filled in, and any of its estimates narrowed.
 pub spec fn is_filled_from(filled: [Value?], values: [Value?]) -> Bool {
   filled.size == values.size and every column, cell in values {

@@ -77,6 +77,14 @@ pub fn Scale.rate(self, values: [Value?], column: Size, end: End) -> Integer {
   @steps[column].mul(Integer.from_i128(progress(@concerns[column].useful, values[column], end)))
 }
 
+// The points that a cell earns for each unit of its progress.
+pub fn Scale.rate_of_progress(self, column: Size) -> Integer {
+  require column < @concerns.size
+  claim result.value() == @concerns[column].weight.units * rules.step(@concerns, column)
+
+  @steps[column].mul_int(@concerns[column].weight.units)
+}
+
 fn Scale.points(self, values: [Value?], end: End) -> Integer {
   require values.size == @concerns.size
   claim result.value() == rules.points(@concerns, values, end)
