@@ -1,5 +1,6 @@
 // The analysis in words, for both the screen and the export.
 import big { Integer }
+import ./amounts
 import ./analysis { Analysis, Side }
 import ./axis
 import ./decision { Weight }
@@ -9,6 +10,7 @@ import ./notation { number, quantity, value_text }
 import ./ranking
 import ./rules
 import ./score { Percent }
+import ./values { Win }
 
 // Out of 100, as in "57.5", or "35.0–65.0" if the option has a blank or an estimate that counts.
 pub fn score(analysis: Analysis, row: Size) -> Text {
@@ -208,6 +210,34 @@ fn weights(stretch: flips.Stretch) -> Text {
     (true, false) => "weights up to {number(stretch.to)}"
     (false, true) => "weights from {number(stretch.from)} up"
     (false, false) => "weights from {number(stretch.from)} to {number(stretch.to)}"
+  }
+}
+
+// Who would win at each value of one cell.
+pub fn value_sensitivity(analysis: Analysis, row: Size, column: Size) -> Text {
+  wins_text(analysis, row, column, values.wins(analysis.ranking, row, column))
+}
+
+// The same, unless the outcome is the same at every value.
+pub fn value_that_matters(analysis: Analysis, row: Size, column: Size) -> Text? {
+  wins = values.wins(analysis.ranking, row, column)
+  if wins.all(win => win.stretch == amounts.everything) { return none }
+  wins_text(analysis, row, column, wins)
+}
+
+fn wins_text(analysis: Analysis, row: Size, column: Size, wins: [Win]) -> Text {
+  var sentences = wins.map(win => "{name(analysis, win.winner)} wins {stretch_text(win.stretch)}.")
+  if sentences.is_empty() { sentences.push("No value gives a winner.") }
+  "{cell_name(analysis, row, column)}: {sentences.join(" ")}"
+}
+
+fn stretch_text(stretch: amounts.Stretch) -> Text {
+  if stretch.from == stretch.to { return "at {number(stretch.from)}" }
+  match (stretch.from == amounts.lowest, stretch.to == amounts.highest) {
+    (true, true) => "at any value"
+    (true, false) => "up to {number(stretch.to)}"
+    (false, true) => "from {number(stretch.from)} up"
+    (false, false) => "from {number(stretch.from)} to {number(stretch.to)}"
   }
 }
 

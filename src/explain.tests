@@ -187,6 +187,33 @@ test "an estimate's score runs from its worse end to its better" {
   expect score(Analysis.new(offices_with(2, 1, estimate(5, 15))), 2) == "52.0"
 }
 
+test "a cell's sentence has each stretch that has a winner, lowest first" {
+  size = Concern { ..concern("Size", 10, 80, 180), limit: Limit { at_least: 100, at_most: 150 } }
+  var made = decision_of([size], [("Ash", [120]), ("Birch", [none])])
+  made.set_value(1, 0, estimate(90, 160))
+  expect value_sensitivity(Analysis.new(made), 1, 0)
+    == "Size for Birch: Ash wins up to 119.9. Birch wins from 120.1 to 150. Ash wins from 150.1 up."
+
+  made.set_value(1, 0, plain(151))
+  made.set_concern(0, Concern { ..size, limit: Limit { at_least: 100, at_most: 150.25 } })
+  expect value_sensitivity(Analysis.new(made), 1, 0)
+    == "Size for Birch: Ash wins up to 119.99. Birch wins from 120.01 to 150.25. "
+      + "Ash wins from 150.26 up."
+
+  made.set_concern(0, Concern { ..size, limit: Limit { at_least: 100, at_most: 120.1 } })
+  expect value_sensitivity(Analysis.new(made), 1, 0).contains(" Birch wins at 120.1. ")
+}
+
+test "it may have no winner, or a gap where ranges overlap" {
+  var unsure = offices_with(1, 1, estimate(35, 50))
+  expect value_sensitivity(Analysis.new(unsure), 2, 2)
+    == "Room size for Station Loft: No value gives a winner."
+
+  unsure.set_value(1, 2, none)
+  expect value_sensitivity(Analysis.new(unsure), 1, 2)
+    == "Room size for Old Mill: Canal House wins up to 92.4. Old Mill wins from 148.8 up."
+}
+
 test "any decision can be explained" (concerns: [Concern; 2], rows: List<[Amount?; 2]>) {
   sample = Analysis.new(decision_of(concerns, rows.map(row => ("option", copy row[..]))))
   expect verdict(sample).starts_with("option wins") == (sample.winner is not none)

@@ -1,7 +1,7 @@
 // Compares the program's answers with a slow model that's written from the words of SPEC.md and
 // NOTES.md. It knows nothing of sorting or straight lines: it tries the ways that the blanks and
-// estimates could turn out, and each weight in turn. The tables are tiny, so that ties and values
-// on a limit are common.
+// estimates could turn out, and each weight and each value in turn. The tables are tiny, so that
+// ties and values on a limit are common.
 import ./analysis { Analysis }
 import ./decision { Amount, Concern, Decision, Limit, Useful, Value, Weight }
 import ./explain
@@ -258,6 +258,7 @@ fn expect_agreement(columns: [Column; 3], rows: Rows) {
   expect_same_sensitivity(real, columns, rows)
   expect_same_closest_call(real, columns, rows)
   expect_same_loss(real, columns, rows)
+  expect_same_value_sentences(real, columns, rows)
   for at, row in rows { expect_same_limits(real, columns, at, row) }
 }
 
@@ -439,6 +440,104 @@ fn expect_same_loss(real: Analysis, columns: [Column; 3], rows: Rows) {
   } else {
     expect not text.contains("stops winning")
   }
+}
+
+// Every useful range here is from 1 to 4 wide, so a step is a thousandth. Past these two, which are
+// in thousandths, nothing changes.
+const least_tried = -2
+const most_tried = 4002
+
+// The same as `model_range`, but for a thousand times as many parts.
+data Prospect { low: Int, high: Int, is_out: Bool, is_sure: Bool }
+
+fn prospect(columns: [Column; 3], row: Row) -> Prospect {
+  (low, high) = model_range(columns, row)
+  Prospect {
+    low: 1000 * low,
+    high: 1000 * high,
+    is_out: is_out(columns, row),
+    is_sure: is_sure_of_limits(columns, row),
+  }
+}
+
+fn winner_among(prospects: [Prospect]) -> Size? {
+  for at, own in prospects {
+    var is_ahead = own.is_sure
+    for other, rival in prospects {
+      if other != at and not rival.is_out and rival.high >= own.low { is_ahead = false }
+    }
+
+    if is_ahead { return at }
+  }
+
+  none
+}
+
+// Tries each step in one cell, and returns (thousandths, winner) for each.
+fn model_winners(columns: [Column; 3], rows: Rows, row: Size, at: Size) -> List<(Int, Size?)> {
+  column = columns[at]
+  var others = columns
+  others[at] = Column { ..column, weight: 0, at_least: none, at_most: none }
+  rest = prospect(others, rows[row])
+
+  var prospects = rows.map(each_row => prospect(columns, each_row)), winners = List<(Int, Size?)>()
+  for value in least_tried..=most_tried {
+    share = (value - 1000 * column.worst) * 12 / (column.best - column.worst)
+    earned = column.weight * share.clamp(0, 12_000)
+    is_outside = (column.at_least is some(least) and value < 1000 * least)
+      or (column.at_most is some(most) and value > 1000 * most)
+    prospects[row] = Prospect {
+      low: rest.low + earned,
+      high: rest.high + earned,
+      is_out: rest.is_out or is_outside,
+      is_sure: rest.is_sure and not is_outside,
+    }
+
+    winners.push((value, winner_among(prospects)))
+  }
+
+  winners
+}
+
+fn thousandths_text(value: Int) -> Text { Decimal3.units(value).text().without_trailing_zeros() }
+
+type Decimal3 = Decimal(3)
+
+fn model_value_sentence(columns: [Column; 3], rows: Rows, row: Size, at: Size) -> Text {
+  var said = ""
+  for run in model_winners(columns, rows, row, at).chunks_by(tried => tried.1) {
+    winner = run[0].1 else continue
+    (from, to) = (run[0].0, run[run.size - 1].0)
+    stretch = match (from == least_tried, to == most_tried) {
+      (true, true) => "at any value"
+      (true, false) => "up to {thousandths_text(to)}"
+      (false, true) => "from {thousandths_text(from)} up"
+      (false, false) if from == to => "at {thousandths_text(from)}"
+      (false, false) => "from {thousandths_text(from)} to {thousandths_text(to)}"
+    }
+
+    said.add(" {option_names[winner]} wins {stretch}.")
+  }
+
+  if said.is_empty() { said = " No value gives a winner." }
+  "{concern_names[at]} for {option_names[row]}:{said}"
+}
+
+fn expect_same_value_sentences(real: Analysis, columns: [Column; 3], rows: Rows) {
+  var exported = ""
+  for row in model_order(columns, rows) {
+    for at in 0..3 {
+      sentence = model_value_sentence(columns, rows, row, at)
+      expect explain.value_sensitivity(real, row, at) == sentence
+      if not sentence.contains("any value") and not sentence.contains("No value") {
+        exported.add("- {sentence}\n")
+      }
+    }
+  }
+
+  section = report.markdown(real).cut_text("## How close the values were\n\n").1
+  expect section.map(text => "{text.cut_text("\n\n").0}\n")
+    == if exported.is_empty() { none } else { some(exported) }
 }
 
 test "the answers are the model's" (columns: [Column; 3], rows: Rows) {

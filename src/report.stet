@@ -26,6 +26,16 @@ pub fn markdown(analysis: Analysis) -> Text {
     List.filled_by(analysis.concerns().size, column => explain.sensitivity(analysis, column))
   if not weights.is_empty() { blocks.append(["## How close it was", bullets(weights)]) }
 
+  cells = order.flat_map(row => {
+    List
+      .filled_by(analysis.concerns().size, column => Size(column))
+      .filter_map(column => explain.value_that_matters(analysis, row, column))
+  })
+
+  if not cells.is_empty() {
+    blocks.append(["## How close the values were", bullets(cells)])
+  }
+
   blocks.push(method)
   blocks.join("\n\n") + "\n"
 }

@@ -1,5 +1,5 @@
 import ./decision { Concern, Decision, Limit }
-import ./samples { concern, decision_of, narrow_win, offices }
+import ./samples { concern, decision_of, estimate, narrow_win, offices, offices_with }
 
 test "the report has the verdict, the table by rank, the limits and the flips" {
   // With no weight on Room size, Canal House and Old Mill tie at 47.5 points in 80.
@@ -34,6 +34,18 @@ test "the report has the verdict, the table by rank, the limits and the flips" {
     - Travel time: Canal House wins at weights from 22.01 to 51.99. At 21.99 (-8.01), Old Mill wins. At 52.01 (+22.01), Station Loft wins.
     - Room size: Canal House wins at weights from 0.01 to 74.99. At 0 (-20), nobody wins. At 75.01 (+55.01), Station Loft wins.
 
+    ## How close the values were
+
+    - Rent for Canal House: Canal House wins up to 4,159. Old Mill wins from 4,161 up.
+    - Travel time for Canal House: Canal House wins up to 30.33. Old Mill wins from 30.34 up.
+    - Room size for Canal House: Old Mill wins up to 109.9. Canal House wins from 110.1 up.
+    - Rent for Old Mill: Old Mill wins up to 3,239. Canal House wins from 3,241 up.
+    - Travel time for Old Mill: Old Mill wins up to 39.66. Canal House wins from 39.67 up.
+    - Room size for Old Mill: Canal House wins up to 129.9. Old Mill wins from 130.1 up.
+    - Rent for Station Loft: Station Loft wins up to 4,379. Canal House wins from 4,381 up.
+    - Room size for Station Loft: Canal House wins up to 167.4. Station Loft wins from 167.6 up.
+    - Rent for Glass Tower: Glass Tower wins up to 4,699. Canal House wins from 4,701 up.
+
     {method}
 
     """
@@ -56,6 +68,17 @@ test "a report with overlapping ranges names no winner" {
   unsure.set_value(1, 1, none)
   text = markdown(Analysis.new(unsure))
   expect text.contains("**No winner yet") and text.contains("46.0–76.0") and not text.contains("★")
+}
+
+test "a report has an estimate, and leaves out a cell at which no value gives a winner" {
+  text = markdown(Analysis.new(offices_with(1, 1, estimate(35, 50))))
+  expect text.contains(" 35–50 |") and text.contains("- Travel time for Old Mill: ")
+  expect not text.contains("Room size for Station Loft")
+}
+
+test "if no value matters, there's no heading for them" {
+  text = markdown(Analysis.new(decision_of([concern("x", 1, 0, 1)], [("a", [1])])))
+  expect text.contains("## How close it was") and not text.contains("the values were")
 }
 
 test "a name can't break the table or add markup" {
@@ -86,7 +109,7 @@ test "no name changes what kind of line it begins" {
   limited = Concern { ..concern(name, 1, 0, 1), limit: Limit { at_most: 1 } }
   lines = markdown(Analysis.new(decision_of([limited], [(name, [1]), (name, [2])]))).lines()
   items = lines.filter_map(line => line.strip_prefix("- "))
-  expect items.size == 2 and not lines.any(line => line.starts_with("** "))
+  expect items.size == 4 and not lines.any(line => line.starts_with("** "))
   for item in items {
     expect not begins_a_block(item) and item.replace("\\", "").starts_with(name.trim())
   }
