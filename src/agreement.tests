@@ -45,6 +45,7 @@ data Reading {
   settings: List<List<Text>>,
   obstacles: List<Text>,
   sensitivities: List<Text>,
+  values: List<Text>,  // the sentences of the cells whose values matter
 }
 
 // Splits a line at each | that isn't escaped, and takes out the markup.
@@ -83,6 +84,7 @@ fn read_export(screen: Screen) -> Reading {
     settings: [heading] + rows[settings_at..].map(row => row[..1] + row[3..]),
     obstacles: bullets_under("## Limits", blocks),
     sensitivities: bullets_under("## How close it was", blocks),
+    values: bullets_under("## How close the values were", blocks),
   }
 }
 
@@ -119,13 +121,14 @@ fn detail_after(edit screen: Screen, keys: Str) -> Text {
 
 fn read_screen(edit screen: Screen, count: Size) -> Reading {
   lines = lines_after(edit screen, to_title)
-  var obstacles = List<Text>(), sensitivities = List<Text>()
+  var obstacles = List<Text>(), sensitivities = List<Text>(), values = List<Text>()
   for column in 0..3 {
     sensitivities.push(detail_after(edit screen, keys_to(0, column)))
   }
 
   for row in 0..count {
     obstacles.push(detail_after(edit screen, keys_to(6 + row, 0) + "h"))
+    for _ in 0..3 { values.push(detail_after(edit screen, "l")) }
   }
 
   Reading {
@@ -135,12 +138,20 @@ fn read_screen(edit screen: Screen, count: Size) -> Reading {
     settings: lines[1..7].map(line => [copy line.cut_text("│").0.trim()] + cells_of(line)),
     obstacles: obstacles.filter(line => not line.is_empty()),
     sensitivities,
+    values: values.filter(
+      line => not line.contains("at any value") and not line.contains("No value")
+    ),
   }
 }
 
 // The export goes by rank, and the screen leaves its rows where they are.
 fn in_any_order(reading: Reading) -> Reading {
-  Reading { ..reading, options: reading.options.sorted(), obstacles: reading.obstacles.sorted() }
+  Reading {
+    ..reading,
+    options: reading.options.sorted(),
+    obstacles: reading.obstacles.sorted(),
+    values: reading.values.sorted(),
+  }
 }
 
 fn expect_same_reading(columns: [Column; 3], rows: Rows) {

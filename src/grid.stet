@@ -20,6 +20,9 @@ const settings_height = 6
 const options_top = settings_height + 1
 const strips_height = 4
 
+// With one option.
+pub const min_height_with_strips = options_top + 1 + strips_height
+
 const muted = Style { dim: true }
 const colors: [tui.Color; 5] = [:cyan, :yellow, :magenta, :green, :blue]
 
@@ -56,7 +59,7 @@ fn layout(analysis: Analysis, selected: Field, width: Size, height: Size) -> Lay
   across = width - divider_at(name_start + name_width) - 1
 
   // The strips give way before the last option does. The rule above them stays, for its notes.
-  has_strips = height > options_top + strips_height
+  has_strips = height >= min_height_with_strips
   down = height - options_top - if has_strips { strips_height } else { 1 }
   if across < min_cell_width + gap or down < 1 { return none }
 
@@ -82,12 +85,16 @@ fn Layout.left_of(self, column: Size) -> Int {
   @divider() + gap + (column - @columns.first) * (@cell_width + gap)
 }
 
-pub fn draw(edit frame: Frame, analysis: Analysis, selected: Field) {
+pub fn draw(edit frame: Frame, analysis: Analysis, selected: Field, lacks_sentences: Bool) {
   sizes = layout(analysis, selected, frame.columns, frame.rows)
     else return frame.put(0, 0, "The window is too small for the table.", Style {})
 
   draw_settings(edit frame, analysis, sizes, selected)
   draw_headings(edit frame, sizes)
+  if lacks_sentences {
+    frame.put(sizes.divider() + 1, settings_height, " some sentences don't fit ", Style {})
+  }
+
   for row in sizes.rows.first..sizes.rows.end {
     draw_option(edit frame, analysis, sizes, selected, row)
   }

@@ -89,6 +89,25 @@ test "20 lines have room for the table, however long the sentences are" {
   }
 }
 
+type Height = Int where 12 <= it <= 26
+
+test "a short window leaves out a cell's sentence just if the strips need the room, and says so" (
+  height: Height,
+  width: Width,
+  is_ruled_out: Bool,
+) {
+  keys = if is_ruled_out { "jjj" } else { "" }
+  var screen = open(offices(), (width, height)), roomy = open(offices(), (width, 40))
+  text = screen.press(keys)
+  has_sentence = text.lines().any(line => line.starts_with("Rent for "))
+
+  // The title, the keys, and the table with one option and the strips take 14 lines.
+  said = roomy.press(keys).lines()[16..39].count(line => not line.is_empty())
+  expect has_sentence == (height >= 14 + said)
+  if has_sentence { expect text.contains("Flips if raised") }
+  expect text.contains("some sentences") == (not has_sentence and not text.contains("too small"))
+}
+
 type ConcernCount = Int where 1 <= it <= 40
 type Width = Int where 50 <= it <= 120
 

@@ -182,7 +182,7 @@ test "a file that has twins opens with a notice, and keeps its names" with scena
     press(first, "", "More than one option is called Birch.")
     expect read_file("office.json") == compact
 
-    press(first, "9\r", "Rent: ")
+    press(first, "9\r", "Rent for Birch: ")
     twins.set_value(0, 0, plain(9))
     expect decision_in("office.json") == twins
     press(first, "jh\r\x15Cedar\r\r\x15Elm\r", "Elm wins")
@@ -301,7 +301,7 @@ test "an export asks before it replaces a file" with scenarios {
     write_file("office.md", "minutes")
     program = start_on_offices()
     press(program, "e\r", "office.md is already there.")
-    press(program, "\rnl", "Travel time: Canal House")
+    press(program, "\rnl", "Travel time for Canal House: ")
     expect read_file("office.md") == "minutes"
 
     press(program, "e\ry", "Exported to office.md.")

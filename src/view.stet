@@ -2,7 +2,7 @@
 import printf
 import unicode
 import extra/term_ui as ui
-import extra/tui { Key, Style }
+import extra/tui { Key, Run, Style }
 import ./analysis { Analysis }
 import ./app { App }
 import ./cursor { Direction }
@@ -47,11 +47,10 @@ pub fn show(edit app: App) {
     width: :fit,
   )
   if app.save_problem is some(problem) {
-    paragraph("Not saved: {problem}", Style { color: :red, bold: true })
+    draw(paragraph("Not saved: {problem}", Style { color: :red, bold: true }))
   }
 
-  ui.canvas((edit frame) => grid.draw(edit frame, app.analysis.value, app.field))
-  outcome(app.analysis.value)
+  ui.with_size((columns, rows) => table_and_sentences(app, columns, rows))
 
   // A notice lasts until the next key.
   ui.intercept_keys(_ => {
@@ -59,9 +58,7 @@ pub fn show(edit app: App) {
     false
   })
 
-  if not app.notice.is_empty() { paragraph(app.notice, Style { color: :magenta, bold: true }) }
   if app.prompt is some(prompt) { return prompt_view.show(edit app, prompt.question) }
-  if app.notice.is_empty() { paragraph(detail(app), Style {}) }
   movement_keys(edit app)
   editing_keys(edit app)
   if ui.is_pressed(:char('e')) { app.ask(:export_name, app.export_name) }
@@ -73,32 +70,90 @@ pub fn show(edit app: App) {
   if app.replacing is some(name) { replace_dialog(edit app, name) }
 }
 
-fn outcome(analysis: Analysis) {
-  color: tui.Color = if analysis.winner is none { :yellow } else { :green }
-  paragraph(explain.verdict(analysis), Style { color, bold: true })
-  if explain.early_loss(analysis) is some(loss) { paragraph(loss, Style {}) }
-  if explain.closest_call(analysis) is some(call) { paragraph(call, Style {}) }
+const max_paragraph_rows = 2
+
+// Long names mustn't push the table off the screen, so a paragraph is cut at a few rows. One that
+// `gives_way` is left out before the strips would be.
+data Paragraph { run: Run, gives_way: Bool }
+
+// A name in a file may have line breaks.
+fn paragraph(text: Str, style: Style = Style {}, gives_way: Bool = false) -> Paragraph {
+  Paragraph { run: Run { text: printf.replace_control_chars(text), style }, gives_way }
 }
 
-// More about where the cursor is: what holds its option back, or else what its weight could do.
-fn detail(app: App) -> Text {
+fn Paragraph.height(self, columns: Size) -> Size {
+  tui.wrap([copy @run], columns).size.clamp(1, max_paragraph_rows)
+}
+
+fn draw(shown: Paragraph) {
+  ui.column(
+    height: :at_most(max_paragraph_rows),
+    () => ui.text(shown.run.text, style: shown.run.style),
+  )
+}
+
+fn table_and_sentences(app: App, columns: Size, rows: Size) {
+  wanted = outcome(app.analysis.value) + detail(app)
+  shown = fitted(wanted, columns, rows - grid.min_height_with_strips)
+  ui.column(height: :fill, () => {
+    ui.canvas((edit frame) => {
+      grid.draw(
+        edit frame,
+        app.analysis.value,
+        app.field,
+        lacks_sentences: shown.size < wanted.size,
+      )
+    })
+
+    for each_paragraph in shown { draw(each_paragraph) }
+  })
+}
+
+// Leaves out the paragraphs that give way, from the top down, until the rest fit in `rows`.
+fn fitted(take paragraphs: List<Paragraph>, columns: Size, rows: Int) -> List<Paragraph> {
+  var kept = paragraphs
+  while kept.sum(each_paragraph => each_paragraph.height(columns)) > rows {
+    _ = kept.remove(kept.find_where(each_paragraph => each_paragraph.gives_way) else break)
+  }
+
+  kept
+}
+
+fn outcome(analysis: Analysis) -> List<Paragraph> {
+  color: tui.Color = if analysis.winner is none { :yellow } else { :green }
+  var said: List<Paragraph> = [paragraph(explain.verdict(analysis), Style { color, bold: true })]
+  if explain.early_loss(analysis) is some(loss) { said.push(paragraph(loss)) }
+  if explain.closest_call(analysis) is some(call) { said.push(paragraph(call)) }
+  said
+}
+
+// A notice, or more about where the cursor is: what holds its option back, and what its value or
+// its weight could do.
+fn detail(app: App) -> List<Paragraph> {
+  if not app.notice.is_empty() {
+    return [paragraph(app.notice, Style { color: :magenta, bold: true })]
+  }
+
+  if app.prompt is not none { return [] }
   analysis = app.analysis.value
   if analysis.concerns().is_empty() {
-    return "Press c to add a concern, such as rent or travel time."
+    return [paragraph("Press c to add a concern, such as rent or travel time.")]
   }
 
-  if analysis.options().is_empty() { return "Press o to add an option, or c for another concern." }
-  if app.field.row() is some(row) and explain.obstacle(analysis, row) is some(obstacle) {
-    return obstacle
+  if analysis.options().is_empty() {
+    return [paragraph("Press o to add an option, or c for another concern.")]
   }
 
-  column = app.field.column() else return ""
-  explain.sensitivity(analysis, column)
-}
-
-// Long names mustn't push the table off the screen, and a name in a file may have line breaks.
-fn paragraph(text: Str, style: Style) {
-  ui.column(height: :at_most(2), () => ui.text(printf.replace_control_chars(text), style: style))
+  match app.field {
+    :title => [paragraph("")]
+    :setting(column, _) => [paragraph(explain.sensitivity(analysis, column))]
+    :option_name(row) => [paragraph(explain.obstacle(analysis, row) else "")]
+    :value(row, column) => {
+      sentence = paragraph(explain.value_sensitivity(analysis, row, column), gives_way: true)
+      obstacle = explain.obstacle(analysis, row) else return [sentence]
+      [paragraph(obstacle), sentence]
+    }
+  }
 }
 
 fn movement_keys(edit app: App) {

@@ -65,7 +65,8 @@ test "a side on which the win is lost, with no flip, has a question mark" {
   text = screen.press("")
   expect text.contains("Flips if lowered │ -2.5 → ? never never\n")
   expect text.contains("Flips if raised │ never +70.01 → B +2 → ?\n")
-  expect text.contains("Price: Ash wins at weights from 47.51 up. At 47.5 (-2.5), nobody wins.")
+  expect screen.press("k")
+    .contains("Price: Ash wins at weights from 47.51 up. At 47.5 (-2.5), nobody wins.")
   expect screen.press("ll]]").contains("No winner yet")
 }
 
@@ -169,9 +170,23 @@ test "a control character in any name is drawn as the export writes it" {
 
 test "there's more about the cursor's column, or about an option that's ruled out" {
   var screen = open(offices())
-  expect screen.press("l").contains("Travel time: Canal House wins at weights from 22.01 to 51.99.")
-  expect screen.press("jjj")
+  expect screen.press("lk")
+    .contains("Travel time: Canal House wins at weights from 22.01 to 51.99.")
+  expect screen.press("jjjj")
     .contains("Glass Tower is ruled out: Rent is 5,200 EUR (limit ≤ 4,800).")
+}
+
+test "a cell says who would win at each value, after what holds its option back" {
+  var screen = open(near_miss())
+  text = screen.press("")
+  expect text.contains("\nRent for Ash: Ash wins up to 4,000. Birch wins from 4,001 up.\n")
+  expect not text.contains("any weight")
+
+  ruled_out = "\nCedar is ruled out: Rent is 4,010 (limit ≤ 4,000).\n"
+  expect screen.press("jj")
+    .contains("{ruled_out}Rent for Cedar: Cedar wins up to 4,000. Ash wins from 4,001 up.\n")
+  expect screen.press("l").contains("{ruled_out}Size for Cedar: Ash wins at any value.\n")
+  expect screen.press("hkkkkkk").contains("\nRent: Ash wins at any weight.\n")
 }
 
 test "the ranking changes with an entry" {
