@@ -40,7 +40,7 @@ fn table_of(columns: [Column; 3], rows: Rows) -> Decision {
 // What the screen or the export says. An option is its name, rank, score and values.
 data Reading {
   title: Text,
-  outcome: List<Text>,  // the verdict, and any lost win and closest call
+  outcome: List<Text>,  // the verdict, and any lost win, closest call and closest value
   options: List<List<Text>>,
   settings: List<List<Text>>,
   obstacles: List<Text>,
@@ -163,9 +163,12 @@ fn expect_same_reading(columns: [Column; 3], rows: Rows) {
   sorted = read_export(screen)
   expect read_screen(edit screen, rows.size) == sorted
 
-  // Sorting may change which of two equally near rivals the verdict names, but nothing else.
+  // Sorting may change which of two equals the verdict or the closest value names, but nothing
+  // else.
   expect Reading { ..sorted, outcome: exported.outcome } == exported
-  expect sorted.outcome[1..] == exported.outcome[1..]
+  expect sorted.outcome.size == exported.outcome.size
+  expect sorted.outcome[1..].filter(line => not line.starts_with("Closest value"))
+    == exported.outcome[1..].filter(line => not line.starts_with("Closest value"))
 }
 
 test "the export says what the screen says" (columns: [Column; 3], rows: Rows) {

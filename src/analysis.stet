@@ -1,5 +1,6 @@
 // All that's worked out from one version of a decision. The screen and the export both read it.
 import big { Integer }
+import ./closest { Change }
 import ./decision { Concern, Decision, Hundredths, Option, Weight }
 import ./flips { Flip, Strip }
 import ./ranking { Ranking }
@@ -11,8 +12,14 @@ pub type Analysis {
   pub readonly leaders: List<Size>,
   pub readonly places: List<Int?>,
   pub readonly strips: List<Strip>,  // one for each concern
+  pub readonly closest_value: Change?,
 }
   claim @winner == @ranking.winner()
+  claim if @winner is some(row) {
+    closest.is_closest(@closest_value, @ranking, row)
+  } else {
+    @closest_value is none
+  }
   claim @places == @ranking.places()
   claim every row in @leaders { row < @ranking.standings.size }
   claim every row in 0..@ranking.standings.size {
@@ -30,8 +37,10 @@ pub fn Analysis.new(take decision: Decision) -> Analysis {
   claim result.ranking.decision == decision
 
   ranked = Ranking.new(decision)
+  winner = ranked.winner()
   Analysis {
-    winner: ranked.winner(),
+    winner,
+    closest_value: if winner is some(row) { closest.change(ranked, row) } else { none },
     leaders: ranked.leaders(),
     places: ranked.places(),
     strips: List.filled_by(ranked.decision.concerns.size, column => flips.strip(ranked, column)),

@@ -3,6 +3,7 @@ import big { Integer }
 import ./amounts
 import ./analysis { Analysis, Side }
 import ./axis
+import ./closest { Change }
 import ./decision { Weight }
 import ./fields { Setting }
 import ./flips
@@ -182,6 +183,16 @@ fn change(analysis: Analysis, column: Size, weight: Weight) -> Text {
   concern = analysis.concerns()[column]
   distance = move(analysis, column, weight)
   "{concern.name} weighs {number(weight)}, not {number(concern.weight)} ({distance})"
+}
+
+// The smallest change to one cell that loses the win.
+pub fn closest_value(analysis: Analysis) -> Text? {
+  winner = try analysis.winner
+  Change { row, column, amount } = try analysis.closest_value
+  now = analysis.options()[row].values[column] else panic("no blank can lose the win")
+  distance = notation.difference(amount.clamp(now.least, now.most), amount)
+  "Closest value: {name(analysis, winner)} stops winning if {cell_name(analysis, row, column)} "
+    + "is {number(amount)}, not {value_text(now)} ({distance})."
 }
 
 // What moving one concern's weight would do.

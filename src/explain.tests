@@ -214,8 +214,55 @@ test "it may have no winner, or a gap where ranges overlap" {
     == "Room size for Old Mill: Canal House wins up to 92.4. Old Mill wins from 148.8 up."
 }
 
+fn closest_in(take decision: Decision) -> Text? {
+  closest_value(Analysis.new(decision)).map(text => copy text.trim_prefix("Closest value: "))
+}
+
+test "the closest value may be a limit's, and is measured from an estimate's nearer end" {
+  var sample = near_miss()
+  expect closest_in(sample) == "Ash stops winning if Rent for Cedar is 4,000, not 4,010 (-10)."
+
+  sample.set_value(2, 0, estimate(3900, 4000))
+  expect closest_in(sample)
+    == "Cedar stops winning if Rent for Cedar is 4,001, not 3,900–4,000 (+1)."
+
+  sample.set_value(2, 0, estimate(4000.5, 4100))
+  expect closest_in(sample)
+    == "Ash stops winning if Rent for Cedar is 4,000, not 4,000.5–4,100 (-0.5)."
+
+  sample.set_value(2, 0, estimate(3900, 4100))
+  expect closest_in(sample) is none
+}
+
+test "it's in the concern's step, which a limit can make finer" {
+  size = Concern { ..concern("Size", 10, 80, 180), limit: Limit { at_least: 100, at_most: 150.25 } }
+  expect closest_in(decision_of([size], [("Ash", [120]), ("Birch", [151])]))
+    == "Ash stops winning if Size for Birch is 150.25, not 151 (-0.75)."
+}
+
+test "an only option has one just if it has a limit, and down comes before up" {
+  free = concern("x", 1, 0, 10)
+  expect closest_in(decision_of([free], [("a", [5])])) is none
+
+  limited = Concern { ..free, limit: Limit { at_least: 4, at_most: 6 } }
+  expect closest_in(decision_of([limited], [("a", [5])]))
+    == "a stops winning if x for a is 3.99, not 5 (-1.01)."
+}
+
+test "it may be further away than any value is large" {
+  sample = decision_of([concern("x", 1, 0, 1)], [("a", [9_000_000_000_000])])
+  var limited = sample
+  limited.set_concern(0, Concern {
+    ..sample.concerns[0],
+    limit: Limit { at_least: -9_000_000_000_000 },
+  })
+
+  expect closest_in(limited) is some(text) and text.ends_with("(-18,000,000,000,000.001).")
+}
+
 test "any decision can be explained" (concerns: [Concern; 2], rows: List<[Amount?; 2]>) {
   sample = Analysis.new(decision_of(concerns, rows.map(row => ("option", copy row[..]))))
   expect verdict(sample).starts_with("option wins") == (sample.winner is not none)
   _ = (early_loss(sample), closest_call(sample), sensitivity(sample, 0), sensitivity(sample, 1))
+  _ = closest_value(sample)
 }

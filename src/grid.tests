@@ -84,14 +84,15 @@ test "20 lines have room for the table, however long the sentences are" {
   var screen = open(wordy, (each(50, 60, 80), 20))
   for keys in ["", "l", "5"] {
     text = screen.press(keys)
-    expect text.contains("★ 1 A Ash") and text.contains("stops winning")
+    expect text.contains("★ 1 A Ash")
+      and text.replace("\n", " ").contains("stops winning if Light weighs")
     expect text.contains("Flips if raised") != text.contains("no room for strips")
   }
 }
 
 type Height = Int where 12 <= it <= 26
 
-test "a short window leaves out a cell's sentence just if the strips need the room, and says so" (
+test "a short window leaves out the sentences about values before the strips, and says so" (
   height: Height,
   width: Width,
   is_ruled_out: Bool,
@@ -99,13 +100,16 @@ test "a short window leaves out a cell's sentence just if the strips need the ro
   keys = if is_ruled_out { "jjj" } else { "" }
   var screen = open(offices(), (width, height)), roomy = open(offices(), (width, 40))
   text = screen.press(keys)
+  has_closest = text.contains("Closest value")
   has_sentence = text.lines().any(line => line.starts_with("Rent for "))
 
   // The title, the keys, and the table with one option and the strips take 14 lines.
   said = roomy.press(keys).lines()[16..39].count(line => not line.is_empty())
-  expect has_sentence == (height >= 14 + said)
+  closest_lines = if width < 92 { 2 } else { 1 }
+  expect has_closest == (height >= 14 + said)
+  expect has_sentence == (height >= 14 + said - closest_lines)
   if has_sentence { expect text.contains("Flips if raised") }
-  expect text.contains("some sentences") == (not has_sentence and not text.contains("too small"))
+  expect text.contains("some sentences") == (not has_closest and not text.contains("too small"))
 }
 
 type ConcernCount = Int where 1 <= it <= 40

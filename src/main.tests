@@ -54,6 +54,18 @@ test "each change is saved at once, and is there the next time" with scenarios {
   })
 }
 
+test "an estimate is there the next time, with all that was said of it" with scenarios {
+  scenarios.run(main, autostart: false, () => {
+    first = start_on_offices()
+    press(first, "jl42 to 50\rk", "Travel time for Old Mill: Old Mill wins up to 39.66.")
+    before = screen(first)
+    expect before.contains("42–50") and quit(first) == 0
+
+    second = start()
+    press(second, "jl", before)
+  })
+}
+
 test "an undo and a redo are saved at once too" with scenarios {
   scenarios.run(main, autostart: false, () => {
     program = start_on_offices()

@@ -259,6 +259,7 @@ fn expect_agreement(columns: [Column; 3], rows: Rows) {
   expect_same_closest_call(real, columns, rows)
   expect_same_loss(real, columns, rows)
   expect_same_value_sentences(real, columns, rows)
+  expect explain.closest_value(real) == model_closest_value(columns, rows)
   for at, row in rows { expect_same_limits(real, columns, at, row) }
 }
 
@@ -438,7 +439,8 @@ fn expect_same_loss(real: Analysis, columns: [Column; 3], rows: Rows) {
   if model_loss_text(columns, rows) is some(loss) {
     expect text.contains("**\n\n{loss}\n\n")  // The verdict is in bold.
   } else {
-    expect not text.contains("stops winning")
+    expect not text.lines()
+      .any(line => line.contains("stops winning") and line.contains(" weighs "))
   }
 }
 
@@ -499,9 +501,9 @@ fn model_winners(columns: [Column; 3], rows: Rows, row: Size, at: Size) -> List<
   winners
 }
 
-fn thousandths_text(value: Int) -> Text { Decimal3.units(value).text().without_trailing_zeros() }
+fn thousandths_text(value: Int) -> Text { Thousandths.units(value).text().without_trailing_zeros() }
 
-type Decimal3 = Decimal(3)
+type Thousandths = Decimal(3)
 
 fn model_value_sentence(columns: [Column; 3], rows: Rows, row: Size, at: Size) -> Text {
   var said = ""
@@ -538,6 +540,31 @@ fn expect_same_value_sentences(real: Analysis, columns: [Column; 3], rows: Rows)
   section = report.markdown(real).cut_text("## How close the values were\n\n").1
   expect section.map(text => "{text.cut_text("\n\n").0}\n")
     == if exported.is_empty() { none } else { some(exported) }
+}
+
+// Goes through the cells as they're read, and each cell's steps from the lowest up, and keeps the
+// first of the nearest.
+fn model_closest_value(columns: [Column; 3], rows: Rows) -> Text? {
+  winner = try model_winner(columns, weights_of(columns), rows)
+  var sentence: Text? = none, least_share = Int.max_value()
+  for row, cells in rows {
+    for at, cell in cells {
+      ends = possible(cell).map(value => 1000 * value)
+      for (value, there) in model_winners(columns, rows, row, at) {
+        if there == winner { continue }
+        expect cell is not :blank and not (ends[0] <= value <= ends[ends.size - 1])
+        move = value - if value < ends[0] { ends[0] } else { ends[ends.size - 1] }
+        share = move.abs() * 12 / (columns[at].best - columns[at].worst).abs()
+        if share >= least_share { continue }
+        least_share = share
+        sentence = "Closest value: {option_names[winner]} stops winning if {concern_names[at]} for "
+          + "{option_names[row]} is {thousandths_text(value)}, not {cell_text(cell)} "
+          + "({if move > 0 { "+" } else { "" }}{thousandths_text(move)})."
+      }
+    }
+  }
+
+  sentence
 }
 
 test "the answers are the model's" (columns: [Column; 3], rows: Rows) {

@@ -37,6 +37,14 @@ pub fn quantity(value: Value, unit: Str) -> Text {
   if unit.is_empty() { value_text(value) } else { "{value_text(value)} {unit}" }
 }
 
+// As in "+160". Two amounts can be further apart than an Amount can hold.
+pub fn difference(from: Amount, to: Amount) -> Text {
+  units = (i128(to.units) - from.units).abs()
+  whole = Int(units / Amount(1).units)
+  fraction = Amount.units(Int(units % Amount(1).units))
+  "{if to < from { "-" } else { "+" }}{whole.with_commas()}{number(fraction).trim_prefix("0")}"
+}
+
 // Commas have to be between thousands, so that 4,5 meant as 4.5 isn't taken for 45.
 fn read_number<D: Decimal>(typed: Str) -> D? {
   text = typed.trim()

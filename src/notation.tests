@@ -4,6 +4,8 @@ const less_is_better = Useful { worst: 10, best: 0 }
 expect number(Amount(4200)) == "4,200" and number(Amount.units(-1_500_000)) == "-1.5"
 expect quantity(Value.plain(130), "m²") == "130 m²" and quantity(Value.plain(130), "") == "130"
 expect read_amount(" 4,200.5 ") == 4200.5 and read_amount("-.5") == -0.5
+expect difference(4000, 5160) == "+1,160" and difference(151, 150.25) == "-0.75"
+expect difference(9_000_000_000_000.5, -9_000_000_000_000) == "-18,000,000,000,000.5"
 expect read_weight("12.25") == 12.25 and read_weight("0") == 0
 
 test "a number that could be misread is refused, and never rounded" {

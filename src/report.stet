@@ -17,6 +17,7 @@ pub fn markdown(analysis: Analysis) -> Text {
   ]
   if explain.early_loss(analysis) is some(loss) { blocks.push(escaped(loss)) }
   if explain.closest_call(analysis) is some(call) { blocks.push(escaped(call)) }
+  if explain.closest_value(analysis) is some(value) { blocks.push(escaped(value)) }
   blocks.push(table_text(table_rows(analysis, order)))
 
   obstacles = order.filter_map(row => explain.obstacle(analysis, row))

@@ -12,6 +12,8 @@ test "the report has the verdict, the table by rank, the limits and the flips" {
 
     Closest call: Old Mill wins if Travel time weighs 21.99, not 30 (-8.01).
 
+    Closest value: Canal House stops winning if Rent for Old Mill is 3,240, not 3,400 (-160).
+
     | Option       | Rank | Score |     Rent | Travel time | Room size |
     | :----------- | ---: | ----: | -------: | ----------: | --------: |
     | Canal House  |  ★ 1 |  57.5 |    4,000 |          25 |       130 |
@@ -49,6 +51,12 @@ test "the report has the verdict, the table by rank, the limits and the flips" {
     {method}
 
     """
+}
+
+test "of two equal shares, the closest value is the top row's" {
+  expect markdown(Analysis.new(offices())).contains(
+    "\nClosest value: Canal House stops winning if Rent for Canal House is 4,160, not 4,000 (+160).\n"
+  )
 }
 
 test "a report of a narrow win says where it's lost" {

@@ -77,6 +77,14 @@ pub fn Scale.rate(self, values: [Value?], column: Size, end: End) -> Integer {
   @steps[column].mul(Integer.from_i128(progress(@concerns[column].useful, values[column], end)))
 }
 
+// A distance as a share of its concern's useful range, over the denominator that suits them all.
+pub fn Scale.share(self, column: Size, distance: i128) -> Integer {
+  require column < @concerns.size
+  claim result.value() == distance * rules.step(@concerns, column)
+
+  @steps[column].mul(Integer.from_i128(distance))
+}
+
 // The points that a cell earns for each unit of its progress.
 pub fn Scale.rate_of_progress(self, column: Size) -> Integer {
   require column < @concerns.size

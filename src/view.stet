@@ -124,6 +124,7 @@ fn outcome(analysis: Analysis) -> List<Paragraph> {
   var said: List<Paragraph> = [paragraph(explain.verdict(analysis), Style { color, bold: true })]
   if explain.early_loss(analysis) is some(loss) { said.push(paragraph(loss)) }
   if explain.closest_call(analysis) is some(call) { said.push(paragraph(call)) }
+  if explain.closest_value(analysis) is some(value) { said.push(paragraph(value, gives_way: true)) }
   said
 }
 

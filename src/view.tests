@@ -100,7 +100,7 @@ test "so does one that's lost to rivals that tie with each other" {
 test "so does one that's only lost at a weight of 0, but not one that's never lost" {
   var screen = open(decision_of(price_and_size, [("Ash", [90, 90]), ("Birch", [10, 10])]))
   safe = screen.press("")
-  expect safe.count("never") == 4 and not safe.contains("stops winning")
+  expect safe.count("never") == 4 and not safe.contains("\nAsh stops winning")
 
   text = screen.press("jl90\r")
   expect text.contains("Flips if lowered │ -50 → ? never\n")
@@ -110,7 +110,7 @@ test "so does one that's only lost at a weight of 0, but not one that's never lo
 test "a loss that's just a hundredth short of the closest call isn't news" {
   var screen = open(offices())
   text = screen.press("")
-  expect text.contains("21.99, not 30 (-8.01)") and not text.contains("stops winning")
+  expect text.contains("21.99, not 30 (-8.01)") and not text.contains("\nCanal House stops winning")
 }
 
 test "the help explains the question mark beneath a strip, and fits the usual window" {
@@ -187,6 +187,29 @@ test "a cell says who would win at each value, after what holds its option back"
     .contains("{ruled_out}Rent for Cedar: Cedar wins up to 4,000. Ash wins from 4,001 up.\n")
   expect screen.press("l").contains("{ruled_out}Size for Cedar: Ash wins at any value.\n")
   expect screen.press("hkkkkkk").contains("\nRent: Ash wins at any weight.\n")
+}
+
+test "the closest value comes after the closest call, or its stand-in" {
+  var screen = open(near_miss())
+  expect screen.press("").contains("""
+    No change to one weight makes another option the outright winner.
+    Closest value: Ash stops winning if Rent for Cedar is 4,000, not 4,010 (-10).
+    """)
+}
+
+test "the usual window has room for all five sentences, the strips and the four offices" {
+  var screen = open(offices())
+  text = screen.press("jl42 to 50\rk")
+  expect text.contains("Old Mill 49.8–55.8 │ 3,400 42–50 110")
+  expect text.contains("Canal House 57.5") and text.contains("Glass Tower 50.0")
+  expect text.contains("Flips if raised")
+  expect text.replace("\n", " ").contains(
+    "Canal House wins with 57.5, at worst 1.8 ahead of Old Mill. "
+      + "Canal House stops winning if Travel time weighs 25.88, not 30 (-4.12). "
+      + "Closest call: Old Mill wins if Travel time weighs 17.59, not 30 (-12.41). "
+      + "Closest value: Canal House stops winning if Rent for Canal House is 4,070, not 4,000 (+70). "
+      + "Travel time for Old Mill: Old Mill wins up to 39.66. Canal House wins from 39.67 up. "
+  )
 }
 
 test "the ranking changes with an entry" {
