@@ -1,6 +1,6 @@
 // Reads the screen and the export back as a person would, on generated tables, and checks that they
 // say the same, and that what they say comes true. Nothing here asks the analysis for an answer.
-import ./decision { Amount, Concern, Decision, Hundredths, Limit, Useful, Weight }
+import ./decision { Amount, Concern, Decision, Hundredths, Limit, Useful, Value, Weight }
 import ./fields { Setting }
 import ./notation { number }
 import ./report
@@ -338,4 +338,168 @@ test "the sides and the summary hold against a rival that has a blank" (
 ) {
   expect_sides_come_true(columns, with_one_blank(rows))
   expect_win_as_safe_as_told(columns, with_one_blank(rows))
+}
+
+// Each cell has two picks. Most are plain, from the first, and some are blank or run between both.
+type Guess { a: Pick, b: Pick, kind: Int where 0 <= it <= 5 }
+type Guesses = List<[Guess; 3]> where 1 <= it.size <= 3
+
+fn table_with_estimates(columns: [Column; 3], guesses: Guesses) -> Decision {
+  var made = table_of(columns, guesses.map(_ => [none, none, none]))
+  for row, cells in guesses {
+    for column, guess in cells {
+      (a, b) = (amounts[guess.a], amounts[if guess.kind >= 4 { guess.b } else { guess.a }])
+      if guess.kind != 3 {
+        made.set_value(row, column, Value { least: min(a, b), most: max(a, b) })
+      }
+    }
+  }
+
+  made
+}
+
+test "the export says what the screen says of estimates too" (
+  columns: [Column; 3],
+  guesses: Guesses,
+) {
+  var screen = open(table_with_estimates(columns, guesses), roomy)
+  exported = read_export(screen)
+  expect in_any_order(read_screen(edit screen, guesses.size)) == in_any_order(exported)
+}
+
+// Types a value into a cell, sees who wins, and puts the cell back.
+fn winner_with(edit screen: Screen, row: Size, column: Size, typed: Str) -> Text? {
+  revision = screen.app.revision
+  winner = winner_after(edit screen, keys_to(6 + row, column) + "{typed}\r")
+  expect screen.app.prompt is none
+  if screen.app.revision != revision { _ = screen.press("u") }
+  winner
+}
+
+fn amount_in(text: Str) -> Amount {
+  Amount.read(text.replace(",", "").trim_prefix("+")) else panic("{text} isn't a number")
+}
+
+// Tries each power of ten, in an Amount's smallest units.
+fn step_of(concern: Concern) -> Amount {
+  ends = [
+    concern.useful.worst,
+    concern.useful.best,
+    concern.limit.at_least else 0,
+    concern.limit.at_most else 0,
+  ]
+  var step = 1
+  for power in 0..12 {
+    fits = 1000 * 10.pow(power) <= width_of(concern)
+    if fits and ends.all(end => end.units % 10.pow(power) == 0) { step = 10.pow(power) }
+  }
+
+  Amount.units(step)
+}
+
+fn width_of(concern: Concern) -> Int { (concern.useful.best - concern.useful.worst).abs().units }
+
+type ColumnIndex = Int where 0 <= it <= 2
+
+const far: Amount = 9_000_000_000_000
+
+test "an option wins at each end of its stretch, and not a step beyond" (
+  columns: [Column; 3],
+  guesses: Guesses,
+  column: ColumnIndex,
+) {
+  var screen = open(table_with_estimates(columns, guesses), roomy)
+  step = step_of(screen.app.decision().concerns[column])
+  for row in 0..guesses.size {
+    sentence = detail_after(edit screen, keys_to(6 + row, column))
+    for part in (sentence.cut_text(": ").1 else "").trim_suffix(".").split_text(". ") {
+      (name, some(stretch)) = part.cut_text(" wins ") else continue
+      (from, to) = match stretch.words().list() {
+        ["at", "any", "value"] => (-far, far)
+        ["at", only] => (amount_in(only), amount_in(only))
+        ["up", "to", most] => (-far, amount_in(most))
+        ["from", least, "up"] => (amount_in(least), far)
+        ["from", least, "to", most] => (amount_in(least), amount_in(most))
+        else => panic("{stretch} isn't a stretch")
+      }
+
+      for (end, beyond) in [(from, from - step), (to, to + step)] {
+        expect end.units % step.units == 0
+          and winner_with(edit screen, row, column, "{end}") == name
+        if end.abs() != far {
+          expect winner_with(edit screen, row, column, "{beyond}") != name
+        }
+      }
+    }
+  }
+}
+
+// Each cell is moved both ways, to the last step that's short of the closest value's share.
+test "the closest value loses the win, and no smaller change does" (
+  columns: [Column; 3],
+  guesses: Guesses,
+) {
+  sample = table_with_estimates(columns, guesses)
+  var screen = open(sample, roomy)
+  winner = winner_after(edit screen, "") else return
+  var reach = [far.units / 2; 3]
+  if read_export(screen).outcome.last() is some(told) and told.starts_with("Closest value") {
+    column = concern_names.find_where(name => told.contains(" if {name} for ")) else panic("{told}")
+    row = option_names.find_where(name => told.contains(" for {name} is ")) else panic("{told}")
+    value = (told.cut_text(" is ").1 else "").cut_text(", not ").0
+    expect winner_with(edit screen, row, column, value) != winner
+
+    move = amount_in((told.cut_last('(').1 else "").trim_suffix(").")).abs()
+    for at, concern in sample.concerns {
+      reach[at] =
+        Int((i128(move.units) * width_of(concern) - 1) / width_of(sample.concerns[column]))
+    }
+  }
+
+  for row, option in sample.options {
+    for column, cell in option.values {
+      step = step_of(sample.concerns[column]).units
+      value = cell else continue
+      lowest = (value.least.units - reach[column]).ceil_div(step) * step
+      highest = (value.most.units + reach[column]).floor_div(step) * step
+      if lowest > highest { continue }
+      for units in [lowest, highest] {
+        expect winner_with(edit screen, row, column, "{Amount.units(units)}") == winner
+      }
+    }
+  }
+}
+
+// The two ends of a score, as it's written.
+fn score_range(text: Str) -> (Amount, Amount) {
+  (low, high) = text.cut_text("–")
+  (amount_in(low), amount_in(high else low))
+}
+
+type Tenth = Int where 0 <= it <= 10
+
+test "narrowing the estimates keeps each score in its range, and keeps the winner" (
+  columns: [Column; 3],
+  guesses: Guesses,
+  a: Tenth,
+  b: Tenth,
+) {
+  sample = table_with_estimates(columns, guesses)
+  var screen = open(sample, roomy)
+  (before, winner) = (read_screen(edit screen, guesses.size), winner_after(edit screen, ""))
+  for row, option in sample.options {
+    for column, cell in option.values {
+      value = cell else continue
+      tenth = (value.most - value.least).div(10, :half_even)
+      (least, most) = (value.least + tenth * min(a, b), value.least + tenth * max(a, b))
+      _ = screen.press(keys_to(6 + row, column) + "{least} to {most}\r")
+      expect winner is none or winner_after(edit screen, "") == winner
+    }
+  }
+
+  for row, option in read_screen(edit screen, guesses.size).options {
+    if option[2] == "–" { continue }
+    (was, now) = (score_range(before.options[row][2]), score_range(option[2]))
+    expect was.0 <= now.0 <= now.1 <= was.1
+  }
 }
