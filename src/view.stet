@@ -28,15 +28,20 @@ const help_text = """
   [ ]           weight -1, +1   e  export           q  quit
 
   A value earns none of its concern's weight at Worst and all of it at
-  Best. Scores are out of 100. A blank (?) makes a score a range.
-  ★ is the winner, and ? by a rank is still in the running. ✗ fails a
-  limit, which puts its option out.
+  Best. Scores are out of 100. A blank (?) makes a score a range, and
+  so does an estimate, typed as 35 to 50. ★ is the winner, and ? by a
+  rank is still in the running. ✗ fails a limit, which puts its option
+  out, and ? by an estimate might fail one, so its option can't win.
 
   A strip shows who would win as that weight goes from nothing, at the
   left, to all that matters, at the right. ▼ is where it is now, and
   dots mean no winner. Beneath it, +5 → B means that option B wins if
   you add 5 to the weight. +5 → ? means that the win is lost there, to
   a tie or an overlap, and that nobody else wins by going further.
+
+  Go to a cell to see who would win at each value of it. The closest
+  value is the smallest change to one cell that loses the win, as a
+  share of the distance from Worst to Best.
   """
 
 // This runs again after every key or timer, so the state only changes inside a handler.

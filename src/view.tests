@@ -120,6 +120,14 @@ test "the help explains the question mark beneath a strip, and fits the usual wi
   expect text.contains("by going further.")
 }
 
+test "it explains estimates and the closest value too" {
+  var screen = open(offices())
+  text = screen.press("?")
+  expect text.contains("an estimate, typed as 35 to 50")
+    and text.contains("who would win at each value")
+  expect text.contains("share of the distance from Worst to Best.")
+}
+
 test "a flip to the 27th option doesn't name the first" {
   var many = decision_of([concern("x", 10, 0, 10), concern("y", 9, 0, 10)], [("First", [10, 0])])
   for _ in 0..26 { many.add_option("Other") }
