@@ -1,11 +1,12 @@
 #!/usr/bin/env python3
 """Opens a far larger table than a team would type, changes it, exports it, and checks the export's
-scores and winner against exact fractions."""
+scores, winner and closest value against exact fractions."""
 import fcntl
 import json
 import os
 import pty
 import random
+import re
 import select
 import struct
 import termios
@@ -62,11 +63,15 @@ press(terminal, b"", b"quit")
 press(terminal, b"x", b"Removed")
 press(terminal, b"j" * 100 + b"e", b"Export to")
 press(terminal, b"\r", b"large.md.")
+press(terminal, b"-2 to -1\r", "-2–-1".encode())
 press(terminal, b"q", b"\x1b[?1049l")
 assert os.waitpid(child, 0)[1] == 0
 
 with open("large.json") as file:
-    assert json.load(file)["options"] == decision["options"][1:]
+    saved = json.load(file)["options"]
+assert saved[100]["values"][0] == {"least": -2, "most": -1}
+saved[100]["values"][0] = decision["options"][101]["values"][0]
+assert saved == decision["options"][1:]
 
 scores = {o["name"]: score(decision["concerns"], o["values"]) for o in decision["options"][1:]}
 with open("large.md", encoding="utf-8") as file:
@@ -77,3 +82,14 @@ ranked = [(row[1], Fraction(row[3])) for row in rows if len(row) > 3 and row[1] 
 assert [name for name, _ in ranked] == sorted(scores, key=scores.get, reverse=True)
 assert all(abs(shown - scores[name]) <= Fraction(1, 20) for name, shown in ranked)
 assert f"**{ranked[0][0]} wins" in report
+
+# Every step here is 1. The closest value loses the win, and the step before it doesn't.
+column, name, value, move = re.search(
+    r"Closest value: .* if Concern (\d+) for (.*) is (\S+), not \S+ \((.)", report
+).groups()
+values = next(o["values"] for o in decision["options"] if o["name"] == name)
+winner = ranked[0][0]
+for back, is_won in [(0, False), (1 if move == "-" else -1, True)]:
+    values[int(column)] = int(value.replace(",", "")) + back
+    scores[name] = score(decision["concerns"], values)
+    assert all(scores[winner] > scores[other] for other in scores if other != winner) == is_won
