@@ -295,6 +295,15 @@ pub spec fn Analysis.is_in_doubt(self, row: Int, column: Int) -> Bool {
     and (@leaves_limit_open(row, column) or @spread(row, column) > 0)
 }
 
+// Whether the cell at (row, column) matters no more than the one at `key`.
+pub spec fn Analysis.yields_to(self, row: Int, column: Int, key: (Size, Size)) -> Bool {
+  if @leaves_limit_open(row, column) == @leaves_limit_open(key.0, key.1) {
+    @spread(row, column) <= @spread(key.0, key.1)
+  } else {
+    @leaves_limit_open(key.0, key.1)
+  }
+}
+
 // What a cell leaves unsettled.
 data Doubt { row: Size, column: Size, is_limit_open: Bool, spread: Integer }
 
@@ -326,20 +335,33 @@ pub fn Analysis.key_doubt(self) -> (Size, Size)? {
   claim if result is some((row, column)) { @is_in_doubt(row, column) }
   claim every row in 0..@ranking.standings.size {
     every column in 0..@ranking.decision.concerns.size {
-      if @is_in_doubt(row, column) {
-        result is some((key_row, key_column))
-          and if @leaves_limit_open(row, column) == @leaves_limit_open(key_row, key_column) {
-            @spread(row, column) <= @spread(key_row, key_column)
-          } else {
-            @leaves_limit_open(key_row, key_column)
-          }
-      }
+      if @is_in_doubt(row, column) { result is some(key) and @yields_to(row, column, key) }
     }
   }
 
   var key: Doubt? = none
-  for row in @leaders {
+  for at, row in @leaders {
     for column, cell in @options()[row].values {
+      invariant if key is some(best) {
+        @is_in_doubt(best.row, best.column)
+          and best.is_limit_open == @leaves_limit_open(best.row, best.column)
+          and best.spread.value() == @spread(best.row, best.column)
+      }
+
+      invariant every done in @leaders[..at] {
+        every other in 0..@ranking.decision.concerns.size {
+          if @is_in_doubt(done, other) {
+            key is some(best) and @yields_to(done, other, (best.row, best.column))
+          }
+        }
+      }
+
+      invariant every other in 0..column {
+        if @is_in_doubt(row, other) {
+          key is some(best) and @yields_to(row, other, (best.row, best.column))
+        }
+      }
+
       if cell is some(value) and value.is_plain() { continue }
       doubt = @doubt(row, column)
       if not doubt.is_limit_open and doubt.spread.sign() <= 0 { continue }

@@ -260,6 +260,24 @@ pub proof fn filling_in_keeps_the_winner(
   }
 }
 
+// Filling in one blank, or settling on a value within one estimate, is a case of that.
+pub proof fn a_value_within_keeps_the_winner(
+  concerns: [Concern],
+  options: [Option],
+  row: Int,
+  column: Int,
+  amount: Amount,
+  winner: Int,
+) {
+  require 0 <= row < options.size and 0 <= column < options[row].values.size
+  require if options[row].values[column] is some(value) { value.least <= amount <= value.most }
+  require wins(concerns, options, winner)
+
+  claim wins(concerns, revalued(options, row, column, amount), winner)
+
+  filling_in_keeps_the_winner(concerns, options, revalued(options, row, column, amount), winner)
+}
+
 pub proof fn range_is_in_order(concerns: [Concern], values: [Value?]) {
   claim points(concerns, values, :low) <= points(concerns, values, :high)
 
@@ -312,6 +330,30 @@ pub proof fn moving_a_weight(
     range_list(0, concerns.size),
     column,
     at => term(moved, values, at, end),
+    at => term(concerns, values, at, end),
+  )
+}
+
+// One value changes only its own term.
+pub proof fn changing_a_value(
+  concerns: [Concern],
+  values: [Value?],
+  column: Int,
+  amount: Amount,
+  end: End,
+) {
+  require values.size == concerns.size and 0 <= column < concerns.size
+
+  spec changed = with_plain(values, column, amount)
+  spec useful = concerns[column].useful
+  spec rate_of_progress = concerns[column].weight.units * step(concerns, column)
+  claim points(concerns, changed, end) - rate_of_progress * covered(useful, amount)
+    == points(concerns, values, end) - rate_of_progress * progress(useful, values[column], end)
+
+  sum_differs_at(
+    range_list(0, concerns.size),
+    column,
+    at => term(concerns, changed, at, end),
     at => term(concerns, values, at, end),
   )
 }

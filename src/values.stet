@@ -12,6 +12,8 @@ import ./score
 
 // Whether `winner` would win if the cell at (row, column) held this plain value.
 pub spec fn wins_at(ranking: Ranking, row: Int, column: Int, amount: Amount, winner: Int) -> Bool {
+  opaque
+
   rules.wins(
     ranking.decision.concerns,
     rules.revalued(ranking.decision.options, row, column, amount),
@@ -55,6 +57,17 @@ fn where_it_reaches(
     covers(result, amount)
       == (not rules.is_outside(concerns[column].limit, amount)
         and rules.points(concerns, rules.with_plain(values, column, amount), end) >= target.value())
+  }
+
+  spec useful = concerns[column].useful
+  spec rate_of_progress = concerns[column].weight.units * rules.step(concerns, column)
+  prove every amount: Amount {
+    rules.points(concerns, rules.with_plain(values, column, amount), end)
+        - rate_of_progress * rules.covered(useful, amount)
+      == rules.points(concerns, values, end)
+        - rate_of_progress * rules.progress(useful, values[column], end)
+  } by {
+    rules.changing_a_value(concerns, values, column, amount, end)
   }
 
   concern = ranking.decision.concerns[column]
