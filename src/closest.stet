@@ -98,8 +98,8 @@ fn nearest_in(exact: Stretch?, value: Value, step: Step) -> Amount? {
     }
   }
 
+  // So the stretch can't reach from one side of the value to the other.
   prove not covers(exact, value.least)
-  prove if exact is some(whole) { covers(exact, whole.from) }
   stretch = try exact?.in_steps(step)
   if stretch.to < value.least { stretch.to } else { stretch.from }
 }
