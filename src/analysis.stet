@@ -5,6 +5,7 @@ import ./decision { Concern, Decision, Hundredths, Option, Weight }
 import ./flips { Flip, Strip }
 import ./ranking { Ranking }
 import ./rules
+import ./score
 
 pub type Analysis {
   pub readonly ranking: Ranking,
@@ -313,13 +314,13 @@ fn Analysis.doubt(self, row: Size, column: Size) -> Doubt {
   claim result.is_limit_open == @leaves_limit_open(row, column)
   claim result.spread.value() == @spread(row, column)
 
-  (concern, values) = (@concerns()[column], @options()[row].values)
-  rate = @ranking.scale.rate(values, column, :high).sub(@ranking.scale.rate(values, column, :low))
+  (concern, cell) = (@concerns()[column], @options()[row].values[column])
+  width = score.progress(concern.useful, cell, :high) - score.progress(concern.useful, cell, :low)
   Doubt {
     row,
     column,
-    is_limit_open: concern.limit.check(values[column]) is :open,
-    spread: rate.mul_int(concern.weight.units),
+    is_limit_open: concern.limit.check(cell) is :open,
+    spread: @ranking.scale.rate_of_progress(column).mul(Integer.from_i128(width)),
   }
 }
 
