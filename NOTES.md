@@ -37,8 +37,8 @@
 - When one weight moves, the others keep their values, so their shares change in proportion.
 - Ranges that only touch overlap, so an exact tie has no winner.
 - An estimate that's wholly within a limit meets it, and one that's wholly outside fails it. Any
-  other leaves the limit open, as a blank does. An option can't win while it leaves a limit open, but
-  it still counts as a rival of the others.
+  other leaves the limit open, as a blank does. An option can't win while it leaves a limit open,
+  but it still counts as a rival of the others.
 - The verdict asks me to fill in or narrow down one of the leaders' blanks and estimates. Those that
   leave a limit open come first, then the one that spans most of the score, then the top row, then
   the leftmost. One that spans nothing and leaves no limit open doesn't count.
@@ -48,16 +48,16 @@
   tie or an overlap counts, and so does a weight of 0. A side that has a flip shows only the flip.
 - The closest call is the flip with the smallest move, in the weights' own units. Of equal moves,
   it's the leftmost concern's, and down before up. The move for "stops winning" is chosen likewise.
-- A cell's sentence gives each unbroken stretch of plain values that has a winner, lowest first, with
-  all else unchanged. Limits count. It follows any sentence about its option's limits, and the
+- A cell's sentence gives each unbroken stretch of plain values that has a winner, lowest first,
+  with all else unchanged. Limits count. It follows any sentence about its option's limits, and the
   weight's sentence is only on the concern's settings.
-- Values are tried in multiples of the concern's step. That's the largest power of ten that's at most
-  a thousandth of the distance from Worst to Best, and of which Worst, Best and the limit's ends are
-  all multiples. It's never under 0.000001, and entries aren't rounded to it.
+- Values are tried in multiples of the concern's step. That's the largest power of ten that's at
+  most a thousandth of the distance from Worst to Best, and of which Worst, Best and the limit's
+  ends are all multiples. It's never under 0.000001, and entries aren't rounded to it.
 - The closest value is the smallest change to one cell, to a multiple of the step, that loses the
-  win. A tie, an overlap or a limit counts, so even an only option may have one. A change is measured
-  as a share of the distance from Worst to Best, and from an estimate's nearer end. Of equal shares,
-  it's the top row's, then the leftmost, then down before up.
+  win. A tie, an overlap or a limit counts, so even an only option may have one. A change is
+  measured as a share of the distance from Worst to Best, and from an estimate's nearer end. Of
+  equal shares, it's the top row's, then the leftmost, then down before up.
 - Scores are shown to the nearest tenth, with a half going up, but compared exactly.
 - The export lists the options by rank, and has in full any text that the screen cuts short with ….
   It has the cells' sentences by rank and then by column, but for those that say "at any value" or
@@ -73,13 +73,14 @@
 - A value that's exactly on a limit meets it. A limit that's typed as a bare number is a ceiling if
   less is better, and otherwise a floor.
 - A new concern has a weight of 10, and runs from 0 to 10.
-- An entry that gives Worst the value of Best, or the reverse, swaps them. A notice says so until the
-  next key, among a new concern's questions too, and one undo puts both back.
+- An entry that gives Worst the value of Best, or the reverse, swaps them. A notice says so until
+  the next key, among a new concern's questions too, and one undo puts both back.
 - If a window is too short for the sentences, the strips and one option, it leaves out the closest
   value, then the cell's sentence, and then the strips, with a note.
 - Rows stay where they are until they're sorted. Their letters go by row, and after Z come A2, B2
   and so on.
-- Any key but a letter, a space or a command begins an entry. A paste is only taken into an open one.
+- Any key but a letter, a space or a command begins an entry. A paste is only taken into an open
+  one.
 - A name that's typed can't be blank, even if the file's was. Control characters in a file's names
   are shown as �.
 - Names are compared exactly, but for white space at their ends. One that's refused leaves its entry
@@ -89,9 +90,9 @@
 - Undo goes back as far as the start of the run.
 - A plain value is saved as a number, and an estimate as its `least` and `most`.
 - A missing or empty FILE is a new decision, and nothing is written until the first change.
-- A save that fails is shown, and tried again every 2 seconds. A file that something else has changed
-  is never replaced. Work that's still unsaved at the end goes to unsaved-decision-N.json in the
-  working folder, or failing that to standard output, and the exit code is 1 unless a signal ended
-  the run.
+- A save that fails is shown, and tried again every 2 seconds. A file that something else has
+  changed is never replaced. Work that's still unsaved at the end goes to unsaved-decision-N.json in
+  the working folder, or failing that to standard output, and the exit code is 1 unless a signal
+  ended the run.
 - An export never replaces FILE, or takes its name before the first save.
 - Ctrl-C exits with 130.

@@ -1,7 +1,7 @@
 # How Close Was That Choice
 
 `howclose` is a weighted decision matrix for the terminal. It ranks your options, and shows how far
-each weight would have to move before a different one won.
+each weight, or each value, would have to move before a different one won.
 
 ```
 Which office?
@@ -23,6 +23,9 @@ Rank ─ Option ────────── Score ┼────────
 
 Canal House wins with 57.5, 4.0 ahead of Old Mill.
 Closest call: Old Mill wins if Travel time weighs 21.99, not 30 (-8.01).
+Closest value: Canal House stops winning if Rent for Canal House is 4,160, not
+4,000 (+160).
+Rent for Canal House: Canal House wins up to 4,159. Old Mill wins from 4,161 up.
 ```
 
 A value earns none of its concern's weight at Worst, all of it at Best, and a proportional share in
@@ -38,6 +41,31 @@ A tie or an overlap can end a win long before any flip. If there's no closest ca
 by more than 0.01, a line after the verdict gives the smallest move that loses the win, as in "Ash
 stops winning if Light weighs 22, not 20 (+2)."
 
+## Estimates
+
+If you only know a value roughly, type `35 to 50` or `35–50`. The score then ranges from the
+estimate's worse end to its better. An estimate that's wholly outside a limit fails it, with ✗. One
+that's partly outside shows as `? 35–50`, and its option can't win until you narrow it down. While
+there's no winner, the verdict says which blank or estimate matters most.
+
+## How far a value could be off
+
+With the cursor on a cell, the last sentence says who would win if that cell held each plain value,
+with all else unchanged. Limits count, and nobody wins at the steps between two stretches. What a
+weight could do is said on its concern's settings.
+
+While there's a winner, "Closest value" is the smallest change to any one cell that loses the win,
+to a tie, an overlap or a limit. A change is measured as a share of its concern's distance from
+Worst to Best, and from an estimate's nearer end. If no value loses the win, there's no such
+sentence.
+
+Both try values in multiples of the concern's step. That's the largest power of ten that's at most a
+thousandth of the distance from Worst to Best, and of which Worst, Best and the limit's ends are all
+multiples, but never under 0.000001. What you type isn't rounded to it.
+
+The export has the closest value, and the sentence of each cell whose value matters. A short window
+leaves these sentences out before the strips, and says "some sentences don't fit".
+
 ## Running it
 
     stet build
@@ -45,7 +73,8 @@ stops winning if Light weighs 22, not 20 (+2)."
     tmp/main tmp/office.json
 
 Name a file that doesn't exist to start a new decision. Each change is saved as you make it. A link
-that leads out of the working folder is refused, so name such a file by its own path.
+that leads out of the working folder is refused, so name such a file by its own path. A file from
+before estimates still opens, but once it's been changed, an older `howclose` refuses it.
 
 | Key | What it does |
 |-|-|
@@ -78,20 +107,23 @@ These hold for every table, in exact arithmetic. src/rules.stet defines a score 
   value never lowers it.
 - That text depends only on the concerns and the option's own cells. Adding or removing an option
   leaves those as they were for every other.
-- However the blanks are filled in, each score stays inside its range, both exactly and as rounded.
+- However the blanks are filled in and the estimates narrowed, each score stays inside its range,
+  both exactly and as rounded.
 
 **The winner and the ranks**
-- An option is the winner exactly when it has a value within every absolute limit, and its lowest
-  possible score is above the highest possible score of every other option that fails none. Filling
-  in blanks never takes that away.
-- A rank has a ★ exactly when its option is the winner, and reads "out" exactly when it fails a limit.
-  It has a ? exactly when its option is a leader that hasn't won. A value has a ✗ put before it
-  exactly when it's outside its limit.
+- An option is the winner exactly when it has a value, or the whole of an estimate, within every
+  absolute limit, and its lowest possible score is above the highest possible score of every other
+  option that fails none. Filling in blanks or narrowing estimates never takes that away.
+- A rank has a ★ exactly when its option is the winner, and reads "out" exactly when it fails a
+  limit. It has a ? exactly when its option is a leader that hasn't won. A value or an estimate has
+  a ✗ put before it exactly when it's wholly outside its limit, and a ? exactly when it's partly
+  outside.
 - An option's place is one more than the number whose ranges have a higher middle, not counting any
   that are ruled out. The leaders are those that aren't ruled out, and that no option which meets
   every limit is sure to beat.
-- The runner-up is the rival with the highest possible score. The blank that's chosen for "Fill in"
-  is a leader's: the heaviest under a limit, or if there's none, the heaviest.
+- The runner-up is the rival with the highest possible score. The cell that's chosen for "Fill in"
+  or "Narrow down" is a leader's: of those that leave a limit open, or if there's none, of those
+  that span some of the score, it spans the most. If none is chosen, there is none.
 
 **Flips**
 - At the weight that's found for a flip, the option that it names wins. No nearer weight on that
@@ -104,6 +136,13 @@ These hold for every table, in exact arithmetic. src/rules.stet defines a score 
 - At the weight that's chosen for "stops winning", the winner no longer wins, and no smaller move of
   any one weight loses the win. If none is chosen, then no move loses it, or none that's more than
   0.01 smaller than the closest call's.
+
+**Values**
+- An option wins at every value in a stretch that's found for it, even between two steps. Every
+  multiple of the step that gives a winner is in one of that winner's stretches.
+- The value that's chosen as the closest is a multiple of the step, and the winner no longer wins
+  there. No multiple in any cell loses the win by a smaller share. If none is chosen, none loses it.
+- Both hold for the step that the program works out. That it's the right size is only tested.
 
 **Changes and files**
 - An entry changes only its own field, though Worst and Best may swap, which always sets a notice.
@@ -125,23 +164,26 @@ calls that the program makes itself.
 ## What's only tested
 
 - The sentences, the other numbers as they're written, the order of options that tie, the choice
-  among equal moves, the strips' cells, and where each thing is drawn. A slow model checks the
-  scores, the ranks, the verdict, the flips, the lost wins and the closest call, mostly as they're
-  worded, on tiny generated tables. The strips' cells are compared with tables that have those
-  weights, and the letters, the ranks and the notes on scrolling are read from screens of up to 300
-  options.
+  among equal moves, shares or spans, the strips' cells, and where each thing is drawn. A slow model
+  checks the scores, the ranks, the verdict, the flips, the lost wins, the closest call, each cell's
+  sentence and the closest value, mostly as they're worded, on tiny generated tables. The strips'
+  cells are compared with tables that have those weights, and the letters, the ranks and the notes
+  on scrolling are read from screens of up to 300 options.
 - That the export says what the screen says. Both are read back as text and compared, on generated
   tables of up to 5 options by 3 concerns. The flips and lost wins that are shown are typed in, too,
-  as is the farthest weight on a side that reads "never".
+  as is the farthest weight on a side that reads "never". So are the ends of a cell's stretches, the
+  closest value and narrower estimates, on tables of up to 3 options.
+- That a cell's stretches come lowest first, end on steps, and aren't split where they could be one.
+- What a short window leaves out.
 - That "stops winning" is left out when the closest call says as much.
 - That a name is refused only if it would make twins, and the notice for a file that has some.
 - The words of the notice of a swap, and that it's drawn until the next key.
-- That a decision reads back from the JSON that's written for it.
+- That a decision reads back from the JSON that's written for it, and that older files open.
 - The keys, reading what you type, and that undo goes back through every change.
 - That a save is tried after each change and again at the end, that its warning is drawn, and that
-  unsaved work goes to a copy however you quit. This includes a full or failing disk, a kill, a power
-  cut and two people editing one file at once. Another program's write to FILE can still be lost if
-  it lands in the instant between a save's check and its write.
+  unsaved work goes to a copy however you quit. This includes a full or failing disk, a kill, a
+  power cut and two people editing one file at once. Another program's write to FILE can still be
+  lost if it lands in the instant between a save's check and its write.
 - That only `y` lets an export replace a file, and that it never takes the name of a FILE that has
   yet to be written.
 
