@@ -1,13 +1,9 @@
 # Notes
 
 ## Open questions about the spec
-- In what order should "No winner yet" name the leaders? It has always gone by rank, but the ticket
-  on estimates quotes "Ash (55.0) and Cedar (67.5–72.5)", where Cedar ranks first and its estimate
-  might fail a limit. To keep both, they go by rank, but an option with such an estimate comes after
-  the rest. One with a blank under a limit keeps its place. Rank alone would be simpler.
-- A short window leaves out the sentences about values before the strips. Should it also leave them
-  out before it scrolls the options? For now the options scroll first, down to one row, as they do
-  for the other sentences.
+- Should an update replace an export that something else has edited or replaced? The ticket says
+  that each change writes it again with no question, but rule 7 forbids that. For now the file is
+  left alone, and I'm told that it's no longer kept up to date.
 
 ## Rules that must always hold
 1. An option that fails an absolute limit never wins, whatever the weights are. Nor does one whose
@@ -27,6 +23,9 @@
 10. No name that I type makes twins of two options, or of two concerns.
 11. If I'm told that an option wins at a value, or stops winning at one, it does when I type that
     value. No smaller change, in steps, loses the win than the closest value's.
+12. After any change, my latest export of this run is word for word what a fresh one would be, or
+    I'm told that it's no longer kept up to date.
+13. Trouble with the export never keeps a change from being made or saved.
 
 ## Other rules that a user would notice
 - A value has up to 6 decimal places and is within about ±9.2 trillion. A weight has up to 2 and
@@ -39,6 +38,7 @@
 - An estimate that's wholly within a limit meets it, and one that's wholly outside fails it. Any
   other leaves the limit open, as a blank does. An option can't win while it leaves a limit open,
   but it still counts as a rival of the others.
+- "No winner yet" names the leaders by rank.
 - The verdict asks me to fill in or narrow down one of the leaders' blanks and estimates. Those that
   leave a limit open come first, then the one that spans most of the score, then the top row, then
   the leftmost. One that spans nothing and leaves no limit open doesn't count.
@@ -75,8 +75,9 @@
 - A new concern has a weight of 10, and runs from 0 to 10.
 - An entry that gives Worst the value of Best, or the reverse, swaps them. A notice says so until
   the next key, among a new concern's questions too, and one undo puts both back.
-- If a window is too short for the sentences, the strips and one option, it leaves out the closest
-  value, then the cell's sentence, and then the strips, with a note.
+- In a short window the options scroll first. If it's too short for the sentences, the strips and
+  one option, it leaves out the closest value, then the cell's sentence, and then the strips, with a
+  note.
 - Rows stay where they are until they're sorted. Their letters go by row, and after Z come A2, B2
   and so on.
 - Any key but a letter, a space or a command begins an entry. A paste is only taken into an open
@@ -95,4 +96,9 @@
   the working folder, or failing that to standard output, and the exit code is 1 unless a signal
   ended the run.
 - An export never replaces FILE, or takes its name before the first save.
+- The latest export that succeeded in this run is written again after each change, undo and redo
+  included, with no question and no notice, even if it's been deleted or the save failed. Nothing
+  else writes it again. `e` still asks before it replaces that file.
+- An update that can't be made isn't tried again. Its warning goes beneath any "Not saved", stays
+  until an export succeeds, and doesn't change the exit code.
 - Ctrl-C exits with 130.
