@@ -113,8 +113,8 @@ pub fn verdict(analysis: Analysis) -> Text {
   if analysis.leaders.is_empty() { return "No winner: every option fails an absolute limit." }
 
   if analysis.key_doubt() is some((row, column)) {
-    named = analysis.leaders.sorted_by(leader => has_estimate_across_limit(analysis, leader))
-    leaders = list(named.map(leader => "{name(analysis, leader)} ({score(analysis, leader)})"))
+    leaders =
+      list(analysis.leaders.map(leader => "{name(analysis, leader)} ({score(analysis, leader)})"))
     state = if analysis.leaders.size == 1 {
       "leads, but might fail a limit"
     } else {
@@ -128,15 +128,6 @@ pub fn verdict(analysis: Analysis) -> Text {
   if analysis.ranking.scale.full_marks.is_zero() { return "No winner: no concern has any weight." }
   tied = list(analysis.leaders.map(leader => name(analysis, leader)))
   "No winner: {tied} tie at {score(analysis, analysis.leaders[0])}."
-}
-
-// Such an option is named after the other leaders, however well it's placed.
-fn has_estimate_across_limit(analysis: Analysis, row: Size) -> Bool {
-  for column, cell in analysis.options()[row].values {
-    if cell is not none and analysis.concerns()[column].limit.check(cell) is :open { return true }
-  }
-
-  false
 }
 
 fn victory(analysis: Analysis, winner: Size) -> Text {

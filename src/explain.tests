@@ -95,7 +95,7 @@ test "an estimate is to be narrowed down, unless a blank spans more" {
   expect verdict(Analysis.new(unsure)).ends_with(" Narrow down Travel time for Old Mill.")
 }
 
-test "the leaders are named by rank, but one whose estimate might fail a limit comes last" {
+test "the leaders are named by rank, even one that might fail a limit" {
   var unsure = near_miss()
   unsure.set_value(2, 0, none)
   expect verdict(Analysis.new(unsure)).contains(": Cedar (45.0–95.0) and Ash (55.0) are")
@@ -103,7 +103,7 @@ test "the leaders are named by rank, but one whose estimate might fail a limit c
   unsure.set_value(2, 0, estimate(3900, 4100))
   unsure.set_value(1, 1, estimate(100, 180))
   expect verdict(Analysis.new(unsure))
-    .contains(": Birch (37.5–77.5), Ash (55.0) and Cedar (67.5–72.5) are")
+    .contains(": Cedar (67.5–72.5), Birch (37.5–77.5) and Ash (55.0) are")
 }
 
 test "of two that span as much, it's the top row's, even if the other leads" {

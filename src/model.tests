@@ -307,7 +307,9 @@ fn expect_same_verdict(real: Analysis, columns: [Column; 3], rows: Rows) {
   verdict = explain.verdict(real)
   winner = model_winner(columns, weights_of(columns), rows) else {
     expect verdict.starts_with(if rows.is_empty() { "There are no options" } else { "No winner" })
-    if model_key_doubt(columns, rows, model_leaders(columns, rows)) is some((row, column)) {
+    leaders = model_leaders(columns, rows)
+    if model_key_doubt(columns, rows, leaders) is some((row, column)) {
+      expect verdict.starts_with("No winner yet: {option_names[leaders[0]]} (")
       task = if rows[row][column] is :blank { "Fill in" } else { "Narrow down" }
       expect verdict.ends_with("{task} {concern_names[column]} for {option_names[row]}.")
     } else {

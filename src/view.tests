@@ -2,6 +2,7 @@ import unicode
 import ./decision { Concern, Decision }
 import ./fields { Field, Setting }
 import ./notation { number }
+import ./report
 import ./samples { concern, decision_of, estimate, narrow_win, near_miss, offices, plain }
 import ./screens { open }
 
@@ -281,9 +282,9 @@ test "an estimate that's typed across a limit leaves the choice open" {
   var screen = open(near_miss(), (120, 24))
   text = screen.press("jj3900 to 4100\r")
   expect text.contains("Cedar 67.5–72.5 │ ? 3,900–4,100 170")
-  expect text.contains(
-    "No winner yet: Ash (55.0) and Cedar (67.5–72.5) are in the running. Narrow down Rent for Cedar."
-  )
+  verdict = "No winner yet: Cedar (67.5–72.5) and Ash (55.0) are in the running. "
+    + "Narrow down Rent for Cedar."
+  expect text.contains(verdict) and report.markdown(screen.app.analysis.value).contains(verdict)
   expect text.contains("Cedar can't win until it's checked against the limit on Rent.")
   expect screen.press("3,900–4,000\r")
     .contains("Cedar wins with 70.0–72.5, at worst 15.0 ahead of Ash.")
