@@ -33,6 +33,7 @@ pub type App {
   pub export_name: Text = "decision.md",  // the name to offer
   pub export: Export? = none,             // one that's been asked for, and has yet to be written
   pub replacing: Text? = none,            // the file that an export is waiting for leave to replace
+  pub stale_export: Text? = none,         // the latest export, if it's no longer kept up to date
   past: List<Version> = [],
   undone: List<Version> = [],
 }

@@ -1,7 +1,11 @@
-// Writes the report to a file in the working folder.
+// Writes the report to a file in the working folder, and keeps it up to date.
+import file_changes
 import io
 import ./app { App }
 import ./report
+
+// The export that's being kept up to date, as this run last wrote it.
+pub type Kept { name: Text, text: Frozen<Text>, revision: Int }
 
 // The name that's offered for the report of a decision that's kept in `file`.
 pub fn usual_name(file: Str) -> Text {
@@ -9,15 +13,17 @@ pub fn usual_name(file: Str) -> Text {
   "{(after_slash else start).trim_suffix(".json")}.md"
 }
 
-// Carries out the export that the user has just asked for, if there is one.
-pub fn carry_out(edit app: App, decision_path: Path) {
+// Carries out the export that the user has just asked for, if there is one. Once it's written, it's
+// the one that's kept.
+pub fn carry_out(edit app: App, edit kept: Kept?, decision_path: Path) {
   request = app.export.take() else return
   name = request.name
   if name.has('/') {
     return app.tell("Not exported: give a name with no folder in it.")
   }
 
-  write(name, report.markdown(app.analysis.value), request.may_replace, decision_path) catch e {
+  text = report.markdown(app.analysis.value)
+  write(name, text, request.may_replace, decision_path) catch e {
     match e {
       io.Error { reason: :exists, .. } => app.replacing = name
       io.Error(error) => app.tell("Not exported: {error}")
@@ -27,7 +33,24 @@ pub fn carry_out(edit app: App, decision_path: Path) {
     return
   }
 
-  app.tell("Exported to {name}.")
+  kept = Kept { name, text: Frozen.of(text), revision: app.revision }
+  app.stale_export = none
+  app.tell("Exported to {name}. It's kept up to date until you quit.")
+}
+
+// Writes the kept export again if the decision has changed, or else gives it up with a warning.
+pub fn keep_up(edit app: App, edit kept: Kept?, decision_path: Path) {
+  last = kept else return
+  if last.revision == app.revision { return }
+
+  text = report.markdown(app.analysis.value)
+  rewrite(last, text, decision_path) catch _ {
+    app.stale_export = last.name
+    kept = none
+    return
+  }
+
+  kept = Kept { name: last.name, text: Frozen.of(text), revision: app.revision }
 }
 
 type IsTheDecision {}
@@ -51,4 +74,13 @@ fn write(name: Str, text: Str, may_replace: Bool, decision_path: Path) {
     io.remove(path)
     fail IsTheDecision {}
   }
+}
+
+// Nobody is asked about this, so it leaves alone a file that something else has written.
+fn rewrite(last: Kept, text: Str, decision_path: Path) {
+  path: Path = "./{last.name}"
+  if io.is_same_file(path, decision_path) { fail IsTheDecision {} }
+  found = file_changes.snapshot(path, max_bytes: last.text.value.size)
+  if found.bytes is some(bytes) and bytes != last.text.value.bytes { fail io.error(path, :changed) }
+  found.replace_if_unchanged(path, text)
 }

@@ -22,9 +22,15 @@ const time_to_stop = 5s
 const time_between_retries = 2s
 
 // These are the only ways to change a file, and each one says what it may replace.
-claim never uses files except [files.read, Storage.save, storage.save_copy, export.write]
+claim never uses files except [
+  files.read,
+  Storage.save,
+  storage.save_copy,
+  export.write,
+  export.rewrite,
+]
 
-type State { app: App, storage: Storage, saved_revision: Int = 0 }
+type State { app: App, storage: Storage, saved_revision: Int = 0, kept_export: export.Kept? = none }
 
 fn State.save(edit self, path: Path) {
   // Either this revision is saved, or the user is told that it isn't.
@@ -53,9 +59,10 @@ fn State.save(edit self, path: Path) {
 
 fn show(edit state: State, path: Path) {
   view.show(edit state.app)
-  export.carry_out(edit state.app, path)
+  export.carry_out(edit state.app, edit state.kept_export, path)
   is_retry_due = state.app.save_problem is not none and ui.every("retry", time_between_retries)
   if ui.has_changed("revision", "{state.app.revision}") or is_retry_due { state.save(path) }
+  export.keep_up(edit state.app, edit state.kept_export, path)
 }
 
 // Takes over the terminal, runs the view until it ends, and then puts the terminal back. Returns

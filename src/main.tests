@@ -3,10 +3,13 @@ import json
 import tasks
 import extra/tui
 import server/scenarios {
-  HostProcess, becomes_true, main_host, read_file, run_command, start_command, write_file,
+  HostProcess, becomes_true, main_host, read_file, remove_file, run_command, start_command,
+  write_file,
 }
+import ./analysis { Analysis }
 import ./decision { Concern, Decision }
-import ./samples { decision_of, offices, plain }
+import ./report
+import ./samples { decision_of, offices, offices_with, plain }
 import ./screens
 
 // What the program shows, or last showed before it put the terminal back.
@@ -350,5 +353,185 @@ test "an export doesn't take the place of a FILE that has yet to be written" wit
     press(program, "e\x15office.json\r", "that's the file that the decision is kept in")
     press(program, "oBarn\r", "Barn wins")
     expect quit(program) == 0 and decision_in("office.json").options[0].name == "Barn"
+  })
+}
+
+const stale_warning = "office.md is no longer kept up to date. Press e to export again."
+const first_verdict = "Canal House wins with 57.5, 4.0 ahead of Old Mill."
+const verdict_at_4200 = "Old Mill wins with 53.5, 1.0 ahead of Canal House."
+
+fn offices_at_4200() -> Decision { offices_with(0, 0, plain(4200)) }
+
+fn start_and_export() -> HostProcess {
+  program = start_on_offices()
+  press(program, "e\r", "Exported to office.md. It's kept up to date until you quit.")
+  program
+}
+
+fn file_has(path: Str, sentence: Str) -> Bool {
+  read_file(path) is some(text) and text.contains(sentence)
+}
+
+fn fresh_export(decision: Decision) -> Text { report.markdown(Analysis.new(decision)) }
+
+test "an export follows a change, an undo and a redo, without a word" with scenarios {
+  scenarios.run(main, autostart: false, () => {
+    program = start_and_export()
+    first = read_file("office.md")
+    press(program, "4200\r", verdict_at_4200)
+    expect file_has("office.md", verdict_at_4200) and not screen(program).contains("office.md")
+
+    press(program, "u", first_verdict)
+    expect read_file("office.md") == first
+
+    program.type_text("rq")
+    expect program.wait_for_exit(5s) == 0 and file_has("office.md", verdict_at_4200)
+  })
+}
+
+test "an update leaves a notice and a run of questions alone" with scenarios {
+  scenarios.run(main, autostart: false, () => {
+    program = start_and_export()
+    press(program, "x", "Removed the option Canal House. Press u to undo.")
+    expect file_has("office.md", "Old Mill wins with 53.5, 1.5 ahead of Station Loft.")
+
+    press(program, "uoBarn\r3000\r", "Barn, Travel time (min):")
+    expect file_has(
+      "office.md",
+      "No winner yet: Barn (50.0–100.0) and Canal House (57.5) are in the running. "
+        + "Fill in Travel time for Barn.",
+    )
+
+    press(program, "35\r100\r", "Barn wins with 69.0")
+    expect file_has("office.md", "Barn wins with 69.0, 11.5 ahead of Canal House.")
+  })
+}
+
+test "only the latest export that was written is kept up" with scenarios {
+  scenarios.run(main, autostart: false, () => {
+    write_file("minutes.md", "minutes")
+    program = start_on_offices()
+    press(program, "e\x15before.md\r", "Exported to before.md.")
+    press(program, "e\x15after.md\r", "Exported to after.md.")
+    press(program, "e\x15third.md\x1b", "Rent for Canal House: ")
+    press(program, "e\x15office.json\r", "that's the file that the decision is kept in")
+    press(program, "e\x15minutes.md\rn", "Rent for Canal House: ")
+    main_host().edit_disk(disk => disk.denied = ["denied.md"])
+    press(program, "e\x15denied.md\r", "Not exported")
+
+    press(program, "4200\r", verdict_at_4200)
+    expect file_has("after.md", verdict_at_4200)
+    expect read_file("before.md") == fresh_export(offices())
+    expect read_file("third.md") is none and read_file("minutes.md") == "minutes"
+  })
+}
+
+test "e asks its two questions of the export that's kept up too" with scenarios {
+  scenarios.run(main, autostart: false, () => {
+    program = start_and_export()
+    press(program, "e", "Export to: office.md")
+    press(program, "\r", "office.md is already there.")
+    press(program, "{each("y", "n")}4200\r", verdict_at_4200)
+    expect file_has("office.md", verdict_at_4200)
+  })
+}
+
+test "a change brings back an export that was deleted, but a move doesn't" with scenarios {
+  scenarios.run(main, autostart: false, () => {
+    program = start_and_export()
+    remove_file("office.md")
+    press(program, "j", "Rent for Old Mill: ")
+    expect read_file("office.md") is none
+
+    verdict = "Canal House wins with 57.4, 3.7 ahead of Old Mill."
+    press(program, "]", verdict)
+    expect file_has("office.md", verdict)
+  })
+}
+
+test "a new run keeps no export up" with scenarios {
+  scenarios.run(main, autostart: false, () => {
+    expect quit(start_and_export()) == 0
+    program = start()
+    press(program, "4200\r", verdict_at_4200)
+    expect not screen(program).contains("up to date")
+    expect quit(program) == 0 and read_file("office.md") == fresh_export(offices())
+  })
+}
+
+test "an update that fails is the last, and its warning stays until an export" with scenarios {
+  scenarios.run(main, autostart: false, () => {
+    program = start_and_export()
+
+    // The decision is small enough for this, and its report isn't.
+    main_host().edit_disk(disk => disk.max_file_size = 1500)
+    press(program, "4200\r", stale_warning)
+    expect decision_in("office.json") == offices_at_4200()
+
+    main_host().edit_disk(disk => disk.max_file_size = 1 << 20)
+    press(program, "lu", first_verdict)
+    expect screen(program).contains(stale_warning)
+    press(program, "]e\x15office.json\r", "Not exported")
+    expect screen(program).contains(stale_warning)
+    expect read_file("office.md") == fresh_export(offices())
+
+    press(program, "ue\x15second.md\r", "Exported to second.md.")
+    expect not screen(program).contains("no longer")
+    press(program, "4200\r", verdict_at_4200)
+    expect file_has("second.md", verdict_at_4200)
+  })
+}
+
+test "that warning goes beneath Not saved, outlasts it, and leaves the exit code" with scenarios {
+  scenarios.run(main, autostart: false, () => {
+    program = start_and_export()
+    main_host().edit_disk(disk => disk.free_bytes = 0)
+    press(program, "4200\r", stale_warning)
+    both = screen(program)
+    expect both.lines()[1].starts_with("Not saved") and both.lines()[2] == stale_warning
+
+    main_host().edit_disk(disk => disk.free_bytes = 1 << 20)
+    expect becomes_true(5s, () => screen(program).lines()[1] == stale_warning)
+    expect quit(program) == 0
+  })
+}
+
+test "an export follows a change that couldn't be saved" with scenarios {
+  scenarios.run(main, autostart: false, () => {
+    program = start_and_export()
+    write_file("office.json", "theirs")
+    press(program, "4200\r", "Not saved")
+    expect read_file("office.md") == fresh_export(offices_at_4200())
+  })
+}
+
+test "an update doesn't replace what somebody else has written" with scenarios {
+  scenarios.run(main, autostart: false, () => {
+    program = start_and_export()
+    ours = fresh_export(offices())
+    theirs = each<Text>("", "minutes", ours + "Agreed.", ours.replace("Which", "Whose"))
+    write_file("office.md", theirs)
+    press(program, "4200\r", stale_warning)
+    expect read_file("office.md") == theirs and decision_in("office.json") == offices_at_4200()
+
+    press(program, "e\ryu", first_verdict)
+    expect read_file("office.md") == ours and not screen(program).contains("no longer")
+  })
+}
+
+test "of two runs that keep up one export at once, the one that loses it is told" with scenarios {
+  scenarios.run(main, autostart: false, () => {
+    (first, second) = (start_and_export(), start())
+    press(second, "e\ry", "Exported to office.md.")
+    simulate(only: [], () => {
+      first.type_text("1\r")
+      press(second, "2\r", "wins with 82.5")
+      press(first, "", "wins with 82.5")
+    })
+
+    is_first_told = screen(first).contains(stale_warning)
+    expect screen(second).contains(stale_warning) != is_first_told
+    rent = if is_first_told { plain(2) } else { plain(1) }
+    expect read_file("office.md") == fresh_export(offices_with(0, 0, rent))
   })
 }

@@ -51,8 +51,9 @@ pub fn show(edit app: App) {
     style: Style { bold: true, reverse: app.field is :title },
     width: :fit,
   )
-  if app.save_problem is some(problem) {
-    draw(paragraph("Not saved: {problem}", Style { color: :red, bold: true }))
+  if app.save_problem is some(problem) { warn("Not saved: {problem}") }
+  if app.stale_export is some(name) {
+    warn("{name} is no longer kept up to date. Press e to export again.")
   }
 
   ui.with_size((columns, rows) => table_and_sentences(app, columns, rows))
@@ -96,6 +97,8 @@ fn draw(shown: Paragraph) {
     () => ui.text(shown.run.text, style: shown.run.style),
   )
 }
+
+fn warn(text: Str) { draw(paragraph(text, Style { color: :red, bold: true })) }
 
 fn table_and_sentences(app: App, columns: Size, rows: Size) {
   wanted = outcome(app.analysis.value) + detail(app)

@@ -1,5 +1,5 @@
 #!/usr/bin/env python3
-"""Opens a far larger table than a team would type, changes it, exports it, and checks the export's
+"""Opens a far larger table than a team would type, exports it, changes it, and checks the export's
 scores, winner and closest value against exact fractions."""
 import fcntl
 import json
@@ -60,10 +60,14 @@ if child == 0:
     os.execve(os.environ["PROGRAM"], ["howclose", "large.json"], {"TERM": "xterm"})
 
 press(terminal, b"", b"quit")
-press(terminal, b"x", b"Removed")
-press(terminal, b"j" * 100 + b"e", b"Export to")
+press(terminal, b"e", b"Export to")
 press(terminal, b"\r", b"large.md.")
-press(terminal, b"-2 to -1\r", "-2–-1".encode())
+press(terminal, b"x", b"undo.")
+with open("large.md", encoding="utf-8") as file:
+    report = file.read()
+
+press(terminal, b"j" * 100 + b"-", b"Scored")
+press(terminal, b"2 to -1\r", "-2–-1".encode())
 press(terminal, b"q", b"\x1b[?1049l")
 assert os.waitpid(child, 0)[1] == 0
 
@@ -72,11 +76,10 @@ with open("large.json") as file:
 assert saved[100]["values"][0] == {"least": -2, "most": -1}
 saved[100]["values"][0] = decision["options"][101]["values"][0]
 assert saved == decision["options"][1:]
+with open("large.md", encoding="utf-8") as file:
+    assert "-2–-1" in file.read()
 
 scores = {o["name"]: score(decision["concerns"], o["values"]) for o in decision["options"][1:]}
-with open("large.md", encoding="utf-8") as file:
-    report = file.read()
-
 rows = [[cell.strip() for cell in line.split("|")] for line in report.splitlines()]
 ranked = [(row[1], Fraction(row[3])) for row in rows if len(row) > 3 and row[1] in scores]
 assert [name for name, _ in ranked] == sorted(scores, key=scores.get, reverse=True)
