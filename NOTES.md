@@ -99,6 +99,7 @@
 - The latest export that succeeded in this run is written again after each change, undo and redo
   included, with no question and no notice, even if it's been deleted or the save failed. Nothing
   else writes it again. `e` still asks before it replaces that file.
-- An update that can't be made isn't tried again. Its warning goes beneath any "Not saved", stays
-  until an export succeeds, and doesn't change the exit code.
+- An update that can't be made, or that waits 3 seconds for the disk, isn't tried again. Its warning
+  goes beneath any "Not saved", stays until an export succeeds, and doesn't change the exit code. If
+  it's still there at the end, its first sentence goes to standard error too.
 - Ctrl-C exits with 130.

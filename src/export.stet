@@ -1,8 +1,15 @@
 // Writes the report to a file in the working folder, and keeps it up to date.
+import cores
 import file_changes
 import io
+import tasks
+import ./analysis { Analysis }
 import ./app { App }
 import ./report
+
+// Keys wait for an update, so it can't wait long for the disk. This is less than the time that the
+// program has after a signal, which leaves some for the last save.
+const time_to_update = 3s
 
 // The export that's being kept up to date, as this run last wrote it.
 pub type Kept { name: Text, text: Frozen<Text>, revision: Int }
@@ -43,14 +50,26 @@ pub fn keep_up(edit app: App, edit kept: Kept?, decision_path: Path) {
   last = kept else return
   if last.revision == app.revision { return }
 
-  text = report.markdown(app.analysis.value)
-  rewrite(last, text, decision_path) catch _ {
+  text = update(last, app.analysis.value, decision_path) catch _ {
     app.stale_export = last.name
     kept = none
     return
   }
 
   kept = Kept { name: last.name, text: Frozen.of(text), revision: app.revision }
+}
+
+// Returns what it wrote. A panic is made a failure, since the view would take back the change, and
+// a signal doesn't cut it short, since nobody may be left to read a warning.
+fn update(last: Kept, analysis: Analysis, decision_path: Path) -> Text {
+  tasks.isolated(() => {
+    text = report.markdown(analysis)
+    tasks.uncanceled(time_to_update, () => {
+      cores.without_blocking(() => rewrite(last, text, decision_path))
+    })
+
+    text
+  })
 }
 
 type IsTheDecision {}

@@ -108,5 +108,11 @@ fn main() -> u8 {
   }
 
   state.save(path)
+
+  // The screen may have closed before its warning could be read.
+  if state.app.stale_export is some(name) {
+    io.print_error("howclose: {name} is no longer kept up to date.")
+  }
+
   if state.app.save_problem is none { code } else { rescue(state.app, options.file) }
 }

@@ -535,3 +535,61 @@ test "of two runs that keep up one export at once, the one that loses it is told
     expect read_file("office.md") == fresh_export(offices_with(0, 0, rent))
   })
 }
+
+test "an export on a disk that has hung holds up neither the save nor the keys" with scenarios {
+  scenarios.run(main, autostart: false, () => {
+    program = start_and_export()
+    scenarios.set_disk_fault(:stalled("office.md"))
+    program.type_text("4200\r")
+    expect becomes_true(1s, () => decision_in("office.json") == offices_at_4200())
+
+    press(program, "", stale_warning)
+    press(program, "u", first_verdict)
+    expect quit(program) == 0 and decision_in("office.json") == offices()
+  })
+}
+
+test "a warning that a quick exit would hide is printed too" with scenarios {
+  scenarios.run(main, autostart: false, () => {
+    program = start_and_export()
+    write_file("office.md", "minutes")
+    (key, code) = each(("q", 0), ("\x03", 130))
+    program.type_text("4200\r{key}")
+    expect program.wait_for_exit(5s) == code and decision_in("office.json") == offices_at_4200()
+    expect program.terminal_output().contains("howclose: office.md is no longer kept up to date.")
+  })
+}
+
+test "a signal in the middle of a change leaves both files up to date" with scenarios {
+  scenarios.run(main, autostart: false, () => {
+    program = start_and_export()
+    scenarios.set_disk_fault(:slow(200ms))
+    program.type_text("4200\r")
+    _ = tasks.sleep(100ms * each(1..10))
+    program.signal(:hup)
+    expect program.wait_for_exit(10s) == 129 and decision_in("office.json") == offices_at_4200()
+    expect read_file("office.md") == fresh_export(offices_at_4200())
+  })
+}
+
+test "whatever fails, the export stays whole, and an exit says if it's behind" with scenarios {
+  scenarios.run(main, autostart: false, () => {
+    program = start_and_export()
+    var code: Int? = none
+    simulate(() => {
+      program.type_text("4200\rq")
+      code = program.wait_for_exit(1m)
+    })
+
+    is_current = read_file("office.md") == fresh_export(offices_at_4200())
+    expect is_current or read_file("office.md") == fresh_export(offices())
+    if code == 137 { return }  // It was killed, or the power failed.
+
+    // A panic during the save puts the entry back in its prompt, but one during the update mustn't.
+    if screen(program).contains("Rent (EUR): 4200q") {
+      expect not is_current
+    } else {
+      expect is_current or program.terminal_output().contains("howclose: office.md is no longer")
+    }
+  })
+}
