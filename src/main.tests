@@ -593,3 +593,51 @@ test "whatever fails, the export stays whole, and an exit says if it's behind" w
     }
   })
 }
+
+type ExportStep = act(Action) | export_again | delete | overwrite | break_disk | mend_disk
+type ExportSteps = List<ExportStep> where it.size <= 12
+
+test "after any change the export is as a fresh one, unless it met trouble" (steps: ExportSteps)
+    with scenarios {
+  scenarios.run(main, autostart: false, () => {
+    program = start_and_export()
+    var shown = screens.open(offices()), is_broken = false, is_kept = true
+    var in_file: Text? = fresh_export(offices())
+    for step in steps {
+      match step {
+        :act(action) => {
+          before = copy shown.app.decision()
+          program.type_text(action.keys)
+          _ = shown.press(action.keys)
+          if shown.app.decision() != before {
+            if is_broken or in_file == "theirs" { is_kept = false }
+            if is_kept { in_file = fresh_export(shown.app.decision()) }
+          }
+        }
+        :export_again => {
+          program.type_text("e\ry")
+          if not is_broken {
+            (is_kept, in_file) = (true, fresh_export(shown.app.decision()))
+          }
+        }
+        :delete => {
+          if in_file is not none { remove_file("office.md") }
+          in_file = none
+        }
+        :overwrite => {
+          write_file("office.md", "theirs")
+          in_file = "theirs"
+        }
+        :break_disk | :mend_disk => {
+          is_broken = step is :break_disk
+          main_host().edit_disk(disk => disk.denied = if is_broken { ["office.md"] } else { [] })
+        }
+      }
+
+      _ = tasks.sleep(1s)
+      expect decision_in("office.json") == shown.app.decision()
+      expect read_file("office.md") == in_file
+      expect screen(program).contains(stale_warning) != is_kept
+    }
+  })
+}
