@@ -86,7 +86,7 @@ before estimates still opens, but once it's been changed, an older `howclose` re
 | `[`, `]` | Lower or raise this column's weight by 1 |
 | `s` | Sort the rows by rank |
 | `u`, `r` | Undo, redo |
-| `e` | Export the table and an explanation as Markdown, in the working folder |
+| `e` | Export the table and an explanation as Markdown, in the working folder, and keep that up to date |
 | `?`, `q` | Help, quit |
 
 Type a limit as `<= 4800`, `>= 50` or `50 to 120`. `≤` and `≥` work too.
@@ -97,6 +97,17 @@ You can't give an option another option's name, or a concern another concern's. 
 names that you type. A file that already has such twins opens, saves and exports with its names
 unchanged, so its explanation can't tell them apart until you rename one. It opens with a notice of
 just the first repeat, looking at options before concerns.
+
+## Exports
+
+Once an export has been written, each change writes it again until you quit, undo and redo included.
+If it's been deleted, the next change brings it back. Only the latest export is kept up, and a new
+run keeps none up until you export.
+
+If an update can't be made, you read "office.md is no longer kept up to date. Press e to export
+again." That stays until an export succeeds, and you're reminded as you quit. It happens if the disk
+fails or takes over 3 seconds, and also if something else has edited or replaced the file, which is
+then left alone. Your change is made and saved all the same.
 
 ## What's proved
 

@@ -42,6 +42,8 @@ const help_text = """
   Go to a cell to see who would win at each value of it. The closest
   value is the smallest change to one cell that loses the win, as a
   share of the distance from Worst to Best.
+
+  Your latest export is kept up to date until you quit.
   """
 
 // This runs again after every key or timer, so the state only changes inside a handler.

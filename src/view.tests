@@ -129,6 +129,11 @@ test "it explains estimates and the closest value too" {
   expect text.contains("share of the distance from Worst to Best.")
 }
 
+test "it says that an export is kept up to date" {
+  var screen = open(offices())
+  expect screen.press("?").contains("Your latest export is kept up to date until you quit.")
+}
+
 test "a flip to the 27th option doesn't name the first" {
   var many = decision_of([concern("x", 10, 0, 10), concern("y", 9, 0, 10)], [("First", [10, 0])])
   for _ in 0..26 { many.add_option("Other") }
