@@ -163,10 +163,15 @@ These hold for every table, in exact arithmetic. src/rules.stet defines a score 
 - No answer that you type makes twins of two options, or of two concerns, that weren't twins before.
 - Every command that changes the decision, undo and redo included, makes a save due. A try at that
   save either writes that very decision, or sets the "Not saved" warning.
-- Only three functions write files. The save uses a call that refuses the file unless it holds what
+- Only four functions write files. The save uses a call that refuses the file unless it holds what
   this run read from it or tried to write to it. The copy of unsaved work holds that work, and never
   replaces a file. An export replaces one only if it's told that it may, and has found that it
-  isn't FILE.
+  isn't FILE. An update finds that too, and uses a call that refuses the file unless it's missing or
+  holds the text that's remembered for the export.
+- If the decision has changed, a try at an update either writes that very decision's report, or
+  stops keeping the export up and sets its warning. Otherwise it writes nothing. It leaves the
+  decision, the notice, the prompt and "Not saved" as they were. An export that isn't written
+  neither takes the last one's place nor ends its warning.
 
 The proofs stop at those values, and at the text of a score and the marks on ranks and values.
 They cover calls that return. `stet prove` lists a few functions as assumed to return, which are
@@ -197,10 +202,16 @@ calls that the program makes itself.
   lost if it lands in the instant between a save's check and its write.
 - That only `y` lets an export replace a file, and that it never takes the name of a FILE that has
   yet to be written.
+- That an update is tried after each change and its save, that it goes to the latest export's file,
+  that the right text and version are remembered, and that its warning is drawn and printed. A model
+  checks the file and the warning through generated changes, deletions, other people's writes and
+  refusals by the disk. Other tests add a full, failing or hung disk, a signal, a panic, a kill, a
+  power cut and two runs that keep up one export.
 
 The built program is also run on 1,000 options by 30 concerns, with random values. A change takes
-about a tenth of a second there. If nearly every option would win at some weight, the time grows
-with the square of their number, to about 10 seconds at that size.
+about a tenth of a second there, and half as long again while an export is kept up. If nearly every
+option would win at some weight, the time grows with the square of their number, to about 10 seconds
+at that size.
 
 ## What's checked as it runs
 

@@ -1,6 +1,6 @@
 // Writes the report to a file in the working folder, and keeps it up to date.
 import cores
-import file_changes
+import file_changes { Snapshot }
 import io
 import tasks
 import ./analysis { Analysis }
@@ -23,6 +23,9 @@ pub fn usual_name(file: Str) -> Text {
 // Carries out the export that the user has just asked for, if there is one. Once it's written, it's
 // the one that's kept.
 pub fn carry_out(edit app: App, edit kept: Kept?, decision_path: Path) {
+  // Only an export that was written takes the place of the last, or ends its warning.
+  claim (kept == old kept and app.stale_export == old app.stale_export) or write returned _
+
   request = app.export.take() else return
   name = request.name
   if name.has('/') {
@@ -47,6 +50,21 @@ pub fn carry_out(edit app: App, edit kept: Kept?, decision_path: Path) {
 
 // Writes the kept export again if the decision has changed, or else gives it up with a warning.
 pub fn keep_up(edit app: App, edit kept: Kept?, decision_path: Path) {
+  claim if old kept is some(was) and was.revision != old app.revision {
+    if kept is some(now) {
+      now.name == was.name and update(last: was, analysis: (old app).analysis.value) returned _
+    } else {
+      app.stale_export == was.name
+    }
+  } else {
+    update never called and kept == old kept
+  }
+
+  // Whatever comes of it, the change stands, and so does all that's on the screen.
+  claim app.analysis == old app.analysis and app.revision == old app.revision
+  claim app.notice == old app.notice and app.prompt == old app.prompt
+  claim app.save_problem == old app.save_problem
+
   last = kept else return
   if last.revision == app.revision { return }
 
@@ -62,6 +80,11 @@ pub fn keep_up(edit app: App, edit kept: Kept?, decision_path: Path) {
 // Returns what it wrote. A panic is made a failure, since the view would take back the change, and
 // a signal doesn't cut it short, since nobody may be left to read a warning.
 fn update(last: Kept, analysis: Analysis, decision_path: Path) -> Text {
+  claim if succeeds { rewrite(last: last) returned _ }
+  claim before rewrite(replaced, written, _) {
+    replaced == last and written == report.markdown(analysis)
+  }
+
   tasks.isolated(() => {
     text = report.markdown(analysis)
     tasks.uncanceled(time_to_update, () => {
@@ -97,6 +120,14 @@ fn write(name: Str, text: Str, may_replace: Bool, decision_path: Path) {
 
 // Nobody is asked about this, so it leaves alone a file that something else has written.
 fn rewrite(last: Kept, text: Str, decision_path: Path) {
+  claim never uses files except [files.read, Snapshot.replace_if_unchanged]
+  claim if succeeds { Snapshot.replace_if_unchanged returned _ }
+  claim before Snapshot.replace_if_unchanged(seen, replaced, written) {
+    written == text.bytes
+      and (if seen.bytes is some(bytes) { bytes == last.text.value.bytes })
+      and io.is_same_file(replaced, decision_path) returned false
+  }
+
   path: Path = "./{last.name}"
   if io.is_same_file(path, decision_path) { fail IsTheDecision {} }
   found = file_changes.snapshot(path, max_bytes: last.text.value.size)
