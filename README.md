@@ -169,7 +169,7 @@ These hold for every table, in exact arithmetic. src/rules.stet defines a score 
   isn't FILE. An update finds that too, and uses a call that refuses the file unless it's missing or
   holds the text that's remembered for the export.
 - If the decision has changed, a try at an update either writes that very decision's report, or
-  stops keeping the export up and sets its warning. Otherwise it writes nothing. It leaves the
+  stops keeping the export up and sets its warning. With no change, it writes nothing. It leaves the
   decision, the notice, the prompt and "Not saved" as they were. An export that isn't written
   neither takes the last one's place nor ends its warning.
 

@@ -60,7 +60,7 @@ pub fn keep_up(edit app: App, edit kept: Kept?, decision_path: Path) {
     update never called and kept == old kept
   }
 
-  // Whatever comes of it, the change stands, and so does all that's on the screen.
+  // Whatever comes of it, the change stands, and so does what the user is being told or asked.
   claim app.analysis == old app.analysis and app.revision == old app.revision
   claim app.notice == old app.notice and app.prompt == old app.prompt
   claim app.save_problem == old app.save_problem
