@@ -588,8 +588,14 @@ test "whatever fails, the export stays whole, and an exit says if it's behind" w
     // A panic during the save puts the entry back in its prompt, but one during the update mustn't.
     if screen(program).contains("Rent (EUR): 4200q") {
       expect not is_current
+    } else if code == 143
+        and screen(program).contains("Exported to")
+        and decision_in("office.json") == offices() {
+      expect not is_current  // SIGTERM came before any key was read.
     } else {
-      expect is_current or program.terminal_output().contains("howclose: office.md is no longer")
+      // Standard error may fail too, so this looks at what was sent to it.
+      expect is_current
+        or Stderr.write.calls.any(call => call.args.bytes.contains("office.md is no longer kept"))
     }
   })
 }
