@@ -1,5 +1,6 @@
 // These tests run the real main on a simulated machine, where waiting takes no time.
 import json
+import sim
 import tasks
 import extra/tui
 import server/scenarios {
@@ -523,6 +524,9 @@ test "of two runs that keep up one export at once, the one that loses it is told
   scenarios.run(main, autostart: false, () => {
     (first, second) = (start_and_export(), start())
     press(second, "e\ry", "Exported to office.md.")
+
+    // A pause of seconds would rightly make an update give up, whoever else is writing.
+    sim.set_max_delay(50ms)
     simulate(only: [], () => {
       first.type_text("1\r")
       press(second, "2\r", "wins with 82.5")
