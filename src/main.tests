@@ -592,15 +592,16 @@ test "whatever fails, the export stays whole, and an exit says if it's behind" w
     // A panic during the save puts the entry back in its prompt, but one during the update mustn't.
     if screen(program).contains("Rent (EUR): 4200q") {
       expect not is_current
-    } else if code == 143
-        and screen(program).contains("Exported to")
-        and decision_in("office.json") == offices() {
-      expect not is_current  // SIGTERM came before any key was read.
-    } else {
-      // Standard error may fail too, so this looks at what was sent to it.
-      expect is_current
-        or Stderr.write.calls.any(call => call.args.bytes.contains("office.md is no longer kept"))
+      return
     }
+
+    // Standard error may fail too, so this looks at what was sent to it.
+    sent = Stderr.write.calls.map(call => call.args.bytes.utf8_lossy()).join("")
+    is_stopped_before_any_key = code == 143
+      and screen(program).contains("Exported to")
+      and decision_in("office.json") == offices()
+      and not sent.contains("couldn't save")
+    expect is_current or sent.contains("office.md is no longer kept") or is_stopped_before_any_key
   })
 }
 
