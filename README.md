@@ -125,16 +125,17 @@ These hold for every table, in exact arithmetic. src/rules.stet defines a score 
 - An option is the winner exactly when it has a value, or the whole of an estimate, within every
   absolute limit, and its lowest possible score is above the highest possible score of every other
   option that fails none. Filling in blanks or narrowing estimates never takes that away.
+- The leaders are the options that fail no limit, and that aren't sure to be beaten by one which
+  meets every limit.
 - A rank has a ★ exactly when its option is the winner, and reads "out" exactly when it fails a
   limit. It has a ? exactly when its option is a leader that hasn't won. A value or an estimate has
   a ✗ put before it exactly when it's wholly outside its limit, and a ? exactly when it's partly
   outside.
-- An option's place is one more than the number whose ranges have a higher middle, not counting any
-  that are ruled out. The leaders are those that aren't ruled out, and that no option which meets
-  every limit is sure to beat.
-- The runner-up is the rival with the highest possible score. The cell that's chosen for "Fill in"
-  or "Narrow down" is a leader's: of those that leave a limit open, or if there's none, of those
-  that span some of the score, it spans the most. If none is chosen, there is none.
+- An option's place is one more than the number whose ranges have a higher middle. The runner-up is
+  the winner's rival with the highest possible score. Options that fail a limit count for neither.
+- The cell that's chosen for "Fill in" or "Narrow down" is a leader's. Cells that might fail a limit
+  come first, and then the one that spans most of the score. None is chosen only if no leader's cell
+  might fail a limit or spans any of the score.
 
 **Flips**
 - At the weight that's found for a flip, the option that it names wins. No nearer weight on that
@@ -145,8 +146,8 @@ These hold for every table, in exact arithmetic. src/rules.stet defines a score 
   every weight on that side. What's found for "→ ?" is the nearest weight on its side at which the
   win is lost. Nobody wins there, and that side has no flip.
 - At the weight that's chosen for "stops winning", the winner no longer wins, and no smaller move of
-  any one weight loses the win. If none is chosen, then no move loses it, or none that's more than
-  0.01 smaller than the closest call's.
+  any one weight loses the win. If none is chosen, either no move loses the win, or the closest call
+  overshoots the smallest that does by 0.01 at most.
 
 **Values**
 - An option wins at every value in a stretch that's found for it, even between two steps. Every
@@ -155,27 +156,39 @@ These hold for every table, in exact arithmetic. src/rules.stet defines a score 
   there. No multiple in any cell loses the win by a smaller share. If none is chosen, none loses it.
 - Both hold for the step that the program works out. That it's the right size is only tested.
 
-**Changes and files**
+**Changes**
 - An entry changes only its own field, though Worst and Best may swap, which always sets a notice.
 - Sorting puts the options in rank order, each once and with its own values. Removing takes the
-  cursor's option, or its concern and that column's values, and nothing else. A nudge moves a weight
-  by just its step, but not below 0, unless the weight would be too large.
-- No answer that you type makes twins of two options, or of two concerns, that weren't twins before.
-- Every command that changes the decision, undo and redo included, makes a save due. A try at that
-  save either writes that very decision, or sets the "Not saved" warning.
-- Only four functions write files. The save uses a call that refuses the file unless it holds what
-  this run read from it or tried to write to it. The copy of unsaved work holds that work, and never
-  replaces a file. An export replaces one only if it's told that it may, and has found that it
-  isn't FILE. An update finds that too, and uses a call that refuses the file unless it's missing or
-  holds the text that's remembered for the export.
-- If the decision has changed, a try at an update either writes that very decision's report, or
-  stops keeping the export up and sets its warning. With no change, it writes nothing. It leaves the
-  decision, the notice, the prompt and "Not saved" as they were. An export that isn't written
-  neither takes the last one's place nor ends its warning.
+  cursor's option, or its concern and that column's values, and nothing else.
+- Raising or lowering a weight changes nothing else, and never takes it below 0. That `[` and `]`
+  move it by 1 is only tested.
+- No name that you type gives two options, or two concerns, the same name, unless they already had
+  it. Names that only look alike count as different.
 
-The proofs stop at those values, and at the text of a score and the marks on ranks and values.
-They cover calls that return. `stet prove` lists a few functions as assumed to return, which are
-calls that the program makes itself.
+**Files**
+- Every change, undo and redo included, leaves the decision waiting to be saved. A try at saving it
+  either writes that very decision, or sets the "Not saved" warning.
+- Files are only written by a save, a copy of unsaved work, an export and an export's update.
+  - A save first checks that FILE holds what this run read from it or tried to write to it.
+  - A copy never replaces a file.
+  - An export replaces a file only with leave, and after checking that it isn't FILE.
+  - An update checks that too, and that the file is missing or holds the text that's remembered for
+    the export.
+- After a change, a try at an update either writes that very decision's report, or stops keeping the
+  export up and sets its warning. It leaves the decision, the notice, any open entry and "Not
+  saved" as they were.
+- An export that isn't written neither takes the last one's place nor ends its warning.
+
+**Where the proofs stop**
+- They cover the results that are worked out, the text of a score, and the marks on ranks and
+  values. The rest of what you read is only tested.
+- They don't say that a save or an update is tried, or that it succeeds on a healthy disk, or that
+  nothing is written without a change. Those are only tested.
+- They don't rule out a crash or a hang. So it isn't proved that trouble with an export never holds
+  up a change, and a stalled disk can do that today: see REVIEWS.md. `stet prove` also assumes that
+  a few of the program's own calls return, and lists them.
+- Another program's write to FILE or to the export can be lost, if it lands in the instant between
+  the check and the write.
 
 ## What's only tested
 
@@ -198,8 +211,7 @@ calls that the program makes itself.
 - The keys, reading what you type, and that undo goes back through every change.
 - That a save is tried after each change and again at the end, that its warning is drawn, and that
   unsaved work goes to a copy however you quit. This includes a full or failing disk, a kill, a
-  power cut and two people editing one file at once. Another program's write to FILE can still be
-  lost if it lands in the instant between a save's check and its write.
+  power cut and two people editing one file at once.
 - That only `y` lets an export replace a file, and that it never takes the name of a FILE that has
   yet to be written.
 - That an update is tried after each change and its save, that it goes to the latest export's file,
