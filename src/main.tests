@@ -652,3 +652,25 @@ test "after any change the export is as a fresh one, unless it met trouble" (ste
     }
   })
 }
+
+// Leaves a pause after the keys, so that an Esc at their end is a key of its own.
+fn press_and_pause(program: HostProcess, keys: Str) -> Text {
+  program.type_text(keys)
+  _ = tasks.sleep(200ms)
+  screen(program)
+}
+
+test "Alt-Backspace, Alt-X and Alt-B neither close an entry nor change a rent" with scenarios {
+  scenarios.run(main, autostart: false, () => {
+    program = start_on_offices()
+    _ = press_and_pause(program, "oBarn Lofy")
+    expect press_and_pause(program, "\x1b\x7f").contains("New option: Barn")
+    expect not press_and_pause(program, "\x1b").contains("New option")
+    expect press_and_pause(program, "\x1bx").contains(first_verdict)
+
+    _ = press_and_pause(program, "\r")
+    expect press_and_pause(program, "\x1bb").contains("Rent (EUR): 4000")
+    expect not press_and_pause(program, "\x1b").contains("Rent (EUR)")
+    expect quit(program) == 0 and decision_in("office.json") == offices()
+  })
+}
