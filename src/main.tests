@@ -674,3 +674,45 @@ test "Alt-Backspace, Alt-X and Alt-B neither close an entry nor change a rent" w
     expect quit(program) == 0 and decision_in("office.json") == offices()
   })
 }
+
+// The keys that lead to each thing that takes keys, and some words that it shows.
+const places: [(Str, Str); 7] = [
+  ("]]u", "Rent for Canal House: "),  // There's something to undo and something to redo.
+  ("12", "Canal House, Rent (EUR):"),
+  ("oBarn", "New option:"),
+  ("cLight\r", "Light, unit:"),
+  ("e", "Export to:"),
+  ("e\r", "office.md is already there."),
+  ("?", "A strip shows"),
+]
+
+// A terminal sends Alt as an Esc in front of the key, or as a 3 inside the key's sequence.
+fn every_key_with_alt() -> List<Text> {
+  var keys = List<Text>.filled_by(128, code => "\x1b{Char(u8(code))}")
+  keys.extend(["\x1bé", "\x1b≤", "\x1b\x1b[Z"])
+  for last in "ABCDFHPQRS".chars {
+    keys.extend(["\x1b\x1bO{last}", "\x1b\x1b[{last}", "\x1b[1;3{last}"])
+  }
+
+  for number in 1..=6 { keys.extend(["\x1b\x1b[{number}~", "\x1b[{number};3~"]) }
+  keys
+}
+
+test "no key with Alt does anything, anywhere, but edit an entry's text" with scenarios {
+  scenarios.run(main, autostart: false, () => {
+    (way_there, words) = each(places)
+    write_file("office.md", "minutes")
+    program = start_on_offices()
+    before = press_and_pause(program, way_there)
+    saved = read_file("office.json")
+    expect before.contains(words)
+
+    for key in every_key_with_alt() {
+      after = press_and_pause(program, key)
+      expect after.contains(words) and program.exit_code() is none
+      expect after.cut_text(words).0 == before.cut_text(words).0
+      expect after == before or words.ends_with(":")
+      expect read_file("office.json") == saved and read_file("office.md") == "minutes"
+    }
+  })
+}
