@@ -1,9 +1,7 @@
 # Notes
 
 ## Open questions about the spec
-- Should an update replace an export that something else has edited or replaced? The ticket says
-  that each change writes it again with no question, but rule 7 forbids that. For now the file is
-  left alone, and I'm told that it's no longer kept up to date.
+None.
 
 ## Rules that must always hold
 1. An option that fails an absolute limit never wins, whatever the weights are. Nor does one whose
@@ -26,6 +24,7 @@
 12. After any change, my latest export of this run is word for word what a fresh one would be, or
     I'm told that it's no longer kept up to date.
 13. Trouble with the export never keeps a change from being made or saved.
+14. No key with Alt changes the decision or closes an entry.
 
 ## Other rules that a user would notice
 - A value has up to 6 decimal places and is within about ±9.2 trillion. A weight has up to 2 and

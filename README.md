@@ -89,6 +89,11 @@ before estimates still opens, but once it's been changed, an older `howclose` re
 | `e` | Export the table and an explanation as Markdown, in the working folder, and keep that up to date |
 | `?`, `q` | Help, quit |
 
+A key with Alt never runs a command or closes an entry. In an entry, Alt-Backspace and Alt-D rub out
+a word, and Alt-B and Alt-F move by one. A terminal sends Alt as Esc and then the key, so an Esc
+counts as Alt if the next key comes within 50 ms, or if both were typed while the program was busy.
+A second Esc only does that if the two arrive together.
+
 Type a limit as `<= 4800`, `>= 50` or `50 to 120`. `≤` and `≥` work too.
 
 To reverse a scale, give Worst the value of Best, or Best that of Worst. They swap, and you're told.
@@ -208,7 +213,8 @@ These hold for every table, in exact arithmetic. src/rules.stet defines a score 
 - That a name is refused only if it would make twins, and the notice for a file that has some.
 - The words of the notice of a swap, and that it's drawn until the next key.
 - That a decision reads back from the JSON that's written for it, and that older files open.
-- The keys, reading what you type, and that undo goes back through every change.
+- The keys, reading what you type, and that undo goes back through every change. Each ASCII key, and
+  keys such as the arrows, are pressed with Alt in the table, in entries and in the dialogs.
 - That a save is tried after each change and again at the end, that its warning is drawn, and that
   unsaved work goes to a copy however you quit. This includes a full or failing disk, a kill, a
   power cut and two people editing one file at once.

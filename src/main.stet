@@ -8,6 +8,7 @@ import terminal
 import extra/term_ui as ui
 import ./app { App }
 import ./export
+import ./keyboard { Keyboard }
 import ./storage { Storage }
 import ./view
 
@@ -69,11 +70,13 @@ fn show(edit state: State, path: Path) {
 // the exit code.
 fn run_on_screen(edit state: State, path: Path) -> u8 {
   // With the mouse left alone, text on the screen can be selected and copied as usual.
-  options = ui.Options { uses_mouse: false, uses_alt: false }
+  options = ui.Options { uses_mouse: false }
   (ending, received) = terminal.full_screen(time_to_stop, screen => with ScreenIo = screen.io() {
-    ui.run(edit state, options, (edit draft, edit provider) => with ui.View = edit provider {
-      show(edit draft, path)
-    })
+    with ScreenIo = Keyboard {} {
+      ui.run(edit state, options, (edit draft, edit provider) => with ui.View = edit provider {
+        show(edit draft, path)
+      })
+    }
   })
 
   // If a signal stopped the program, it exits by that signal once main has returned.

@@ -12,7 +12,7 @@ pub fn open(take decision: Decision, size: (Int, Int) = (80, 24)) -> Screen {
 }
 
 pub fn Screen.frame_after(edit self, keys: Str) -> tui.Frame {
-  @session.send_keys(keys, uses_alt: false)
+  @session.send_keys(keys)
   @session.render((edit provider) => with ui.View = edit provider { view.show(edit @app) })
 }
 

@@ -177,7 +177,7 @@ fn all_named(name: Str) -> Decision {
 test "a control character in any name is drawn as the export writes it" {
   var odd = open(all_named("a{each("\n", "\t", "\x1b", "\u{202e}")}b"))
   var plain = open(all_named("a�b"))
-  for keys in ["", "5", "\x1bx"] {
+  for keys in ["", "5", "\x1b", "x"] {
     expect odd.frame_after(keys).text() == plain.frame_after(keys).text()
   }
 }
