@@ -716,3 +716,57 @@ test "no key with Alt does anything, anywhere, but edit an entry's text" with sc
     }
   })
 }
+
+const stalled_save = "Not saved: the disk isn't answering."
+const verdict_at_both = "Old Mill wins with 55.2, 2.7 ahead of Canal House."
+
+fn offices_at_4200_and_3333() -> Decision {
+  var changed = offices_at_4200()
+  changed.set_value(1, 0, plain(3333))
+  changed
+}
+
+test "a save that stalls is shown, holds up no more keys, and is made in the end" with scenarios {
+  scenarios.run(main, autostart: false, () => {
+    program = start_on_offices()
+    scenarios.set_disk_fault(:stalled("office.json"))
+    program.type_text("4200\r")
+    _ = tasks.sleep(2.9s)
+    expect not screen(program).contains("Not saved")
+    expect becomes_true(1s, () => screen(program).contains(stalled_save))
+    expect screen(program).contains(verdict_at_4200)
+
+    // These go on through several more tries.
+    for _ in 0..40 {
+      expect press_and_pause(program, "j").contains("Rent for Station Loft: ")
+      expect press_and_pause(program, "k").contains("Rent for Old Mill: ")
+    }
+
+    expect press_and_pause(program, "3333\r").contains(verdict_at_both)
+    expect screen(program).contains(stalled_save)
+
+    scenarios.set_disk_fault(:ok)
+    expect becomes_true(5s, () => not screen(program).contains("Not saved"))
+    expect decision_in("office.json") == offices_at_4200_and_3333() and quit(program) == 0
+  })
+}
+
+test "however and whenever it ends during a stalled save, the work goes to a copy" with scenarios {
+  scenarios.run(main, autostart: false, () => {
+    program = start_on_offices()
+    scenarios.set_disk_fault(:stalled("office.json"))
+    program.type_text("4200\r")
+    _ = tasks.sleep(each(1s, 4s, 6s))
+    match each(0..4) {
+      0 => program.type_text("q")
+      1 => program.type_text("\x03")
+      2 => program.signal(:term)
+      else => program.signal(:hup)
+    }
+
+    expect program.wait_for_exit(10s) is some(code) and code != 0
+    expect program.terminal_output().contains("your version is in unsaved-decision-1.json")
+    expect decision_in("unsaved-decision-1.json") == offices_at_4200()
+    scenarios.set_disk_fault(:ok)
+  })
+}
