@@ -1,0 +1,106 @@
+"""Runs the built program on a terminal of its own, and stalls its disk with strace."""
+import contextlib
+import fcntl
+import json
+import os
+import pty
+import re
+import select
+import struct
+import subprocess
+import termios
+import time
+
+PATIENCE = 30  # seconds, for what should come much sooner, even on a busy machine
+
+
+def until(test, what, seconds=PATIENCE):
+    end = time.monotonic() + seconds
+    while not test():
+        assert time.monotonic() < end, f"waited in vain for {what}"
+        time.sleep(0.02)
+
+
+def text_of(name):
+    with open(name, encoding="utf-8") as file:
+        return file.read()
+
+
+def rents_in(name):
+    """The first two options' first values."""
+    return [option["values"][0] for option in json.loads(text_of(name))["options"][:2]]
+
+
+class Run:
+    def __init__(self, file, seconds_to_open=PATIENCE):
+        self.pid, self.terminal = pty.fork()
+        if self.pid == 0:
+            fcntl.ioctl(0, termios.TIOCSWINSZ, struct.pack("HHHH", 24, 80, 0, 0))
+            os.execve(os.environ["PROGRAM"], ["howclose", file], {"TERM": "xterm"})
+        self.status, self.written = None, b""
+        self.press("", "q quit", seconds=seconds_to_open)
+
+    def __enter__(self):
+        return self
+
+    def __exit__(self, *_):
+        if not self.has_ended():
+            os.kill(self.pid, 9)
+
+    def press(self, keys, *expected, seconds=PATIENCE):
+        """Types the keys, and waits for the screen to show each text."""
+        os.write(self.terminal, keys.encode())
+        end = time.monotonic() + seconds
+        while not all(text in self.screen() for text in expected):
+            assert time.monotonic() < end, f"no {expected} in\n{self.screen()}"
+            time.sleep(0.02)
+
+    def output(self):
+        """All that the program has written so far."""
+        with contextlib.suppress(OSError):  # It has ended.
+            while select.select([self.terminal], [], [], 0)[0]:
+                self.written += os.read(self.terminal, 65536)
+        return self.written.decode(errors="replace")
+
+    def screen(self):
+        """Plays the output on a terminal that can only move its cursor and clear."""
+        cells, row, column = {}, 1, 1
+        for numbers, command, char in re.findall(r"\x1b\[([^A-Za-z]*)(.)|(.)", self.output()):
+            if command == "H":
+                row, column = map(int, numbers.split(";"))
+            elif command == "K":
+                first = 1 if numbers == "2" else column
+                cells.update({(row, x): " " for x in range(first, 81)})
+            elif char:
+                cells[row, column] = char
+                column += 1
+        rows = ("".join(cells.get((y, x), " ") for x in range(1, 81)) for y in range(1, 25))
+        return "\n".join(rows)
+
+    def has_ended(self):
+        if self.status is None:
+            pid, status = os.waitpid(self.pid, os.WNOHANG)
+            self.status = os.waitstatus_to_exitcode(status) if pid else None
+        return self.status is not None
+
+    def close_window(self):
+        os.close(self.terminal)
+
+    @contextlib.contextmanager
+    def traced(self, *options):
+        strace = subprocess.Popen(
+            ["strace", "-f", "-p", str(self.pid), *options], stderr=subprocess.PIPE, text=True
+        )
+        try:
+            if not any(" attached" in line for line in strace.stderr):
+                raise PermissionError("strace can't attach to the program")
+            yield
+        finally:
+            strace.terminate()
+            strace.wait()
+
+    def stalled(self, call, names):
+        """Holds up each system call of this kind on these files, until the block ends."""
+        paths = [word for name in names for word in ("-P", name, "-P", os.path.abspath(name))]
+        inject = f"inject={call}:delay_enter=600s"
+        return self.traced("-o", os.devnull, *paths, "-e", f"trace={call}", "-e", inject)

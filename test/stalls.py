@@ -1,0 +1,102 @@
+#!/usr/bin/env python3
+"""Stalls each kind of system call that the built program makes on a file, since a simulated disk
+can't hang in the middle of a write. The stall lasts until the test ends it."""
+import multiprocessing
+import os
+import re
+import shutil
+import sys
+import tempfile
+import time
+import traceback
+
+from driver import Run, rents_in, text_of, until
+
+EXAMPLE = os.path.join(os.path.dirname(os.path.abspath(__file__)), "../examples/office.json")
+TOP = os.getcwd()
+FILE, COPY = "office.json", "unsaved-decision-1.json"
+
+NOT_SAVED = "Not saved: the disk isn't answering."
+AT_4200 = "Old Mill wins with 53.5, 1.0 ahead of Canal House."
+AT_BOTH = "Old Mill wins with 55.2, 2.7 ahead of Canal House."
+
+
+def start():
+    os.chdir(tempfile.mkdtemp(dir=TOP))
+    shutil.copy(EXAMPLE, FILE)
+    return Run(FILE)
+
+
+def calls_on(name, act):
+    """The kinds of call that `act` makes on a file, and its name and its temporary files'."""
+    with start() as run, run.traced("-y", "-o", "trace"):
+        act(run)
+    lines = [line for line in text_of("trace").splitlines() if name in line]
+    calls = {found[1] for line in lines if (found := re.match(r"\d+ +(\w+)\(", line))}
+    temporary = set(re.findall(rf"\.{name}\.[\w.]+~", "".join(lines)))
+    assert temporary and any("rename" in call for call in calls)
+    return sorted(calls - {"write"}), [name, *temporary]  # `write` draws the name on the screen.
+
+
+def change_twice(run):
+    run.press("4200\r", NOT_SAVED, AT_4200)
+    run.press("3333\r", AT_BOTH)
+
+
+def save_is_made_in_the_end(call, names):
+    with start() as run:
+        with run.stalled(call, names):
+            change_twice(run)
+            time.sleep(6)  # A later try has begun.
+        until(lambda: rents_in(FILE) == [4200, 3333], "the save")
+        run.press("q")
+        until(run.has_ended, "the exit")
+        assert run.status == 0 and rents_in(FILE) == [4200, 3333] and not os.path.exists(COPY)
+
+
+def closing_leaves_a_copy(call, names):
+    with start() as run, run.stalled(call, names):
+        change_twice(run)
+        run.close_window()
+        until(run.has_ended, "the exit")
+        assert rents_in(COPY) == [4200, 3333]
+
+
+def colleagues_stall_leaves_a_copy(call, names):
+    with start() as colleague, Run(FILE) as run, colleague.stalled(call, names):
+        colleague.press("1\r")
+        until(lambda: any(os.path.exists(name) for name in names[1:]), "their save")
+        change_twice(run)
+        run.close_window()
+        until(run.has_ended, "the exit")
+        assert rents_in(COPY) == [4200, 3333]
+
+
+def failure_of(case):
+    test, call, names = case
+    try:
+        test(call, names)
+    except Exception:
+        return f"{test.__name__} with {call}: {traceback.format_exc()}"
+
+
+def cases():
+    calls, names = calls_on(FILE, lambda run: run.press("4200\r", AT_4200))
+    for call in calls:
+        yield save_is_made_in_the_end, call, names
+        yield closing_leaves_a_copy, call, names
+        if "rename" in call:
+            yield colleagues_stall_leaves_a_copy, call, names
+
+
+try:
+    all_cases = list(cases())
+except (FileNotFoundError, PermissionError) as error:
+    with open(os.environ["SKIP_FILE"], "w") as file:
+        file.write(f"it needs a strace that works: {error}")
+    sys.exit()
+
+with multiprocessing.get_context("fork").Pool(32) as pool:
+    failures = [failure for failure in pool.map(failure_of, all_cases, chunksize=1) if failure]
+print(*failures, f"{len(failures)} of {len(all_cases)} cases failed", sep="\n")
+sys.exit(1 if failures else 0)
