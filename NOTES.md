@@ -25,6 +25,7 @@ None.
     I'm told that it's no longer kept up to date.
 13. Trouble with the export never keeps a change from being made or saved.
 14. No key with Alt changes the decision or closes an entry.
+15. A write that was given up on never lands on top of a newer one.
 
 ## Other rules that a user would notice
 - A value has up to 6 decimal places and is within about ±9.2 trillion. A weight has up to 2 and
@@ -90,10 +91,10 @@ None.
 - Undo goes back as far as the start of the run.
 - A plain value is saved as a number, and an estimate as its `least` and `most`.
 - A missing or empty FILE is a new decision, and nothing is written until the first change.
-- A save that fails is shown, and tried again every 2 seconds. A file that something else has
-  changed is never replaced. Work that's still unsaved at the end goes to unsaved-decision-N.json in
-  the working folder, or failing that to standard output, and the exit code is 1 unless a signal
-  ended the run.
+- A save that fails, or that waits 3 seconds, is shown. It's tried again 2 seconds later, and at each
+  change. A file that something else has changed is never replaced. Work that's still unsaved at the
+  end goes to unsaved-decision-N.json in the working folder, or failing that to standard output, and
+  the exit code is 1 unless a signal ended the run.
 - An export never replaces FILE, or takes its name before the first save.
 - The latest export that succeeded in this run is written again after each change, undo and redo
   included, with no question and no notice, even if it's been deleted or the save failed. Nothing

@@ -114,6 +114,13 @@ again." That stays until an export succeeds, and you're reminded as you quit. It
 fails or takes over 3 seconds, and also if something else has edited or replaced the file, which is
 then left alone. Your change is made and saved all the same.
 
+## A disk that stalls
+
+A save that has waited 3 seconds has failed, whether for the disk or for a colleague's stalled save,
+and you read "Not saved: the disk isn't answering." Keys only wait for a save while there's no such
+warning. It's tried again until it works, and if you quit first, your work goes to a copy. That can
+take 3 seconds for a last try at FILE, and 3 for the copy, after which it's printed instead.
+
 ## What's proved
 
 These hold for every table, in exact arithmetic. src/rules.stet defines a score and a win.

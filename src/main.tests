@@ -118,7 +118,7 @@ test "after any keys the file has what's shown, or the screen says that it hasn'
         }
       }
 
-      _ = tasks.sleep(time_between_retries + 1s)
+      _ = tasks.sleep(3s)
       is_warned = screen(program).contains("Not saved")
       expect is_full or not is_warned
       expect is_warned or decision_in("office.json") == shown.app.decision()

@@ -3,7 +3,9 @@
 import file_changes { Snapshot }
 import io
 import json
+import tasks
 import ./decision { Decision }
+import ./disk
 
 pub type Storage {
   expected: Frozen<Snapshot>,  // what this run last read from the file or wrote to it
@@ -26,10 +28,11 @@ pub fn open(path: Path) -> (Storage, Decision) {
 pub fn contents(decision: Decision) -> Text { json.pretty(json.encode(decision)) + "\n" }
 
 pub fn Storage.save(edit self, path: Path, decision: Decision) {
-  claim never uses files except [files.read, Snapshot.replace_if_unchanged]
-  claim if succeeds { Snapshot.replace_if_unchanged(path: path) returned _ }
-  claim before Snapshot.replace_if_unchanged(seen, _, written) {
-    written == contents(decision).bytes
+  claim disk.save_new never called
+  claim if succeeds { disk.replace_if_unchanged returned _ }
+  claim before disk.replace_if_unchanged(seen, file, written) {
+    file is :decision
+      and written == contents(decision)
       and (seen.bytes == (old @expected).value.bytes
         or (old @attempt is some(own) and seen.bytes == own.value.bytes))
   }
@@ -43,29 +46,38 @@ pub fn Storage.save(edit self, path: Path, decision: Decision) {
       or (kept.value.bytes is some(bytes) and bytes == contents(decision).bytes)
   }
 
-  if @attempt is some(attempt) and file_changes.snapshot(path).bytes == attempt.bytes {
-    @expected = attempt
-  }
-
   text = contents(decision)
   written = Frozen.of(Snapshot { bytes: copy text.bytes })
-  @attempt = written
-  @expected.value.replace_if_unchanged(path, text)
+  tasks.limit_waits(disk.patience, () => {
+    // If the disk has already stopped answering, this is as far as it gets, with no lock taken.
+    found = disk.snapshot(:decision, path)
+    if @attempt is some(attempt) and found.bytes == attempt.bytes { @expected = attempt }
+    @attempt = written
+    disk.replace_if_unchanged(@expected.value, :decision, text)
+  })
+
   @expected = written
   @attempt = none
 }
 
 // Saves a decision under a name that's free in the working folder, and returns that name.
 pub fn save_copy(decision: Decision) -> Text {
-  claim never uses files except [io.save_new]
-  claim if succeeds { io.save_new returned _ }
-  claim before io.save_new(_, written, _) { written == contents(decision).bytes }
+  claim disk.replace_if_unchanged never called
+  claim if succeeds { disk.save_new returned _ }
+  claim before disk.save_new(_, written) { written == contents(decision) }
 
+  text = contents(decision)
   var number = 0
   loop {
     number += 1
     name = "unsaved-decision-{number}.json"
-    io.save_new("./{name}", contents(decision)) catch io.Error { reason: :exists, .. } { continue }
+    tasks.limit_waits(
+      disk.patience,
+      () => disk.save_new(name, text),
+    ) catch io.Error { reason: :exists, .. } {
+      continue
+    }
+
     return name
   }
 }

@@ -54,29 +54,35 @@ test "an empty file is a new decision" {
 }
 
 test "a file that somebody else has changed isn't replaced" {
-  var storage = saved_offices()
-  io.save("a.json", "theirs")
-  for _ in 0..2 {
-    expect storage.save("a.json", retitled("mine")) fails io.Error { reason: :changed, .. }
-  }
+  disk.with_threads("a.json", () => {
+    var storage = saved_offices()
+    io.save("a.json", "theirs")
+    for _ in 0..2 {
+      expect storage.save("a.json", retitled("mine")) fails io.Error { reason: :changed, .. }
+    }
 
-  expect io.read_text("a.json") == "theirs"
+    expect io.read_text("a.json") == "theirs"
+  })
 }
 
 test "wherever a save fails, the next one works" {
-  var storage = open("a.json").0
-  Fs.failing_changes = [each(0..8)]
-  storage.save("a.json", retitled("first")) catch _ {}
+  disk.with_threads("a.json", () => {
+    var storage = open("a.json").0
+    Fs.failing_changes = [each(0..8)]
+    storage.save("a.json", retitled("first")) catch _ {}
 
-  Fs.failing_changes = []
-  storage.save("a.json", retitled("second"))
-  expect open("a.json").1 == retitled("second")
+    Fs.failing_changes = []
+    storage.save("a.json", retitled("second"))
+    expect open("a.json").1 == retitled("second")
+  })
 }
 
 test "a power cut during a save leaves the old decision or the new one" {
-  var storage = saved_offices()
-  Disk.power_loss_after = each(0..10)
-  storage.save("a.json", retitled("new")) catch _ {}
-  Disk.restart(each(0..10))
-  expect [offices(), retitled("new")].has(open("a.json").1)
+  disk.with_threads("a.json", () => {
+    var storage = saved_offices()
+    Disk.power_loss_after = each(0..10)
+    storage.save("a.json", retitled("new")) catch _ {}
+    Disk.restart(each(0..10))
+    expect [offices(), retitled("new")].has(open("a.json").1)
+  })
 }

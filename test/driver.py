@@ -37,15 +37,14 @@ class Run:
         if self.pid == 0:
             fcntl.ioctl(0, termios.TIOCSWINSZ, struct.pack("HHHH", 24, 80, 0, 0))
             os.execve(os.environ["PROGRAM"], ["howclose", file], {"TERM": "xterm"})
-        self.status, self.written = None, b""
+        self.written = b""
         self.press("", "q quit", seconds=seconds_to_open)
 
     def __enter__(self):
         return self
 
     def __exit__(self, *_):
-        if not self.has_ended():
-            os.kill(self.pid, 9)
+        os.kill(self.pid, 9)
 
     def press(self, keys, *expected, seconds=PATIENCE):
         """Types the keys, and waits for the screen to show each text."""
@@ -78,10 +77,12 @@ class Run:
         return "\n".join(rows)
 
     def has_ended(self):
-        if self.status is None:
-            pid, status = os.waitpid(self.pid, os.WNOHANG)
-            self.status = os.waitstatus_to_exitcode(status) if pid else None
-        return self.status is not None
+        """It can't be waited for while strace holds one of its threads."""
+        return text_of(f"/proc/{self.pid}/stat").rsplit(")")[-1].split()[0] == "Z"
+
+    def exit_code(self):
+        until(self.has_ended, "the exit")
+        return os.waitid(os.P_PID, self.pid, os.WEXITED | os.WNOWAIT).si_status
 
     def close_window(self):
         os.close(self.terminal)
@@ -96,7 +97,7 @@ class Run:
                 raise PermissionError("strace can't attach to the program")
             yield
         finally:
-            strace.terminate()
+            strace.kill()  # Asked to stop, it would wait for the calls that it holds up.
             strace.wait()
 
     def stalled(self, call, names):

@@ -50,8 +50,7 @@ def save_is_made_in_the_end(call, names):
             time.sleep(6)  # A later try has begun.
         until(lambda: rents_in(FILE) == [4200, 3333], "the save")
         run.press("q")
-        until(run.has_ended, "the exit")
-        assert run.status == 0 and rents_in(FILE) == [4200, 3333] and not os.path.exists(COPY)
+        assert run.exit_code() == 0 and rents_in(FILE) == [4200, 3333] and not os.path.exists(COPY)
 
 
 def closing_leaves_a_copy(call, names):

@@ -1,0 +1,124 @@
+// Calls on files that give up when the disk doesn't answer. Each fails with `Stalled` at its task's
+// deadline, or if that task is canceled.
+//
+// `cores.without_blocking` will do for a read. But under the limits in package.stet it can't give
+// up on a rename, and a write that it abandons in a `close` keeps its lock for good. So each write
+// has a thread of its own. Past its deadline it stops, unless it had made its last check before the
+// rename. As that one lands late, the next call on the same file waits for it to end.
+import cores
+import file_changes { Snapshot }
+import io
+import system
+import tasks
+
+// How long a save, a copy, an export or an update may wait.
+pub const patience = 3s
+
+pub data Stalled {}
+
+pub Stalled is Shown {
+  fn text(self) -> LogLine { "the disk isn't answering." }
+}
+
+// The decision's own file, or one in the working folder. A Path can't be sent to another thread.
+pub type File = decision | named(Text)
+
+fn File.path(self, decision_path: Path) -> Path {
+  match self {
+    :decision => decision_path
+    :named(name) => "./{name}"
+  }
+}
+
+type Write {
+  file: File,
+  text: Text,
+  replaces: Snapshot?,  // none if the name has to be free
+  deadline: MonotonicTime,
+  ticket: tasks.Notify,
+}
+
+type Outcome = written | failed(io.Error)
+
+type Ledger { under_way: Set<File> = Set(), outcomes: Map<tasks.Notify, Outcome> = Map() }
+
+locked port Threads = cores.Crew<Write>
+locked port Writes = Ledger { begin, end, is_under_way, take_outcome }
+default Threads = cores.Crew<Write>.new()
+default Writes = Ledger {}
+
+const write_ended = tasks.Notify.new()
+
+// Returns false if the file is still being written.
+fn Ledger.begin(edit self, file: File) -> Bool { @under_way.add(file) }
+
+// There's no outcome if the write was given up on.
+fn Ledger.end(edit self, file: File, ticket: tasks.Notify, outcome: Outcome?) {
+  _ = @under_way.swap_remove(file)
+  if outcome is some(known) { @outcomes[ticket] = known }
+  write_ended.wake_all()
+}
+
+fn Ledger.is_under_way(self, file: File) -> Bool { @under_way.has(file) }
+
+fn Ledger.take_outcome(edit self, ticket: tasks.Notify) -> Outcome? {
+  @outcomes.swap_remove(ticket)
+}
+
+// Runs `body`, in which files can be written. A signal cancels neither it nor its writes. This
+// doesn't return while a rename is stalled, so to end the program, quit from inside it.
+pub fn with_threads(decision_path: Path, body: concurrent fn()) {
+  tasks.uncanceled(forever, () => {
+    cores.with_threads(Threads, body, write => carry_out(write, decision_path))
+  })
+}
+
+pub fn snapshot(file: File, decision_path: Path, max_bytes: Int = system.no_limit) -> Snapshot {
+  if not write_ended.wait_until(() => not Writes.is_under_way(file)) { fail Stalled {} }
+  cores.without_blocking(
+    () => file_changes.snapshot(file.path(decision_path), max_bytes)
+  ) catch cores.Interrupted(_) {
+    fail Stalled {}
+  }
+}
+
+pub fn replace_if_unchanged(seen: Snapshot, file: File, text: Str) {
+  write_on_thread(file, text, copy seen)
+}
+
+pub fn save_new(name: Str, text: Str) { write_on_thread(:named(name), text, none) }
+
+fn write_on_thread(file: File, text: Str, take replaces: Snapshot?) {
+  if not write_ended.wait_until(() => Writes.begin(file)) { fail Stalled {} }
+  ticket = tasks.Notify.new()
+  deadline = Clock.monotonic() + tasks.deadline_left()
+  if not Threads.start(Write { file, text, replaces, deadline, ticket }) {
+    Writes.end(file, ticket, none)
+  }
+
+  _ = write_ended.wait_until(() => not Writes.is_under_way(file))
+  outcome = Writes.take_outcome(ticket) else fail Stalled {}
+  if outcome is :failed(error) { fail error }
+}
+
+fn carry_out(write: Write, decision_path: Path) {
+  outcome = tasks.limit_waits(write.deadline - Clock.monotonic(), () => {
+    found = outcome_of(write, write.file.path(decision_path))
+    if tasks.is_canceled() { none } else { some(found) }
+  })
+
+  Writes.end(write.file, write.ticket, outcome)
+}
+
+fn outcome_of(write: Write, path: Path) -> Outcome {
+  {
+    match write.replaces {
+      some(seen) => seen.replace_if_unchanged(path, write.text)
+      none => io.save_new(path, write.text)
+    }
+  } catch error {
+    return :failed(error)
+  }
+
+  :written
+}
