@@ -770,3 +770,36 @@ test "however and whenever it ends during a stalled save, the work goes to a cop
     scenarios.set_disk_fault(:ok)
   })
 }
+
+test "an export by e gives up on a stalled disk, and isn't made later or kept up" with scenarios {
+  scenarios.run(main, autostart: false, () => {
+    write_file("office.md", "minutes")
+    program = start_on_offices()
+    is_asked = each(false, true)
+    if is_asked { press(program, "e\r", "office.md is already there.") }
+    scenarios.set_disk_fault(:stalled("office.md"))
+    program.type_text(if is_asked { "y" } else { "e\r" })
+    stalled_export = "Not exported: the disk isn't answering."
+    expect becomes_true(4s, () => screen(program).contains(stalled_export))
+
+    verdict = "Canal House wins with 74.2, 20.7 ahead of Old Mill."
+    expect press_and_pause(program, "3333\r").contains(verdict)
+    expect decision_in("office.json") == offices_with(0, 0, plain(3333))
+
+    scenarios.set_disk_fault(:ok)
+    press(program, "u", first_verdict)
+    expect not screen(program).contains("up to date")
+    expect quit(program) == 0 and read_file("office.md") == "minutes"
+  })
+}
+
+test "if the save and the update both stall, both warnings come in 4 seconds" with scenarios {
+  scenarios.run(main, autostart: false, () => {
+    program = start_and_export()
+    scenarios.set_disk_fault(:stalled("office.json"))  // An update makes sure that it isn't FILE.
+    program.type_text("4200\r")
+    expect becomes_true(4s, () => screen(program).contains("{stalled_save}\n{stale_warning}"))
+    scenarios.set_disk_fault(:ok)
+    expect quit(program) == 0 and decision_in("office.json") == offices_at_4200()
+  })
+}

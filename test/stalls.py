@@ -14,9 +14,10 @@ from driver import Run, rents_in, text_of, until
 
 EXAMPLE = os.path.join(os.path.dirname(os.path.abspath(__file__)), "../examples/office.json")
 TOP = os.getcwd()
-FILE, COPY = "office.json", "unsaved-decision-1.json"
+FILE, COPY, EXPORT = "office.json", "unsaved-decision-1.json", "office.md"
 
 NOT_SAVED = "Not saved: the disk isn't answering."
+STALE = "office.md is no longer kept up to date. Press e to export again."
 AT_4200 = "Old Mill wins with 53.5, 1.0 ahead of Canal House."
 AT_BOTH = "Old Mill wins with 55.2, 2.7 ahead of Canal House."
 
@@ -71,6 +72,16 @@ def colleagues_stall_leaves_a_copy(call, names):
         assert rents_in(COPY) == [4200, 3333]
 
 
+def update_holds_up_no_change(call, names):
+    with start() as run:
+        run.press("e\r", "Exported to")
+        with run.stalled(call, names):
+            run.press("4200\r3333\r", STALE, AT_BOTH)
+            run.close_window()
+            until(run.has_ended, "the exit")
+        assert rents_in(FILE) == [4200, 3333] and not os.path.exists(COPY)
+
+
 def failure_of(case):
     test, call, names = case
     try:
@@ -86,6 +97,8 @@ def cases():
         yield closing_leaves_a_copy, call, names
         if "rename" in call:
             yield colleagues_stall_leaves_a_copy, call, names
+
+    yield update_holds_up_no_change, "renameat", [EXPORT]
 
 
 try:
