@@ -25,8 +25,8 @@ Options is cli.Cli { file as "FILE" }
 // How long the program has to finish after a signal such as SIGTERM.
 const time_to_stop = 10s
 
-// These are the only ways to change a file, and each one says what it may replace.
-claim never uses files except [files.read, disk.with_threads, export.write, export.rewrite]
+// Once the decision has been opened, every call on a file is one that gives up on a stalled disk.
+claim never uses files except [storage.open, disk.snapshot, disk.with_threads]
 
 type State { app: App, kept_export: export.Kept? = none }
 
