@@ -1,7 +1,9 @@
 # Notes
 
 ## Open questions about the spec
-None.
+- May a stalled write replace what an editor saves to that file meanwhile? Rule 15 says not, but a
+  write can't be called off once it has made its last check. Other runs of this program wait for it,
+  and other programs don't. README.md says so.
 
 ## Rules that must always hold
 1. An option that fails an absolute limit never wins, whatever the weights are. Nor does one whose
@@ -99,6 +101,7 @@ None.
 - The latest export that succeeded in this run is written again after each change, undo and redo
   included, with no question and no notice, even if it's been deleted or the save failed. Nothing
   else writes it again. `e` still asks before it replaces that file.
+- An export by `e` that waits 3 seconds for the disk fails, and isn't kept up.
 - An update that can't be made, or that waits 3 seconds for the disk, isn't tried again. Its warning
   goes beneath any "Not saved", stays until an export succeeds, and doesn't change the exit code. If
   it's still there at the end, its first sentence goes to standard error too.

@@ -121,6 +121,20 @@ and you read "Not saved: the disk isn't answering." Keys only wait for a save wh
 warning. It's tried again until it works, and if you quit first, your work goes to a copy. That can
 take 3 seconds for a last try at FILE, and 3 for the copy, after which it's printed instead.
 
+An export and an update get 3 seconds each too, and keys wait for them. The update then gives its
+warning, and the export says "Not exported: the disk isn't answering."
+
+There are three stalls that the program can't get out of.
+- **Opening FILE** waits for as long as the disk does. Nothing has been entered yet, and Ctrl-C works.
+- **The last step of a write,** from its final check that the file is unchanged to the rename that
+  puts the new one in place, can't be called off. You're told after 3 seconds and can go on, but
+  that write lands when the disk answers, so a file may appear after "Not exported". This run and
+  your colleagues' write nothing more to that file until then, so it never lands on their newer
+  versions. But if another kind of program, such as an editor, writes to the file during that very
+  stall, its version is replaced.
+- **A terminal that has stopped taking output** holds up the end of the run, and so the copy, until
+  it takes output again or is closed.
+
 ## What's proved
 
 These hold for every table, in exact arithmetic. src/rules.stet defines a score and a win.

@@ -73,13 +73,20 @@ pub fn with_threads(decision_path: Path, body: concurrent fn()) {
   })
 }
 
+// Whether a name in the working folder leads to the decision's file.
+pub fn is_the_decision(name: Str, decision_path: Path) -> Bool {
+  promptly(:named(name), () => io.is_same_file("./{name}", decision_path))
+}
+
 pub fn snapshot(file: File, decision_path: Path, max_bytes: Int = system.no_limit) -> Snapshot {
+  promptly(file, () => file_changes.snapshot(file.path(decision_path), max_bytes))
+}
+
+pub fn remove(name: Str) { promptly(:named(name), () => io.remove("./{name}")) }
+
+fn promptly<R: Owned>(file: File, call: concurrent fn() -> R fails io.Error) -> R {
   if not write_ended.wait_until(() => not Writes.is_under_way(file)) { fail Stalled {} }
-  cores.without_blocking(
-    () => file_changes.snapshot(file.path(decision_path), max_bytes)
-  ) catch cores.Interrupted(_) {
-    fail Stalled {}
-  }
+  cores.without_blocking(call) catch cores.Interrupted(_) { fail Stalled {} }
 }
 
 pub fn replace_if_unchanged(seen: Snapshot, file: File, text: Str) {

@@ -1,15 +1,10 @@
 // Writes the report to a file in the working folder, and keeps it up to date.
-import cores
-import file_changes { Snapshot }
 import io
 import tasks
 import ./analysis { Analysis }
 import ./app { App }
+import ./disk
 import ./report
-
-// Keys wait for an update, so it can't wait long for the disk. This is less than the time that the
-// program has after a signal, which leaves some for the last save.
-const time_to_update = 3s
 
 // The export that's being kept up to date, as this run last wrote it.
 pub type Kept { name: Text, text: Frozen<Text>, revision: Int }
@@ -33,10 +28,14 @@ pub fn carry_out(edit app: App, edit kept: Kept?, decision_path: Path) {
   }
 
   text = report.markdown(app.analysis.value)
-  write(name, text, request.may_replace, decision_path) catch e {
+  tasks.uncanceled(
+    disk.patience,
+    () => write(name, text, request.may_replace, decision_path),
+  ) catch e {
     match e {
       io.Error { reason: :exists, .. } => app.replacing = name
       io.Error(error) => app.tell("Not exported: {error}")
+      disk.Stalled(stall) => app.tell("Not exported: {stall}")
       IsTheDecision(_) => app.tell("Not exported: that's the file that the decision is kept in.")
     }
 
@@ -87,50 +86,53 @@ fn update(last: Kept, analysis: Analysis, decision_path: Path) -> Text {
 
   tasks.isolated(() => {
     text = report.markdown(analysis)
-    tasks.uncanceled(time_to_update, () => {
-      cores.without_blocking(() => rewrite(last, text, decision_path))
-    })
-
+    tasks.uncanceled(disk.patience, () => rewrite(last, text, decision_path))
     text
   })
 }
 
 type IsTheDecision {}
+type IsEdited {}
 
 fn write(name: Str, text: Str, may_replace: Bool, decision_path: Path) {
-  // Only `io.save` replaces a file, and only a file that was just made here is removed.
-  claim never uses files except [files.read, io.save, io.save_new, io.remove]
-  claim if not may_replace { io.save never called }
-  claim before io.remove(removed, _) { io.save_new(path: removed) returned _ }
+  // Only a file that was just made here is removed.
+  claim if not may_replace { disk.replace_if_unchanged never called }
+  claim before disk.remove(removed) { disk.save_new(name: removed) returned _ }
 
   // Even with leave to replace a file, it first makes sure that it isn't the decision's.
-  claim before io.save(replaced, _, _) { io.is_same_file(replaced, decision_path) returned false }
+  claim before disk.replace_if_unchanged(_, replaced, _) {
+    replaced == :named(name) and disk.is_the_decision(name, decision_path) returned false
+  }
 
-  path: Path = "./{name}"
-  if io.is_same_file(path, decision_path) { fail IsTheDecision {} }
-  if may_replace { return io.save(path, text) }
-  io.save_new(path, text)
+  if disk.is_the_decision(name, decision_path) { fail IsTheDecision {} }
+
+  // This takes turns with other runs, so that it can't land on a colleague's newer export.
+  if may_replace {
+    return disk.replace_if_unchanged(disk.snapshot(:named(name), decision_path), :named(name), text)
+  }
+
+  disk.save_new(name, text)
 
   // A new decision has no file yet, and only paths that lead to one can be compared.
-  if io.is_same_file(path, decision_path) {
-    io.remove(path)
+  if disk.is_the_decision(name, decision_path) {
+    disk.remove(name)
     fail IsTheDecision {}
   }
 }
 
 // Nobody is asked about this, so it leaves alone a file that something else has written.
 fn rewrite(last: Kept, text: Str, decision_path: Path) {
-  claim never uses files except [files.read, Snapshot.replace_if_unchanged]
-  claim if succeeds { Snapshot.replace_if_unchanged returned _ }
-  claim before Snapshot.replace_if_unchanged(seen, replaced, written) {
-    written == text.bytes
+  claim disk.save_new never called and disk.remove never called
+  claim if succeeds { disk.replace_if_unchanged returned _ }
+  claim before disk.replace_if_unchanged(seen, replaced, written) {
+    replaced == :named(last.name)
+      and written == text
       and (if seen.bytes is some(bytes) { bytes == last.text.value.bytes })
-      and io.is_same_file(replaced, decision_path) returned false
+      and disk.is_the_decision(last.name, decision_path) returned false
   }
 
-  path: Path = "./{last.name}"
-  if io.is_same_file(path, decision_path) { fail IsTheDecision {} }
-  found = file_changes.snapshot(path, max_bytes: last.text.value.size)
-  if found.bytes is some(bytes) and bytes != last.text.value.bytes { fail io.error(path, :changed) }
-  found.replace_if_unchanged(path, text)
+  if disk.is_the_decision(last.name, decision_path) { fail IsTheDecision {} }
+  found = disk.snapshot(:named(last.name), decision_path, max_bytes: last.text.value.size)
+  if found.bytes is some(bytes) and bytes != last.text.value.bytes { fail IsEdited {} }
+  disk.replace_if_unchanged(found, :named(last.name), text)
 }

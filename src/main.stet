@@ -26,7 +26,18 @@ Options is cli.Cli { file as "FILE" }
 const time_to_stop = 10s
 
 // Once the decision has been opened, every call on a file is one that gives up on a stalled disk.
-claim never uses files except [storage.open, disk.snapshot, disk.with_threads]
+claim never uses files except [
+  storage.open,
+  disk.is_the_decision,
+  disk.snapshot,
+  disk.remove,
+  disk.with_threads,
+]
+
+// These are the only ways to change a file, and each one says what it may replace.
+claim never uses disk.replace_if_unchanged except [Storage.save, export.write, export.rewrite]
+claim never uses disk.save_new except [storage.save_copy, export.write]
+claim never uses disk.remove except [export.write]
 
 type State { app: App, kept_export: export.Kept? = none }
 
@@ -77,10 +88,10 @@ fn work(
   take app: App,
   opened: Storage,
   file: cli.File,
+  path: Path,
   screen: terminal.Screen,
   signals: SignalQueue,
 ) -> never {
-  path = file.path()
   var state = State { app }
   with Saves = saver.Board.new(state.app) {
     var (code, last_saver, signal) = tasks.race(
@@ -106,7 +117,8 @@ fn work(
 
 fn main() -> u8 {
   options = cli.read<Options>("howclose") catch e { return cli.report(e) }
-  (opened, decision) = storage.open(options.file.path()) catch e {
+  path = options.file.path()
+  (opened, decision) = storage.open(path) catch e {
     return io.report(1, "howclose: can't read a decision from {options.file}: {e}")
   }
 
@@ -114,7 +126,7 @@ fn main() -> u8 {
   app.export_name = export.usual_name(options.file.text())
   _ = terminal.full_screen(time_to_stop, screen => {
     sockets.receive_signals([:term, :int, :hup, :quit], signals => {
-      disk.with_threads(options.file.path(), () => work(app, opened, options.file, screen, signals))
+      disk.with_threads(path, () => work(app, opened, options.file, path, screen, signals))
     })
   }) catch e {
     return io.report(1, "howclose: can't use the terminal: {e}")

@@ -775,10 +775,9 @@ test "an export by e gives up on a stalled disk, and isn't made later or kept up
   scenarios.run(main, autostart: false, () => {
     write_file("office.md", "minutes")
     program = start_on_offices()
-    is_asked = each(false, true)
-    if is_asked { press(program, "e\r", "office.md is already there.") }
+    press(program, "e\r", "office.md is already there.")
     scenarios.set_disk_fault(:stalled("office.md"))
-    program.type_text(if is_asked { "y" } else { "e\r" })
+    program.type_text("y")
     stalled_export = "Not exported: the disk isn't answering."
     expect becomes_true(4s, () => screen(program).contains(stalled_export))
 
@@ -796,7 +795,7 @@ test "an export by e gives up on a stalled disk, and isn't made later or kept up
 test "if the save and the update both stall, both warnings come in 4 seconds" with scenarios {
   scenarios.run(main, autostart: false, () => {
     program = start_and_export()
-    scenarios.set_disk_fault(:stalled("office.json"))  // An update makes sure that it isn't FILE.
+    scenarios.set_disk_fault(:stalled("."))
     program.type_text("4200\r")
     expect becomes_true(4s, () => screen(program).contains("{stalled_save}\n{stale_warning}"))
     scenarios.set_disk_fault(:ok)

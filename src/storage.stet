@@ -28,7 +28,7 @@ pub fn open(path: Path) -> (Storage, Decision) {
 pub fn contents(decision: Decision) -> Text { json.pretty(json.encode(decision)) + "\n" }
 
 pub fn Storage.save(edit self, path: Path, decision: Decision) {
-  claim disk.save_new never called
+  claim disk.save_new never called and disk.remove never called
   claim if succeeds { disk.replace_if_unchanged returned _ }
   claim before disk.replace_if_unchanged(seen, file, written) {
     file is :decision
@@ -62,7 +62,7 @@ pub fn Storage.save(edit self, path: Path, decision: Decision) {
 
 // Saves a decision under a name that's free in the working folder, and returns that name.
 pub fn save_copy(decision: Decision) -> Text {
-  claim disk.replace_if_unchanged never called
+  claim disk.replace_if_unchanged never called and disk.remove never called
   claim if succeeds { disk.save_new returned _ }
   claim before disk.save_new(_, written) { written == contents(decision) }
 

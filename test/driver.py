@@ -1,6 +1,7 @@
 """Runs the built program on a terminal of its own, and stalls its disk with strace."""
 import contextlib
 import fcntl
+import functools
 import json
 import os
 import pty
@@ -29,6 +30,22 @@ def text_of(name):
 def rents_in(name):
     """The first two options' first values."""
     return [option["values"][0] for option in json.loads(text_of(name))["options"][:2]]
+
+
+@functools.lru_cache(4)
+def played(output):
+    """What the output draws on a terminal that can only move its cursor and clear a row."""
+    cells, row, column = {}, 1, 1
+    for numbers, command, char in re.findall(r"\x1b\[([^A-Za-z]*)(.)|(.)", output):
+        if command == "H":
+            row, column = map(int, numbers.split(";"))
+        elif command == "K":
+            first = 1 if numbers == "2" else column
+            cells.update({(row, x): " " for x in range(first, 81)})
+        elif char:
+            cells[row, column] = char
+            column += 1
+    return "\n".join("".join(cells.get((y, x), " ") for x in range(1, 81)) for y in range(1, 25))
 
 
 class Run:
@@ -62,19 +79,7 @@ class Run:
         return self.written.decode(errors="replace")
 
     def screen(self):
-        """Plays the output on a terminal that can only move its cursor and clear."""
-        cells, row, column = {}, 1, 1
-        for numbers, command, char in re.findall(r"\x1b\[([^A-Za-z]*)(.)|(.)", self.output()):
-            if command == "H":
-                row, column = map(int, numbers.split(";"))
-            elif command == "K":
-                first = 1 if numbers == "2" else column
-                cells.update({(row, x): " " for x in range(first, 81)})
-            elif char:
-                cells[row, column] = char
-                column += 1
-        rows = ("".join(cells.get((y, x), " ") for x in range(1, 81)) for y in range(1, 25))
-        return "\n".join(rows)
+        return played(self.output())
 
     def has_ended(self):
         """It can't be waited for while strace holds one of its threads."""
