@@ -2,6 +2,7 @@
 import json
 import sim
 import tasks
+import unix
 import extra/tui
 import server/scenarios {
   HostProcess, becomes_true, main_host, read_file, remove_file, run_command, start_command,
@@ -800,5 +801,23 @@ test "if the save and the update both stall, both warnings come in 4 seconds" wi
     expect becomes_true(4s, () => screen(program).contains("{stalled_save}\n{stale_warning}"))
     scenarios.set_disk_fault(:ok)
     expect quit(program) == 0 and decision_in("office.json") == offices_at_4200()
+  })
+}
+
+test "no signals cut short the last save and its copy" (picks: [u8; 4]) with scenarios {
+  scenarios.run(main, autostart: false, () => {
+    program = start_on_offices()
+    scenarios.set_disk_fault(:stalled("office.json"))
+    press(program, "4200\r", stalled_save)
+    program.type_text("q")
+    signals: [unix.SignalKind; 4] = [:int, :term, :hup, :quit]
+    for pick in picks {
+      _ = tasks.sleep(500ms)
+      program.signal(signals[pick % signals.size])
+    }
+
+    expect program.wait_for_exit(10s) is some(code) and code > 128
+    expect decision_in("unsaved-decision-1.json") == offices_at_4200()
+    scenarios.set_disk_fault(:ok)
   })
 }

@@ -134,6 +134,19 @@ def stalled_copy_is_printed(call, names):
         assert "4200.0" in run.output().split("\x1b[?1049l")[1]
 
 
+def stalled_copy_is_waited_for_if_nobody_could_read_it(call, names):
+    with start() as run:
+        with run.stalled(call, names):
+            with open(FILE, "a") as file:
+                file.write("\n")
+            run.press("4200\r", "Not saved")
+            run.close_window()
+            time.sleep(12)
+            assert not run.has_ended()
+        until(run.has_ended, "the exit")
+        assert rents_in(COPY) == [4200, 3400]
+
+
 def failure_of(case):
     test, call, names = case
     try:
@@ -157,6 +170,8 @@ def cases():
         yield old_update_lands_on_no_newer_export, call, names
 
     yield stalled_copy_is_printed, "renameat2", [COPY]
+    for call in "newfstatat", "renameat2":
+        yield stalled_copy_is_waited_for_if_nobody_could_read_it, call, [COPY]
 
 
 try:
