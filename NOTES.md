@@ -28,6 +28,8 @@
 13. Trouble with the export never keeps a change from being made or saved.
 14. No key with Alt changes the decision or closes an entry.
 15. A write that was given up on never lands on top of a newer one.
+16. However the run is ended, short of a kill, the change under way and all before it are in the
+    file or a copy, or are printed, even if the disk stalls.
 
 ## Other rules that a user would notice
 - A value has up to 6 decimal places and is within about ±9.2 trillion. A weight has up to 2 and

@@ -119,7 +119,8 @@ then left alone. Your change is made and saved all the same.
 A save that has waited 3 seconds has failed, whether for the disk or for a colleague's stalled save,
 and you read "Not saved: the disk isn't answering." Keys only wait for a save while there's no such
 warning. It's tried again until it works, and if you quit first, your work goes to a copy. That can
-take 3 seconds for a last try at FILE, and 3 for the copy, after which it's printed instead.
+take 3 seconds for a last try at FILE, and 3 for the copy, after which it's printed instead. If
+the window has been closed by then, the program waits for as long as the copy takes.
 
 An export and an update get 3 seconds each too, and keys wait for them. The update then gives its
 warning, and the export says "Not exported: the disk isn't answering."
@@ -248,9 +249,19 @@ These hold for every table, in exact arithmetic. src/rules.stet defines a score 
   power cut and two runs that keep up one export.
 
 The built program is also run on 1,000 options by 30 concerns, with random values. A change takes
-about a tenth of a second there, and half as long again while an export is kept up. If nearly every
-option would win at some weight, the time grows with the square of their number, to about 10 seconds
-at that size.
+about a tenth of a second there, and half as long again while an export is kept up.
+
+## Which tables are slow
+
+A table is slow if it has thousands of options and they trade one concern against another, as when
+dearer offices tend to be bigger, so that few are plainly worse than the best. That's so even if only
+two could ever win. The time to open it, and for each change, then grows with the square of their
+number. With two concerns that's about 0.2 seconds for 1,000 options and 10 to 20 for 10,000, where
+random values take 0.1. With 30 concerns, 1,000 options can take 10 seconds.
+
+If you close the window or send a signal during a change, the program finishes it and saves it, or
+makes a copy, before it ends. Only a kill stops it sooner. Keys that you typed behind that change
+may not count.
 
 ## What's checked as it runs
 

@@ -22,9 +22,6 @@ data Options { file: cli.File }
 
 Options is cli.Cli { file as "FILE" }
 
-// How long the program has to finish after a signal such as SIGTERM.
-const time_to_stop = 10s
-
 // Once the decision has been opened, every call on a file is one that gives up on a stalled disk.
 claim never uses files except [
   storage.open,
@@ -66,11 +63,22 @@ fn run_view(edit state: State, path: Path, screen: terminal.Screen) -> u8 {
   }
 }
 
+fn is_printed(app: App) -> Bool {
+  io.write_stdout(storage.contents(app.decision())) catch _ { return false }
+  true
+}
+
 // Puts work that its own file wouldn't take somewhere else, and says where.
 fn rescue(app: App, file: cli.File) -> u8 {
-  name = storage.save_copy(app.decision()) catch e {
-    Console.print(storage.contents(app.decision()))
-    return io.report(1, "howclose: couldn't save {file} or a copy, so it's printed above: {e}")
+  name = storage.save_copy(app.decision(), disk.patience) catch e {
+    if is_printed(app) {
+      return io.report(1, "howclose: couldn't save {file} or a copy, so it's printed above: {e}")
+    }
+
+    // The window has been closed, so the disk is the only hope, and nobody is kept waiting for it.
+    storage.save_copy(app.decision(), forever) catch last {
+      return io.report(1, "howclose: couldn't save {file} or a copy, or print it: {last}")
+    }
   }
 
   io.report(1, "howclose: couldn't save {file}, so your version is in {name}")
@@ -124,11 +132,14 @@ fn main() -> u8 {
 
   var app = App.new(decision)
   app.export_name = export.usual_name(options.file.text())
-  _ = terminal.full_screen(time_to_stop, screen => {
+
+  // A signal only asks the program to end, since a change can take minutes to work out. So there's
+  // no time limit, and a repeated SIGINT is kept from the screen, which would end it at once.
+  _ = terminal.full_screen(forever, screen => sockets.ignore_signals([:int], () => {
     sockets.receive_signals([:term, :int, :hup, :quit], signals => {
       disk.with_threads(path, () => work(app, opened, options.file, path, screen, signals))
     })
-  }) catch e {
+  })) catch e {
     return io.report(1, "howclose: can't use the terminal: {e}")
   }
 

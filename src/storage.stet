@@ -61,23 +61,20 @@ pub fn Storage.save(edit self, path: Path, decision: Decision) {
 }
 
 // Saves a decision under a name that's free in the working folder, and returns that name.
-pub fn save_copy(decision: Decision) -> Text {
+pub fn save_copy(decision: Decision, patience: Duration) -> Text {
   claim disk.replace_if_unchanged never called and disk.remove never called
   claim if succeeds { disk.save_new returned _ }
   claim before disk.save_new(_, written) { written == contents(decision) }
 
   text = contents(decision)
   var number = 0
-  loop {
-    number += 1
-    name = "unsaved-decision-{number}.json"
-    tasks.limit_waits(
-      disk.patience,
-      () => disk.save_new(name, text),
-    ) catch io.Error { reason: :exists, .. } {
-      continue
-    }
-
-    return name
-  }
+  tasks.limit_waits(
+    patience,
+    () => loop {
+      number += 1
+      name = "unsaved-decision-{number}.json"
+      disk.save_new(name, text) catch io.Error { reason: :exists, .. } { continue }
+      return name
+    },
+  )
 }

@@ -119,6 +119,7 @@ class Run:
 
     def stalled(self, call, names):
         """Holds up each system call of this kind on these files, until the block ends."""
-        paths = [word for name in names for word in ("-P", name, "-P", os.path.abspath(name))]
+        folders = ["", "./", "././", f"{os.getcwd()}/"]  # strace goes by a path's spelling.
+        paths = [f"--trace-path={folder}{name}" for name in names for folder in folders]
         inject = f"inject={call}:delay_enter=600s"
         return self.traced("-o", os.devnull, *paths, "-e", f"trace={call}", "-e", inject)
