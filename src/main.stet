@@ -84,11 +84,15 @@ fn rescue(app: App, file: cli.File) -> u8 {
   io.report(1, "howclose: couldn't save {file}, so your version is in {name}")
 }
 
-// What `terminal.full_screen` would do if it returned.
+// What `terminal.full_screen` would do if it returned. The mode goes last, since that prints any
+// lines that were logged meanwhile.
 fn leave_screen() {
   Stdout.write("\x1b[?7h\x1b[?25h\x1b[?1049l")
   _ = Stdout.flush()
-  _ = Terminal.set_input_mode(:normal)
+
+  // After Ctrl-Z it had already been left, so the cursor has gone back up over the shell's output.
+  if Terminal.set_input_mode(:normal) is :done(:normal) { Stdout.write("\x1b[999B\r\n") }
+  _ = Stdout.flush()
 }
 
 // Everything from the first frame to the end of the program.
