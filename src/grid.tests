@@ -141,3 +141,12 @@ test "whatever is scrolled out of sight is counted in full" (
   headings = (text.lines()[1].cut_text("│").1 else "").words().map(word => copy word)
   expect_position(text, "concerns", headings, concerns)
 }
+
+test "an estimate is shown whole with its mark, though fewer concerns then fit" {
+  var screen = open(offices())
+  _ = screen.press("cYearly cost\rEUR\r10\r150000\r30000\r\r")
+  _ = screen.press("100000 to 120000\r40000 to 55000\r90000\r80000\r")
+  expect screen.selection("kkk") == "100,000–120,000"
+  expect screen.selection("k<= 110000\r") == "? 100,000–120,000"
+  expect screen.press("").contains("concerns 3–4 of 4")
+}

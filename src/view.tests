@@ -528,3 +528,21 @@ test "any keys keep the cursor on the table, and can all be undone" (choices: Li
   for _ in 0..60 { screen.app.undo() }
   expect screen.app.decision() == offices()
 }
+
+fn wordy_offices() -> Decision {
+  var made = offices()
+  made.rename_option(0, "Canal House, Prinsengracht 263, second floor")
+  made.set_concern(0, Concern { ..made.concerns[0], name: "Rent including service charges" })
+  made
+}
+
+test "long sentences take more than two rows if the window has empty ones" {
+  var tall = open(wordy_offices(), (80, 40)), usual = open(wordy_offices())
+  whole = tall.press("").replace("\n", " ")
+  expect whole.contains("is 4,160, not 4,000 (+160). Rent including")
+  expect whole.contains("Old Mill wins from 4,161 up. Enter edit")
+
+  cut = usual.press("")
+  expect cut.lines()[20].ends_with("…") and cut.lines()[22].ends_with("…")
+  expect cut.contains("Glass Tower") and not cut.contains("options 1–")
+}
