@@ -1,6 +1,6 @@
 // Reads tables that are too large for the samples, as they're drawn.
-import ./decision { Decision }
-import ./samples { concern, decision_of, narrow_win, offices, plain }
+import ./decision { Amount, Concern, Decision, Limit }
+import ./samples { concern, decision_of, estimate, narrow_win, offices, plain }
 import ./screens { open }
 
 type Count = Int where 2 <= it <= 300
@@ -149,4 +149,51 @@ test "an estimate is shown whole with its mark, though fewer concerns then fit" 
   expect screen.selection("kkk") == "100,000–120,000"
   expect screen.selection("k<= 110000\r") == "? 100,000–120,000"
   expect screen.press("").contains("concerns 3–4 of 4")
+}
+
+type Digits = Int where 0 <= it <= 12
+type Sizes = List<[Digits; 4]> where 1 <= it.size <= 7
+
+// Each concern's Worst, limit and two estimates have as many digits as its sizes say.
+fn table_of_sizes(sizes: Sizes) -> Decision {
+  var made = decision_of([], [("o0", []), ("o1", [])])
+  for column, digits in sizes {
+    amounts = digits.map(count => Amount.read("1{"0".repeat(count)}.5") else panic("it fits"))
+    made.add_concern(Concern {
+      ..concern("c{column}", 1, amounts[0], 0),
+      limit: if digits[1] == 0 { Limit {} } else { Limit { at_least: 2, at_most: amounts[1] } },
+    })
+
+    made.set_value(0, column, estimate(1.5, amounts[2]))
+    made.set_value(1, column, estimate(-amounts[3], 1))
+  }
+
+  made
+}
+
+type AnyWidth = Int where 50 <= it <= 200
+
+test "a number is only cut if it wouldn't fit as the only concern" (sizes: Sizes, width: AnyWidth) {
+  var screen = open(table_of_sizes(sizes), (width, 30))
+  analysis = screen.app.analysis.value
+  for selected in 0..sizes.size {
+    lines = screen.frame_after(if selected == 0 { "" } else { "l" }).text().lines()
+    shown = words_beside("", lines[1]).map(name => name[1..].to_int() else panic("it's a name"))
+    expect shown.has(selected)
+
+    room = width - lines[1].cut_text("│").0.char_count() - "│ ".char_count()
+    for column in shown {
+      numbers = [
+        (4, explain.setting(analysis, column, :worst)),
+        (5, explain.setting(analysis, column, :best)),
+        (6, explain.setting(analysis, column, :limit)),
+        (8, explain.value(analysis, 0, column)),
+        (9, explain.value(analysis, 1, column)),
+      ]
+      for (line, text) in numbers {
+        is_whole = lines[line].contains(" {text}") and not lines[line].contains("…")
+        expect is_whole or text.is_empty() or (shown.size == 1 and text.char_count() > room)
+      }
+    }
+  }
 }

@@ -546,3 +546,34 @@ test "long sentences take more than two rows if the window has empty ones" {
   expect cut.lines()[20].ends_with("…") and cut.lines()[22].ends_with("…")
   expect cut.contains("Glass Tower") and not cut.contains("options 1–")
 }
+
+type WordCount = Int where 1 <= it <= 40
+type Height = Int where 14 <= it <= 50
+
+test "no sentence is cut while the window has an empty row" (
+  words: WordCount,
+  is_warned: Bool,
+  width: Width,
+  height: Height,
+  pick: u8,
+) {
+  var made = offices()
+  made.set_concern(0, Concern { ..made.concerns[0], name: "Rent" + " due".repeat(words) })
+  var screen = open(made, (width, height))
+  if is_warned {
+    screen.app.save_problem = "trouble ".repeat(words)
+    screen.app.stale_export = "a ".repeat(words)
+  }
+
+  rows = screen.press(["", "h", "k", "jjj", "kx", "xxxx", "\x1b[5~"][pick % 7]).lines()
+  said = rows[1..rows.size - 1].filter(row => not row.contains("│"))
+  expect not (said.any(row => row.ends_with("…")) and said.has(""))
+}
+
+test "the top sentence is the first to have more rows" {
+  (height, is_first_whole, is_last_whole) =
+    each((24, false, false), (25, true, false), (27, true, true))
+  var screen = open(wordy_offices(), (80, height))
+  text = screen.press("")
+  expect text.contains("(+160).") == is_first_whole and text.contains("4,161 up.") == is_last_whole
+}
