@@ -82,6 +82,11 @@
 - In a short window the options scroll first. If it's too short for the sentences, the strips and
   one option, it leaves out the closest value, then the cell's sentence, and then the strips, with a
   note.
+- A value, a Worst, a Best or a limit that's in sight is shown whole, with its mark, even if fewer
+  concerns then fit. It's only cut if it's too wide as the only concern shown. All columns are equally
+  wide, and rows that are scrolled out of sight don't count.
+- A sentence, a warning or a notice is cut at two rows, unless the window has empty ones. Those go to
+  the top one first, and never take an option's place.
 - Rows stay where they are until they're sorted. Their letters go by row, and after Z come A2, B2
   and so on.
 - Any key but a letter, a space or a command begins an entry. A paste is only taken into an open

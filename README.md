@@ -230,7 +230,7 @@ These hold for every table, in exact arithmetic. src/rules.stet defines a score 
   as is the farthest weight on a side that reads "never". So are the ends of a cell's stretches, the
   closest value and narrower estimates, on tables of up to 3 options.
 - That a cell's stretches come lowest first, end on steps, and aren't split where they could be one.
-- What a short window leaves out.
+- What a short window leaves out, and that numbers and sentences aren't cut while there's room.
 - That "stops winning" is left out when the closest call says as much.
 - That a name is refused only if it would make twins, and the notice for a file that has some.
 - The words of the notice of a swap, and that it's drawn until the next key.

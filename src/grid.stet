@@ -14,7 +14,7 @@ const gap = 2
 
 const min_name_width = 8
 const min_move_width = 7
-const max_cell_width = 24
+const usual_cell_width = 24  // at most, unless a number needs more
 
 const settings_height = 6
 const options_top = settings_height + 1
@@ -63,16 +63,44 @@ fn layout(analysis: Analysis, selected: Field, width: Size, height: Size) -> Lay
   down = height - options_top - if has_strips { strips_height } else { 1 }
   if across < min_cell_width + gap or down < 1 { return none }
 
-  columns = window(analysis.concerns().size, across / (min_cell_width + gap), selected.column())
-  Layout {
-    place_width,
-    name_start,
-    name_width,
-    cell_width: min(across / max(columns.end - columns.first, 1) - gap, max_cell_width),
-    rows: window(analysis.options().size, down, selected.row()),
-    columns,
-    has_strips,
+  // Concerns give way until the numbers that are in sight are whole, or only one is left.
+  rows = window(analysis.options().size, down, selected.row())
+  var count = min(max(analysis.concerns().size, 1), across / (min_cell_width + gap))
+  loop {
+    columns = window(analysis.concerns().size, count, selected.column())
+    needed = widest_number(analysis, rows, columns)
+    room = across / count - gap
+    if needed <= room or count == 1 {
+      // The only concern may run to the very edge.
+      cell_width = max(min(room, usual_cell_width), min(needed, room + 1))
+      return Layout { place_width, name_start, name_width, cell_width, rows, columns, has_strips }
+    }
+
+    count -= 1
   }
+}
+
+const whole_settings: [Setting; 3] = [:worst, :best, :limit]
+
+fn widest_number(analysis: Analysis, rows: Window, columns: Window) -> Size {
+  var widest: Size = 0
+  for column in columns.first..columns.end {
+    for setting in whole_settings {
+      widest = max(widest, unicode.display_width(explain.setting(analysis, column, setting)))
+    }
+
+    for row in rows.first..rows.end {
+      widest = max(widest, unicode.display_width(explain.value(analysis, row, column)))
+    }
+  }
+
+  widest
+}
+
+// How many rows are drawn on, of the `height` that the table may have.
+pub fn used_height(analysis: Analysis, selected: Field, width: Size, height: Size) -> Int {
+  sizes = layout(analysis, selected, width, height) else return min(height, 1)
+  sizes.strips_top() + if sizes.has_strips { strips_height } else { 1 }
 }
 
 fn divider_at(name_end: Int) -> Int { name_end + score_width + 1 }
@@ -85,8 +113,15 @@ fn Layout.left_of(self, column: Size) -> Int {
   @divider() + gap + (column - @columns.first) * (@cell_width + gap)
 }
 
-pub fn draw(edit frame: Frame, analysis: Analysis, selected: Field, lacks_sentences: Bool) {
-  sizes = layout(analysis, selected, frame.columns, frame.rows)
+// The frame needn't have the rows of `height` that the table leaves empty.
+pub fn draw(
+  edit frame: Frame,
+  analysis: Analysis,
+  selected: Field,
+  height: Size,
+  lacks_sentences: Bool,
+) {
+  sizes = layout(analysis, selected, frame.columns, height)
     else return frame.put(0, 0, "The window is too small for the table.", Style {})
 
   draw_settings(edit frame, analysis, sizes, selected)

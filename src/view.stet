@@ -53,11 +53,6 @@ pub fn show(edit app: App) {
     style: Style { bold: true, reverse: app.field is :title },
     width: :fit,
   )
-  if app.save_problem is some(problem) { warn("Not saved: {problem}") }
-  if app.stale_export is some(name) {
-    warn("{name} is no longer kept up to date. Press e to export again.")
-  }
-
   ui.with_size((columns, rows) => table_and_sentences(app, columns, rows))
 
   // A notice lasts until the next key.
@@ -78,10 +73,10 @@ pub fn show(edit app: App) {
   if app.replacing is some(name) { replace_dialog(edit app, name) }
 }
 
-const max_paragraph_rows = 2
+const usual_paragraph_rows = 2
 
-// Long names mustn't push the table off the screen, so a paragraph is cut at a few rows. One that
-// `gives_way` is left out before the strips would be.
+// Long names mustn't push the table off the screen, so a paragraph is cut at a few rows, unless
+// there are empty ones. One that `gives_way` is left out before the strips would be.
 data Paragraph { run: Run, gives_way: Bool }
 
 // A name in a file may have line breaks.
@@ -89,40 +84,81 @@ fn paragraph(text: Str, style: Style = Style {}, gives_way: Bool = false) -> Par
   Paragraph { run: Run { text: printf.replace_control_chars(text), style }, gives_way }
 }
 
+fn Paragraph.full_height(self, columns: Size) -> Size {
+  max(tui.wrap([copy @run], columns).size, 1)
+}
+
 fn Paragraph.height(self, columns: Size) -> Size {
-  tui.wrap([copy @run], columns).size.clamp(1, max_paragraph_rows)
+  min(@full_height(columns), usual_paragraph_rows)
 }
 
-fn draw(shown: Paragraph) {
-  ui.column(
-    height: :at_most(max_paragraph_rows),
-    () => ui.text(shown.run.text, style: shown.run.style),
-  )
+fn total_height(paragraphs: [Paragraph], columns: Size) -> Int {
+  paragraphs.sum(each_paragraph => each_paragraph.height(columns))
 }
 
-fn warn(text: Str) { draw(paragraph(text, Style { color: :red, bold: true })) }
+fn draw(shown: Paragraph, height: Size) {
+  ui.column(height: :at_most(height), () => ui.text(shown.run.text, style: shown.run.style))
+}
+
+fn warning(text: Str) -> Paragraph { paragraph(text, Style { color: :red, bold: true }) }
+
+fn warnings(app: App) -> List<Paragraph> {
+  var said = List<Paragraph>()
+  if app.save_problem is some(problem) { said.push(warning("Not saved: {problem}")) }
+  if app.stale_export is some(name) {
+    said.push(warning("{name} is no longer kept up to date. Press e to export again."))
+  }
+
+  said
+}
 
 fn table_and_sentences(app: App, columns: Size, rows: Size) {
-  wanted = outcome(app.analysis.value) + detail(app)
-  shown = fitted(wanted, columns, rows - grid.min_height_with_strips)
-  ui.column(height: :fill, () => {
-    ui.canvas((edit frame) => {
-      grid.draw(
-        edit frame,
-        app.analysis.value,
-        app.field,
-        lacks_sentences: shown.size < wanted.size,
-      )
-    })
+  analysis = app.analysis.value
+  above = warnings(app)
+  room = rows - total_height(above, columns)
+  wanted = outcome(analysis) + detail(app)
+  below = fitted(wanted, columns, room - grid.min_height_with_strips)
+  table_rows = max(room - total_height(below, columns), 0)
+  empty_rows = table_rows - grid.used_height(analysis, app.field, columns, table_rows)
+  heights = grown_heights(above + below, columns, empty_rows)
 
-    for each_paragraph in shown { draw(each_paragraph) }
+  ui.column(height: :fill, () => {
+    for at, shown in above { draw(shown, heights[at]) }
+    ui.column(height: :fill, () => {
+      ui.canvas((edit frame) => {
+        grid.draw(
+          edit frame,
+          analysis,
+          app.field,
+          table_rows,
+          lacks_sentences: below.size < wanted.size,
+        )
+      })
+
+      for at, shown in below { draw(shown, heights[above.size + at]) }
+    })
   })
+}
+
+// Shares the empty rows among the paragraphs that are cut, from the top down. A blank paragraph
+// only keeps the others from moving, so its row is empty too.
+fn grown_heights(paragraphs: [Paragraph], columns: Size, empty_rows: Size) -> List<Size> {
+  var spare = empty_rows + paragraphs.count(shown => shown.run.text.is_empty())
+  var heights = List<Size>()
+  for shown in paragraphs {
+    least = if shown.run.text.is_empty() { 0 } else { shown.height(columns) }
+    more = min(shown.full_height(columns) - least, spare)
+    heights.push(least + more)
+    spare -= more
+  }
+
+  heights
 }
 
 // Leaves out the paragraphs that give way, from the top down, until the rest fit in `rows`.
 fn fitted(take paragraphs: List<Paragraph>, columns: Size, rows: Int) -> List<Paragraph> {
   var kept = paragraphs
-  while kept.sum(each_paragraph => each_paragraph.height(columns)) > rows {
+  while total_height(kept, columns) > rows {
     _ = kept.remove(kept.find_where(each_paragraph => each_paragraph.gives_way) else break)
   }
 
