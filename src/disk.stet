@@ -50,7 +50,11 @@ default Writes = Ledger {}
 const write_ended = tasks.Notify.new()
 
 // Returns false if the file is still being written.
-fn Ledger.begin(edit self, file: File) -> Bool { @under_way.add(file) }
+fn Ledger.begin(edit self, file: File) -> Bool {
+  claim result == not (old @under_way).has(file) and @under_way.has(file)
+
+  @under_way.add(file)
+}
 
 // There's no outcome if the write was given up on.
 fn Ledger.end(edit self, file: File, ticket: tasks.Notify, outcome: Outcome?) {
@@ -75,10 +79,14 @@ pub fn with_threads(decision_path: Path, body: concurrent fn()) {
 
 // Whether a name in the working folder leads to the decision's file.
 pub fn is_the_decision(name: Str, decision_path: Path) -> Bool {
+  claim never uses files except [files.read]
+
   promptly(:named(name), () => io.is_same_file("./{name}", decision_path))
 }
 
 pub fn snapshot(file: File, decision_path: Path, max_bytes: Int = system.no_limit) -> Snapshot {
+  claim never uses files except [files.read]
+
   promptly(file, () => file_changes.snapshot(file.path(decision_path), max_bytes))
 }
 
@@ -90,10 +98,22 @@ fn promptly<R: Owned>(file: File, call: concurrent fn() -> R fails io.Error) -> 
 }
 
 pub fn replace_if_unchanged(seen: Snapshot, file: File, text: Str) {
+  claim if succeeds { write_on_thread returned _ }
+  claim before write_on_thread(target, written, replaces) {
+    target == file and written == text and replaces is some(checked) and checked.bytes == seen.bytes
+  }
+
   write_on_thread(file, text, copy seen)
 }
 
-pub fn save_new(name: Str, text: Str) { write_on_thread(:named(name), text, none) }
+pub fn save_new(name: Str, text: Str) {
+  claim if succeeds { write_on_thread returned _ }
+  claim before write_on_thread(target, written, replaces) {
+    target == :named(name) and written == text and replaces is none
+  }
+
+  write_on_thread(:named(name), text, none)
+}
 
 fn write_on_thread(file: File, text: Str, take replaces: Snapshot?) {
   if not write_ended.wait_until(() => Writes.begin(file)) { fail Stalled {} }
@@ -118,6 +138,18 @@ fn carry_out(write: Write, decision_path: Path) {
 }
 
 fn outcome_of(write: Write, path: Path) -> Outcome {
+  claim never uses files except [Snapshot.replace_if_unchanged, io.save_new]
+  claim if result is :written {
+    Snapshot.replace_if_unchanged returned _ or io.save_new returned _
+  }
+
+  claim before io.save_new(_, written, _) { written == write.text.bytes }
+
+  // It only replaces what its caller has seen.
+  claim before Snapshot.replace_if_unchanged(seen, _, written) {
+    written == write.text.bytes and write.replaces is some(checked) and checked.bytes == seen.bytes
+  }
+
   {
     match write.replaces {
       some(seen) => seen.replace_if_unchanged(path, write.text)
