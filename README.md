@@ -123,7 +123,8 @@ take 3 seconds for a last try at FILE, and 3 for the copy, after which it's prin
 the window has been closed by then, the program waits for as long as the copy takes.
 
 An export and an update get 3 seconds each too, and keys wait for them. The update then gives its
-warning, and the export says "Not exported: the disk isn't answering."
+warning, and the export says "Not exported: the disk isn't answering." Keys that are still waiting
+when you close the window don't count.
 
 There are three stalls that the program can't get out of.
 - **Opening FILE** waits for as long as the disk does. Nothing has been entered yet, and Ctrl-C works.
@@ -194,7 +195,7 @@ These hold for every table, in exact arithmetic. src/rules.stet defines a score 
 
 **Files**
 - Every change, undo and redo included, leaves the decision waiting to be saved. A try at saving it
-  either writes that very decision, or sets the "Not saved" warning.
+  either has that very decision written, or records a problem for the "Not saved" warning.
 - Files are only written by a save, a copy of unsaved work, an export and an export's update.
   - A save first checks that FILE holds what this run read from it or tried to write to it.
   - A copy never replaces a file.
@@ -204,6 +205,8 @@ These hold for every table, in exact arithmetic. src/rules.stet defines a score 
 - After a change, a try at an update either writes that very decision's report, or stops keeping the
   export up and sets its warning. It leaves the decision, the notice, any open entry and "Not
   saved" as they were.
+- Once FILE has been opened, files are only reached through the few calls in src/disk.stet, which
+  are the ones that can give up on a stalled disk.
 - An export that isn't written neither takes the last one's place nor ends its warning.
 
 **Where the proofs stop**
@@ -211,11 +214,14 @@ These hold for every table, in exact arithmetic. src/rules.stet defines a score 
   values. The rest of what you read is only tested.
 - They don't say that a save or an update is tried, or that it succeeds on a healthy disk, or that
   nothing is written without a change. Those are only tested.
-- They don't rule out a crash or a hang. So it isn't proved that trouble with an export never holds
-  up a change, and a stalled disk can do that today: see REVIEWS.md. `stet prove` also assumes that
-  a few of the program's own calls return, and lists them.
-- Another program's write to FILE or to the export can be lost, if it lands in the instant between
-  the check and the write.
+- Each write is made on a thread of its own. What's asked for and what that thread then does are
+  proved, but it's only tested that the one gets to the other, for the right file, and that its
+  outcome gets back. So is passing the decision to the task that saves it, and its problem back to
+  the screen.
+- They don't rule out a crash or a hang, so the limit of 3 seconds is only tested. `stet prove` also
+  assumes that a few of the program's own calls return, and lists them.
+- Another program's write to FILE or to the export can be lost, if it lands between the check and
+  the write. That's an instant, unless the disk stalls just then.
 
 ## What's only tested
 
@@ -238,11 +244,14 @@ These hold for every table, in exact arithmetic. src/rules.stet defines a score 
 - The keys, reading what you type, and that undo goes back through every change. Each ASCII key, and
   keys such as the arrows, are pressed with Alt in the table, in entries and in the dialogs.
 - That a save is tried after each change and again at the end, that its warning is drawn, and that
-  unsaved work goes to a copy however you quit. This includes a full or failing disk, a kill, a
-  power cut and two people editing one file at once.
+  unsaved work goes to a copy however you quit, even in a slow change. This includes a full or
+  failing disk and two people editing one file at once. A kill or a power cut leaves FILE whole.
+- That a stalled save, update or export gives up, and that no write that was given up on lands on a
+  newer one by any run. The built program has each kind of system call on those files stalled in
+  turn, by strace. Without a strace that works, that script is skipped.
 - That only `y` lets an export replace a file, and that it never takes the name of a FILE that has
   yet to be written.
-- That an update is tried after each change and its save, that it goes to the latest export's file,
+- That an update is tried after each change, that it goes to the latest export's file,
   that the right text and version are remembered, and that its warning is drawn and printed. A model
   checks the file and the warning through generated changes, deletions, other people's writes and
   refusals by the disk. Other tests add a full, failing or hung disk, a signal, a panic, a kill, a

@@ -165,7 +165,7 @@ test "whatever fails, the file stays whole, and an exit says where the work is" 
       some(1 | 143) if output.contains("your version is in unsaved-decision-1.json") =>
         expect decision_in("unsaved-decision-1.json") == edited
       some(1 | 143) if output.contains("printed above") => expect output.contains("777.000000")
-      // A panic during the save puts the entry back in its prompt, where the q goes too.
+      // A panic in the view puts the entry back in its prompt, where the q goes too.
       none | some(143) if screen(program).contains("Rent (EUR): 777q") => {}
       some(0 | 143) => expect in_file == edited
       else => expect code == 137  // It was killed, or the power failed.
@@ -590,7 +590,7 @@ test "whatever fails, the export stays whole, and an exit says if it's behind" w
     expect is_current or read_file("office.md") == fresh_export(offices())
     if code == 137 { return }  // It was killed, or the power failed.
 
-    // A panic during the save puts the entry back in its prompt, but one during the update mustn't.
+    // A panic in the view puts the entry back in its prompt, but one during the update mustn't.
     if screen(program).contains("Rent (EUR): 4200q") {
       expect not is_current
       return
