@@ -38,6 +38,7 @@ claim never uses disk.remove except [export.write]
 
 type State { app: App, kept_export: export.Kept? = none }
 
+// The save goes on beside the update, so that a stalled disk only holds up the keys once.
 fn show(edit state: State, path: Path) {
   state.app.save_problem = Saves.problem()
   view.show(edit state.app)
@@ -63,25 +64,29 @@ fn run_view(edit state: State, path: Path, screen: terminal.Screen) -> u8 {
   }
 }
 
-fn is_printed(app: App) -> Bool {
-  io.write_stdout(storage.contents(app.decision())) catch _ { return false }
+fn is_printed(text: Str) -> Bool {
+  io.write_stdout(text) catch _ { return false }
   true
 }
 
 // Puts work that its own file wouldn't take somewhere else, and says where.
 fn rescue(app: App, file: cli.File) -> u8 {
   name = storage.save_copy(app.decision(), disk.patience) catch e {
-    if is_printed(app) {
-      return io.report(1, "howclose: couldn't save {file} or a copy, so it's printed above: {e}")
-    }
+    text = storage.contents(app.decision())
+    if is_printed(text) { return report_printed(file, "{e}") }
 
-    // The window has been closed, so the disk is the only hope, and nobody is kept waiting for it.
+    // Most likely the window has been closed, so nobody is kept waiting for the disk.
     storage.save_copy(app.decision(), forever) catch last {
-      return io.report(1, "howclose: couldn't save {file} or a copy, or print it: {last}")
+      Console.print(text)
+      return report_printed(file, "{last}")
     }
   }
 
   io.report(1, "howclose: couldn't save {file}, so your version is in {name}")
+}
+
+fn report_printed(file: cli.File, reason: LogLine) -> u8 {
+  io.report(1, "howclose: couldn't save {file} or a copy, so it's printed above: {reason}")
 }
 
 // What `terminal.full_screen` would do if it returned. The mode goes last, since that prints any

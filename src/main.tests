@@ -259,6 +259,17 @@ test "work that can't be saved anywhere is printed" with scenarios {
   })
 }
 
+test "it is even if the first try at printing fails" with scenarios {
+  scenarios.run(main, autostart: false, () => {
+    program = start_on_offices()
+    main_host().edit_disk(disk => disk.free_bytes = 0)
+    press(program, "777\r", "Not saved")
+    simulate(replay: "error(Stdout.write_unbuffered, 1, failed(other))", () => {
+      expect quit(program) == 1 and program.terminal_output().contains("777.000000")
+    })
+  })
+}
+
 test "a file that isn't a decision is left alone" with scenarios {
   scenarios.run(main, autostart: false, () => {
     text = each(
