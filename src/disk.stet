@@ -80,6 +80,7 @@ pub fn with_threads(decision_path: Path, body: concurrent fn()) {
 // Whether a name in the working folder leads to the decision's file.
 pub fn is_the_decision(name: Str, decision_path: Path) -> Bool {
   claim never uses files except [files.read]
+  claim if succeeds and not result { io.is_same_file(second: decision_path) returned false }
 
   promptly(:named(name), () => io.is_same_file("./{name}", decision_path))
 }

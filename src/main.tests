@@ -601,11 +601,8 @@ test "whatever fails, the export stays whole, and an exit says if it's behind" w
     expect is_current or read_file("office.md") == fresh_export(offices())
     if code == 137 { return }  // It was killed, or the power failed.
 
-    // A panic in the view puts the entry back in its prompt, but one during the update mustn't.
-    if screen(program).contains("Rent (EUR): 4200q") {
-      expect not is_current
-      return
-    }
+    // A panic during the update mustn't put the entry back in its prompt.
+    expect not screen(program).contains("Rent (EUR): 4200q")
 
     // Standard error may fail too, so this looks at what was sent to it.
     sent = Stderr.write.calls.map(call => call.args.bytes.utf8_lossy()).join("")

@@ -15,6 +15,8 @@ pub type Storage {
 
 // A file that's missing or empty is a new decision.
 pub fn open(path: Path) -> (Storage, Decision) {
+  claim never uses files except [files.read]
+
   found = file_changes.snapshot(path)
   decision = if found.bytes is some(bytes) and not bytes.is_empty() {
     json.decode_saved<Decision>(bytes)
