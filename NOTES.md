@@ -1,35 +1,26 @@
 # Notes
 
-## Open questions about the spec
-- May a stalled write replace what an editor saves to that file meanwhile? Rule 15 says not, but a
-  write can't be called off once it has made its last check. Other runs of this program wait for it,
-  and other programs don't. README.md says so.
-
 ## Rules that must always hold
 1. An option that fails an absolute limit never wins, whatever the weights are. Nor does one whose
    estimate might fail one.
 2. Adding or removing an option never changes another option's score.
-3. However I fill in the blanks or narrow the estimates, an option's score lands inside the range
-   that I was shown.
-4. No winner is declared while the leading ranges overlap, so filling in a blank or narrowing an
-   estimate never takes a win away.
-5. If I'm told that another option wins at some weight, it does when I type that weight, and no
-   nearer weight would have done.
-6. The export says what the screen says.
-7. What I entered isn't lost without my being told, and nobody else's file is overwritten unasked.
-8. If there's a winner and I'm told "never", it still wins however far I move that weight that way.
-9. If I'm told that an option stops winning at some weight, it does when I type that weight, and no
-   smaller move of any one weight would have done it.
-10. No name that I type makes twins of two options, or of two concerns.
-11. If I'm told that an option wins at a value, or stops winning at one, it does when I type that
-    value. No smaller change, in steps, loses the win than the closest value's.
-12. After any change, my latest export of this run is word for word what a fresh one would be, or
-    I'm told that it's no longer kept up to date.
-13. Trouble with the export never keeps a change from being made or saved.
-14. No key with Alt changes the decision or closes an entry.
-15. A write that was given up on never lands on top of a newer one.
-16. However the run is ended, short of a kill, the change under way and all before it are in the
-    file or a copy, or are printed, even if the disk stalls.
+3. No winner is declared while the leading ranges overlap. However I fill in the blanks or narrow
+   the estimates, each score lands inside the range that I was shown, and no win is taken away.
+4. What I'm told of a weight comes true when I type it. If another option is said to win there, no
+   nearer weight would have done. If the winner is said to stop winning, no smaller move of any one
+   weight would have done. If there's a winner and I'm told "never", it wins however far I go.
+5. If I'm told that an option wins at a value, or stops winning at one, it does when I type that
+   value. No smaller change, in steps, loses the win than the closest value's.
+6. The export says what the screen says. After any change, my latest export of this run is word for
+   word what a fresh one would be, or I'm told that it's no longer kept up to date.
+7. What I entered isn't lost without my being told, and trouble with the export never keeps a change
+   from being made or saved. However the run is ended, short of a kill, the change under way and all
+   before it are in the file or a copy, or are printed, even if the disk stalls.
+8. Nobody else's file is overwritten unasked, and a write that was given up on never lands on a newer
+   one by any run of this program. But a write can't be called off after its last check of the file,
+   so one that stalls there replaces what another program, such as an editor, saves meanwhile.
+9. No name that I type makes twins of two options, or of two concerns.
+10. No key with Alt changes the decision or closes an entry.
 
 ## Other rules that a user would notice
 - A value has up to 6 decimal places and is within about ±9.2 trillion. A weight has up to 2 and
