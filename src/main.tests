@@ -829,3 +829,88 @@ test "no signals cut short the last save and its copy" (picks: [u8; 4]) with sce
     scenarios.set_disk_fault(:ok)
   })
 }
+
+fn file_names() -> List<Text> {
+  var names = List<Text>()
+  main_host().edit_disk(disk => names = disk.files.keys())
+  names.sorted()
+}
+
+test "a command that has nothing to act on says so, and changes nothing" with scenarios {
+  scenarios.run(main, autostart: false, () => {
+    program = start_on_offices()
+    press(program, "h]", "Go to a concern's column to move its weight.")
+    press(program, "\x1b[5~x", "Go to an option's row or a concern's settings to remove it.")
+    press(program, "u", "There's nothing to undo.")
+    expect read_file("office.json") == storage.contents(offices())
+  })
+}
+
+test "q and ? close the help, and only the next q quits" with scenarios {
+  scenarios.run(main, autostart: false, () => {
+    program = start_on_offices()
+    for closing_key in ["q", "?"] {
+      expect press_and_pause(program, "?").contains("A strip shows")
+      expect not press_and_pause(program, closing_key).contains("A strip shows")
+      expect program.exit_code() is none
+    }
+
+    expect quit(program) == 0
+  })
+}
+
+fn pasted(text: Str) -> Text { "\x1b[200~{text}\x1b[201~" }
+
+test "a paste does nothing on the table, and its tab is a space in an entry" with scenarios {
+  scenarios.run(main, autostart: false, () => {
+    program = start_on_offices()
+    before = press_and_pause(program, "")
+    expect press_and_pause(program, pasted("4200")) == before
+    expect decision_in("office.json") == offices()
+
+    press(program, "o{pasted("New\tBarn")}\r", "New Barn, Rent (EUR):")
+    press(program, "3000\t35\t100\t", "New Barn wins with 69.0, 11.5 ahead of Canal House.")
+  })
+}
+
+test "an export with a blank name is refused, and nothing is written" with scenarios {
+  scenarios.run(main, autostart: false, () => {
+    program = start_on_offices()
+    press(program, "e\x15\r", "A name can't be blank.")
+    expect screen(program).contains("Export to:")
+
+    _ = press_and_pause(program, "\x1b")
+    expect quit(program) == 0 and file_names() == ["office.json"]
+  })
+}
+
+test "a FILE in another folder has its copy and its export in the working folder" with scenarios {
+  scenarios.run(main, autostart: false, () => {
+    write_file("team/office.json", storage.contents(offices()))
+    program = start_command("team/office.json", has_terminal: true)
+    press(program, "", "q quit")
+    press(program, "e\r", "Exported to office.md.")
+    write_file("team/office.json", storage.contents(offices()) + "\n")
+    press(program, "4200\r", "Not saved")
+    expect screen(program)
+      .replace("\n", " ")
+      .contains(
+        "Not saved: something else has changed the file. Quit to save your version as a copy."
+      )
+
+    expect quit(program) == 1
+      and program.terminal_output().contains(
+        "howclose: couldn't save team/office.json, so your version is in unsaved-decision-1.json"
+      )
+    expect decision_in("unsaved-decision-1.json") == offices_at_4200()
+    expect file_has("office.md", verdict_at_4200)
+    expect file_names() == ["office.md", "team/office.json", "unsaved-decision-1.json"]
+  })
+}
+
+test "Alt-B, Alt-D and Alt-F move and rub out by words in an entry" with scenarios {
+  scenarios.run(main, autostart: false, () => {
+    program = start_on_offices()
+    press(program, "oBig Old Barn\x1bb\x1bb\x1bdRed\x1bfs\r", "Big Red Barns, Rent (EUR):")
+  })
+}

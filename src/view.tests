@@ -299,6 +299,20 @@ test "an estimate that's typed across a limit leaves the choice open" {
   expect out.contains("Cedar is ruled out: Rent is 4,001–4,100 (limit ≤ 4,000).")
 }
 
+test "a win is decided by exact scores, and not by those that are shown" {
+  var screen = open(offices())
+  won = screen.press("j3241 to 3400\r")
+  expect won.contains("Old Mill 53.5–57.5 │")
+  expect won.contains("Canal House wins with 57.5, at worst only just ahead of Old Mill.")
+
+  tied = screen.press("k3240 to 3400\r")
+  expect tied.contains("Old Mill 53.5–57.5 │")
+  expect tied.replace("\n", " ").contains(
+    "No winner yet: Canal House (57.5) and Old Mill (53.5–57.5) are in the running. "
+      + "Narrow down Rent for Old Mill."
+  )
+}
+
 test "an estimate that's refused stays open, and changes nothing" {
   (typed, refusal) = each(
     ("50 to 35", "\nPut the smaller number first.\n"),

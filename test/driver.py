@@ -14,6 +14,7 @@ import time
 
 PATIENCE = 30  # seconds, for what should come much sooner, even on a busy machine
 LONG_PATIENCE = 300  # for a change to the slow table
+EXAMPLE = os.path.join(os.path.dirname(os.path.abspath(__file__)), "../examples/office.json")
 
 
 def until(test, what, seconds=PATIENCE):
@@ -61,13 +62,18 @@ def played(output):
 
 
 class Run:
-    def __init__(self, file, seconds_to_open=PATIENCE):
+    def __init__(self, file, seconds_to_open=PATIENCE, in_shell=False):
+        """With `in_shell`, the process is a shell whose prompt is "$ ", and the program its job."""
+        program = os.environ["PROGRAM"]
         self.pid, self.terminal = pty.fork()
         if self.pid == 0:
             fcntl.ioctl(0, termios.TIOCSWINSZ, struct.pack("HHHH", 24, 80, 0, 0))
-            os.execve(os.environ["PROGRAM"], ["howclose", file], {"TERM": "xterm"})
+            if in_shell:
+                variables = {"TERM": "xterm", "PS1": "$ ", "PROGRAM": program}
+                os.execve("/bin/sh", ["sh", "-i"], variables)
+            os.execve(program, ["howclose", file], {"TERM": "xterm"})
         self.written = b""
-        self.press("", "q quit", seconds=seconds_to_open)
+        self.press(f'"$PROGRAM" {file}\r' if in_shell else "", "q quit", seconds=seconds_to_open)
 
     def __enter__(self):
         return self

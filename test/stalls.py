@@ -10,9 +10,8 @@ import tempfile
 import time
 import traceback
 
-from driver import Run, rents_in, text_of, until
+from driver import EXAMPLE, Run, rents_in, text_of, until
 
-EXAMPLE = os.path.join(os.path.dirname(os.path.abspath(__file__)), "../examples/office.json")
 TOP = os.getcwd()
 FILE, COPY, EXPORT = "office.json", "unsaved-decision-1.json", "office.md"
 
