@@ -10,6 +10,7 @@ import terminal
 import extra/term_ui as ui
 import ./app { App }
 import ./disk
+import ./ending
 import ./export
 import ./keyboard { Keyboard }
 import ./saver { Saver, Saves }
@@ -52,56 +53,21 @@ fn show(edit state: State, path: Path) {
 fn run_view(edit state: State, path: Path, screen: terminal.Screen) -> u8 {
   // With the mouse left alone, text on the screen can be selected and copied as usual.
   options = ui.Options { uses_mouse: false, redraw_on: saver.news }
-  ending = with ScreenIo = screen.io(), ScreenIo = Keyboard {} {
+  how_it_ended = with ScreenIo = screen.io(), ScreenIo = Keyboard {} {
     ui.run(edit state, options, (edit draft, edit provider) => with ui.View = edit provider {
       show(edit draft, path)
     })
   }
 
-  match ending {
+  match how_it_ended {
     :quit => 0
     :interrupted => 130  // as a shell reports Ctrl-C
   }
 }
 
-fn is_printed(text: Str) -> Bool {
-  io.write_stdout(text) catch _ { return false }
-  true
-}
-
-// Puts work that its own file wouldn't take somewhere else, and says where.
-fn rescue(app: App, file: cli.File) -> u8 {
-  name = storage.save_copy(app.decision(), disk.patience) catch e {
-    text = storage.contents(app.decision())
-    if is_printed(text) { return report_printed(file, "{e}") }
-
-    // Most likely the window has been closed, so nobody is kept waiting for the disk.
-    storage.save_copy(app.decision(), forever) catch last {
-      Console.print(text)
-      return report_printed(file, "{last}")
-    }
-  }
-
-  io.report(1, "howclose: couldn't save {file}, so your version is in {name}")
-}
-
-fn report_printed(file: cli.File, reason: LogLine) -> u8 {
-  io.report(1, "howclose: couldn't save {file} or a copy, so it's printed above: {reason}")
-}
-
-// What `terminal.full_screen` would do if it returned. The mode goes last, since that prints any
-// lines that were logged meanwhile.
-fn leave_screen() {
-  Stdout.write("\x1b[?7h\x1b[?25h\x1b[?1049l")
-  _ = Stdout.flush()
-
-  // After Ctrl-Z it had already been left, so the cursor has gone back up over the shell's output.
-  if Terminal.set_input_mode(:normal) is :done(:normal) { Stdout.write("\x1b[999B\r\n") }
-  _ = Stdout.flush()
-}
-
-// Everything from the first frame to the end of the program.
-fn work(
+// Runs the view beside the saver, until the user quits or a signal comes. It ends the program
+// itself, since a thread may still be stuck in a write.
+fn run_to_end(
   take app: App,
   opened: Storage,
   file: cli.File,
@@ -111,24 +77,15 @@ fn work(
 ) -> never {
   var state = State { app }
   with Saves = saver.Board.new(state.app) {
-    var (code, last_saver, signal) = tasks.race(
+    (view_code, last_saver, signal) = tasks.race(
       () => run_view(edit state, path, screen),
       () => saver.keep_saving(Saver.new(opened), path),
       () => signals.next(),
     )
 
-    leave_screen()
-    saver.offer(state.app)
-    last_saver.save(path, Saves.latest())
-
-    // The screen may have closed before its warning could be read.
-    if state.app.stale_export is some(name) {
-      io.print_error("howclose: {name} is no longer kept up to date.")
-    }
-
-    if last_saver.problem is not none { code = rescue(state.app, file) }
-    if (signal else signals.next(wait: 0s)) is some(received) { Signals.exit_with_signal(received) }
-    tasks.quit(code)
+    ending.restore_terminal()
+    code = ending.keep_work(state.app, last_saver, file, path) else view_code
+    ending.exit(code, signal else signals.next(wait: 0s))
   }
 }
 
@@ -146,11 +103,11 @@ fn main() -> u8 {
   // no time limit, and a repeated SIGINT is kept from the screen, which would end it at once.
   _ = terminal.full_screen(forever, screen => sockets.ignore_signals([:int], () => {
     sockets.receive_signals([:term, :int, :hup, :quit], signals => {
-      disk.with_threads(path, () => work(app, opened, options.file, path, screen, signals))
+      disk.with_threads(path, () => run_to_end(app, opened, options.file, path, screen, signals))
     })
   })) catch e {
     return io.report(1, "howclose: can't use the terminal: {e}")
   }
 
-  panic("the work ends the program")
+  panic("`run_to_end` ends the program")
 }
