@@ -20,7 +20,9 @@ pub Stalled is Shown {
   fn text(self) -> LogLine { "the disk isn't answering." }
 }
 
-// The decision's own file, or one in the working folder. A Path can't be sent to another thread.
+// The decision's own file, or one in the working folder. Every call here takes one of these, since
+// a Path can't be sent to another thread. The writes' threads get the decision's path from
+// `with_threads`, and the other calls from their callers.
 pub type File = decision | named(Text)
 
 fn File.path(self, decision_path: Path) -> Path {
@@ -30,24 +32,37 @@ fn File.path(self, decision_path: Path) -> Path {
   }
 }
 
+// Numbers a write, so that its outcome goes to the task that asked for it and no other.
+type Ticket = Int
+
 type Write {
   file: File,
   text: Text,
   replaces: Snapshot?,  // none if the name has to be free
   deadline: MonotonicTime,
-  ticket: tasks.Notify,
+  ticket: Ticket,
 }
 
 type Outcome = written | failed(io.Error)
 
-type Ledger { under_way: Set<File> = Set(), outcomes: Map<tasks.Notify, Outcome> = Map() }
+// What the threads and the tasks that wait for them tell each other.
+type Ledger {
+  last_ticket: Ticket = 0,
+  under_way: Set<File> = Set(),
+  outcomes: Map<Ticket, Outcome> = Map(),
+}
 
 locked port Threads = cores.Crew<Write>
-locked port Writes = Ledger { begin, end, is_under_way, take_outcome }
+locked port Writes = Ledger { new_ticket, begin, end, is_under_way, take_outcome }
 default Threads = cores.Crew<Write>.new()
 default Writes = Ledger {}
 
 const write_ended = tasks.Notify.new()
+
+fn Ledger.new_ticket(edit self) -> Ticket {
+  @last_ticket += 1
+  @last_ticket
+}
 
 // Returns false if the file is still being written.
 fn Ledger.begin(edit self, file: File) -> Bool {
@@ -57,7 +72,7 @@ fn Ledger.begin(edit self, file: File) -> Bool {
 }
 
 // There's no outcome if the write was given up on.
-fn Ledger.end(edit self, file: File, ticket: tasks.Notify, outcome: Outcome?) {
+fn Ledger.end(edit self, file: File, ticket: Ticket, outcome: Outcome?) {
   _ = @under_way.swap_remove(file)
   if outcome is some(known) { @outcomes[ticket] = known }
   write_ended.wake_all()
@@ -65,24 +80,22 @@ fn Ledger.end(edit self, file: File, ticket: tasks.Notify, outcome: Outcome?) {
 
 fn Ledger.is_under_way(self, file: File) -> Bool { @under_way.has(file) }
 
-fn Ledger.take_outcome(edit self, ticket: tasks.Notify) -> Outcome? {
-  @outcomes.swap_remove(ticket)
-}
+fn Ledger.take_outcome(edit self, ticket: Ticket) -> Outcome? { @outcomes.swap_remove(ticket) }
 
 // Runs `body`, in which files can be written. A signal cancels neither it nor its writes. This
 // doesn't return while a rename is stalled, so to end the program, quit from inside it.
 pub fn with_threads(decision_path: Path, body: concurrent fn()) {
   tasks.uncanceled(forever, () => {
-    cores.with_threads(Threads, body, write => carry_out(write, decision_path))
+    cores.with_threads(Threads, body, write => write_and_record(write, decision_path))
   })
 }
 
-// Whether a name in the working folder leads to the decision's file.
-pub fn is_the_decision(name: Str, decision_path: Path) -> Bool {
+// Whether this is the decision's file, under any name.
+pub fn is_the_decision(file: File, decision_path: Path) -> Bool {
   claim never uses files except [files.read]
   claim if succeeds and not result { io.is_same_file(second: decision_path) returned false }
 
-  promptly(:named(name), () => io.is_same_file("./{name}", decision_path))
+  promptly(file, () => io.is_same_file(file.path(decision_path), decision_path))
 }
 
 pub fn snapshot(file: File, decision_path: Path, max_bytes: Int = system.no_limit) -> Snapshot {
@@ -91,7 +104,9 @@ pub fn snapshot(file: File, decision_path: Path, max_bytes: Int = system.no_limi
   promptly(file, () => file_changes.snapshot(file.path(decision_path), max_bytes))
 }
 
-pub fn remove(name: Str) { promptly(:named(name), () => io.remove("./{name}")) }
+pub fn remove(file: File, decision_path: Path) {
+  promptly(file, () => io.remove(file.path(decision_path)))
+}
 
 fn promptly<R: Owned>(file: File, call: concurrent fn() -> R fails io.Error) -> R {
   if not write_ended.wait_until(() => not Writes.is_under_way(file)) { fail Stalled {} }
@@ -107,18 +122,18 @@ pub fn replace_if_unchanged(seen: Snapshot, file: File, text: Str) {
   write_on_thread(file, text, copy seen)
 }
 
-pub fn save_new(name: Str, text: Str) {
+pub fn save_new(file: File, text: Str) {
   claim if succeeds { write_on_thread returned _ }
   claim before write_on_thread(target, written, replaces) {
-    target == :named(name) and written == text and replaces is none
+    target == file and written == text and replaces is none
   }
 
-  write_on_thread(:named(name), text, none)
+  write_on_thread(file, text, none)
 }
 
 fn write_on_thread(file: File, text: Str, take replaces: Snapshot?) {
   if not write_ended.wait_until(() => Writes.begin(file)) { fail Stalled {} }
-  ticket = tasks.Notify.new()
+  ticket = Writes.new_ticket()
   deadline = Clock.monotonic() + tasks.deadline_left()
   if not Threads.start(Write { file, text, replaces, deadline, ticket }) {
     Writes.end(file, ticket, none)
@@ -129,7 +144,7 @@ fn write_on_thread(file: File, text: Str, take replaces: Snapshot?) {
   if outcome is :failed(error) { fail error }
 }
 
-fn carry_out(write: Write, decision_path: Path) {
+fn write_and_record(write: Write, decision_path: Path) {
   outcome = tasks.limit_waits(write.deadline - Clock.monotonic(), () => {
     found = outcome_of(write, write.file.path(decision_path))
     if tasks.is_canceled() { none } else { some(found) }

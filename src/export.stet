@@ -97,25 +97,28 @@ type IsEdited {}
 fn write(name: Str, text: Str, may_replace: Bool, decision_path: Path) {
   // Only a file that was just made here is removed.
   claim if not may_replace { disk.replace_if_unchanged never called }
-  claim before disk.remove(removed) { disk.save_new(name: removed) returned _ }
+  claim before disk.remove(removed) {
+    removed == :named(name) and disk.save_new(file: removed) returned _
+  }
 
   // Even with leave to replace a file, it first makes sure that it isn't the decision's.
   claim before disk.replace_if_unchanged(_, replaced, _) {
-    replaced == :named(name) and disk.is_the_decision(name, decision_path) returned false
+    replaced == :named(name) and disk.is_the_decision(replaced, decision_path) returned false
   }
 
-  if disk.is_the_decision(name, decision_path) { fail IsTheDecision {} }
+  file = disk.File.named(name)
+  if disk.is_the_decision(file, decision_path) { fail IsTheDecision {} }
 
   // This takes turns with other runs, so that it can't land on a colleague's newer export.
   if may_replace {
-    return disk.replace_if_unchanged(disk.snapshot(:named(name), decision_path), :named(name), text)
+    return disk.replace_if_unchanged(disk.snapshot(file, decision_path), file, text)
   }
 
-  disk.save_new(name, text)
+  disk.save_new(file, text)
 
   // A new decision has no file yet, and only paths that lead to one can be compared.
-  if disk.is_the_decision(name, decision_path) {
-    disk.remove(name)
+  if disk.is_the_decision(file, decision_path) {
+    disk.remove(file, decision_path)
     fail IsTheDecision {}
   }
 }
@@ -128,11 +131,12 @@ fn rewrite(last: Kept, text: Str, decision_path: Path) {
     replaced == :named(last.name)
       and written == text
       and (if seen.bytes is some(bytes) { bytes == last.text.value.bytes })
-      and disk.is_the_decision(last.name, decision_path) returned false
+      and disk.is_the_decision(replaced, decision_path) returned false
   }
 
-  if disk.is_the_decision(last.name, decision_path) { fail IsTheDecision {} }
-  found = disk.snapshot(:named(last.name), decision_path, max_bytes: last.text.value.size)
+  file = disk.File.named(last.name)
+  if disk.is_the_decision(file, decision_path) { fail IsTheDecision {} }
+  found = disk.snapshot(file, decision_path, max_bytes: last.text.value.size)
   if found.bytes is some(bytes) and bytes != last.text.value.bytes { fail IsEdited {} }
-  disk.replace_if_unchanged(found, :named(last.name), text)
+  disk.replace_if_unchanged(found, file, text)
 }

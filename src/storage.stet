@@ -66,7 +66,7 @@ pub fn Storage.save(edit self, path: Path, decision: Decision) {
 pub fn save_copy(decision: Decision, patience: Duration) -> Text {
   claim disk.replace_if_unchanged never called and disk.remove never called
   claim if succeeds { disk.save_new returned _ }
-  claim before disk.save_new(_, written) { written == contents(decision) }
+  claim before disk.save_new(file, written) { file is :named(_) and written == contents(decision) }
 
   text = contents(decision)
   var number = 0
@@ -75,7 +75,7 @@ pub fn save_copy(decision: Decision, patience: Duration) -> Text {
     () => loop {
       number += 1
       name = "unsaved-decision-{number}.json"
-      disk.save_new(name, text) catch io.Error { reason: :exists, .. } { continue }
+      disk.save_new(:named(name), text) catch io.Error { reason: :exists, .. } { continue }
       return name
     },
   )
