@@ -27,8 +27,7 @@ pub type App {
   pub readonly field: Field,       // where the cursor is
   pub readonly revision: Int = 0,  // goes up whenever the decision changes
   pub prompt: Prompt? = none,
-  pub notice: Text = "",           // what came of the last key, or of opening the file
-  pub save_problem: Text? = none,  // set for as long as the file is behind
+  pub notice: Text = "",  // what came of the last key, or of opening the file
   pub is_helping: Bool = false,
   pub export_name: Text = "decision.md",  // the name to offer
   pub export: Export? = none,             // one that's been asked for, and has yet to be written

@@ -7,8 +7,8 @@ import unix { SignalKind }
 import ./app { App }
 import ./decision { Decision }
 import ./disk
-import ./saver { Saver, Saves }
-import ./storage
+import ./saver { Saves }
+import ./storage { Storage }
 
 const wrap_long_lines = "\x1b[?7h"
 const show_cursor = "\x1b[?25h"
@@ -30,16 +30,16 @@ pub fn restore_terminal() {
 
 // Has a last try at saving, and tells the user of each file that's left behind. Returns an exit
 // code if the decision's own file is one of them.
-pub fn keep_work(app: App, take last_saver: Saver, file: cli.File, path: Path) -> u8? {
+pub fn keep_work(app: App, take last_storage: Storage, file: cli.File, path: Path) -> u8? {
   saver.offer(app)
-  last_saver.save(path, Saves.latest())
+  _ = saver.save_latest(edit last_storage, path)
 
   // The screen may have closed before its warning could be read.
   if app.stale_export is some(name) {
     io.print_error("howclose: {name} is no longer kept up to date.")
   }
 
-  if last_saver.problem is none { return none }
+  if Saves.problem() is none { return none }
   rescue(app.decision(), file)
 }
 

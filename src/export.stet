@@ -5,6 +5,7 @@ import ./analysis { Analysis }
 import ./app { App }
 import ./disk
 import ./report
+import ./saver { Saves }
 
 // The export that's being kept up to date, as this run last wrote it.
 pub type Kept { name: Text, text: Frozen<Text>, revision: Int }
@@ -62,7 +63,7 @@ pub fn keep_up(edit app: App, edit kept: Kept?, decision_path: Path) {
   // Whatever comes of it, the change stands, and so does what the user is being told or asked.
   claim app.analysis == old app.analysis and app.revision == old app.revision
   claim app.notice == old app.notice and app.prompt == old app.prompt
-  claim app.save_problem == old app.save_problem
+  claim never uses Saves
 
   last = kept else return
   if last.revision == app.revision { return }

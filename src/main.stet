@@ -13,7 +13,7 @@ import ./disk
 import ./ending
 import ./export
 import ./keyboard { Keyboard }
-import ./saver { Saver, Saves }
+import ./saver { Saves }
 import ./storage { Storage }
 import ./view
 
@@ -41,8 +41,7 @@ type State { app: App, kept_export: export.Kept? = none }
 
 // The save goes on beside the update, so that a stalled disk only holds up the keys once.
 fn show(edit state: State, path: Path) {
-  state.app.save_problem = Saves.problem()
-  view.show(edit state.app)
+  view.show(edit state.app, Saves.problem())
   saver.offer(state.app)
   export.carry_out(edit state.app, edit state.kept_export, path)
   export.keep_up(edit state.app, edit state.kept_export, path)
@@ -77,14 +76,14 @@ fn run_to_end(
 ) -> never {
   var state = State { app }
   with Saves = saver.Board.new(state.app) {
-    (view_code, last_saver, signal) = tasks.race(
+    (view_code, last_storage, signal) = tasks.race(
       () => run_view(edit state, path, screen),
-      () => saver.keep_saving(Saver.new(opened), path),
+      () => saver.keep_saving(opened, path),
       () => signals.next(),
     )
 
     ending.restore_terminal()
-    code = ending.keep_work(state.app, last_saver, file, path) else view_code
+    code = ending.keep_work(state.app, last_storage, file, path) else view_code
     ending.exit(code, signal else signals.next(wait: 0s))
   }
 }

@@ -5,7 +5,7 @@ import ./app { App }
 import ./decision { Decision }
 import ./view
 
-pub data Screen { app: App, session: ui.Session }
+pub data Screen { app: App, session: ui.Session, save_problem: Text? = none }
 
 pub fn open(take decision: Decision, size: (Int, Int) = (80, 24)) -> Screen {
   Screen { app: App.new(decision), session: ui.Session.new(size) }
@@ -13,7 +13,9 @@ pub fn open(take decision: Decision, size: (Int, Int) = (80, 24)) -> Screen {
 
 pub fn Screen.frame_after(edit self, keys: Str) -> tui.Frame {
   @session.send_keys(keys)
-  @session.render((edit provider) => with ui.View = edit provider { view.show(edit @app) })
+  @session.render((edit provider) => with ui.View = edit provider {
+    view.show(edit @app, @save_problem)
+  })
 }
 
 // Types the keys, and returns the screen's text with each run of spaces as one.

@@ -47,13 +47,13 @@ const help_text = """
   """
 
 // This runs again after every key or timer, so the state only changes inside a handler.
-pub fn show(edit app: App) {
+pub fn show(edit app: App, save_problem: Text?) {
   ui.label(
     printf.replace_control_chars(app.decision().title),
     style: Style { bold: true, reverse: app.field is :title },
     width: :fit,
   )
-  ui.with_size((columns, rows) => table_and_sentences(app, columns, rows))
+  ui.with_size((columns, rows) => table_and_sentences(app, save_problem, columns, rows))
 
   // A notice lasts until the next key.
   ui.intercept_keys(_ => {
@@ -102,9 +102,9 @@ fn draw(shown: Paragraph, height: Size) {
 
 fn warning(text: Str) -> Paragraph { paragraph(text, Style { color: :red, bold: true }) }
 
-fn warnings(app: App) -> List<Paragraph> {
+fn warnings(app: App, save_problem: Text?) -> List<Paragraph> {
   var said = List<Paragraph>()
-  if app.save_problem is some(problem) { said.push(warning("Not saved: {problem}")) }
+  if save_problem is some(problem) { said.push(warning("Not saved: {problem}")) }
   if app.stale_export is some(name) {
     said.push(warning("{name} is no longer kept up to date. Press e to export again."))
   }
@@ -112,9 +112,9 @@ fn warnings(app: App) -> List<Paragraph> {
   said
 }
 
-fn table_and_sentences(app: App, columns: Size, rows: Size) {
+fn table_and_sentences(app: App, save_problem: Text?, columns: Size, rows: Size) {
   analysis = app.analysis.value
-  above = warnings(app)
+  above = warnings(app, save_problem)
   room = rows - total_height(above, columns)
   wanted = outcome(analysis) + detail(app)
   below = fitted(wanted, columns, room - grid.min_height_with_strips)

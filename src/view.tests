@@ -575,7 +575,7 @@ test "no sentence is cut while the window has an empty row" (
   made.set_concern(0, Concern { ..made.concerns[0], name: "Rent" + " due".repeat(words) })
   var screen = open(made, (width, height))
   if is_warned {
-    screen.app.save_problem = "trouble ".repeat(words)
+    screen.save_problem = "trouble ".repeat(words)
     screen.app.stale_export = "a ".repeat(words)
   }
 
