@@ -60,6 +60,8 @@ default Writes = Ledger {}
 const write_ended = tasks.Notify.new()
 
 fn Ledger.new_ticket(edit self) -> Ticket {
+  claim result == @last_ticket and result > old @last_ticket
+
   @last_ticket += 1
   @last_ticket
 }
@@ -73,6 +75,11 @@ fn Ledger.begin(edit self, file: File) -> Bool {
 
 // There's no outcome if the write was given up on.
 fn Ledger.end(edit self, file: File, ticket: Ticket, outcome: Outcome?) {
+  claim if outcome is some(known) { @outcomes.get(ticket) == known }
+  claim every other: Ticket {
+    if other != ticket or outcome is none { @outcomes.get(other) == (old @outcomes).get(other) }
+  }
+
   _ = @under_way.swap_remove(file)
   if outcome is some(known) { @outcomes[ticket] = known }
   write_ended.wake_all()
@@ -80,11 +87,17 @@ fn Ledger.end(edit self, file: File, ticket: Ticket, outcome: Outcome?) {
 
 fn Ledger.is_under_way(self, file: File) -> Bool { @under_way.has(file) }
 
-fn Ledger.take_outcome(edit self, ticket: Ticket) -> Outcome? { @outcomes.swap_remove(ticket) }
+fn Ledger.take_outcome(edit self, ticket: Ticket) -> Outcome? {
+  claim result == (old @outcomes).get(ticket)
+
+  @outcomes.swap_remove(ticket)
+}
 
 // Runs `body`, in which files can be written. A signal cancels neither it nor its writes. This
 // doesn't return while a rename is stalled, so to end the program, quit from inside it.
 pub fn with_threads(decision_path: Path, body: concurrent fn()) {
+  claim before write_and_record(_, path) { path == decision_path }
+
   tasks.uncanceled(forever, () => {
     cores.with_threads(Threads, body, write => write_and_record(write, decision_path))
   })
@@ -132,6 +145,21 @@ pub fn save_new(file: File, text: Str) {
 }
 
 fn write_on_thread(file: File, text: Str, take replaces: Snapshot?) {
+  // The thread is asked for this very write.
+  claim before Threads.start(write) {
+    write.file == file
+      and write.text == text
+      and write.replaces.map(seen => seen.bytes) == replaces.map(seen => seen.bytes)
+      and Writes.new_ticket returned write.ticket
+  }
+
+  // It only succeeds if that thread says so.
+  claim if succeeds {
+    any Threads.start(write) returned _ {
+      Writes.take_outcome(write.ticket) returned some(:written)
+    }
+  }
+
   if not write_ended.wait_until(() => Writes.begin(file)) { fail Stalled {} }
   ticket = Writes.new_ticket()
   deadline = Clock.monotonic() + tasks.deadline_left()
@@ -145,6 +173,15 @@ fn write_on_thread(file: File, text: Str, take replaces: Snapshot?) {
 }
 
 fn write_and_record(write: Write, decision_path: Path) {
+  // A save goes to the decision's file.
+  claim before outcome_of(made, path) {
+    made == write and if write.file is :decision { path == decision_path }
+  }
+
+  claim before Writes.end(_, ticket, outcome) {
+    ticket == write.ticket and if outcome is some(:written) { outcome_of returned :written }
+  }
+
   outcome = tasks.limit_waits(write.deadline - Clock.monotonic(), () => {
     found = outcome_of(write, write.file.path(decision_path))
     if tasks.is_canceled() { none } else { some(found) }
@@ -159,11 +196,14 @@ fn outcome_of(write: Write, path: Path) -> Outcome {
     Snapshot.replace_if_unchanged returned _ or io.save_new returned _
   }
 
-  claim before io.save_new(_, written, _) { written == write.text.bytes }
+  claim before io.save_new(target, written, _) { target == path and written == write.text.bytes }
 
   // It only replaces what its caller has seen.
-  claim before Snapshot.replace_if_unchanged(seen, _, written) {
-    written == write.text.bytes and write.replaces is some(checked) and checked.bytes == seen.bytes
+  claim before Snapshot.replace_if_unchanged(seen, target, written) {
+    target == path
+      and written == write.text.bytes
+      and write.replaces is some(checked)
+      and checked.bytes == seen.bytes
   }
 
   {

@@ -31,6 +31,11 @@ pub fn restore_terminal() {
 // Has a last try at saving, and tells the user of each file that's left behind. Returns an exit
 // code if the decision's own file is one of them.
 pub fn keep_work(app: App, take last_storage: Storage, file: cli.File, path: Path) -> u8? {
+  // The last save's problem isn't passed over.
+  claim before Saves.problem { saver.save_latest returned _ }
+  claim before rescue(decision, _) { decision == app.decision() }
+  claim rescue called or last Saves.problem returned none
+
   saver.offer(app)
   _ = saver.save_latest(edit last_storage, path)
 

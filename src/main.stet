@@ -41,6 +41,10 @@ type State { app: App, kept_export: export.Kept? = none }
 
 // The save goes on beside the update, so that a stalled disk only holds up the keys once.
 fn show(edit state: State, path: Path) {
+  // The view is told of whatever problem the latest save had.
+  claim view.show called
+  claim before view.show(_, problem) { last Saves.problem returned problem }
+
   view.show(edit state.app, Saves.problem())
   saver.offer(state.app)
   export.carry_out(edit state.app, edit state.kept_export, path)
@@ -89,6 +93,12 @@ fn run_to_end(
 }
 
 fn main() -> u8 {
+  // Saves go to the file that was named and opened.
+  claim before disk.with_threads(path, _) {
+    storage.open(path) returned _
+      and any cli.read<Options>(_, _, _, _, _) returned options { path == options.file.path() }
+  }
+
   options = cli.read<Options>("howclose") catch e { return cli.report(e) }
   path = options.file.path()
   (opened, decision) = storage.open(path) catch e {
