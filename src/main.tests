@@ -1,54 +1,27 @@
-// These tests run the real main on a simulated machine, where waiting takes no time.
 import json
 import sim
 import tasks
 import unix
-import extra/tui
 import server/scenarios {
   HostProcess, becomes_true, main_host, read_file, remove_file, run_command, start_command,
   write_file,
 }
-import ./analysis { Analysis }
 import ./decision { Concern, Decision }
-import ./report
+import ./runs {
+  decision_in, file_has, file_names, first_verdict, fresh_export, offices_at_4200, press,
+  press_and_pause, quit, screen, stale_warning, stalled_save, start, start_and_export,
+  start_on_offices, verdict_at_4200,
+}
 import ./samples { decision_of, offices, offices_with, plain }
 import ./screens
 
-// What the program shows, or last showed before it put the terminal back.
-fn screen(program: HostProcess) -> Text {
-  var pane = tui.Pane.new(100, 30, 0)
-  _ = pane.push(program.terminal_output().cut_text("\x1b[?1049l").0.bytes)
-  pane.frame(0).text()
-}
+with scenarios
 
-// Types the keys, and waits for the screen to show the text.
-fn press(program: HostProcess, keys: Str, expected: Str) {
-  program.type_text(keys)
-  expect becomes_true(5s, () => screen(program).contains(expected))
-}
+// Runs the steps on a simulated machine that has the real main, and where waiting takes no time.
+pub fn scene(steps: fn()) { scenarios.run(main, autostart: false, steps) }
 
-fn start() -> HostProcess {
-  program = start_command("office.json", has_terminal: true)
-  press(program, "", "q quit")
-  program
-}
-
-fn start_on_offices() -> HostProcess {
-  write_file("office.json", storage.contents(offices()))
-  start()
-}
-
-fn quit(program: HostProcess) -> Int? {
-  program.type_text("q")
-  program.wait_for_exit(5s)
-}
-
-fn decision_in(path: Str) -> Decision {
-  json.decode_saved<Decision>(read_file(path) else panic("{path} is missing"))
-}
-
-test "each change is saved at once, and is there the next time" with scenarios {
-  scenarios.run(main, autostart: false, () => {
+test "each change is saved at once, and is there the next time" {
+  scene(() => {
     first = start()
     press(first, "oBarn\r", "Barn wins")
     first.signal(:kill)
@@ -59,8 +32,8 @@ test "each change is saved at once, and is there the next time" with scenarios {
   })
 }
 
-test "an estimate is there the next time, with all that was said of it" with scenarios {
-  scenarios.run(main, autostart: false, () => {
+test "an estimate is there the next time, with all that was said of it" {
+  scene(() => {
     first = start_on_offices()
     press(first, "jl42 to 50\rk", "Travel time for Old Mill: Old Mill wins up to 39.66.")
     before = screen(first)
@@ -71,8 +44,8 @@ test "an estimate is there the next time, with all that was said of it" with sce
   })
 }
 
-test "an undo and a redo are saved at once too" with scenarios {
-  scenarios.run(main, autostart: false, () => {
+test "an undo and a redo are saved at once too" {
+  scene(() => {
     program = start_on_offices()
     press(program, "x", "Old Mill wins with")
     press(program, "u", "Canal House wins with")
@@ -102,9 +75,8 @@ table Action  | keys: Str {
 type Step = act(Action) | fill_disk | free_disk
 type Steps = List<Step> where it.size <= 12
 
-test "after any keys the file has what's shown, or the screen says that it hasn't" (steps: Steps)
-    with scenarios {
-  scenarios.run(main, autostart: false, () => {
+test "after any keys the file has what's shown, or the screen says that it hasn't" (steps: Steps) {
+  scene(() => {
     program = start_on_offices()
     var shown = screens.open(offices()), is_full = false
     for step in steps {
@@ -127,8 +99,8 @@ test "after any keys the file has what's shown, or the screen says that it hasn'
   })
 }
 
-test "however it ends, work that its file wouldn't take is kept in a copy" with scenarios {
-  scenarios.run(main, autostart: false, () => {
+test "however it ends, work that its file wouldn't take is kept in a copy" {
+  scene(() => {
     program = start_on_offices()
     write_file("office.json", "theirs")
     press(program, "777\r", "Not saved")
@@ -146,8 +118,8 @@ test "however it ends, work that its file wouldn't take is kept in a copy" with 
   })
 }
 
-test "whatever fails, the file stays whole, and an exit says where the work is" with scenarios {
-  scenarios.run(main, autostart: false, () => {
+test "whatever fails, the file stays whole, and an exit says where the work is" {
+  scene(() => {
     var edited = offices()
     edited.set_value(0, 0, plain(777))
     program = start_on_offices()
@@ -173,22 +145,22 @@ test "whatever fails, the file stays whole, and an exit says where the work is" 
   })
 }
 
-test "a change that's typed just before q is saved" with scenarios {
-  scenarios.run(main, autostart: false, () => {
+test "a change that's typed just before q is saved" {
+  scene(() => {
     program = start_on_offices()
     program.type_text("1\r")
     expect quit(program) == 0 and decision_in("office.json").options[0].values[0] == plain(1)
   })
 }
 
-test "looking at a decision writes nothing" with scenarios {
-  scenarios.run(main, autostart: false, () => {
+test "looking at a decision writes nothing" {
+  scene(() => {
     expect quit(start()) == 0 and read_file("office.json") is none
   })
 }
 
-test "a file that has twins opens with a notice, and keeps its names" with scenarios {
-  scenarios.run(main, autostart: false, () => {
+test "a file that has twins opens with a notice, and keeps its names" {
+  scene(() => {
     var twins = decision_of(
       [Concern { name: "Rent" }, Concern { name: "Rent" }],
       [("Ash", [1, 2]), ("Birch", [3, 4]), ("Birch", [5, 6]), ("Ash", [7, 8])],
@@ -209,8 +181,8 @@ test "a file that has twins opens with a notice, and keeps its names" with scena
   })
 }
 
-test "of two people who edit one file at once, neither loses their work" with scenarios {
-  scenarios.run(main, autostart: false, () => {
+test "of two people who edit one file at once, neither loses their work" {
+  scene(() => {
     (first, second) = (start_on_offices(), start())
     write_file("unsaved-decision-1.json", "from another day")
     first.type_text("1\r")
@@ -226,8 +198,8 @@ test "of two people who edit one file at once, neither loses their work" with sc
   })
 }
 
-test "a save that fails is shown, and tried again" with scenarios {
-  scenarios.run(main, autostart: false, () => {
+test "a save that fails is shown, and tried again" {
+  scene(() => {
     program = start_on_offices()
     main_host().edit_disk(disk => disk.free_bytes = 0)
     press(program, "1\r", "Not saved")
@@ -238,8 +210,8 @@ test "a save that fails is shown, and tried again" with scenarios {
   })
 }
 
-test "a save that failed is tried once more at the end" with scenarios {
-  scenarios.run(main, autostart: false, () => {
+test "a save that failed is tried once more at the end" {
+  scene(() => {
     program = start_on_offices()
     main_host().edit_disk(disk => disk.free_bytes = 0)
     press(program, "1\r", "Not saved")
@@ -249,8 +221,8 @@ test "a save that failed is tried once more at the end" with scenarios {
   })
 }
 
-test "work that can't be saved anywhere is printed" with scenarios {
-  scenarios.run(main, autostart: false, () => {
+test "work that can't be saved anywhere is printed" {
+  scene(() => {
     program = start_on_offices()
     main_host().edit_disk(disk => disk.free_bytes = 0)
     press(program, "777\r", "Not saved")
@@ -259,8 +231,8 @@ test "work that can't be saved anywhere is printed" with scenarios {
   })
 }
 
-test "it is even if the first try at printing fails" with scenarios {
-  scenarios.run(main, autostart: false, () => {
+test "it is even if the first try at printing fails" {
+  scene(() => {
     program = start_on_offices()
     main_host().edit_disk(disk => disk.free_bytes = 0)
     press(program, "777\r", "Not saved")
@@ -270,8 +242,8 @@ test "it is even if the first try at printing fails" with scenarios {
   })
 }
 
-test "a file that isn't a decision is left alone" with scenarios {
-  scenarios.run(main, autostart: false, () => {
+test "a file that isn't a decision is left alone" {
+  scene(() => {
     text = each(
       "shopping list",
       `{"name": "some package"}`,
@@ -289,23 +261,23 @@ test "a file that isn't a decision is left alone" with scenarios {
   })
 }
 
-test "Ctrl-C isn't a success" with scenarios {
-  scenarios.run(main, autostart: false, () => {
+test "Ctrl-C isn't a success" {
+  scene(() => {
     program = start()
     program.type_text("\x03")
     expect program.wait_for_exit(5s) == 130
   })
 }
 
-test "it says so if there's no terminal" with scenarios {
-  scenarios.run(main, autostart: false, () => {
+test "it says so if there's no terminal" {
+  scene(() => {
     ran = run_command("office.json")
     expect ran.exit_code == 1 and ran.stderr.contains("can't use the terminal")
   })
 }
 
-test "after SIGTERM the work is saved, and the terminal is put back" with scenarios {
-  scenarios.run(main, autostart: false, () => {
+test "after SIGTERM the work is saved, and the terminal is put back" {
+  scene(() => {
     program = start()
     press(program, "oBarn\r", "Barn wins")
     program.signal(:term)
@@ -314,8 +286,8 @@ test "after SIGTERM the work is saved, and the terminal is put back" with scenar
   })
 }
 
-test "e exports the table as it's shown" with scenarios {
-  scenarios.run(main, autostart: false, () => {
+test "e exports the table as it's shown" {
+  scene(() => {
     program = start_on_offices()
     verdict = "Old Mill wins with 63.5, 6.0 ahead of Canal House."
     press(program, "j3000\r", verdict)
@@ -324,8 +296,8 @@ test "e exports the table as it's shown" with scenarios {
   })
 }
 
-test "an export asks before it replaces a file" with scenarios {
-  scenarios.run(main, autostart: false, () => {
+test "an export asks before it replaces a file" {
+  scene(() => {
     write_file("office.md", "minutes")
     program = start_on_offices()
     press(program, "e\r", "office.md is already there.")
@@ -337,8 +309,8 @@ test "an export asks before it replaces a file" with scenarios {
   })
 }
 
-test "only y lets an export replace a file" with scenarios {
-  scenarios.run(main, autostart: false, () => {
+test "only y lets an export replace a file" {
+  scene(() => {
     write_file("office.md", "minutes")
     program = start_on_offices()
     press(program, "e\r", "office.md is already there.")
@@ -348,8 +320,8 @@ test "only y lets an export replace a file" with scenarios {
   })
 }
 
-test "an export that can't be made says why" with scenarios {
-  scenarios.run(main, autostart: false, () => {
+test "an export that can't be made says why" {
+  scene(() => {
     program = start_on_offices()
     press(program, "e\x15office.json\ry", "")
     press(program, "e\r", "that's the file that the decision is kept in")
@@ -360,8 +332,8 @@ test "an export that can't be made says why" with scenarios {
   })
 }
 
-test "an export doesn't take the place of a FILE that has yet to be written" with scenarios {
-  scenarios.run(main, autostart: false, () => {
+test "an export doesn't take the place of a FILE that has yet to be written" {
+  scene(() => {
     program = start()
     press(program, "e\x15office.json\r", "that's the file that the decision is kept in")
     press(program, "oBarn\r", "Barn wins")
@@ -369,26 +341,8 @@ test "an export doesn't take the place of a FILE that has yet to be written" wit
   })
 }
 
-const stale_warning = "office.md is no longer kept up to date. Press e to export again."
-const first_verdict = "Canal House wins with 57.5, 4.0 ahead of Old Mill."
-const verdict_at_4200 = "Old Mill wins with 53.5, 1.0 ahead of Canal House."
-
-fn offices_at_4200() -> Decision { offices_with(0, 0, plain(4200)) }
-
-fn start_and_export() -> HostProcess {
-  program = start_on_offices()
-  press(program, "e\r", "Exported to office.md. It's kept up to date until you quit.")
-  program
-}
-
-fn file_has(path: Str, sentence: Str) -> Bool {
-  read_file(path) is some(text) and text.contains(sentence)
-}
-
-fn fresh_export(decision: Decision) -> Text { report.markdown(Analysis.new(decision)) }
-
-test "an export follows a change, an undo and a redo, without a word" with scenarios {
-  scenarios.run(main, autostart: false, () => {
+test "an export follows a change, an undo and a redo, without a word" {
+  scene(() => {
     program = start_and_export()
     first = read_file("office.md")
     press(program, "4200\r", verdict_at_4200)
@@ -402,8 +356,8 @@ test "an export follows a change, an undo and a redo, without a word" with scena
   })
 }
 
-test "an update leaves a notice and a run of questions alone" with scenarios {
-  scenarios.run(main, autostart: false, () => {
+test "an update leaves a notice and a run of questions alone" {
+  scene(() => {
     program = start_and_export()
     press(program, "x", "Removed the option Canal House. Press u to undo.")
     expect file_has("office.md", "Old Mill wins with 53.5, 1.5 ahead of Station Loft.")
@@ -420,8 +374,8 @@ test "an update leaves a notice and a run of questions alone" with scenarios {
   })
 }
 
-test "only the latest export that was written is kept up" with scenarios {
-  scenarios.run(main, autostart: false, () => {
+test "only the latest export that was written is kept up" {
+  scene(() => {
     write_file("minutes.md", "minutes")
     program = start_on_offices()
     press(program, "e\x15before.md\r", "Exported to before.md.")
@@ -439,8 +393,8 @@ test "only the latest export that was written is kept up" with scenarios {
   })
 }
 
-test "e asks its two questions of the export that's kept up too" with scenarios {
-  scenarios.run(main, autostart: false, () => {
+test "e asks its two questions of the export that's kept up too" {
+  scene(() => {
     program = start_and_export()
     press(program, "e", "Export to: office.md")
     press(program, "\r", "office.md is already there.")
@@ -449,8 +403,8 @@ test "e asks its two questions of the export that's kept up too" with scenarios 
   })
 }
 
-test "a change brings back an export that was deleted, but a move doesn't" with scenarios {
-  scenarios.run(main, autostart: false, () => {
+test "a change brings back an export that was deleted, but a move doesn't" {
+  scene(() => {
     program = start_and_export()
     remove_file("office.md")
     press(program, "j", "Rent for Old Mill: ")
@@ -462,8 +416,8 @@ test "a change brings back an export that was deleted, but a move doesn't" with 
   })
 }
 
-test "a new run keeps no export up" with scenarios {
-  scenarios.run(main, autostart: false, () => {
+test "a new run keeps no export up" {
+  scene(() => {
     expect quit(start_and_export()) == 0
     program = start()
     press(program, "4200\r", verdict_at_4200)
@@ -472,8 +426,8 @@ test "a new run keeps no export up" with scenarios {
   })
 }
 
-test "an update that fails is the last, and its warning stays until an export" with scenarios {
-  scenarios.run(main, autostart: false, () => {
+test "an update that fails is the last, and its warning stays until an export" {
+  scene(() => {
     program = start_and_export()
 
     // The decision is small enough for this, and its report isn't.
@@ -495,8 +449,8 @@ test "an update that fails is the last, and its warning stays until an export" w
   })
 }
 
-test "that warning goes beneath Not saved, outlasts it, and leaves the exit code" with scenarios {
-  scenarios.run(main, autostart: false, () => {
+test "that warning goes beneath Not saved, outlasts it, and leaves the exit code" {
+  scene(() => {
     program = start_and_export()
     main_host().edit_disk(disk => disk.free_bytes = 0)
     press(program, "4200\r", stale_warning)
@@ -509,8 +463,8 @@ test "that warning goes beneath Not saved, outlasts it, and leaves the exit code
   })
 }
 
-test "an export follows a change that couldn't be saved" with scenarios {
-  scenarios.run(main, autostart: false, () => {
+test "an export follows a change that couldn't be saved" {
+  scene(() => {
     program = start_and_export()
     write_file("office.json", "theirs")
     press(program, "4200\r", "Not saved")
@@ -518,8 +472,8 @@ test "an export follows a change that couldn't be saved" with scenarios {
   })
 }
 
-test "an update doesn't replace what somebody else has written" with scenarios {
-  scenarios.run(main, autostart: false, () => {
+test "an update doesn't replace what somebody else has written" {
+  scene(() => {
     program = start_and_export()
     ours = fresh_export(offices())
     theirs = each<Text>("", "minutes", ours + "Agreed.", ours.replace("Which", "Whose"))
@@ -532,8 +486,8 @@ test "an update doesn't replace what somebody else has written" with scenarios {
   })
 }
 
-test "of two runs that keep up one export at once, the one that loses it is told" with scenarios {
-  scenarios.run(main, autostart: false, () => {
+test "of two runs that keep up one export at once, the one that loses it is told" {
+  scene(() => {
     (first, second) = (start_and_export(), start())
     press(second, "e\ry", "Exported to office.md.")
 
@@ -552,8 +506,8 @@ test "of two runs that keep up one export at once, the one that loses it is told
   })
 }
 
-test "an export on a disk that has hung holds up neither the save nor the keys" with scenarios {
-  scenarios.run(main, autostart: false, () => {
+test "an export on a disk that has hung holds up neither the save nor the keys" {
+  scene(() => {
     program = start_and_export()
     scenarios.set_disk_fault(:stalled("office.md"))
     program.type_text("4200\r")
@@ -565,8 +519,8 @@ test "an export on a disk that has hung holds up neither the save nor the keys" 
   })
 }
 
-test "a warning that a quick exit would hide is printed too" with scenarios {
-  scenarios.run(main, autostart: false, () => {
+test "a warning that a quick exit would hide is printed too" {
+  scene(() => {
     program = start_and_export()
     write_file("office.md", "minutes")
     (key, code) = each(("q", 0), ("\x03", 130))
@@ -576,8 +530,8 @@ test "a warning that a quick exit would hide is printed too" with scenarios {
   })
 }
 
-test "a signal in the middle of a change leaves both files up to date" with scenarios {
-  scenarios.run(main, autostart: false, () => {
+test "a signal in the middle of a change leaves both files up to date" {
+  scene(() => {
     program = start_and_export()
     scenarios.set_disk_fault(:slow(200ms))
     program.type_text("4200\r")
@@ -588,8 +542,8 @@ test "a signal in the middle of a change leaves both files up to date" with scen
   })
 }
 
-test "whatever fails, the export stays whole, and an exit says if it's behind" with scenarios {
-  scenarios.run(main, autostart: false, () => {
+test "whatever fails, the export stays whole, and an exit says if it's behind" {
+  scene(() => {
     program = start_and_export()
     var code: Int? = none
     simulate(() => {
@@ -617,9 +571,8 @@ test "whatever fails, the export stays whole, and an exit says if it's behind" w
 type ExportStep = act(Action) | export_again | delete | overwrite | break_disk | mend_disk
 type ExportSteps = List<ExportStep> where it.size <= 12
 
-test "after any change the export is as a fresh one, unless it met trouble" (steps: ExportSteps)
-    with scenarios {
-  scenarios.run(main, autostart: false, () => {
+test "after any change the export is as a fresh one, unless it met trouble" (steps: ExportSteps) {
+  scene(() => {
     program = start_and_export()
     var shown = screens.open(offices()), is_broken = false, is_kept = true
     var in_file: Text? = fresh_export(offices())
@@ -662,15 +615,8 @@ test "after any change the export is as a fresh one, unless it met trouble" (ste
   })
 }
 
-// Leaves a pause after the keys, so that an Esc at their end is a key of its own.
-fn press_and_pause(program: HostProcess, keys: Str) -> Text {
-  program.type_text(keys)
-  _ = tasks.sleep(200ms)
-  screen(program)
-}
-
-test "Alt-Backspace, Alt-X and Alt-B neither close an entry nor change a rent" with scenarios {
-  scenarios.run(main, autostart: false, () => {
+test "Alt-Backspace, Alt-X and Alt-B neither close an entry nor change a rent" {
+  scene(() => {
     program = start_on_offices()
     _ = press_and_pause(program, "oBarn Lofy")
     expect press_and_pause(program, "\x1b\x7f").contains("New option: Barn")
@@ -707,8 +653,8 @@ fn every_key_with_alt() -> List<Text> {
   keys
 }
 
-test "no key with Alt does anything, anywhere, but edit an entry's text" with scenarios {
-  scenarios.run(main, autostart: false, () => {
+test "no key with Alt does anything, anywhere, but edit an entry's text" {
+  scene(() => {
     (way_there, words) = each(places)
     write_file("office.md", "minutes")
     program = start_on_offices()
@@ -726,7 +672,6 @@ test "no key with Alt does anything, anywhere, but edit an entry's text" with sc
   })
 }
 
-const stalled_save = "Not saved: the disk isn't answering."
 const verdict_at_both = "Old Mill wins with 55.2, 2.7 ahead of Canal House."
 
 fn offices_at_4200_and_3333() -> Decision {
@@ -735,8 +680,8 @@ fn offices_at_4200_and_3333() -> Decision {
   changed
 }
 
-test "a save that stalls is shown, holds up no more keys, and is made in the end" with scenarios {
-  scenarios.run(main, autostart: false, () => {
+test "a save that stalls is shown, holds up no more keys, and is made in the end" {
+  scene(() => {
     program = start_on_offices()
     scenarios.set_disk_fault(:stalled("office.json"))
     program.type_text("4200\r")
@@ -760,8 +705,8 @@ test "a save that stalls is shown, holds up no more keys, and is made in the end
   })
 }
 
-test "however and whenever it ends during a stalled save, the work goes to a copy" with scenarios {
-  scenarios.run(main, autostart: false, () => {
+test "however and whenever it ends during a stalled save, the work goes to a copy" {
+  scene(() => {
     program = start_on_offices()
     scenarios.set_disk_fault(:stalled("office.json"))
     program.type_text("4200\r")
@@ -780,8 +725,8 @@ test "however and whenever it ends during a stalled save, the work goes to a cop
   })
 }
 
-test "an export by e gives up on a stalled disk, and isn't made later or kept up" with scenarios {
-  scenarios.run(main, autostart: false, () => {
+test "an export by e gives up on a stalled disk, and isn't made later or kept up" {
+  scene(() => {
     write_file("office.md", "minutes")
     program = start_on_offices()
     press(program, "e\r", "office.md is already there.")
@@ -801,8 +746,8 @@ test "an export by e gives up on a stalled disk, and isn't made later or kept up
   })
 }
 
-test "if the save and the update both stall, both warnings come in 4 seconds" with scenarios {
-  scenarios.run(main, autostart: false, () => {
+test "if the save and the update both stall, both warnings come in 4 seconds" {
+  scene(() => {
     program = start_and_export()
     scenarios.set_disk_fault(:stalled("."))
     program.type_text("4200\r")
@@ -812,8 +757,8 @@ test "if the save and the update both stall, both warnings come in 4 seconds" wi
   })
 }
 
-test "no signals cut short the last save and its copy" (picks: [u8; 4]) with scenarios {
-  scenarios.run(main, autostart: false, () => {
+test "no signals cut short the last save and its copy" (picks: [u8; 4]) {
+  scene(() => {
     program = start_on_offices()
     scenarios.set_disk_fault(:stalled("office.json"))
     press(program, "4200\r", stalled_save)
@@ -830,14 +775,8 @@ test "no signals cut short the last save and its copy" (picks: [u8; 4]) with sce
   })
 }
 
-fn file_names() -> List<Text> {
-  var names = List<Text>()
-  main_host().edit_disk(disk => names = disk.files.keys())
-  names.sorted()
-}
-
-test "a command that has nothing to act on says so, and changes nothing" with scenarios {
-  scenarios.run(main, autostart: false, () => {
+test "a command that has nothing to act on says so, and changes nothing" {
+  scene(() => {
     program = start_on_offices()
     press(program, "h]", "Go to a concern's column to move its weight.")
     press(program, "\x1b[5~x", "Go to an option's row or a concern's settings to remove it.")
@@ -846,8 +785,8 @@ test "a command that has nothing to act on says so, and changes nothing" with sc
   })
 }
 
-test "q and ? close the help, and only the next q quits" with scenarios {
-  scenarios.run(main, autostart: false, () => {
+test "q and ? close the help, and only the next q quits" {
+  scene(() => {
     program = start_on_offices()
     for closing_key in ["q", "?"] {
       expect press_and_pause(program, "?").contains("A strip shows")
@@ -861,8 +800,8 @@ test "q and ? close the help, and only the next q quits" with scenarios {
 
 fn pasted(text: Str) -> Text { "\x1b[200~{text}\x1b[201~" }
 
-test "a paste does nothing on the table, and its tab is a space in an entry" with scenarios {
-  scenarios.run(main, autostart: false, () => {
+test "a paste does nothing on the table, and its tab is a space in an entry" {
+  scene(() => {
     program = start_on_offices()
     before = press_and_pause(program, "")
     expect press_and_pause(program, pasted("4200")) == before
@@ -873,8 +812,8 @@ test "a paste does nothing on the table, and its tab is a space in an entry" wit
   })
 }
 
-test "an export with a blank name is refused, and nothing is written" with scenarios {
-  scenarios.run(main, autostart: false, () => {
+test "an export with a blank name is refused, and nothing is written" {
+  scene(() => {
     program = start_on_offices()
     press(program, "e\x15\r", "A name can't be blank.")
     expect screen(program).contains("Export to:")
@@ -884,8 +823,8 @@ test "an export with a blank name is refused, and nothing is written" with scena
   })
 }
 
-test "a FILE in another folder has its copy and its export in the working folder" with scenarios {
-  scenarios.run(main, autostart: false, () => {
+test "a FILE in another folder has its copy and its export in the working folder" {
+  scene(() => {
     write_file("team/office.json", storage.contents(offices()))
     program = start_command("team/office.json", has_terminal: true)
     press(program, "", "q quit")
@@ -908,8 +847,8 @@ test "a FILE in another folder has its copy and its export in the working folder
   })
 }
 
-test "Alt-B, Alt-D and Alt-F move and rub out by words in an entry" with scenarios {
-  scenarios.run(main, autostart: false, () => {
+test "Alt-B, Alt-D and Alt-F move and rub out by words in an entry" {
+  scene(() => {
     program = start_on_offices()
     press(program, "oBig Old Barn\x1bb\x1bb\x1bdRed\x1bfs\r", "Big Red Barns, Rent (EUR):")
   })
