@@ -8,9 +8,9 @@ import server/scenarios {
 }
 import ./decision { Concern, Decision }
 import ./runs {
-  decision_in, file_has, file_names, first_verdict, fresh_export, offices_at_4200, press,
-  press_and_pause, quit, screen, stale_warning, stalled_save, start, start_and_export,
-  start_on_offices, verdict_at_4200,
+  Steps, act_on_both, decision_in, file_has, file_names, first_verdict, fresh_export,
+  offices_at_4200, press, press_and_pause, quit, screen, stale_warning, stalled_save, start,
+  start_and_export, start_on_offices, verdict_at_4200,
 }
 import ./samples { decision_of, offices, offices_with, plain }
 import ./screens
@@ -56,37 +56,19 @@ test "an undo and a redo are saved at once too" {
   })
 }
 
-// Each of these leaves no prompt open, wherever the cursor is.
-table Action  | keys: Str {
-  go_up       | "kkk"
-  go_down     | "jj"
-  go_right    | "l"
-  enter       | "7\r"
-  blank       | "\x7f"
-  add_option  | "oBarn\r\x1b"
-  add_concern | "cLight\r\x1b"
-  remove      | "x"
-  raise       | "]"
-  sort        | "s"
-  undo        | "u"
-  redo        | "r"
-}
+type DiskEvent = fill_disk | free_disk
 
-type Step = act(Action) | fill_disk | free_disk
-type Steps = List<Step> where it.size <= 12
-
-test "after any keys the file has what's shown, or the screen says that it hasn't" (steps: Steps) {
+test "after any keys the file has what's shown, or the screen says that it hasn't" (
+  steps: Steps<DiskEvent>,
+) {
   scene(() => {
     program = start_on_offices()
     var shown = screens.open(offices()), is_full = false
     for step in steps {
       match step {
-        :act(action) => {
-          program.type_text(action.keys)
-          _ = shown.press(action.keys)
-        }
-        :fill_disk | :free_disk => {
-          is_full = step is :fill_disk
+        :act(action) => _ = act_on_both(program, edit shown, action)
+        :meet(event) => {
+          is_full = event is :fill_disk
           main_host().edit_disk(disk => disk.free_bytes = if is_full { 0 } else { 1 << 20 })
         }
       }
@@ -99,21 +81,28 @@ test "after any keys the file has what's shown, or the screen says that it hasn'
   })
 }
 
+type WayToEnd = q | ctrl_c | sigterm | hangup
+
+// Ends a run that has unsaved work, which has to be in a copy afterward.
+fn expect_copy_after(way: WayToEnd, program: HostProcess, work: Decision) {
+  match way {
+    :q => program.type_text("q")
+    :ctrl_c => program.type_text("\x03")
+    :sigterm => program.signal(:term)
+    :hangup => program.signal(:hup)
+  }
+
+  expect program.wait_for_exit(10s) is some(code) and code != 0
+  expect program.terminal_output().contains("your version is in unsaved-decision-1.json")
+  expect decision_in("unsaved-decision-1.json") == work
+}
+
 test "however it ends, work that its file wouldn't take is kept in a copy" {
   scene(() => {
     program = start_on_offices()
     write_file("office.json", "theirs")
     press(program, "777\r", "Not saved")
-    match each(0..4) {
-      0 => program.type_text("q")
-      1 => program.type_text("\x03")
-      2 => program.signal(:term)
-      else => program.signal(:hup)
-    }
-
-    expect program.wait_for_exit(10s) is some(code) and code != 0
-    expect program.terminal_output().contains("your version is in unsaved-decision-1.json")
-    expect decision_in("unsaved-decision-1.json").options[0].values[0] == plain(777)
+    expect_copy_after(each(WayToEnd.all), program, offices_with(0, 0, plain(777)))
     expect read_file("office.json") == "theirs"
   })
 }
@@ -568,41 +557,37 @@ test "whatever fails, the export stays whole, and an exit says if it's behind" {
   })
 }
 
-type ExportStep = act(Action) | export_again | delete | overwrite | break_disk | mend_disk
-type ExportSteps = List<ExportStep> where it.size <= 12
+type ExportEvent = export_again | delete | overwrite | break_disk | mend_disk
 
-test "after any change the export is as a fresh one, unless it met trouble" (steps: ExportSteps) {
+test "after any change the export is as a fresh one, unless it met trouble" (
+  steps: Steps<ExportEvent>,
+) {
   scene(() => {
     program = start_and_export()
     var shown = screens.open(offices()), is_broken = false, is_kept = true
     var in_file: Text? = fresh_export(offices())
     for step in steps {
       match step {
-        :act(action) => {
-          before = copy shown.app.decision()
-          program.type_text(action.keys)
-          _ = shown.press(action.keys)
-          if shown.app.decision() != before {
-            if is_broken or in_file == "theirs" { is_kept = false }
-            if is_kept { in_file = fresh_export(shown.app.decision()) }
-          }
+        :act(action) => if act_on_both(program, edit shown, action) {
+          if is_broken or in_file == "theirs" { is_kept = false }
+          if is_kept { in_file = fresh_export(shown.app.decision()) }
         }
-        :export_again => {
+        :meet(:export_again) => {
           program.type_text("e\ry")
           if not is_broken {
             (is_kept, in_file) = (true, fresh_export(shown.app.decision()))
           }
         }
-        :delete => {
+        :meet(:delete) => {
           if in_file is not none { remove_file("office.md") }
           in_file = none
         }
-        :overwrite => {
+        :meet(:overwrite) => {
           write_file("office.md", "theirs")
           in_file = "theirs"
         }
-        :break_disk | :mend_disk => {
-          is_broken = step is :break_disk
+        :meet(:break_disk | :mend_disk) => {
+          is_broken = step is :meet(:break_disk)
           main_host().edit_disk(disk => disk.denied = if is_broken { ["office.md"] } else { [] })
         }
       }
@@ -711,16 +696,7 @@ test "however and whenever it ends during a stalled save, the work goes to a cop
     scenarios.set_disk_fault(:stalled("office.json"))
     program.type_text("4200\r")
     _ = tasks.sleep(each(1s, 4s, 6s))
-    match each(0..4) {
-      0 => program.type_text("q")
-      1 => program.type_text("\x03")
-      2 => program.signal(:term)
-      else => program.signal(:hup)
-    }
-
-    expect program.wait_for_exit(10s) is some(code) and code != 0
-    expect program.terminal_output().contains("your version is in unsaved-decision-1.json")
-    expect decision_in("unsaved-decision-1.json") == offices_at_4200()
+    expect_copy_after(each(WayToEnd.all), program, offices_at_4200())
     scenarios.set_disk_fault(:ok)
   })
 }

@@ -10,6 +10,7 @@ import ./analysis { Analysis }
 import ./decision { Decision }
 import ./report
 import ./samples { offices, offices_with, plain }
+import ./screens { Screen }
 import ./storage
 
 pub const first_verdict = "Canal House wins with 57.5, 4.0 ahead of Old Mill."
@@ -76,3 +77,32 @@ pub fn file_names() -> List<Text> {
 pub fn fresh_export(decision: Decision) -> Text { report.markdown(Analysis.new(decision)) }
 
 pub fn offices_at_4200() -> Decision { offices_with(0, 0, plain(4200)) }
+
+// Each of these leaves no prompt open, wherever the cursor is.
+pub table Action | keys: Str {
+  go_up          | "kkk"
+  go_down        | "jj"
+  go_right       | "l"
+  enter          | "7\r"
+  blank          | "\x7f"
+  add_option     | "oBarn\r\x1b"
+  add_concern    | "cLight\r\x1b"
+  remove         | "x"
+  raise          | "]"
+  sort           | "s"
+  undo           | "u"
+  redo           | "r"
+}
+
+// A generated run: what the user does, among the events that one test is about.
+pub type Step<Event> = act(Action) | meet(Event)
+pub type Steps<Event> = List<Step<Event>> where it.size <= 12
+
+// Types an action into the program, and into a screen that has no disk, which then has the decision
+// that the program should have. Returns whether that has changed.
+pub fn act_on_both(program: HostProcess, edit shown: Screen, action: Action) -> Bool {
+  before = copy shown.app.decision()
+  program.type_text(action.keys)
+  _ = shown.press(action.keys)
+  shown.app.decision() != before
+}
