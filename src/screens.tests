@@ -26,3 +26,9 @@ pub fn Screen.press(edit self, keys: Str) -> Text {
 pub fn Screen.selection(edit self, keys: Str) -> Text {
   ui.highlighted_text(@frame_after(keys)).trim()
 }
+
+// The words at the right of the divider, on the first line that begins with the label.
+pub fn words_beside(label: Str, text: Str) -> List<Text> {
+  line = text.lines().first_where(line => line.starts_with(label)) else panic("there's no {label}")
+  (line.cut_text("│").1 else "").words().map(word => copy word)
+}

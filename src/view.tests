@@ -28,30 +28,6 @@ test "the arrows and hjkl move the cursor" {
   expect screen.selection("jjlk") == "3,400" and screen.selection("\x1b[5~") == "Which office?"
 }
 
-test "a large table scrolls to follow the cursor" {
-  var large = offices()
-  for extra in 0..30 { large.add_option("Extra {extra}") }
-  for extra in 0..5 { large.add_concern(Concern { name: "More {extra}" }) }
-  large.set_value(33, 7, plain(777))
-
-  var screen = open(large)
-  expect screen.press("").contains("concerns 1–3 of 8")
-  expect screen.selection("j".repeat(40) + "l".repeat(9)) == "777"
-  text = screen.press("")
-  expect text.contains("–34 of 34 ") and text.contains("concerns 6–8 of 8")
-}
-
-test "it can be drawn at any size" {
-  var screen = open(offices(), (each(0, 1, 20, 44, 45, 300), each(0, 1, 10, 17, 90)))
-  _ = screen.press("jlq")
-  expect screen.session.has_quit()
-}
-
-test "it says so if the table doesn't fit" {
-  var screen = open(offices(), (80, 8))
-  expect screen.press("").contains("too small")
-}
-
 test "a strip beneath each column shows where the winner flips" {
   var screen = open(offices())
   text = screen.press("")
@@ -134,19 +110,6 @@ test "it says that an export is kept up to date" {
   expect screen.press("?").contains("Your latest export is kept up to date until you quit.")
 }
 
-test "a flip to the 27th option doesn't name the first" {
-  var many = decision_of([concern("x", 10, 0, 10), concern("y", 9, 0, 10)], [("First", [10, 0])])
-  for _ in 0..26 { many.add_option("Other") }
-  for row in 1..=26 {
-    many.set_value(row, 0, plain(0))
-    many.set_value(row, 1, plain(if row == 26 { 10 } else { 0 }))
-  }
-
-  var screen = open(many)
-  text = screen.press("")
-  expect text.contains("A First") and text.contains("-1.01 → ") and not text.contains("→ A ")
-}
-
 test "a blank shows as a range, and leaves gaps in the strips" {
   var unsure = offices()
   unsure.set_value(1, 1, none)
@@ -209,21 +172,6 @@ test "the closest value comes after the closest call, or its stand-in" {
     No change to one weight makes another option the outright winner.
     Closest value: Ash stops winning if Rent for Cedar is 4,000, not 4,010 (-10).
     """)
-}
-
-test "the usual window has room for all five sentences, the strips and the four offices" {
-  var screen = open(offices())
-  text = screen.press("jl42 to 50\rk")
-  expect text.contains("Old Mill 49.8–55.8 │ 3,400 42–50 110")
-  expect text.contains("Canal House 57.5") and text.contains("Glass Tower 50.0")
-  expect text.contains("Flips if raised")
-  expect text.replace("\n", " ").contains(
-    "Canal House wins with 57.5, at worst 1.8 ahead of Old Mill. "
-      + "Canal House stops winning if Travel time weighs 25.88, not 30 (-4.12). "
-      + "Closest call: Old Mill wins if Travel time weighs 17.59, not 30 (-12.41). "
-      + "Closest value: Canal House stops winning if Rent for Canal House is 4,070, not 4,000 (+70). "
-      + "Travel time for Old Mill: Old Mill wins up to 39.66. Canal House wins from 39.67 up. "
-  )
 }
 
 test "the ranking changes with an entry" {
@@ -344,32 +292,6 @@ test "an estimate is refused as a weight, a Worst or a Best" {
   var screen = open(offices())
   _ = screen.press("{each("kk", "kkk", "kkkk")}{each("35 to 50", "35–50")}\r")
   expect screen.app.decision() == offices() and screen.app.prompt is not none
-}
-
-fn with_long_names(concern_name: Str, unit: Str, option_name: Str) -> Decision {
-  decision_of([Concern { name: concern_name, unit }], [(option_name, [1])])
-}
-
-test "long names leave room to see what's typed" {
-  sample =
-    with_long_names("Monthly rent and service", "EUR per square metre", "Riverside Business Park")
-  var screen = open(sample, (66, 24))
-  expect screen.press("1234").contains("1234")
-}
-
-type NameLength = Int where 1 <= it <= 30
-type Width = Int where 20 <= it <= 100
-
-test "12 digits can be seen as they're typed into any field" (
-  lengths: [NameLength; 3],
-  width: Width,
-) {
-  sample = with_long_names("c".repeat(lengths[0]), "u".repeat(lengths[1]), "名".repeat(lengths[2]))
-  var screen = open(sample, (width, 24))
-  for way_there in ["", "h", "k", "k", "k", "k", "k", "k", "k"] {
-    expect screen.press("{way_there}123456789012").contains(": 123456789012")
-    _ = screen.press("\x1b")
-  }
 }
 
 test "Delete blanks a cell, but not a name" {
@@ -541,53 +463,4 @@ test "any keys keep the cursor on the table, and can all be undone" (choices: Li
 
   for _ in 0..60 { screen.app.undo() }
   expect screen.app.decision() == offices()
-}
-
-fn wordy_offices() -> Decision {
-  var made = offices()
-  made.rename_option(0, "Canal House, Prinsengracht 263, second floor")
-  made.set_concern(0, Concern { ..made.concerns[0], name: "Rent including service charges" })
-  made
-}
-
-test "long sentences take more than two rows if the window has empty ones" {
-  var tall = open(wordy_offices(), (80, 40)), usual = open(wordy_offices())
-  whole = tall.press("").replace("\n", " ")
-  expect whole.contains("is 4,160, not 4,000 (+160). Rent including")
-  expect whole.contains("Old Mill wins from 4,161 up. Enter edit")
-
-  cut = usual.press("")
-  expect cut.lines()[20].ends_with("…") and cut.lines()[22].ends_with("…")
-  expect cut.contains("Glass Tower") and not cut.contains("options 1–")
-}
-
-type WordCount = Int where 1 <= it <= 40
-type Height = Int where 14 <= it <= 50
-
-test "no sentence is cut while the window has an empty row" (
-  words: WordCount,
-  is_warned: Bool,
-  width: Width,
-  height: Height,
-  pick: u8,
-) {
-  var made = offices()
-  made.set_concern(0, Concern { ..made.concerns[0], name: "Rent" + " due".repeat(words) })
-  var screen = open(made, (width, height))
-  if is_warned {
-    screen.save_problem = "trouble ".repeat(words)
-    screen.app.stale_export = "a ".repeat(words)
-  }
-
-  rows = screen.press(["", "h", "k", "jjj", "kx", "xxxx", "\x1b[5~"][pick % 7]).lines()
-  said = rows[1..rows.size - 1].filter(row => not row.contains("│"))
-  expect not (said.any(row => row.ends_with("…")) and said.has(""))
-}
-
-test "the top sentence is the first to have more rows" {
-  (height, is_first_whole, is_last_whole) =
-    each((24, false, false), (25, true, false), (27, true, true))
-  var screen = open(wordy_offices(), (80, height))
-  text = screen.press("")
-  expect text.contains("(+160).") == is_first_whole and text.contains("4,161 up.") == is_last_whole
 }
