@@ -175,7 +175,7 @@ test "the export says what the screen says" (columns: [Column; 3], rows: Rows) {
   expect_same_reading(columns, rows)
 }
 
-test "it does when two rivals are equally near the winner" {
+test "the export says what the screen says when two rivals are equally near the winner" {
   column = Column { weight: 0, worst: 0, best: 1, limit: 0 }
   expect_same_reading(
     [column, Column { weight: 2, worst: 1, best: 0, limit: 0 }, Column { ..column, weight: 1 }],
@@ -203,7 +203,7 @@ test "on a small screen a cell is the export's, or shows that it's cut" (
   expect_cells_on_small_screen(columns, rows)
 }
 
-test "it is when a lost win adds to the sentences" {
+test "on a small screen a cell is the export's when a lost win adds to the sentences" {
   column = Column { weight: 0, worst: 0, best: 1, limit: 0 }
   expect_cells_on_small_screen(
     [Column { ..column, weight: 1 }, Column { weight: 2, worst: 1, best: 0, limit: 0 }, column],

@@ -9,13 +9,13 @@ test "a step is at most a thousandth of the useful range" {
   expect step_of(0, 1000) == 1 and step_of(0, 999) == 0.1 and step_of(300_000, -200_000) == 100
 }
 
-test "the ends of that range and of the limit are multiples of it" {
+test "the ends of the useful range and of the limit are multiples of the step" {
   expect step_of(0.5, 5000) == 0.1 and step_of(0, -5000.25) == 0.01
   expect step_of(80, 180, Limit { at_least: 100, at_most: 150.25 }) == 0.01
   expect step_of(80, 180, Limit { at_least: -0.001 }) == 0.001
 }
 
-test "it's never under a millionth, and the widest range has one" {
+test "a step is never under a millionth, and the widest range has one" {
   expect step_of(0, 0.0001) == 0.000001 and step_of(lowest, highest) == 0.000001
   expect step_of(-9_000_000_000_000, 9_000_000_000_000) == 10_000_000_000
 }

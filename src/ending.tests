@@ -57,7 +57,7 @@ fn expect_copy_after(way: WayToEnd, program: HostProcess, work: Decision) {
   expect decision_in("unsaved-decision-1.json") == work
 }
 
-test "however it ends, work that its file wouldn't take is kept in a copy" {
+test "however a run ends, work that its file wouldn't take is kept in a copy" {
   scene(() => {
     program = start_on_offices()
     write_file("office.json", "theirs")
@@ -67,7 +67,7 @@ test "however it ends, work that its file wouldn't take is kept in a copy" {
   })
 }
 
-test "however and whenever it ends during a stalled save, the work goes to a copy" {
+test "however and whenever a run ends during a stalled save, the work goes to a copy" {
   scene(() => {
     program = start_on_offices()
     scenarios.set_disk_fault(:stalled("office.json"))
@@ -130,7 +130,7 @@ test "work that can't be saved anywhere is printed" {
   })
 }
 
-test "it is even if the first try at printing fails" {
+test "work that can't be saved is printed even if the first try at printing fails" {
   scene(() => {
     program = start_on_offices()
     main_host().edit_disk(disk => disk.free_bytes = 0)

@@ -47,7 +47,7 @@ test "a loss that's two hundredths short of the closest call is reported" {
   expect closest_call(sample) == "Closest call: b wins if x weighs 8.99, not 10 (-1.01)."
 }
 
-test "of two equal moves that lose the win, it's the one down" {
+test "of two equal moves that lose the win, the one down is reported" {
   // b and c catch up when x weighs 12, and d and e when it weighs 8.
   sample = decision_of(
     [concern("x", 10, 0, 10), concern("y", 20, 0, 10)],
@@ -106,7 +106,7 @@ test "the leaders are named by rank, even one that might fail a limit" {
     .contains(": Cedar (67.5–72.5), Birch (37.5–77.5) and Ash (55.0) are")
 }
 
-test "of two that span as much, it's the top row's, even if the other leads" {
+test "of two blanks that span as much, the top row's is to be filled in, even if the other leads" {
   options: List<(Str, List<Amount?>)> = [("a", [1, none]), ("b", [none, 9])]
   sample = decision_of([concern("x", 1, 0, 10), concern("y", 1, 0, 10)], options)
   expect verdict(Analysis.new(sample)).ends_with(" Fill in y for a.")
@@ -204,7 +204,7 @@ test "a cell's sentence has each stretch that has a winner, lowest first" {
   expect value_sensitivity(Analysis.new(made), 1, 0).contains(" Birch wins at 120.1. ")
 }
 
-test "it may have no winner, or a gap where ranges overlap" {
+test "a cell's sentence may have no winner, or a gap where ranges overlap" {
   var unsure = offices_with(1, 1, estimate(35, 50))
   expect value_sensitivity(Analysis.new(unsure), 2, 2)
     == "Room size for Station Loft: No value gives a winner."
@@ -234,13 +234,13 @@ test "the closest value may be a limit's, and is measured from an estimate's nea
   expect closest_in(sample) is none
 }
 
-test "it's in the concern's step, which a limit can make finer" {
+test "the closest value is in the concern's step, which a limit can make finer" {
   size = Concern { ..concern("Size", 10, 80, 180), limit: Limit { at_least: 100, at_most: 150.25 } }
   expect closest_in(decision_of([size], [("Ash", [120]), ("Birch", [151])]))
     == "Ash stops winning if Size for Birch is 150.25, not 151 (-0.75)."
 }
 
-test "an only option has one just if it has a limit, and down comes before up" {
+test "an only option has a closest value just if it has a limit, and down comes before up" {
   free = concern("x", 1, 0, 10)
   expect closest_in(decision_of([free], [("a", [5])])) is none
 
@@ -249,7 +249,7 @@ test "an only option has one just if it has a limit, and down comes before up" {
     == "a stops winning if x for a is 3.99, not 5 (-1.01)."
 }
 
-test "it may be further away than any value is large" {
+test "the closest value may be further away than any value is large" {
   sample = decision_of([concern("x", 1, 0, 1)], [("a", [9_000_000_000_000])])
   var limited = sample
   limited.set_concern(0, Concern {

@@ -219,7 +219,7 @@ test "an update that fails is the last, and its warning stays until an export" {
   })
 }
 
-test "that warning goes beneath Not saved, outlasts it, and leaves the exit code" {
+test "an update's warning goes beneath Not saved, outlasts it, and leaves the exit code" {
   scene(() => {
     program = start_and_export()
     main_host().edit_disk(disk => disk.free_bytes = 0)

@@ -22,7 +22,7 @@ test "a value, a unit and a limit can be blank" {
   expect text_after(each(Field.value(0, 0), :setting(0, :unit), :setting(0, :limit)), " ") == ""
 }
 
-test "a name can't be" {
+test "a name can't be blank" {
   field = each(Field.title, :option_name(0), :setting(0, :heading))
   expect text_after(field, "\u{a0} ") fails :blank_name
 }

@@ -4,13 +4,13 @@ import ./explain
 import ./samples { concern, decision_of, estimate, narrow_win, offices }
 import ./screens { open, words_beside }
 
-test "it can be drawn at any size" {
+test "the screen can be drawn at any size" {
   var screen = open(offices(), (each(0, 1, 20, 44, 45, 300), each(0, 1, 10, 17, 90)))
   _ = screen.press("jlq")
   expect screen.session.has_quit()
 }
 
-test "it says so if the table doesn't fit" {
+test "a window that's too small for the table says so" {
   var screen = open(offices(), (80, 8))
   expect screen.press("").contains("too small")
 }

@@ -52,7 +52,7 @@ test "a file that isn't a decision is left alone" {
   })
 }
 
-test "it says so if there's no terminal" {
+test "a run that has no terminal says so" {
   scene(() => {
     ran = run_command("office.json")
     expect ran.exit_code == 1 and ran.stderr.contains("can't use the terminal")

@@ -580,7 +580,7 @@ fn without_limits(columns: [Column; 3]) -> [Column; 3] {
 }
 
 // Random limits rule most options out, which leaves few ranges to rank.
-test "they are for tables with blanks, estimates and no limits" (
+test "the answers are the model's with blanks, estimates and no limits" (
   columns: [Column; 3],
   rows: [Row; 4],
 ) {
@@ -588,7 +588,10 @@ test "they are for tables with blanks, estimates and no limits" (
 }
 
 // Random limits and blanks leave few tables with a flip, so this has neither.
-test "they are for full tables with no limits too" (columns: [Column; 3], rows: [[Small; 3]; 4]) {
+test "the answers are the model's for full tables with no limits" (
+  columns: [Column; 3],
+  rows: [[Small; 3]; 4],
+) {
   full: Rows = rows.map(row => [:plain(row[0]), :plain(row[1]), :plain(row[2])])
   expect_agreement(without_limits(columns), full)
 }

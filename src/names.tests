@@ -80,7 +80,7 @@ test "a typed name is refused just if it would make twins" (
   expect_answer(options, concerns, kind, Int(pick) % (count + 1), typed)
 }
 
-test "that holds for every name beside every pair" {
+test "every name beside every pair of names is refused just if it would make twins" {
   (kind, at) = (each(Kind.all), each(0, 2))
   for own in Name.all {
     for other in Name.all {

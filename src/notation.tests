@@ -21,7 +21,7 @@ test "an estimate is two numbers, with to or a dash between them" {
     and value_text(read_value("45 to 45")) == "45"
 }
 
-test "one that's backward or isn't clear is refused" {
+test "an estimate that's backward or isn't clear is refused" {
   expect read_value(each("50 to 35", "-2–-5")) fails :backward_estimate
   expect read_value(
     each("35 to", "to 50", "–5", "1 to 2 to 3", "1–2 to 3", "4,5 to 6")
@@ -42,7 +42,7 @@ test "a limit is a ceiling, a floor or both" {
   expect read_limit(" ", less_is_better) == Limit {}
 }
 
-test "a number by itself limits the bad side" {
+test "a limit that's a number by itself is on the bad side" {
   expect read_limit("7", less_is_better) == Limit { at_most: 7 }
   expect read_limit("7", more_is_better) == Limit { at_least: 7 }
 }
@@ -52,7 +52,12 @@ test "a limit that isn't clear is refused" {
   expect read_limit("9 to 1", less_is_better) fails :backward_limit
 }
 
-test "what's written reads back" (amount: Amount, other: Amount, weight: Weight, useful: Useful) {
+test "a number, a weight or a limit reads back as it's written" (
+  amount: Amount,
+  other: Amount,
+  weight: Weight,
+  useful: Useful,
+) {
   expect read_amount(number(amount)) == amount and read_weight(number(weight)) == weight
 
   between = Limit { at_least: min(amount, other), at_most: max(amount, other) }

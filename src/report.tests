@@ -84,7 +84,7 @@ test "a report has an estimate, and leaves out a cell at which no value gives a 
   expect not text.contains("Room size for Station Loft")
 }
 
-test "if no value matters, there's no heading for them" {
+test "if no value matters, the report has no heading for values" {
   text = markdown(Analysis.new(decision_of([concern("x", 1, 0, 1)], [("a", [1])])))
   expect text.contains("## How close it was") and not text.contains("the values were")
 }

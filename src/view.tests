@@ -58,7 +58,7 @@ test "a win that's lost long before the closest call says so, right after the ve
 
 const price_and_size = [concern("Price", 50, 0, 100), concern("Size", 49, 0, 100)]
 
-test "so does one that's lost to rivals that tie with each other" {
+test "the summary says where a win is lost to rivals that tie with each other" {
   var screen =
     open(decision_of(price_and_size, [("Ash", [90, 10]), ("Birch", [10, 90]), ("Cedar", [10, 90])]))
   text = screen.press("")
@@ -74,7 +74,7 @@ test "so does one that's lost to rivals that tie with each other" {
   expect tied.contains("Flips if lowered │ never -0.01 → A\nFlips if raised │ +0.01 → A never\n")
 }
 
-test "so does one that's only lost at a weight of 0, but not one that's never lost" {
+test "the summary tells of a win that's only lost at a weight of 0, but not one that's never lost" {
   var screen = open(decision_of(price_and_size, [("Ash", [90, 90]), ("Birch", [10, 10])]))
   safe = screen.press("")
   expect safe.count("never") == 4 and not safe.contains("\nAsh stops winning")
@@ -97,7 +97,7 @@ test "the help explains the question mark beneath a strip, and fits the usual wi
   expect text.contains("by going further.")
 }
 
-test "it explains estimates and the closest value too" {
+test "the help explains estimates and the closest value" {
   var screen = open(offices())
   text = screen.press("?")
   expect text.contains("an estimate, typed as 35 to 50")
@@ -105,7 +105,7 @@ test "it explains estimates and the closest value too" {
   expect text.contains("share of the distance from Worst to Best.")
 }
 
-test "it says that an export is kept up to date" {
+test "the help says that an export is kept up to date" {
   var screen = open(offices())
   expect screen.press("?").contains("Your latest export is kept up to date until you quit.")
 }
@@ -203,7 +203,7 @@ test "typing straight onto a cell is the same as typing into its empty entry" (f
   if could_be_part_of_a_number(first) { expect_nothing_dropped(first) }
 }
 
-test "it is for each sign on a keyboard" {
+test "no sign on a keyboard is dropped when it's typed straight onto a cell" {
   for first in `!"#$%&'()*+,-./0123456789:;<=>@\^_{|}~£€±–−≤≥½`.chars {
     expect_nothing_dropped(first)
   }
@@ -330,7 +330,7 @@ test "a name that another option or concern has is refused, and its entry stays 
   expect screen.app.decision() == offices() and screen.app.revision == 0
 }
 
-test "its own name, another spelling and a concern's name are all taken for an option" {
+test "an option may be given its own name, another's in other capitals, or a concern's" {
   var screen = open(offices())
   expect not screen.press("jh\r\x15Old Mill\r").contains("already") and screen.app.prompt is none
   _ = screen.press("ocanal house\r\r\r\roRent\r\r\r\r")
@@ -345,7 +345,7 @@ test "a swap among a new concern's questions is told, until the next key" {
   expect not screen.press("1").contains("swapped")
 }
 
-test "so is one from an edit, which one undo takes back" {
+test "a swap of Worst and Best by an edit is told, and one undo takes it back" {
   var screen = open(offices())
   expect screen.press("kkk3000\r")
     .contains("Worst and Best can't be equal, so they swapped: Worst is 3,000, Best is 5,000.")
