@@ -37,12 +37,15 @@ fn table_of(columns: [Column; 3], rows: Rows) -> Decision {
   made
 }
 
-// What the screen or the export says. An option is its name, rank, score and values.
+data OptionLine { name: Text, rank: Text, score: Text, values: List<Text> }
+data SettingLine { label: Text, values: List<Text> }
+
+// What the screen or the export says.
 data Reading {
   title: Text,
   outcome: List<Text>,  // the verdict, and any lost win, closest call and closest value
-  options: List<List<Text>>,
-  settings: List<List<Text>>,
+  options: List<OptionLine>,
+  settings: List<SettingLine>,
   obstacles: List<Text>,
   sensitivities: List<Text>,
   values: List<Text>,  // the sentences of the cells whose values matter
@@ -71,71 +74,133 @@ fn bullets_under(heading: Str, blocks: [Text]) -> List<Text> {
   blocks[at + 1].lines().map(line => plain(line.trim_prefix("- ")))
 }
 
+// The export's heading and its settings have the same columns as its options.
+fn exported_line(line: Str) -> OptionLine {
+  [name, rank, score, a, b, c] =
+    plain_parts(line.trim_chars("|")) else panic("{line} isn't in the table")
+  OptionLine { name, rank, score, values: [a, b, c] }
+}
+
 fn read_export(screen: Screen) -> Reading {
   blocks = report.markdown(screen.app.analysis.value).split_text("\n\n").map(block => copy block)
   table_at = blocks.find_where(block => block.starts_with("|")) else panic("there's no table")
-  rows = blocks[table_at].lines().map(line => plain_parts(line.trim_chars("|")))
-  settings_at = rows.size - 5
-  heading: List<Text> = ["Name"] + rows[0][3..]
+  rows = blocks[table_at].lines().map(line => exported_line(line))
+  dashes_at = rows.find_where(row => row.name.starts_with(":-")) else panic("there's no heading")
+  settings_at = rows.find_where(row => row.name == "Unit") else panic("there are no settings")
+  heading = SettingLine { label: "Name", values: rows[0].values }
   Reading {
     title: plain(blocks[0]),
     outcome: blocks[1..table_at].map(block => plain(block)),
-    options: copy rows[2..settings_at],
-    settings: [heading] + rows[settings_at..].map(row => row[..1] + row[3..]),
+    options: copy rows[dashes_at + 1..settings_at],
+    settings: [heading]
+      + rows[settings_at..].map(row => SettingLine { label: row.name, values: row.values }),
     obstacles: bullets_under("## Limits", blocks),
     sensitivities: bullets_under("## How close it was", blocks),
     values: bullets_under("## How close the values were", blocks),
   }
 }
 
-// On a screen of this size nothing is scrolled or wrapped, and each cell is 26 characters wide.
+// On a screen of this size nothing is scrolled or wrapped, and its columns have these widths.
 const roomy = (250, 24)
+const rank_width = 4
+const letter_width = 3
+const cell_width = 26
 
 fn text_of(chars: [Char]) -> Text { chars.map(char => "{char}").join("").trim() }
 
+fn label_of(line: Str) -> Text { line.cut_text("│").0.trim() }
+
 fn cells_of(line: Str) -> List<Text> {
-  chars = (line.cut_text("│").1 else panic("{line} isn't in the table")).pad_end(78).char_list()
-  chars.chunks(26).map(cell => text_of(cell))
+  cells = line.cut_text("│").1 else panic("{line} isn't in the table")
+  chars = cells.pad_end(concern_names.size * cell_width).char_list()
+  chars.chunks(cell_width).map(cell => text_of(cell))
 }
 
 fn lines_after(edit screen: Screen, keys: Str) -> List<Text> {
   screen.frame_after(keys).text().lines().map(line => copy line.trim_end())
 }
 
-fn option_on(line: Str) -> List<Text> {
+fn option_on(line: Str) -> OptionLine {
   left = line.cut_text("│").0.char_list()
-  (name, score) = text_of(left[7..]).cut_last(' ')
-  start: List<Text> = [name.trim(), text_of(left[..4]), score else ""]
-  start + cells_of(line)
+  (name, score) = text_of(left[rank_width + letter_width..]).cut_last(' ')
+  OptionLine {
+    name: name.trim(),
+    rank: text_of(left[..rank_width]),
+    score: score else "",
+    values: cells_of(line),
+  }
+}
+
+// A screen's lines, from the top down, but for the rules, the strips and the list of keys.
+data Sections {
+  title: Text,
+  settings: List<Text>,
+  options: List<Text>,
+  sides: List<Text>,  // "Flips if lowered", and then "Flips if raised"
+  sentences: List<Text>,
+}
+
+fn sections_after(edit screen: Screen, keys: Str) -> Sections {
+  lines = lines_after(edit screen, keys)
+  upper_rule = lines.find_where(line => line.contains("┼")) else panic("there's no table")
+  lower_rule = lines.find_last_where(line => line.contains("┼")) else panic("there's no table")
+  lowered = line_labeled("Flips if lowered", lines)
+  raised = line_labeled("Flips if raised", lines)
+  list_of_keys = lines.size - 1
+  Sections {
+    title: lines[0],
+    settings: copy lines[1..upper_rule],
+    options: copy lines[upper_rule + 1..lower_rule],
+    sides: [lines[lowered], lines[raised]],
+    sentences: copy lines[raised + 1..list_of_keys],
+  }
+}
+
+fn line_labeled(label: Str, lines: [Text]) -> Size {
+  lines.find_where(line => label_of(line) == label) else panic("there's no {label}")
+}
+
+// What's beneath a column's strip, for a lower weight and then a higher.
+fn sides_of(edit screen: Screen, column: Size) -> List<Text> {
+  sections_after(edit screen, "").sides.map(line => cells_of(line)[column])
+}
+
+// The last sentence, which is about where the cursor is.
+fn detail_after(edit screen: Screen, keys: Str) -> Text {
+  sections_after(edit screen, keys).sentences.last() else panic("there are no sentences")
 }
 
 const to_title = "\x1b[5~\x1b[5~"
 
-// The keys that go to a cell. The settings are the first six lines.
+// The keys that go to a line of the table, counting the settings and then the options.
 fn keys_to(line: Int, column: Int) -> Text { to_title + "j".repeat(line + 1) + "l".repeat(column) }
 
-fn detail_after(edit screen: Screen, keys: Str) -> Text {
-  lines = lines_after(edit screen, keys)
-  lines[lines.size - 2]
-}
+fn keys_to_setting(setting: Setting, column: Int) -> Text { keys_to(Int(setting), column) }
 
-fn read_screen(edit screen: Screen, count: Size) -> Reading {
-  lines = lines_after(edit screen, to_title)
+fn keys_to_cell(row: Int, column: Int) -> Text { keys_to(Setting.all.size + row, column) }
+
+fn read_screen(edit screen: Screen) -> Reading {
+  sections = sections_after(edit screen, to_title)
+  expect sections.options.size == screen.app.decision().options.size
+
   var obstacles = List<Text>(), sensitivities = List<Text>(), values = List<Text>()
   for column in 0..3 {
-    sensitivities.push(detail_after(edit screen, keys_to(0, column)))
+    sensitivities.push(detail_after(edit screen, keys_to_setting(:heading, column)))
   }
 
-  for row in 0..count {
-    obstacles.push(detail_after(edit screen, keys_to(6 + row, 0) + "h"))
+  for row in 0..sections.options.size {
+    obstacles.push(detail_after(edit screen, keys_to_cell(row, 0) + "h"))
     for _ in 0..3 { values.push(detail_after(edit screen, "l")) }
   }
 
   Reading {
-    title: lines[0],
-    outcome: lines[12 + count..lines.size - 1].filter(line => not line.is_empty()),
-    options: lines[8..8 + count].map(line => option_on(line)),
-    settings: lines[1..7].map(line => [copy line.cut_text("│").0.trim()] + cells_of(line)),
+    title: sections.title,
+    outcome: sections.sentences.filter(line => not line.is_empty()),
+    options: sections.options.map(line => option_on(line)),
+    settings: sections.settings.map(line => SettingLine {
+      label: label_of(line),
+      values: cells_of(line),
+    }),
     obstacles: obstacles.filter(line => not line.is_empty()),
     sensitivities,
     values: values.filter(
@@ -148,7 +213,7 @@ fn read_screen(edit screen: Screen, count: Size) -> Reading {
 fn in_any_order(reading: Reading) -> Reading {
   Reading {
     ..reading,
-    options: reading.options.sorted(),
+    options: reading.options.sorted_by(option => option.name[..]),
     obstacles: reading.obstacles.sorted(),
     values: reading.values.sorted(),
   }
@@ -157,11 +222,11 @@ fn in_any_order(reading: Reading) -> Reading {
 fn expect_same_reading(columns: [Column; 3], rows: Rows) {
   var screen = open(table_of(columns, rows), roomy)
   exported = read_export(screen)
-  expect in_any_order(read_screen(edit screen, rows.size)) == in_any_order(exported)
+  expect in_any_order(read_screen(edit screen)) == in_any_order(exported)
 
   _ = screen.press("s")
   sorted = read_export(screen)
-  expect read_screen(edit screen, rows.size) == sorted
+  expect read_screen(edit screen) == sorted
 
   // Sorting may change which of two equals the verdict or the closest value names, but nothing
   // else.
@@ -187,7 +252,8 @@ fn expect_cells_on_small_screen(columns: [Column; 3], rows: Rows) {
   var screen = open(table_of(columns, rows), (60, 20))
   _ = screen.press("s")
   exported = read_export(screen)
-  lines = exported.settings.map(row => copy row[1..]) + exported.options.map(row => copy row[3..])
+  lines =
+    exported.settings.map(row => copy row.values) + exported.options.map(row => copy row.values)
   for line, cells in lines {
     for column, cell in cells {
       shown = screen.selection(if column == 0 { keys_to(line, 0) } else { "l" })
@@ -214,11 +280,11 @@ test "on a small screen a cell is the export's when a lost win adds to the sente
 // The name that has the star.
 fn winner_after(edit screen: Screen, keys: Str) -> Text? {
   line = try lines_after(edit screen, keys).first_where(line => line.trim().starts_with("★"))
-  option_on(line)[0]
+  option_on(line).name
 }
 
 fn winner_at(edit screen: Screen, column: Size, weight: Str) -> Text? {
-  winner_after(edit screen, keys_to(Int(Setting.weight), column) + "{weight}\r")
+  winner_after(edit screen, keys_to_setting(:weight, column) + "{weight}\r")
 }
 
 fn hundredths(text: Str) -> Hundredths {
@@ -234,7 +300,7 @@ test "a flip beneath a column is in the export, and comes true" (
     var screen = open(table_of(columns, full), roomy)
     sentence = read_export(screen).sensitivities[column]
     winner = winner_after(edit screen, "")
-    moves = lines_after(edit screen, "")[14..16].map(line => cells_of(line)[column])
+    moves = sides_of(edit screen, column)
     expect sentence.count(" At ") == moves.count(cell => cell != "never")
 
     for cell in moves {
@@ -261,8 +327,7 @@ fn expect_sides_come_true(columns: [Column; 3], rows: Rows) {
     var screen = open(table_of(columns, rows), roomy)
     winner = winner_after(edit screen, "") else return
     sentence = read_export(screen).sensitivities[column]
-    sides = lines_after(edit screen, "")[10 + rows.size..12 + rows.size]
-      .map(line => cells_of(line)[column])
+    sides = sides_of(edit screen, column)
 
     for side, farthest in ["0", "92233720368547758.07"] {
       expect (sides[side] == "never") == (winner_at(edit screen, column, farthest) == winner)
@@ -364,13 +429,13 @@ test "the export says what the screen says of estimates too" (
 ) {
   var screen = open(table_with_estimates(columns, guesses), roomy)
   exported = read_export(screen)
-  expect in_any_order(read_screen(edit screen, guesses.size)) == in_any_order(exported)
+  expect in_any_order(read_screen(edit screen)) == in_any_order(exported)
 }
 
 // Types a value into a cell, sees who wins, and puts the cell back.
 fn winner_with(edit screen: Screen, row: Size, column: Size, typed: Str) -> Text? {
   revision = screen.app.revision
-  winner = winner_after(edit screen, keys_to(6 + row, column) + "{typed}\r")
+  winner = winner_after(edit screen, keys_to_cell(row, column) + "{typed}\r")
   expect screen.app.prompt is none
   if screen.app.revision != revision { _ = screen.press("u") }
   winner
@@ -411,7 +476,7 @@ test "an option wins at each end of its stretch, and not a step beyond" (
   var screen = open(table_with_estimates(columns, guesses), roomy)
   step = step_of(screen.app.decision().concerns[column])
   for row in 0..guesses.size {
-    sentence = detail_after(edit screen, keys_to(6 + row, column))
+    sentence = detail_after(edit screen, keys_to_cell(row, column))
     for part in (sentence.cut_text(": ").1 else "").trim_suffix(".").split_text(". ") {
       (name, some(stretch)) = part.cut_text(" wins ") else continue
       (from, to) = match stretch.words().list() {
@@ -486,20 +551,20 @@ test "narrowing the estimates keeps each score in its range, and keeps the winne
 ) {
   sample = table_with_estimates(columns, guesses)
   var screen = open(sample, roomy)
-  (before, winner) = (read_screen(edit screen, guesses.size), winner_after(edit screen, ""))
+  (before, winner) = (read_screen(edit screen), winner_after(edit screen, ""))
   for row, option in sample.options {
     for column, cell in option.values {
       value = cell else continue
       tenth = (value.most - value.least).div(10, :half_even)
       (least, most) = (value.least + tenth * min(a, b), value.least + tenth * max(a, b))
-      _ = screen.press(keys_to(6 + row, column) + "{least} to {most}\r")
+      _ = screen.press(keys_to_cell(row, column) + "{least} to {most}\r")
       expect winner is none or winner_after(edit screen, "") == winner
     }
   }
 
-  for row, option in read_screen(edit screen, guesses.size).options {
-    if option[2] == "–" { continue }
-    (was, now) = (score_range(before.options[row][2]), score_range(option[2]))
+  for row, option in read_screen(edit screen).options {
+    if option.score == "–" { continue }
+    (was, now) = (score_range(before.options[row].score), score_range(option.score))
     expect was.0 <= now.0 <= now.1 <= was.1
   }
 }
