@@ -1,5 +1,6 @@
 // Reads the screen and the export back as a person would, on generated tables, and checks that they
 // say the same, and that what they say comes true. Nothing here asks the analysis for an answer.
+import arrays
 import ./decision { Amount, Concern, Decision, Hundredths, Limit, Useful, Value, Weight }
 import ./fields { Setting }
 import ./notation { number }
@@ -12,13 +13,32 @@ type Pick = Int where 0 <= it <= 4
 type Column { weight: Pick, worst: Pick, best: Pick, limit: Int where 0 <= it <= 7 }
   where worst != best
 
-type Rows = List<[Pick?; 3]> where 1 <= it.size <= 5
+type Third = Int where 0 <= it <= 2
+
+// A cell with no pick is blank. A third of the rest are estimates, which run to `other_end`.
+type Cell { pick: Pick?, other_end: Pick = 0, third: Third = 0 }
+
+type Rows = List<[Cell; 3]> where 1 <= it.size <= 5
+type FewRows = Rows where it.size <= 3  // for the tests that type into every cell
 
 const amounts: [Amount; 5] = [-1.5, 0, 250, 1000, 4200.25]
 const weights: [Weight; 5] = [0, 0.01, 12.5, 30, 1500]
 const limits = [Limit { at_most: 1000 }, Limit { at_least: 0, at_most: 1000 }]
 const option_names = ["Old Mill", "a|b", "*Loft*", "R&D <2>", `C:\_x_`]
 const concern_names = ["Rent in $", "Size [net]", "#3 ~ walk to a station"]
+
+fn Cell.value(self) -> Value? {
+  pick = try @pick
+  (a, b) = (amounts[pick], amounts[if @third == 2 { @other_end } else { pick }])
+  Value { least: min(a, b), most: max(a, b) }
+}
+
+fn plain_row(picks: [Pick?; 3]) -> [Cell; 3] { arrays.map(picks, pick => Cell { pick }) }
+
+// Plain values tie more often, and more often leave a winner.
+fn without_estimates(rows: Rows) -> Rows {
+  rows.map(row => plain_row(arrays.map(row, cell => cell.pick)))
+}
 
 fn table_of(columns: [Column; 3], rows: Rows) -> Decision {
   concerns = List.filled_by(3, at => Concern {
@@ -29,9 +49,11 @@ fn table_of(columns: [Column; 3], rows: Rows) -> Decision {
     limit: limits.get(columns[at].limit) else Limit {},
   })
 
-  var made = decision_of(concerns, List.filled_by(rows.size, at => {
-    (option_names[at], rows[at].map(cell => cell.map(pick => amounts[pick])))
-  }))
+  var made = decision_of(concerns, [])
+  for row, cells in rows {
+    made.add_option(option_names[row])
+    for column, cell in cells { made.set_value(row, column, cell.value()) }
+  }
 
   made.set_title("Which *office*?")
   made
@@ -237,6 +259,10 @@ fn expect_same_reading(columns: [Column; 3], rows: Rows) {
 }
 
 test "the export says what the screen says" (columns: [Column; 3], rows: Rows) {
+  expect_same_reading(columns, without_estimates(rows))
+}
+
+test "the export says what the screen says of estimates too" (columns: [Column; 3], rows: FewRows) {
   expect_same_reading(columns, rows)
 }
 
@@ -244,7 +270,7 @@ test "the export says what the screen says when two rivals are equally near the 
   column = Column { weight: 0, worst: 0, best: 1, limit: 0 }
   expect_same_reading(
     [column, Column { weight: 2, worst: 1, best: 0, limit: 0 }, Column { ..column, weight: 1 }],
-    [[none, 1, none], [none, 1, 1], [0, 0, 0]],
+    [plain_row([none, 1, none]), plain_row([none, 1, 1]), plain_row([0, 0, 0])],
   )
 }
 
@@ -266,14 +292,14 @@ test "on a small screen a cell is the export's, or shows that it's cut" (
   columns: [Column; 3],
   rows: Rows,
 ) {
-  expect_cells_on_small_screen(columns, rows)
+  expect_cells_on_small_screen(columns, without_estimates(rows))
 }
 
 test "on a small screen a cell is the export's when a lost win adds to the sentences" {
   column = Column { weight: 0, worst: 0, best: 1, limit: 0 }
   expect_cells_on_small_screen(
     [Column { ..column, weight: 1 }, Column { weight: 2, worst: 1, best: 0, limit: 0 }, column],
-    [[none, 1, none], [0, 0, 0]],
+    [plain_row([none, 1, none]), plain_row([0, 0, 0])],
   )
 }
 
@@ -295,7 +321,7 @@ test "a flip beneath a column is in the export, and comes true" (
   columns: [Column; 3],
   rows: [[Pick; 3]; 4],
 ) {
-  full: Rows = rows.map(row => [some(row[0]), some(row[1]), some(row[2])])
+  full: Rows = rows.map(row => plain_row([row[0], row[1], row[2]]))
   for column in 0..3 {
     var screen = open(table_of(columns, full), roomy)
     sentence = read_export(screen).sensitivities[column]
@@ -348,7 +374,7 @@ test "a side reads never just if the win lasts, and a loss on it comes true" (
   columns: [Column; 3],
   rows: Rows,
 ) {
-  expect_sides_come_true(columns, rows)
+  expect_sides_come_true(columns, without_estimates(rows))
 }
 
 // The (column, move) of a sentence that ends as in "if Size weighs 22, not 20 (+2)."
@@ -386,15 +412,12 @@ fn expect_win_as_safe_as_told(columns: [Column; 3], rows: Rows) {
 }
 
 test "a win is as safe as the summary makes it look" (columns: [Column; 3], rows: Rows) {
-  expect_win_as_safe_as_told(columns, rows)
+  expect_win_as_safe_as_told(columns, without_estimates(rows))
 }
 
 // Most generated tables have no winner, or no rival. In these, one blank keeps the race close.
 fn with_one_blank(rows: [[Pick; 3]; 2]) -> Rows {
-  [
-    [some(rows[0][0]), some(rows[0][1]), some(rows[0][2])],
-    [some(rows[1][0]), some(rows[1][1]), none],
-  ]
+  [plain_row([rows[0][0], rows[0][1], rows[0][2]]), plain_row([rows[1][0], rows[1][1], none])]
 }
 
 test "the sides and the summary hold against a rival that has a blank" (
@@ -403,33 +426,6 @@ test "the sides and the summary hold against a rival that has a blank" (
 ) {
   expect_sides_come_true(columns, with_one_blank(rows))
   expect_win_as_safe_as_told(columns, with_one_blank(rows))
-}
-
-// Each cell has two picks. Most are plain, from the first, and some are blank or run between both.
-type Guess { a: Pick, b: Pick, kind: Int where 0 <= it <= 5 }
-type Guesses = List<[Guess; 3]> where 1 <= it.size <= 3
-
-fn table_with_estimates(columns: [Column; 3], guesses: Guesses) -> Decision {
-  var made = table_of(columns, guesses.map(_ => [none, none, none]))
-  for row, cells in guesses {
-    for column, guess in cells {
-      (a, b) = (amounts[guess.a], amounts[if guess.kind >= 4 { guess.b } else { guess.a }])
-      if guess.kind != 3 {
-        made.set_value(row, column, Value { least: min(a, b), most: max(a, b) })
-      }
-    }
-  }
-
-  made
-}
-
-test "the export says what the screen says of estimates too" (
-  columns: [Column; 3],
-  guesses: Guesses,
-) {
-  var screen = open(table_with_estimates(columns, guesses), roomy)
-  exported = read_export(screen)
-  expect in_any_order(read_screen(edit screen)) == in_any_order(exported)
 }
 
 // Types a value into a cell, sees who wins, and puts the cell back.
@@ -470,12 +466,12 @@ const far: Amount = 9_000_000_000_000
 
 test "an option wins at each end of its stretch, and not a step beyond" (
   columns: [Column; 3],
-  guesses: Guesses,
+  rows: FewRows,
   column: ColumnIndex,
 ) {
-  var screen = open(table_with_estimates(columns, guesses), roomy)
+  var screen = open(table_of(columns, rows), roomy)
   step = step_of(screen.app.decision().concerns[column])
-  for row in 0..guesses.size {
+  for row in 0..rows.size {
     sentence = detail_after(edit screen, keys_to_cell(row, column))
     for part in (sentence.cut_text(": ").1 else "").trim_suffix(".").split_text(". ") {
       (name, some(stretch)) = part.cut_text(" wins ") else continue
@@ -502,9 +498,9 @@ test "an option wins at each end of its stretch, and not a step beyond" (
 // Each cell is moved both ways, to the last step that's short of the closest value's share.
 test "the closest value loses the win, and no smaller change does" (
   columns: [Column; 3],
-  guesses: Guesses,
+  rows: FewRows,
 ) {
-  sample = table_with_estimates(columns, guesses)
+  sample = table_of(columns, rows)
   var screen = open(sample, roomy)
   winner = winner_after(edit screen, "") else return
   var reach = [far.units / 2; 3]
@@ -545,11 +541,11 @@ type Tenth = Int where 0 <= it <= 10
 
 test "narrowing the estimates keeps each score in its range, and keeps the winner" (
   columns: [Column; 3],
-  guesses: Guesses,
+  rows: FewRows,
   a: Tenth,
   b: Tenth,
 ) {
-  sample = table_with_estimates(columns, guesses)
+  sample = table_of(columns, rows)
   var screen = open(sample, roomy)
   (before, winner) = (read_screen(edit screen), winner_after(edit screen, ""))
   for row, option in sample.options {
