@@ -18,9 +18,10 @@ pub fn usual_name(file: Str) -> Text {
 
 // Carries out the export that the user has just asked for, if there is one. Once it's written, it's
 // the one that's kept.
-pub fn carry_out(edit app: App, edit kept: Kept?, decision_path: Path) {
+pub fn write_if_asked(edit app: App, edit kept: Kept?, decision_path: Path) {
   // Only an export that was written takes the place of the last, or ends its warning.
-  claim (kept == old kept and app.stale_export == old app.stale_export) or write returned _
+  claim (kept == old kept and app.stale_export == old app.stale_export)
+    or create_or_replace returned _
 
   request = app.export.take() else return
   name = request.name
@@ -31,7 +32,7 @@ pub fn carry_out(edit app: App, edit kept: Kept?, decision_path: Path) {
   text = report.markdown(app.analysis.value)
   tasks.uncanceled(
     disk.patience,
-    () => write(name, text, request.may_replace, decision_path),
+    () => create_or_replace(name, text, request.may_replace, decision_path),
   ) catch e {
     match e {
       io.Error { reason: :exists, .. } => app.replacing = name
@@ -49,15 +50,16 @@ pub fn carry_out(edit app: App, edit kept: Kept?, decision_path: Path) {
 }
 
 // Writes the kept export again if the decision has changed, or else gives it up with a warning.
-pub fn keep_up(edit app: App, edit kept: Kept?, decision_path: Path) {
+pub fn update_if_behind(edit app: App, edit kept: Kept?, decision_path: Path) {
   claim if old kept is some(was) and was.revision != old app.revision {
     if kept is some(now) {
-      now.name == was.name and update(last: was, analysis: (old app).analysis.value) returned _
+      now.name == was.name
+        and write_fresh_report(last: was, analysis: (old app).analysis.value) returned _
     } else {
       app.stale_export == was.name
     }
   } else {
-    update never called and kept == old kept
+    write_fresh_report never called and kept == old kept
   }
 
   // Whatever comes of it, the change stands, and so does what the user is being told or asked.
@@ -68,7 +70,7 @@ pub fn keep_up(edit app: App, edit kept: Kept?, decision_path: Path) {
   last = kept else return
   if last.revision == app.revision { return }
 
-  text = update(last, app.analysis.value, decision_path) catch _ {
+  text = write_fresh_report(last, app.analysis.value, decision_path) catch _ {
     app.stale_export = last.name
     kept = none
     return
@@ -79,15 +81,15 @@ pub fn keep_up(edit app: App, edit kept: Kept?, decision_path: Path) {
 
 // Returns what it wrote. A panic is made a failure, since the view would take back the change, and
 // a signal doesn't cut it short, since nobody may be left to read a warning.
-fn update(last: Kept, analysis: Analysis, decision_path: Path) -> Text {
-  claim if succeeds { rewrite(last: last) returned _ }
-  claim before rewrite(replaced, written, _) {
+fn write_fresh_report(last: Kept, analysis: Analysis, decision_path: Path) -> Text {
+  claim if succeeds { replace_unless_edited(last: last) returned _ }
+  claim before replace_unless_edited(replaced, written, _) {
     replaced == last and written == report.markdown(analysis)
   }
 
   tasks.isolated(() => {
     text = report.markdown(analysis)
-    tasks.uncanceled(disk.patience, () => rewrite(last, text, decision_path))
+    tasks.uncanceled(disk.patience, () => replace_unless_edited(last, text, decision_path))
     text
   })
 }
@@ -95,7 +97,7 @@ fn update(last: Kept, analysis: Analysis, decision_path: Path) -> Text {
 type IsTheDecision {}
 type IsEdited {}
 
-fn write(name: Str, text: Str, may_replace: Bool, decision_path: Path) {
+fn create_or_replace(name: Str, text: Str, may_replace: Bool, decision_path: Path) {
   // Only a file that was just made here is removed.
   claim if not may_replace { disk.replace_if_unchanged never called }
   claim before disk.remove(removed) {
@@ -125,7 +127,7 @@ fn write(name: Str, text: Str, may_replace: Bool, decision_path: Path) {
 }
 
 // Nobody is asked about this, so it leaves alone a file that something else has written.
-fn rewrite(last: Kept, text: Str, decision_path: Path) {
+fn replace_unless_edited(last: Kept, text: Str, decision_path: Path) {
   claim disk.save_new never called and disk.remove never called
   claim if succeeds { disk.replace_if_unchanged returned _ }
   claim before disk.replace_if_unchanged(seen, replaced, written) {

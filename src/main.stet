@@ -33,9 +33,14 @@ claim never uses files except [
 ]
 
 // These are the only ways to change a file, and each one says what it may replace.
-claim never uses disk.replace_if_unchanged except [Storage.save, export.write, export.rewrite]
-claim never uses disk.save_new except [storage.save_copy, export.write]
-claim never uses disk.remove except [export.write]
+claim never uses disk.replace_if_unchanged except [
+  Storage.save,
+  export.create_or_replace,
+  export.replace_unless_edited,
+]
+
+claim never uses disk.save_new except [storage.save_copy, export.create_or_replace]
+claim never uses disk.remove except [export.create_or_replace]
 
 type State { app: App, kept_export: export.Kept? = none }
 
@@ -47,8 +52,8 @@ fn show(edit state: State, path: Path) {
 
   view.show(edit state.app, Saves.problem())
   saver.offer(state.app)
-  export.carry_out(edit state.app, edit state.kept_export, path)
-  export.keep_up(edit state.app, edit state.kept_export, path)
+  export.write_if_asked(edit state.app, edit state.kept_export, path)
+  export.update_if_behind(edit state.app, edit state.kept_export, path)
   saver.wait()
 }
 
