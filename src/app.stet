@@ -16,7 +16,21 @@ pub type Question =
 
 pub data Prompt { question: Question, draft: Text = "" }
 
-pub data Export { name: Text, may_replace: Bool = false }
+// All that's known of exports. export.stet does the writing.
+pub data Export {
+  name: Text = "decision.md",  // the one that's offered, which is the last that was typed
+  request: Request? = none,    // for a file of that name
+  latest: Latest? = none,      // the last export that was written
+}
+
+pub type Request =
+  | ready(may_replace: Bool)  // It has yet to be written.
+  | needs_leave               // The file is there, and the user is asked whether to replace it.
+
+pub type Latest = kept_up(Written) | stale(name: Text)
+
+// An export's file, as this run last wrote it.
+pub data Written { name: Text, text: Frozen<Text>, revision: Int }
 
 // A decision as it once was, and where the cursor was then.
 data Version { decision: Frozen<Decision>, field: Field }
@@ -29,10 +43,7 @@ pub type App {
   pub prompt: Prompt? = none,
   pub notice: Text = "",  // what came of the last key, or of opening the file
   pub is_helping: Bool = false,
-  pub export_name: Text = "decision.md",  // the name to offer
-  pub export: Export? = none,             // one that's been asked for, and has yet to be written
-  pub replacing: Text? = none,            // the file that an export is waiting for leave to replace
-  pub stale_export: Text? = none,         // the latest export, if it's no longer kept up to date
+  pub export: Export = Export {},
   past: List<Version> = [],
   undone: List<Version> = [],
 }
@@ -160,8 +171,8 @@ fn App.accept(edit self, prompt: Prompt, onward: Direction) {
     :new_option => @add_option(fields.read_option_name(@decision(), none, prompt.draft))
     :new_concern => @add_concern(fields.read_concern_name(@decision(), none, prompt.draft))
     :export_name => {
-      @export_name = fields.read_name(prompt.draft)
-      @export = Export { name: @export_name }
+      @export.name = fields.read_name(prompt.draft)
+      @export.request = :ready(may_replace: false)
       @prompt = none
     }
   }
@@ -255,9 +266,4 @@ pub fn App.sort_by_rank(edit self) {
   var changed = copy @decision()
   changed.reorder_options(@analysis.ranking.order())
   @change_to(changed)
-}
-
-pub fn App.confirm_replacing(edit self) {
-  name = @replacing.take() else return
-  @export = Export { name, may_replace: true }
 }

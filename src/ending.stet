@@ -40,7 +40,7 @@ pub fn keep_work(app: App, take last_storage: Storage, file: cli.File, path: Pat
   _ = saver.save_latest(edit last_storage, path)
 
   // The screen may have closed before its warning could be read.
-  if app.stale_export is some(name) {
+  if app.export.latest is some(:stale(name)) {
     io.print_error("howclose: {name} is no longer kept up to date.")
   }
 

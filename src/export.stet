@@ -2,13 +2,10 @@
 import io
 import tasks
 import ./analysis { Analysis }
-import ./app { App }
+import ./app { App, Written }
 import ./disk
 import ./report
 import ./saver { Saves }
-
-// The export that's being kept up to date, as this run last wrote it.
-pub type Kept { name: Text, text: Frozen<Text>, revision: Int }
 
 // The name that's offered for the report of a decision that's kept in `file`.
 pub fn usual_name(file: Str) -> Text {
@@ -16,15 +13,15 @@ pub fn usual_name(file: Str) -> Text {
   "{(after_slash else start).trim_suffix(".json")}.md"
 }
 
-// Carries out the export that the user has just asked for, if there is one. Once it's written, it's
-// the one that's kept.
-pub fn write_if_asked(edit app: App, edit kept: Kept?, decision_path: Path) {
+// Writes the export that the user has just asked for, if there is one. It's then the one that's
+// kept up.
+pub fn write_if_asked(edit app: App, decision_path: Path) {
   // Only an export that was written takes the place of the last, or ends its warning.
-  claim (kept == old kept and app.stale_export == old app.stale_export)
-    or create_or_replace returned _
+  claim app.export.latest == old app.export.latest or create_or_replace returned _
 
-  request = app.export.take() else return
-  name = request.name
+  some(:ready(may_replace)) = app.export.request else return
+  app.export.request = none
+  name = app.export.name
   if name.has('/') {
     return app.tell("Not exported: give a name with no folder in it.")
   }
@@ -32,10 +29,10 @@ pub fn write_if_asked(edit app: App, edit kept: Kept?, decision_path: Path) {
   text = report.markdown(app.analysis.value)
   tasks.uncanceled(
     disk.patience,
-    () => create_or_replace(name, text, request.may_replace, decision_path),
+    () => create_or_replace(name, text, may_replace, decision_path),
   ) catch e {
     match e {
-      io.Error { reason: :exists, .. } => app.replacing = name
+      io.Error { reason: :exists, .. } => app.export.request = :needs_leave
       io.Error(error) => app.tell("Not exported: {error}")
       disk.Stalled(stall) => app.tell("Not exported: {stall}")
       IsTheDecision(_) => app.tell("Not exported: that's the file that the decision is kept in.")
@@ -44,22 +41,21 @@ pub fn write_if_asked(edit app: App, edit kept: Kept?, decision_path: Path) {
     return
   }
 
-  kept = Kept { name, text: Frozen.of(text), revision: app.revision }
-  app.stale_export = none
+  app.export.latest = :kept_up(Written { name, text: Frozen.of(text), revision: app.revision })
   app.tell("Exported to {name}. It's kept up to date until you quit.")
 }
 
 // Writes the kept export again if the decision has changed, or else gives it up with a warning.
-pub fn update_if_behind(edit app: App, edit kept: Kept?, decision_path: Path) {
-  claim if old kept is some(was) and was.revision != old app.revision {
-    if kept is some(now) {
+pub fn update_if_behind(edit app: App, decision_path: Path) {
+  claim if old app.export.latest is some(:kept_up(was)) and was.revision != old app.revision {
+    if app.export.latest is some(:kept_up(now)) {
       now.name == was.name
         and write_fresh_report(last: was, analysis: (old app).analysis.value) returned _
     } else {
-      app.stale_export == was.name
+      app.export.latest == :stale(was.name)
     }
   } else {
-    write_fresh_report never called and kept == old kept
+    write_fresh_report never called and app.export.latest == old app.export.latest
   }
 
   // Whatever comes of it, the change stands, and so does what the user is being told or asked.
@@ -67,21 +63,20 @@ pub fn update_if_behind(edit app: App, edit kept: Kept?, decision_path: Path) {
   claim app.notice == old app.notice and app.prompt == old app.prompt
   claim never uses Saves
 
-  last = kept else return
+  some(:kept_up(last)) = app.export.latest else return
   if last.revision == app.revision { return }
 
   text = write_fresh_report(last, app.analysis.value, decision_path) catch _ {
-    app.stale_export = last.name
-    kept = none
+    app.export.latest = :stale(last.name)
     return
   }
 
-  kept = Kept { name: last.name, text: Frozen.of(text), revision: app.revision }
+  app.export.latest = :kept_up(Written { ..last, text: Frozen.of(text), revision: app.revision })
 }
 
 // Returns what it wrote. A panic is made a failure, since the view would take back the change, and
 // a signal doesn't cut it short, since nobody may be left to read a warning.
-fn write_fresh_report(last: Kept, analysis: Analysis, decision_path: Path) -> Text {
+fn write_fresh_report(last: Written, analysis: Analysis, decision_path: Path) -> Text {
   claim if succeeds { replace_unless_edited(last: last) returned _ }
   claim before replace_unless_edited(replaced, written, _) {
     replaced == last and written == report.markdown(analysis)
@@ -97,6 +92,7 @@ fn write_fresh_report(last: Kept, analysis: Analysis, decision_path: Path) -> Te
 type IsTheDecision {}
 type IsEdited {}
 
+// For an export by `e`.
 fn create_or_replace(name: Str, text: Str, may_replace: Bool, decision_path: Path) {
   // Only a file that was just made here is removed.
   claim if not may_replace { disk.replace_if_unchanged never called }
@@ -126,8 +122,9 @@ fn create_or_replace(name: Str, text: Str, may_replace: Bool, decision_path: Pat
   }
 }
 
-// Nobody is asked about this, so it leaves alone a file that something else has written.
-fn replace_unless_edited(last: Kept, text: Str, decision_path: Path) {
+// For an update. Nobody is asked about that, so it leaves alone a file that something else has
+// written.
+fn replace_unless_edited(last: Written, text: Str, decision_path: Path) {
   claim disk.save_new never called and disk.remove never called
   claim if succeeds { disk.replace_if_unchanged returned _ }
   claim before disk.replace_if_unchanged(seen, replaced, written) {

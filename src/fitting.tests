@@ -107,7 +107,7 @@ test "no sentence is cut while the window has an empty row" (
   var screen = open(made, (width, height))
   if is_warned {
     screen.save_problem = "trouble ".repeat(words)
-    screen.app.stale_export = "a ".repeat(words)
+    screen.app.export.latest = :stale("a ".repeat(words))
   }
 
   rows = screen.press(["", "h", "k", "jjj", "kx", "xxxx", "\x1b[5~"][pick % 7]).lines()

@@ -42,27 +42,25 @@ claim never uses disk.replace_if_unchanged except [
 claim never uses disk.save_new except [storage.save_copy, export.create_or_replace]
 claim never uses disk.remove except [export.create_or_replace]
 
-type State { app: App, kept_export: export.Kept? = none }
-
 // The save goes on beside the update, so that a stalled disk only holds up the keys once.
-fn show(edit state: State, path: Path) {
+fn show(edit app: App, path: Path) {
   // The view is told of whatever problem the latest save had.
   claim view.show called
   claim before view.show(_, problem) { last Saves.problem returned problem }
 
-  view.show(edit state.app, Saves.problem())
-  saver.offer(state.app)
-  export.write_if_asked(edit state.app, edit state.kept_export, path)
-  export.update_if_behind(edit state.app, edit state.kept_export, path)
+  view.show(edit app, Saves.problem())
+  saver.offer(app)
+  export.write_if_asked(edit app, path)
+  export.update_if_behind(edit app, path)
   saver.wait()
 }
 
 // Runs the view until it ends or is canceled, and returns the exit code.
-fn run_view(edit state: State, path: Path, screen: terminal.Screen) -> u8 {
+fn run_view(edit app: App, path: Path, screen: terminal.Screen) -> u8 {
   // With the mouse left alone, text on the screen can be selected and copied as usual.
   options = ui.Options { uses_mouse: false, redraw_on: saver.news }
   how_it_ended = with ScreenIo = screen.io(), ScreenIo = Keyboard {} {
-    ui.run(edit state, options, (edit draft, edit provider) => with ui.View = edit provider {
+    ui.run(edit app, options, (edit draft, edit provider) => with ui.View = edit provider {
       show(edit draft, path)
     })
   }
@@ -83,16 +81,15 @@ fn run_to_end(
   screen: terminal.Screen,
   signals: SignalQueue,
 ) -> never {
-  var state = State { app }
-  with Saves = saver.Board.new(state.app) {
+  with Saves = saver.Board.new(app) {
     (view_code, last_storage, signal) = tasks.race(
-      () => run_view(edit state, path, screen),
+      () => run_view(edit app, path, screen),
       () => saver.keep_saving(opened, path),
       () => signals.next(),
     )
 
     ending.restore_terminal()
-    code = ending.keep_work(state.app, last_storage, file, path) else view_code
+    code = ending.keep_work(app, last_storage, file, path) else view_code
     ending.exit(code, signal else signals.next(wait: 0s))
   }
 }
@@ -111,7 +108,7 @@ fn main() -> u8 {
   }
 
   var app = App.new(decision)
-  app.export_name = export.usual_name(options.file.text())
+  app.export.name = export.usual_name(options.file.text())
 
   // A signal only asks the program to end, since a change can take minutes to work out. So there's
   // no time limit, and a repeated SIGINT is kept from the screen, which would end it at once.

@@ -4,7 +4,7 @@ import unicode
 import extra/term_ui as ui
 import extra/tui { Key, Run, Style }
 import ./analysis { Analysis }
-import ./app { App }
+import ./app { App, Export }
 import ./cursor { Direction }
 import ./explain
 import ./grid
@@ -64,13 +64,13 @@ pub fn show(edit app: App, save_problem: Text?) {
   if app.prompt is some(prompt) { return prompt_view.show(edit app, prompt.question) }
   movement_keys(edit app)
   editing_keys(edit app)
-  if ui.is_pressed(:char('e')) { app.ask(:export_name, app.export_name) }
+  if ui.is_pressed(:char('e')) { app.ask(:export_name, app.export.name) }
   if ui.is_pressed(:char('?')) { app.is_helping = true }
   if ui.is_pressed(:char('q')) { ui.quit() }
   number_keys(edit app)
   ui.label(main_keys, style: Style { dim: true })
   if app.is_helping { help(edit app) }
-  if app.replacing is some(name) { replace_dialog(edit app, name) }
+  if app.export.request is some(:needs_leave) { replace_dialog(edit app.export) }
 }
 
 const usual_paragraph_rows = 2
@@ -105,7 +105,7 @@ fn warning(text: Str) -> Paragraph { paragraph(text, Style { color: :red, bold: 
 fn warnings(app: App, save_problem: Text?) -> List<Paragraph> {
   var said = List<Paragraph>()
   if save_problem is some(problem) { said.push(warning("Not saved: {problem}")) }
-  if app.stale_export is some(name) {
+  if app.export.latest is some(:stale(name)) {
     said.push(warning("{name} is no longer kept up to date. Press e to export again."))
   }
 
@@ -251,11 +251,14 @@ fn help(edit app: App) {
   })
 }
 
-fn replace_dialog(edit app: App, name: Str) {
+fn replace_dialog(edit export: Export) {
   ui.dialog("replace", "Replace the file?", () => {
-    ui.text("{name} is already there.")
-    if ui.is_pressed(:char('y'), help: "replace it") { app.confirm_replacing() }
-    if ui.is_pressed(:char('n'), help: "keep it") or ui.is_pressed(:escape) { app.replacing = none }
+    ui.text("{export.name} is already there.")
+    if ui.is_pressed(:char('y'), help: "replace it") { export.request = :ready(may_replace: true) }
+    if ui.is_pressed(:char('n'), help: "keep it") or ui.is_pressed(:escape) {
+      export.request = none
+    }
+
     ui.key_help()
   })
 }
