@@ -257,23 +257,11 @@ pub fn Analysis.upset(self, column: Size, side: Side) -> Upset? {
   Upset { weight: try @loss(column, side), winner: none }
 }
 
-pub spec fn Analysis.is_rival(self, row: Int) -> Bool {
-  @ranking.standings.get(row) is some(standing)
-    and standing.status is not :ruled_out
-    and not (@winner is some(winner) and winner == row)
-}
-
 // The option that comes nearest to the winner at its best. Those that are ruled out don't count.
 pub fn Analysis.runner_up(self) -> Size? {
-  claim if result is some(row) { @is_rival(row) }
-  claim every row, standing in @ranking.standings {
-    if @is_rival(row) {
-      result is some(chosen)
-        and standing.score.high.value() <= @ranking.standings[chosen].score.high.value()
-    }
-  }
+  claim ranking.is_strongest(result, @ranking.standings, @winner, none)
 
-  ranking.strongest(@ranking.standings, @winner)
+  @ranking.strongest_rivals(@winner).0
 }
 
 // How many points lie between a cell's two ends.

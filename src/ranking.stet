@@ -36,7 +36,7 @@ spec fn is_podium(podium: Podium, standings: [Standing]) -> Bool {
     and is_strongest(podium.third, standings, podium.first, podium.second)
 }
 
-pub spec fn is_rival(standings: [Standing], row: Int, but: Size?, also_but: Size?) -> Bool {
+spec fn is_rival(standings: [Standing], row: Int, but: Size?, also_but: Size?) -> Bool {
   standings.get(row) is some(standing)
     and standing.status is not :ruled_out
     and not (but is some(left_out) and left_out == row)
@@ -59,7 +59,7 @@ pub spec fn is_strongest(
 
 // The row that could score most, but for two rows and any that are ruled out. Of equals, it's the
 // top.
-pub fn strongest(standings: [Standing], but: Size? = none, also_but: Size? = none) -> Size? {
+fn strongest(standings: [Standing], but: Size? = none, also_but: Size? = none) -> Size? {
   claim is_strongest(result, standings, but, also_but)
 
   var best: Size? = none
@@ -172,8 +172,8 @@ pub fn Ranking.status_besides(self, row: Size, column: Size) -> Status {
   if before is :qualified or after is :ruled_out { after } else { before }
 }
 
-// The two other options that could score most.
-pub fn Ranking.strongest_rivals(self, row: Size) -> (Size?, Size?) {
+// The two options that could score most, other than `row`.
+pub fn Ranking.strongest_rivals(self, row: Size?) -> (Size?, Size?) {
   claim is_strongest(result.0, @standings, row, none)
   claim is_strongest(result.1, @standings, row, result.0)
 
@@ -196,37 +196,16 @@ pub fn Ranking.winner_without(self, row: Size) -> Size? {
   claim if result is some(other) { other < @standings.size }
   claim every other in 0..@standings.size { (result == other) == @wins_without(row, other) }
 
-  (some(front), next) = @strongest_rivals(row) else return none
-  if @standings[front].status is not :qualified { return none }
-  if next is some(rival) and @standings[rival].can_reach(@standings[front].score.low) {
-    return none
-  }
-
-  front
+  (front, next) = @strongest_rivals(row)
+  @clear_winner(front, next)
 }
 
-// The qualified option whose lowest possible score is the highest. No other can be the winner.
-fn Ranking.front_runner(self) -> Size? {
-  claim if result is some(row) {
-    row < @standings.size and @standings[row].status is :qualified
-  }
-
-  claim every standing in @standings {
-    if standing.status is :qualified {
-      result is some(row) and standing.score.low.value() <= @standings[row].score.low.value()
-    }
-  }
-
-  var front: Size? = none
-  for row, standing in @standings {
-    if standing.status is not :qualified { continue }
-    if front is some(ahead) and standing.score.low.compare(@standings[ahead].score.low) <= 0 {
-      continue
-    }
-
-    front = row
-  }
-
+// Given the two options that could score most, only the first can win. It does if it's qualified,
+// and the second can't reach it.
+fn Ranking.clear_winner(self, front: Size?, next: Size?) -> Size? {
+  own = @standings[try front]
+  if own.status is not :qualified { return none }
+  if next is some(rival) and @standings[rival].can_reach(own.score.low) { return none }
   front
 }
 
@@ -259,12 +238,7 @@ pub fn Ranking.winner(self) -> Size? {
     rules.range_is_in_order(@decision.concerns, option.values)
   }
 
-  front = try @front_runner()
-  for row, rival in @standings {
-    if row != front and rival.can_reach(@standings[front].score.low) { return none }
-  }
-
-  front
+  @clear_winner(@podium.first, @podium.second)
 }
 
 // Every row, from first place to last. Ranges go by their middles, ties keep their order, and the
@@ -321,6 +295,31 @@ pub spec fn is_in_the_running(standings: [Standing], row: Int) -> Bool {
   own.status is not :ruled_out and every other in standings {
     if other.status is :qualified { other.score.low.value() <= own.score.high.value() }
   }
+}
+
+// The qualified option whose lowest possible score is the highest, which a leader has to reach.
+fn Ranking.front_runner(self) -> Size? {
+  claim if result is some(row) {
+    row < @standings.size and @standings[row].status is :qualified
+  }
+
+  claim every standing in @standings {
+    if standing.status is :qualified {
+      result is some(row) and standing.score.low.value() <= @standings[row].score.low.value()
+    }
+  }
+
+  var front: Size? = none
+  for row, standing in @standings {
+    if standing.status is not :qualified { continue }
+    if front is some(ahead) and standing.score.low.compare(@standings[ahead].score.low) <= 0 {
+      continue
+    }
+
+    front = row
+  }
+
+  front
 }
 
 // The rows that could still come first, or tie for it, from the best placed down.
