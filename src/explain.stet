@@ -1,17 +1,19 @@
 // The analysis in words, for both the screen and the export.
 import big { Integer }
 import ./amounts
-import ./analysis { Analysis, Side }
+import ./analysis { Analysis }
 import ./axis
-import ./closest { Change }
 import ./decision { Weight }
+import ./doubts
 import ./fields { Setting }
 import ./flips
 import ./notation { number, quantity, value_text }
 import ./ranking
 import ./rules
 import ./score { Percent }
+import ./value_changes { Change }
 import ./values { Win }
+import ./weight_changes { Side }
 
 // Out of 100, as in "57.5", or "35.0–65.0" if the option has a blank or an estimate that counts.
 pub fn score(analysis: Analysis, row: Size) -> Text {
@@ -103,7 +105,7 @@ pub fn setting(analysis: Analysis, column: Size, which: Setting) -> Text {
 
 // The signed move that takes a concern to `weight`, as in "+13.34".
 pub fn move(analysis: Analysis, column: Size, weight: Weight) -> Text {
-  distance = analysis.move_to(column, weight)
+  distance = weight_changes.move_to(analysis, column, weight)
   if distance > 0 { "+{number(distance)}" } else { number(distance) }
 }
 
@@ -112,7 +114,7 @@ pub fn verdict(analysis: Analysis) -> Text {
   if analysis.options().is_empty() { return "There are no options yet." }
   if analysis.leaders.is_empty() { return "No winner: every option fails an absolute limit." }
 
-  if analysis.key_doubt() is some((row, column)) {
+  if doubts.key_cell(analysis) is some((row, column)) {
     leaders =
       list(analysis.leaders.map(leader => "{name(analysis, leader)} ({score(analysis, leader)})"))
     state = if analysis.leaders.size == 1 {
@@ -155,13 +157,13 @@ fn margin(analysis: Analysis, points: Integer, is_exact: Bool) -> Text {
 // Where the winner stops winning, if the closest call would make the win look safer than it is.
 pub fn early_loss(analysis: Analysis) -> Text? {
   winner = try analysis.winner
-  (column, weight) = try analysis.early_loss()
+  (column, weight) = try weight_changes.early_loss(analysis)
   "{name(analysis, winner)} stops winning if {change(analysis, column, weight)}."
 }
 
 // How close the choice was. It's none if there's no choice to speak of.
 pub fn closest_call(analysis: Analysis) -> Text? {
-  (column, flip) = analysis.closest_flip() else {
+  (column, flip) = weight_changes.closest_flip(analysis) else {
     if analysis.winner is none or analysis.runner_up() is none { return none }
     return "No change to one weight makes another option the outright winner."
   }
@@ -196,7 +198,7 @@ pub fn sensitivity(analysis: Analysis, column: Size) -> Text {
   }
 
   for side in Side.all {
-    upset = analysis.upset(column, side) else continue
+    upset = weight_changes.upset(analysis, column, side) else continue
     at = "{number(upset.weight)} ({move(analysis, column, upset.weight)})"
     winner = upset.winner.map(row => name(analysis, row)) else "nobody"
     sentences.push("At {at}, {winner} wins.")

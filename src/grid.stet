@@ -3,10 +3,11 @@
 import printf
 import unicode
 import extra/tui { Frame, Style }
-import ./analysis { Analysis, Side }
+import ./analysis { Analysis }
 import ./axis
 import ./explain
 import ./fields { Field, Setting }
+import ./weight_changes { Side }
 
 const min_place_width = 4
 const score_width = 11
@@ -250,7 +251,7 @@ fn draw_side(
   line: Int,
   side: Side,
 ) {
-  upset = analysis.upset(column, side)
+  upset = weight_changes.upset(analysis, column, side)
     else return draw_cell(edit frame, sizes, column, line, "never", muted)
   winner = upset.winner.map(row => arrow_to(row)) else " → ?"
   style = upset.winner.map(row => option_style(row)) else Style { bold: true }

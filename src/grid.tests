@@ -1,6 +1,6 @@
 // Reads tables that are too large for the samples, as they're drawn.
-import ./decision { Amount, Concern, Decision, Limit }
-import ./samples { concern, decision_of, estimate, narrow_win, offices, plain }
+import ./decision { Concern, Decision }
+import ./samples { concern, decision_of, offices, plain }
 import ./screens { open, words_beside }
 
 type Count = Int where 2 <= it <= 300

@@ -129,7 +129,7 @@ fn nearest_loss(ranking: Ranking, row: Size, column: Size, value: Value, winner:
 }
 
 // Of equal shares, it's the top row's, and then the leftmost.
-pub fn change(ranking: Ranking, winner: Size) -> Change? {
+pub fn closest(ranking: Ranking, winner: Size) -> Change? {
   proved require rules.wins(ranking.decision.concerns, ranking.decision.options, winner)
   claim is_closest(result, ranking, winner)
 
