@@ -33,7 +33,7 @@ pub type Latest = kept_up(Written) | stale(name: Text)
 pub data Written { name: Text, text: Frozen<Text>, revision: Int }
 
 // A decision as it once was, and where the cursor was then.
-data Version { decision: Frozen<Decision>, field: Field }
+data Checkpoint { decision: Frozen<Decision>, field: Field }
 
 pub type App {
   // The state is copied at every key, and this way the table isn't copied with it.
@@ -44,8 +44,8 @@ pub type App {
   pub notice: Text = "",  // what came of the last key, or of opening the file
   pub is_helping: Bool = false,
   pub export: Export = Export {},
-  past: List<Version> = [],
-  undone: List<Version> = [],
+  past: List<Checkpoint> = [],
+  undone: List<Checkpoint> = [],
 }
   // A save is due whenever the revision has moved, so no command may change the decision without
   // it.
@@ -73,7 +73,7 @@ fn App.change_to(edit self, take changed: Decision) {
   }
 
   if changed == @decision() { return }
-  @past.push(@version())
+  @past.push(@checkpoint())
   @undone.clear()
   @show(changed, @field)
 }
@@ -84,8 +84,8 @@ fn App.show(edit self, take decision: Decision, field: Field) {
   @revision += 1
 }
 
-fn App.version(self) -> Version {
-  Version { decision: Frozen.of(copy @decision()), field: @field }
+fn App.checkpoint(self) -> Checkpoint {
+  Checkpoint { decision: Frozen.of(copy @decision()), field: @field }
 }
 
 pub fn App.undo(edit self) {
@@ -96,7 +96,7 @@ pub fn App.undo(edit self) {
   }
 
   earlier = @past.pop() else return @tell("There's nothing to undo.")
-  @undone.push(@version())
+  @undone.push(@checkpoint())
   @show(earlier.decision.value, earlier.field)
 }
 
@@ -108,7 +108,7 @@ pub fn App.redo(edit self) {
   }
 
   later = @undone.pop() else return @tell("There's nothing to redo.")
-  @past.push(@version())
+  @past.push(@checkpoint())
   @show(later.decision.value, later.field)
 }
 

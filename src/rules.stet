@@ -34,7 +34,7 @@ pub spec fn common_span(concerns: [Concern]) -> Int {
 
 // What one unit of a concern's progress is over that denominator. It's the product of the other
 // concerns' spans.
-pub spec fn step(concerns: [Concern], column: Int) -> Int {
+pub spec fn other_spans(concerns: [Concern], column: Int) -> Int {
   claim result >= 1
   claim if 0 <= column < concerns.size {
     result * span(concerns[column].useful) == common_span(concerns)
@@ -45,7 +45,7 @@ pub spec fn step(concerns: [Concern], column: Int) -> Int {
   if column == earlier.size {
     common_span(earlier)
   } else {
-    step(earlier, column) * span(last.useful)
+    other_spans(earlier, column) * span(last.useful)
   }
 }
 
@@ -54,7 +54,7 @@ pub spec fn rate(concerns: [Concern], values: [Value?], column: Int, end: End) -
   claim result >= 0
 
   if not (0 <= column < min(concerns.size, values.size)) { return 0 }
-  step(concerns, column) * progress(concerns[column].useful, values[column], end)
+  other_spans(concerns, column) * progress(concerns[column].useful, values[column], end)
 }
 
 pub spec fn term(concerns: [Concern], values: [Value?], column: Int, end: End) -> Int {
@@ -293,13 +293,13 @@ pub proof fn only_one_wins(concerns: [Concern], options: [Option], a: Int, b: In
   range_is_in_order(concerns, options[b].values)
 }
 
-proof fn steps_ignore_weights(a: [Concern], b: [Concern], column: Int) {
+proof fn other_spans_ignore_weights(a: [Concern], b: [Concern], column: Int) {
   require a.size == b.size, every at, concern in a { concern.useful == b[at].useful }
 
-  claim common_span(a) == common_span(b) and step(a, column) == step(b, column)
+  claim common_span(a) == common_span(b) and other_spans(a, column) == other_spans(b, column)
 
   if a.size > 0 {
-    steps_ignore_weights(a[..a.size - 1], b[..b.size - 1], column)
+    other_spans_ignore_weights(a[..a.size - 1], b[..b.size - 1], column)
   }
 }
 
@@ -323,7 +323,7 @@ pub proof fn moving_a_weight(
   prove every at in 0..concerns.size {
     rate(moved, values, at, end) == rate(concerns, values, at, end)
   } by {
-    steps_ignore_weights(concerns, moved, at)
+    other_spans_ignore_weights(concerns, moved, at)
   }
 
   sum_differs_at(
@@ -346,7 +346,7 @@ pub proof fn changing_a_value(
 
   spec changed = with_plain(values, column, amount)
   spec useful = concerns[column].useful
-  spec rate_of_progress = concerns[column].weight.units * step(concerns, column)
+  spec rate_of_progress = concerns[column].weight.units * other_spans(concerns, column)
   claim points(concerns, changed, end) - rate_of_progress * covered(useful, amount)
     == points(concerns, values, end) - rate_of_progress * progress(useful, values[column], end)
 

@@ -13,11 +13,13 @@ pub type Percent = Decimal(1)
 // What every option is measured against. It's made from the concerns alone.
 pub type Scale {
   pub readonly concerns: List<Concern>,
-  steps: List<Integer>,
+  other_spans: List<Integer>,
   pub readonly full_marks: Integer,
 }
-  claim @steps.size == @concerns.size
-  claim every column, step in @steps { step.value() == rules.step(@concerns, column) }
+  claim @other_spans.size == @concerns.size
+  claim every column, product in @other_spans {
+    product.value() == rules.other_spans(@concerns, column)
+  }
   claim @full_marks.value() == rules.full_marks(@concerns)
 
 pub fn span(useful: Useful) -> i128 {
@@ -56,17 +58,19 @@ pub fn Scale.new(concerns: [Concern]) -> Scale {
     total_weight = total_weight.add_int(concern.weight.units)
   }
 
-  var steps = List<Integer>()
+  var other_spans = List<Integer>()
   for column, concern in concerns {
-    invariant steps.size == column
-    invariant every done, step in steps { step.value() == rules.step(concerns, done) }
+    invariant other_spans.size == column
+    invariant every done, product in other_spans {
+      product.value() == rules.other_spans(concerns, done)
+    }
 
     division = common.div_rem_floor(Integer.from_i128(span(concern.useful)))
       else panic("a useful range is never empty")
-    steps.push(division.quotient)
+    other_spans.push(division.quotient)
   }
 
-  Scale { concerns, steps, full_marks: total_weight.mul(common) }
+  Scale { concerns, other_spans, full_marks: total_weight.mul(common) }
 }
 
 // The points that a cell earns for each hundredth of its concern's weight.
@@ -74,23 +78,25 @@ pub fn Scale.rate(self, values: [Value?], column: Size, end: End) -> Integer {
   require column < values.size and values.size == @concerns.size
   claim result.value() == rules.rate(@concerns, values, column, end)
 
-  @steps[column].mul(Integer.from_i128(progress(@concerns[column].useful, values[column], end)))
+  @other_spans[column].mul(
+    Integer.from_i128(progress(@concerns[column].useful, values[column], end))
+  )
 }
 
 // A distance as a share of its concern's useful range, over the denominator that suits them all.
 pub fn Scale.share(self, column: Size, distance: i128) -> Integer {
   require column < @concerns.size
-  claim result.value() == distance * rules.step(@concerns, column)
+  claim result.value() == distance * rules.other_spans(@concerns, column)
 
-  @steps[column].mul(Integer.from_i128(distance))
+  @other_spans[column].mul(Integer.from_i128(distance))
 }
 
 // The points that a cell earns for each unit of its progress.
 pub fn Scale.rate_of_progress(self, column: Size) -> Integer {
   require column < @concerns.size
-  claim result.value() == @concerns[column].weight.units * rules.step(@concerns, column)
+  claim result.value() == @concerns[column].weight.units * rules.other_spans(@concerns, column)
 
-  @steps[column].mul_int(@concerns[column].weight.units)
+  @other_spans[column].mul_int(@concerns[column].weight.units)
 }
 
 fn Scale.points(self, values: [Value?], end: End) -> Integer {

@@ -25,7 +25,7 @@ pub spec fn loses(ranking: Ranking, row: Int, column: Int, amount: Amount, winne
 pub spec fn share(ranking: Ranking, row: Int, column: Int, amount: Amount) -> Int {
   option = ranking.decision.options.get(row) else return 0
   some(some(value)) = option.values.get(column) else return 0
-  distance(value, amount) * rules.step(ranking.decision.concerns, column)
+  distance(value, amount) * rules.other_spans(ranking.decision.concerns, column)
 }
 
 pub spec fn share_of(change: Change, ranking: Ranking) -> Int {

@@ -60,7 +60,7 @@ fn where_it_reaches(
   }
 
   spec useful = concerns[column].useful
-  spec rate_of_progress = concerns[column].weight.units * rules.step(concerns, column)
+  spec rate_of_progress = concerns[column].weight.units * rules.other_spans(concerns, column)
   prove every amount: Amount {
     rules.points(concerns, rules.with_plain(values, column, amount), end)
         - rate_of_progress * rules.covered(useful, amount)
