@@ -109,6 +109,24 @@ pub fn move(analysis: Analysis, column: Size, weight: Weight) -> Text {
   if distance > 0 { "+{number(distance)}" } else { number(distance) }
 }
 
+pub type Topic = verdict | early_loss | closest_call | closest_value
+
+pub data Sentence { topic: Topic, text: Text }
+
+// What's said of the whole decision, in order. The verdict is always there.
+pub fn summary(analysis: Analysis) -> List<Sentence> {
+  Topic.all.filter_map(topic => {
+    text = try match topic {
+      :verdict => some(verdict(analysis))
+      :early_loss => early_loss(analysis)
+      :closest_call => closest_call(analysis)
+      :closest_value => closest_value(analysis)
+    }
+
+    Sentence { topic, text }
+  })
+}
+
 pub fn verdict(analysis: Analysis) -> Text {
   if analysis.winner is some(row) { return victory(analysis, row) }
   if analysis.options().is_empty() { return "There are no options yet." }

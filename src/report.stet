@@ -11,13 +11,12 @@ const method = "Scores are out of 100. A value earns none of its concern's weigh
 
 pub fn markdown(analysis: Analysis) -> Text {
   order = analysis.ranking.order()
-  var blocks: List<Text> = [
-    "# {escaped(analysis.decision().title)}",
-    "**{escaped(explain.verdict(analysis))}**",
-  ]
-  if explain.early_loss(analysis) is some(loss) { blocks.push(escaped(loss)) }
-  if explain.closest_call(analysis) is some(call) { blocks.push(escaped(call)) }
-  if explain.closest_value(analysis) is some(value) { blocks.push(escaped(value)) }
+  var blocks: List<Text> = ["# {escaped(analysis.decision().title)}"]
+  for sentence in explain.summary(analysis) {
+    text = escaped(sentence.text)
+    blocks.push(if sentence.topic is :verdict { "**{text}**" } else { text })
+  }
+
   blocks.push(table_text(table_rows(analysis, order)))
 
   obstacles = order.filter_map(row => explain.obstacle(analysis, row))

@@ -116,7 +116,7 @@ fn table_and_sentences(app: App, save_problem: Text?, columns: Size, rows: Size)
   analysis = app.analysis.value
   above = warnings(app, save_problem)
   room = rows - total_height(above, columns)
-  wanted = outcome(analysis) + detail(app)
+  wanted = summary(analysis) + detail(app)
   below = fitted(wanted, columns, room - grid.min_height_with_strips)
   table_rows = max(room - total_height(below, columns), 0)
   empty_rows = table_rows - grid.used_height(analysis, app.field, columns, table_rows)
@@ -165,13 +165,13 @@ fn fitted(take paragraphs: List<Paragraph>, columns: Size, rows: Int) -> List<Pa
   kept
 }
 
-fn outcome(analysis: Analysis) -> List<Paragraph> {
+fn summary(analysis: Analysis) -> List<Paragraph> {
   color: tui.Color = if analysis.winner is none { :yellow } else { :green }
-  var said: List<Paragraph> = [paragraph(explain.verdict(analysis), Style { color, bold: true })]
-  if explain.early_loss(analysis) is some(loss) { said.push(paragraph(loss)) }
-  if explain.closest_call(analysis) is some(call) { said.push(paragraph(call)) }
-  if explain.closest_value(analysis) is some(value) { said.push(paragraph(value, gives_way: true)) }
-  said
+  explain.summary(analysis).map(sentence => match sentence.topic {
+    :verdict => paragraph(sentence.text, Style { color, bold: true })
+    :early_loss | :closest_call => paragraph(sentence.text)
+    :closest_value => paragraph(sentence.text, gives_way: true)
+  })
 }
 
 // A notice, or more about where the cursor is: what holds its option back, and what its value or
