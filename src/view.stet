@@ -1,50 +1,14 @@
-// What the screen shows, and what each key does.
+// What the screen shows, from the top down.
 import printf
-import unicode
 import extra/term_ui as ui
-import extra/tui { Key, Run, Style }
+import extra/tui { Run, Style }
 import ./analysis { Analysis }
-import ./app { App, Export }
-import ./cursor { Direction }
+import ./app { App }
+import ./dialogs
 import ./explain
 import ./grid
+import ./keys
 import ./prompt_view
-
-const page_rows = 10
-
-const arrows: [(Key, Char, Direction); 4] = [
-  (:up, 'k', :up),
-  (:down, 'j', :down),
-  (:left, 'h', :left),
-  (:right, 'l', :right),
-]
-
-const main_keys = "Enter edit  o add option  c add concern  [ ] weight  e export  ? help  q quit"
-
-const help_text = """
-  Arrows, hjkl  move            o  add an option    s  sort by rank
-  Enter, 0-9    edit a cell     c  add a concern    u  undo
-  Delete        blank a cell    x  remove one       r  redo
-  [ ]           weight -1, +1   e  export           q  quit
-
-  A value earns none of its concern's weight at Worst and all of it at
-  Best. Scores are out of 100. A blank (?) makes a score a range, and
-  so does an estimate, typed as 35 to 50. ★ is the winner, and ? by a
-  rank is still in the running. ✗ fails a limit, which puts its option
-  out, and ? by an estimate might fail one, so its option can't win.
-
-  A strip shows who would win as that weight goes from nothing, at the
-  left, to all that matters, at the right. ▼ is where it is now, and
-  dots mean no winner. Beneath it, +5 → B means that option B wins if
-  you add 5 to the weight. +5 → ? means that the win is lost there, to
-  a tie or an overlap, and that nobody else wins by going further.
-
-  Go to a cell to see who would win at each value of it. The closest
-  value is the smallest change to one cell that loses the win, as a
-  share of the distance from Worst to Best.
-
-  Your latest export is kept up to date until you quit.
-  """
 
 // This runs again after every key or timer, so the state only changes inside a handler.
 pub fn show(edit app: App, save_problem: Text?) {
@@ -62,15 +26,9 @@ pub fn show(edit app: App, save_problem: Text?) {
   })
 
   if app.prompt is some(prompt) { return prompt_view.show(edit app, prompt.question) }
-  movement_keys(edit app)
-  editing_keys(edit app)
-  if ui.is_pressed(:char('e')) { app.ask(:export_name, app.export.name) }
-  if ui.is_pressed(:char('?')) { app.is_helping = true }
-  if ui.is_pressed(:char('q')) { ui.quit() }
-  number_keys(edit app)
-  ui.label(main_keys, style: Style { dim: true })
-  if app.is_helping { help(edit app) }
-  if app.export.request is some(:needs_leave) { replace_dialog(edit app.export) }
+  keys.handle(edit app)
+  ui.label(keys.reminder, style: Style { dim: true })
+  dialogs.show(edit app)
 }
 
 const usual_paragraph_rows = 2
@@ -201,64 +159,4 @@ fn detail(app: App) -> List<Paragraph> {
       [paragraph(obstacle), sentence]
     }
   }
-}
-
-fn movement_keys(edit app: App) {
-  for (arrow, letter, direction) in arrows {
-    if ui.is_pressed(arrow) or ui.is_pressed(:char(letter)) { app.move(direction) }
-  }
-
-  if ui.is_pressed(:page_up) {
-    for _ in 0..page_rows { app.move(:up) }
-  }
-
-  if ui.is_pressed(:page_down) {
-    for _ in 0..page_rows { app.move(:down) }
-  }
-}
-
-fn editing_keys(edit app: App) {
-  if ui.is_pressed(:enter) { app.edit_field() }
-  if ui.is_pressed(:delete) or ui.is_pressed(:backspace) { app.clear_field() }
-  if ui.is_pressed(:char('o')) { app.ask(:new_option) }
-  if ui.is_pressed(:char('c')) { app.ask(:new_concern) }
-  if ui.is_pressed(:char('x')) { app.remove() }
-  if ui.is_pressed(:char('u')) { app.undo() }
-  if ui.is_pressed(:char('r')) { app.redo() }
-  if ui.is_pressed(:char('s')) { app.sort_by_rank() }
-  if ui.is_pressed(:char('[')) { app.nudge_weight(-1) }
-  if ui.is_pressed(:char(']')) { app.nudge_weight(1) }
-}
-
-// As in a spreadsheet, typing a number replaces what's in the cell. Any sign begins one, even a
-// sign that will be refused, since the digits alone would be taken for another number. Call this
-// after the commands, so that they keep their keys.
-fn number_keys(edit app: App) {
-  ui.on_event(event => {
-    :key(:char(first), :plain) = event else return false
-    if unicode.is_letter(first) or first == ' ' { return false }
-    app.ask(:edit_field, "{first}")
-    true
-  })
-}
-
-fn help(edit app: App) {
-  ui.dialog("help", "Help (Esc to close)", width: :fixed(74), () => {
-    ui.text(help_text)
-    if ui.is_pressed(:escape) or ui.is_pressed(:char('?')) or ui.is_pressed(:char('q')) {
-      app.is_helping = false
-    }
-  })
-}
-
-fn replace_dialog(edit export: Export) {
-  ui.dialog("replace", "Replace the file?", () => {
-    ui.text("{export.name} is already there.")
-    if ui.is_pressed(:char('y'), help: "replace it") { export.request = :ready(may_replace: true) }
-    if ui.is_pressed(:char('n'), help: "keep it") or ui.is_pressed(:escape) {
-      export.request = none
-    }
-
-    ui.key_help()
-  })
 }
