@@ -1,13 +1,14 @@
 // What the screen shows, from the top down.
 import printf
 import extra/term_ui as ui
-import extra/tui { Run, Style }
+import extra/tui { Style }
 import ./analysis { Analysis }
 import ./app { App }
 import ./dialogs
 import ./explain
 import ./grid
 import ./keys
+import ./paragraphs { Paragraph, paragraph, total_height }
 import ./prompt_view
 
 // This runs again after every key or timer, so the state only changes inside a handler.
@@ -31,33 +32,6 @@ pub fn show(edit app: App, save_problem: Text?) {
   dialogs.show(edit app)
 }
 
-const usual_paragraph_rows = 2
-
-// Long names mustn't push the table off the screen, so a paragraph is cut at a few rows, unless
-// there are empty ones. One that `gives_way` is left out before the strips would be.
-data Paragraph { run: Run, gives_way: Bool }
-
-// A name in a file may have line breaks.
-fn paragraph(text: Str, style: Style = Style {}, gives_way: Bool = false) -> Paragraph {
-  Paragraph { run: Run { text: printf.replace_control_chars(text), style }, gives_way }
-}
-
-fn Paragraph.full_height(self, columns: Size) -> Size {
-  max(tui.wrap([copy @run], columns).size, 1)
-}
-
-fn Paragraph.height(self, columns: Size) -> Size {
-  min(@full_height(columns), usual_paragraph_rows)
-}
-
-fn total_height(paragraphs: [Paragraph], columns: Size) -> Int {
-  paragraphs.sum(each_paragraph => each_paragraph.height(columns))
-}
-
-fn draw(shown: Paragraph, height: Size) {
-  ui.column(height: :at_most(height), () => ui.text(shown.run.text, style: shown.run.style))
-}
-
 fn warning(text: Str) -> Paragraph { paragraph(text, Style { color: :red, bold: true }) }
 
 fn warnings(app: App, save_problem: Text?) -> List<Paragraph> {
@@ -73,15 +47,20 @@ fn warnings(app: App, save_problem: Text?) -> List<Paragraph> {
 fn table_and_sentences(app: App, save_problem: Text?, columns: Size, rows: Size) {
   analysis = app.analysis.value
   above = warnings(app, save_problem)
-  room = rows - total_height(above, columns)
-  wanted = summary(analysis) + detail(app)
-  below = fitted(wanted, columns, room - grid.min_height_with_strips)
+  details = detail(app)
+  wanted = summary(analysis) + details
+
+  // If there's nothing to say of the cursor, a row is held empty, so that the summary doesn't jump
+  // as the cursor moves. A sentence that would be cut may still take that row.
+  held_rows = if details.is_empty() and app.prompt is none { 1 } else { 0 }
+  room = rows - total_height(above, columns) - held_rows
+  below = paragraphs.fitted(wanted, columns, room - grid.min_height_with_strips)
   table_rows = max(room - total_height(below, columns), 0)
-  empty_rows = table_rows - grid.used_height(analysis, app.field, columns, table_rows)
-  heights = grown_heights(above + below, columns, empty_rows)
+  empty_rows = held_rows + table_rows - grid.used_height(analysis, app.field, columns, table_rows)
+  (heights, still_empty) = paragraphs.grown_heights(above + below, columns, empty_rows)
 
   ui.column(height: :fill, () => {
-    for at, shown in above { draw(shown, heights[at]) }
+    for at, shown in above { shown.draw(heights[at]) }
     ui.column(height: :fill, () => {
       ui.canvas((edit frame) => {
         grid.draw(
@@ -93,34 +72,10 @@ fn table_and_sentences(app: App, save_problem: Text?, columns: Size, rows: Size)
         )
       })
 
-      for at, shown in below { draw(shown, heights[above.size + at]) }
+      for at, shown in below { shown.draw(heights[above.size + at]) }
+      if min(held_rows, still_empty) > 0 { ui.label("") }
     })
   })
-}
-
-// Shares the empty rows among the paragraphs that are cut, from the top down. A blank paragraph
-// only keeps the others from moving, so its row is empty too.
-fn grown_heights(paragraphs: [Paragraph], columns: Size, empty_rows: Size) -> List<Size> {
-  var spare = empty_rows + paragraphs.count(shown => shown.run.text.is_empty())
-  var heights = List<Size>()
-  for shown in paragraphs {
-    least = if shown.run.text.is_empty() { 0 } else { shown.height(columns) }
-    more = min(shown.full_height(columns) - least, spare)
-    heights.push(least + more)
-    spare -= more
-  }
-
-  heights
-}
-
-// Leaves out the paragraphs that give way, from the top down, until the rest fit in `rows`.
-fn fitted(take paragraphs: List<Paragraph>, columns: Size, rows: Int) -> List<Paragraph> {
-  var kept = paragraphs
-  while total_height(kept, columns) > rows {
-    _ = kept.remove(kept.find_where(each_paragraph => each_paragraph.gives_way) else break)
-  }
-
-  kept
 }
 
 fn summary(analysis: Analysis) -> List<Paragraph> {
@@ -150,9 +105,9 @@ fn detail(app: App) -> List<Paragraph> {
   }
 
   match app.field {
-    :title => [paragraph("")]
+    :title => []
     :setting(column, _) => [paragraph(explain.sensitivity(analysis, column))]
-    :option_name(row) => [paragraph(explain.obstacle(analysis, row) else "")]
+    :option_name(row) => [paragraph(explain.obstacle(analysis, row) else return [])]
     :value(row, column) => {
       sentence = paragraph(explain.value_sensitivity(analysis, row, column), gives_way: true)
       obstacle = explain.obstacle(analysis, row) else return [sentence]
