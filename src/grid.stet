@@ -36,45 +36,66 @@ fn window(count: Size, room: Size, selected: Size?) -> Window {
   Window { first, end: first + shown }
 }
 
-data Layout {
+// The left of the table, which doesn't scroll: the ranks, letters, names and scores.
+data Margin {
   place_width: Size,
   name_start: Int,  // The option's letter comes between.
   name_width: Size,
-  cell_width: Size,
-  rows: Window,
-  columns: Window,
-  has_strips: Bool,
 }
 
-// Returns none if there's no room for even one cell.
-fn layout(analysis: Analysis, selected: Field, width: Size, height: Size) -> Layout? {
+fn Margin.new(analysis: Analysis, width: Size) -> Margin {
   longest_name = analysis.options()
       .map(option => unicode.display_width(printf.replace_control_chars(option.name)))
       .max()
     else 0
-  name_width = max(min(longest_name, width / 5), min_name_width)
-  last_row = max(analysis.options().size - 1, 0)
   place_width = max("? {analysis.options().size}".size, min_place_width)
-  name_start = place_width + letter(last_row).size + 2
-  min_cell_width = min_move_width + unicode.display_width(arrow_to(last_row))
-  across = width - divider_at(name_start + name_width) - 1
+  Margin {
+    place_width,
+    name_start: place_width + letter(last_row(analysis)).size + 2,
+    name_width: max(min(longest_name, width / 5), min_name_width),
+  }
+}
 
-  // The strips give way before the last option does. The rule above them stays, for its notes.
+fn Margin.divider(self) -> Int { @name_start + @name_width + score_width + 1 }
+
+fn last_row(analysis: Analysis) -> Size { max(analysis.options().size - 1, 0) }
+
+data Layout { margin: Margin, rows: Window, columns: Window, cell_width: Size, has_strips: Bool }
+
+// Returns none if there's no room for even one cell.
+fn layout(analysis: Analysis, selected: Field, width: Size, height: Size) -> Layout? {
+  // The strips give way before the last option does.
   has_strips = height >= min_height_with_strips
-  down = height - options_top - if has_strips { strips_height } else { 1 }
-  if across < min_cell_width + gap or down < 1 { return none }
+  rows = try fit_options(analysis, selected, height - options_top - foot_height(has_strips))
+  margin = Margin.new(analysis, width)
+  (columns, cell_width) = try fit_concerns(analysis, selected, rows, width - margin.divider() - 1)
+  Layout { margin, rows, columns, cell_width, has_strips }
+}
 
-  // Concerns give way until the numbers that are in sight are whole, or only one is left.
-  rows = window(analysis.options().size, down, selected.row())
-  var count = min(max(analysis.concerns().size, 1), across / (min_cell_width + gap))
+// Without the strips, the rule above them stays, for its notes.
+fn foot_height(has_strips: Bool) -> Size {
+  if has_strips { strips_height } else { 1 }
+}
+
+fn fit_options(analysis: Analysis, selected: Field, down: Int) -> Window? {
+  if down < 1 { return none }
+  window(analysis.options().size, down, selected.row())
+}
+
+// Returns the concerns to show, and the width of their cells. They give way until the numbers that
+// are in sight are whole, or only one is left.
+fn fit_concerns(analysis: Analysis, selected: Field, rows: Window, across: Int) -> (Window, Size)? {
+  min_column_width = min_move_width + unicode.display_width(arrow_to(last_row(analysis))) + gap
+  if across < min_column_width { return none }
+
+  var count = min(max(analysis.concerns().size, 1), across / min_column_width)
   loop {
     columns = window(analysis.concerns().size, count, selected.column())
     needed = widest_number(analysis, rows, columns)
     room = across / count - gap
     if needed <= room or count == 1 {
       // The only concern may run to the very edge.
-      cell_width = max(min(room, usual_cell_width), min(needed, room + 1))
-      return Layout { place_width, name_start, name_width, cell_width, rows, columns, has_strips }
+      return (columns, max(min(room, usual_cell_width), min(needed, room + 1)))
     }
 
     count -= 1
@@ -101,12 +122,10 @@ fn widest_number(analysis: Analysis, rows: Window, columns: Window) -> Size {
 // How many rows are drawn on, of the `height` that the table may have.
 pub fn used_height(analysis: Analysis, selected: Field, width: Size, height: Size) -> Int {
   sizes = layout(analysis, selected, width, height) else return min(height, 1)
-  sizes.strips_top() + if sizes.has_strips { strips_height } else { 1 }
+  sizes.strips_top() + foot_height(sizes.has_strips)
 }
 
-fn divider_at(name_end: Int) -> Int { name_end + score_width + 1 }
-
-fn Layout.divider(self) -> Int { divider_at(@name_start + @name_width) }
+fn Layout.divider(self) -> Int { @margin.divider() }
 
 fn Layout.strips_top(self) -> Int { options_top + @rows.end - @rows.first }
 
@@ -158,7 +177,7 @@ fn draw_headings(edit frame: Frame, sizes: Layout) {
   line = settings_height
   draw_rule(edit frame, sizes, line)
   frame.put(0, line, "Rank ", Style {})
-  frame.put(sizes.name_start - 1, line, " Option ", Style {})
+  frame.put(sizes.margin.name_start - 1, line, " Option ", Style {})
   frame.put(sizes.divider() - 7, line, " Score ", Style {})
 }
 
@@ -181,16 +200,17 @@ fn position(noun: Str, shown: Window, count: Size) -> Text? {
 
 fn draw_option(edit frame: Frame, analysis: Analysis, sizes: Layout, selected: Field, row: Size) {
   line = options_top + row - sizes.rows.first
+  Margin { place_width, name_start, name_width } = sizes.margin
   option = analysis.options()[row]
   style = Style { bold: analysis.winner == row, dim: analysis.places[row] is none }
-  name = unicode.fit(printf.replace_control_chars(option.name), sizes.name_width)
+  name = unicode.fit(printf.replace_control_chars(option.name), name_width)
 
   // The widest score takes the space before the divider, so that it can't run into a name.
   score = unicode.pad_start(" {explain.score(analysis, row)}", score_width)
-  frame.put(0, line, right_aligned(explain.place(analysis, row), sizes.place_width), style)
-  frame.put(sizes.place_width + 1, line, letter(row), option_style(row))
-  frame.put(sizes.name_start, line, name, Style { ..style, reverse: selected == :option_name(row) })
-  frame.put(sizes.name_start + sizes.name_width, line, score, style)
+  frame.put(0, line, right_aligned(explain.place(analysis, row), place_width), style)
+  frame.put(place_width + 1, line, letter(row), option_style(row))
+  frame.put(name_start, line, name, Style { ..style, reverse: selected == :option_name(row) })
+  frame.put(name_start + name_width, line, score, style)
   frame.put(sizes.divider(), line, "│", muted)
 
   for column in sizes.columns.first..sizes.columns.end {
