@@ -46,7 +46,7 @@ def write_slow_table(name, rent_limit={}):
 
 
 @functools.lru_cache(4)
-def played(output):
+def played(output, columns, rows):
     """What the output draws on a terminal that can only move its cursor and clear a row."""
     cells, row, column = {}, 1, 1
     for numbers, command, char in re.findall(r"\x1b\[([^A-Za-z]*)(.)|(.)", output):
@@ -54,25 +54,26 @@ def played(output):
             row, column = map(int, numbers.split(";"))
         elif command == "K":
             first = 1 if numbers == "2" else column
-            cells.update({(row, x): " " for x in range(first, 81)})
+            cells.update({(row, x): " " for x in range(first, columns + 1)})
         elif char:
             cells[row, column] = char
             column += 1
-    return "\n".join("".join(cells.get((y, x), " ") for x in range(1, 81)) for y in range(1, 25))
+    across, down = range(1, columns + 1), range(1, rows + 1)
+    return "\n".join("".join(cells.get((y, x), " ") for x in across) for y in down)
 
 
 class Run:
-    def __init__(self, file, seconds_to_open=PATIENCE, in_shell=False):
+    def __init__(self, file, seconds_to_open=PATIENCE, in_shell=False, columns=80, rows=24):
         """With `in_shell`, the process is a shell whose prompt is "$ ", and the program its job."""
         program = os.environ["PROGRAM"]
         self.pid, self.terminal = pty.fork()
         if self.pid == 0:
-            fcntl.ioctl(0, termios.TIOCSWINSZ, struct.pack("HHHH", 24, 80, 0, 0))
+            fcntl.ioctl(0, termios.TIOCSWINSZ, struct.pack("HHHH", rows, columns, 0, 0))
             if in_shell:
                 variables = {"TERM": "xterm", "PS1": "$ ", "PROGRAM": program}
                 os.execve("/bin/sh", ["sh", "-i"], variables)
             os.execve(program, ["howclose", file], {"TERM": "xterm"})
-        self.written = b""
+        self.written, self.size = b"", (columns, rows)
         self.press(f'"$PROGRAM" {file}\r' if in_shell else "", "q quit", seconds=seconds_to_open)
 
     def __enter__(self):
@@ -97,7 +98,7 @@ class Run:
         return self.written.decode(errors="replace")
 
     def screen(self):
-        return played(self.output())
+        return played(self.output(), *self.size)
 
     def has_ended(self):
         """It can't be waited for while strace holds one of its threads."""

@@ -1,17 +1,12 @@
 #!/usr/bin/env python3
 """Opens a far larger table than a team would type, exports it, changes it, and checks the export's
 scores, winner and closest value against exact fractions."""
-import fcntl
 import json
-import os
-import pty
 import random
 import re
-import select
-import struct
-import termios
-import time
 from fractions import Fraction
+
+from driver import Run, text_of, until
 
 OPTIONS, CONCERNS = 1000, 30
 
@@ -41,43 +36,27 @@ def score(concerns, values):
     return 100 * total / sum(concern["weight"] for concern in concerns)
 
 
-def press(terminal, keys, expected):
-    started, seen = time.monotonic(), b""
-    os.write(terminal, keys)
-    while expected not in seen:
-        assert select.select([terminal], [], [], 30)[0], f"{expected} never came: {seen[-500:]}"
-        seen += os.read(terminal, 65536)
-    print(f"{keys} took {time.monotonic() - started:.2f} s")
-
-
 decision = large_decision()
 with open("large.json", "w") as file:
     json.dump(decision, file)
 
-child, terminal = pty.fork()
-if child == 0:
-    fcntl.ioctl(0, termios.TIOCSWINSZ, struct.pack("HHHH", 50, 200, 0, 0))
-    os.execve(os.environ["PROGRAM"], ["howclose", "large.json"], {"TERM": "xterm"})
+with Run("large.json", columns=200, rows=50) as run:
+    run.press("e", "Export to")
+    run.press("\r", "Exported to large.md.")
+    run.press("x", "Press u to undo.")
+    report = text_of("large.md")
 
-press(terminal, b"", b"quit")
-press(terminal, b"e", b"Export to")
-press(terminal, b"\r", b"large.md.")
-press(terminal, b"x", b"undo.")
-with open("large.md", encoding="utf-8") as file:
-    report = file.read()
+    run.press("j" * 100 + "-", "Scored")
+    run.press("2 to -1\r", "-2–-1")
+    run.press("q")
+    until(lambda: "\x1b[?1049l" in run.output(), "the terminal to be put back")
+    assert run.exit_code() == 0
 
-press(terminal, b"j" * 100 + b"-", b"Scored")
-press(terminal, b"2 to -1\r", "-2–-1".encode())
-press(terminal, b"q", b"\x1b[?1049l")
-assert os.waitpid(child, 0)[1] == 0
-
-with open("large.json") as file:
-    saved = json.load(file)["options"]
+saved = json.loads(text_of("large.json"))["options"]
 assert saved[100]["values"][0] == {"least": -2, "most": -1}
 saved[100]["values"][0] = decision["options"][101]["values"][0]
 assert saved == decision["options"][1:]
-with open("large.md", encoding="utf-8") as file:
-    assert "-2–-1" in file.read()
+assert "-2–-1" in text_of("large.md")
 
 scores = {o["name"]: score(decision["concerns"], o["values"]) for o in decision["options"][1:]}
 rows = [[cell.strip() for cell in line.split("|")] for line in report.splitlines()]
