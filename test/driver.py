@@ -13,7 +13,6 @@ import termios
 import time
 
 PATIENCE = 30  # seconds, for what should come much sooner, even on a busy machine
-LONG_PATIENCE = 300  # for a change to the slow table
 EXAMPLE = os.path.join(os.path.dirname(os.path.abspath(__file__)), "../examples/office.json")
 
 
@@ -32,17 +31,6 @@ def text_of(name):
 def rents_in(name):
     """The first two options' first values."""
     return [option["values"][0] for option in json.loads(text_of(name))["options"][:2]]
-
-
-def write_slow_table(name, rent_limit={}):
-    """A change takes about 20 seconds here, unless the limit rules most of the options out."""
-    concerns = [
-        {"name": "Rent", "weight": 60, "useful": {"worst": 20000, "best": 0}, "limit": rent_limit},
-        {"name": "Size", "weight": 40, "useful": {"worst": 0, "best": 20000}},
-    ]
-    options = [{"name": f"Office {n}", "values": [n, n]} for n in range(1, 10001)]
-    with open(name, "w") as file:
-        json.dump({"concerns": concerns, "options": options}, file)
 
 
 @functools.lru_cache(4)
