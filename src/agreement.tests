@@ -1,6 +1,5 @@
 // Reads the screen and the export back as a person would, on generated tables, and checks that they
 // say the same, and that what they say comes true. Nothing here asks the analysis for an answer.
-import arrays
 import ./decision { Amount, Concern, Decision, Hundredths, Limit, Useful, Value, Weight }
 import ./fields { Setting }
 import ./notation { number }
@@ -33,11 +32,13 @@ fn Cell.value(self) -> Value? {
   Value { least: min(a, b), most: max(a, b) }
 }
 
-fn plain_row(picks: [Pick?; 3]) -> [Cell; 3] { arrays.map(picks, pick => Cell { pick }) }
+fn plain_row(picks: [Pick?; 3]) -> [Cell; 3] {
+  [Cell { pick: picks[0] }, Cell { pick: picks[1] }, Cell { pick: picks[2] }]
+}
 
 // Plain values tie more often, and more often leave a winner.
 fn without_estimates(rows: Rows) -> Rows {
-  rows.map(row => plain_row(arrays.map(row, cell => cell.pick)))
+  rows.map(row => plain_row([row[0].pick, row[1].pick, row[2].pick]))
 }
 
 fn table_of(columns: [Column; 3], rows: Rows) -> Decision {
