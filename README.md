@@ -133,7 +133,7 @@ loses the win. The last sentence is about where the cursor is. NOTES.md has the 
   choice among equals and the layout are only tested. A slow model checks the answers on tiny
   generated tables. The screen and the export are read back and compared, and what they say of
   weights and values is typed in to see that it comes true.
-- So are the keys, the reading of what you type, undo, and that a saved file reads back.
+- The keys, the reading of what you type, undo and the reading back of a saved file are only tested.
 - It's only tested that saves and updates are tried when they're due and work on a healthy disk,
   that a write and its outcome pass between threads, that an export's name and text are rightly
   remembered, and that warnings are drawn. Simulations add full, failing and stalled disks, signals,
